@@ -1,0 +1,19 @@
+# Notes
+
+## Open questions
+SPEC.md is a short brief. These are the answers chosen so far, for the owner to confirm.
+
+- **When does a sighting count?** The brief says "seen parked there", and not when. If the exact plate was seen around the time of the payment, the payment is that car's. If it was seen there only at other times, the payment still cancels nothing, but the citation goes to review.
+- **Is one mistake enough to cancel, and are two?** One cancels: lookalike characters, swapped digits or a neighboring zone. Two or more go to review.
+- **Does time bought past the maximum stay count?** No. A citation for not paying is upheld then, though the driver did pay.
+- **Can payment cancel a citation for overstaying?** No, since the car may have arrived before it paid. If the payments show a stay within the limit, it goes to review.
+- **Do plates have a state?** The brief gives none, so the same plate from two states is taken for one car.
+
+## Rules that must always hold
+1. Every citation gets exactly one outcome.
+2. Paying never gets anyone out of an unrelated offense, such as blocking a hydrant.
+3. Nobody's ticket is canceled with a near-match payment whose exact plate was also seen parked there.
+4. Overlapping sessions never count the same minute twice.
+5. If I paid for my plate in the right zone, and kept to the maximum stay, my ticket for not paying is canceled.
+6. No ticket is canceled unless someone paid for that time and place, under that plate or a near match.
+7. Extending a session never buys more than the maximum stay.
