@@ -1,0 +1,74 @@
+fn usual() -> Lookalikes { Lookalikes(["0OQ", "1IL", "5s", "8B"]) }
+
+fn likeness(car: Str, typed: Str) -> Likeness? { usual().compare(Plate(car), Plate(typed)) }
+
+test "case, spaces and punctuation aren't part of a plate" {
+  expect Plate(" abc-12.3 ").text == "ABC123"
+  expect Plate("mü\u{a0}ａb–12").text == "MÜAB12"
+  expect Plate(" - ").is_missing()
+  expect likeness("ABC 123", "abc-123") == :exact
+}
+
+test "lookalike characters are a near match" {
+  expect likeness("ABC100", "ABC1OO") == :lookalike
+  expect likeness("BOSS1", "8055L") == :lookalike
+  expect likeness("AO1", "AQ1") == :lookalike
+}
+
+test "one pair of adjacent digits may be swapped" {
+  expect likeness("ABC123", "ABC132") == :swapped
+  expect likeness("123ABC", "213ABC") == :swapped
+  expect likeness("ABC123", "A8C132") == :swapped_and_lookalike
+  expect likeness("ABC120", "ABC1O2") == :swapped_and_lookalike
+}
+
+test "any other difference is another plate" {
+  typed = each("ABC1235", "ABC3214", "ABC2143", "ACB1234", "AB1C234", "ABC123", "ABC12345", "")
+  expect likeness("ABC1234", typed) is none
+}
+
+test "a missing plate matches nothing" { expect likeness("", "") is none }
+
+test "a group has letters and digits that are in no other group" {
+  expect Lookalikes(["0O", "oQ"]) fails BadLookalike.repeated('O')
+  expect Lookalikes([each("0-", "0Ø")]) fails BadLookalike.not_letter_or_digit
+}
+
+// Every text of up to three of these characters.
+fn small_plates() -> List<Text> {
+  var all = Set<Text>()
+  chars = ["", "0", "O", "1", "I", "2", "A"]
+  for a in chars {
+    for b in chars {
+      for c in chars { all.add("{a}{b}{c}") }
+    }
+  }
+
+  all.keys()
+}
+
+fn look(plate: Str) -> Text { plate.replace("O", "0").replace("I", "1") }
+
+// Tries every swap, where the real code goes straight to the first difference.
+fn slow_likeness(car: Str, typed: Str) -> Likeness? {
+  if car.is_empty() { return none }
+  if car == typed { return :exact }
+  if look(car) == look(typed) { return :lookalike }
+  for at in 1..car.size {
+    if not (car[at - 1].is_digit() and car[at].is_digit()) { continue }
+    swapped = "{car[..at - 1]}{Char(car[at])}{Char(car[at - 1])}{car[at + 1..]}"
+    if swapped == typed { return :swapped }
+    if look(swapped) == look(typed) { return :swapped_and_lookalike }
+  }
+
+  none
+}
+
+test "all small plates compare as a slow model says" {
+  (lookalikes, all) = (usual(), small_plates())
+  for car in all {
+    for typed in all {
+      expect lookalikes.compare(Plate(car), Plate(typed)) == slow_likeness(car, typed)
+    }
+  }
+}
