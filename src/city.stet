@@ -1,0 +1,112 @@
+// The city's rules, as its rules file gives them.
+import json { Json }
+import tzdata
+import unicode
+import zone
+import ./plates { Lookalikes }
+
+// Payment answers only the first kind. It's evidence in the second, and irrelevant to the third.
+pub type OffenseKind = unpaid | overstay | unrelated
+
+// The description completes "issued for …" in a letter.
+pub type Description = Text where not it.is_blank(), "can't be blank"
+pub data Offense { kind: OffenseKind, description: Description }
+
+pub type MaxStay = u32 where it > 0, "can't be 0, so leave it out if there's no limit"
+pub data ZoneRules { max_stay_minutes: MaxStay? }
+
+data RulesFile {
+  time_zone: Text,
+  grace_before_minutes: u32 = 0,
+  grace_after_minutes: u32 = 0,
+  lookalikes: List<Text> = ["0OQ", "1IL", "2Z", "5S", "6G", "8B"],
+  zones: Map<Text, ZoneRules>,
+  neighbors: List<(Text, Text)> = [],
+  offenses: Map<Text, Offense>,
+}
+
+RulesFile is Json
+
+pub type City {
+  pub readonly time_zone: zone.Zone,
+  pub readonly grace_before: u32,
+  pub readonly grace_after: u32,
+  pub readonly lookalikes: Lookalikes,
+  pub readonly zones: Map<Text, ZoneRules>,
+  pub readonly offenses: Map<Text, Offense>,
+  neighbors: Set<(Text, Text)>,
+}
+
+pub data BadRules { message: Text }
+
+// Zones and offenses are compared in this form, since each vendor spells them in its own way.
+pub fn normalize_code(written: Str) -> Text { unicode.upper(unicode.trim(written)) }
+
+pub fn City.parse(source: [u8]) -> City {
+  file = json.decode_strict<RulesFile>(source) catch e {
+    // The error's own text hides the names that came from the file.
+    fail BadRules { message: if e.path.is_empty() { "{e.reason}" } else { "{e.path}: {e.reason}" } }
+  }
+
+  time_zone = tzdata.load(file.time_zone) else fail BadRules {
+    message: "time_zone: \"{file.time_zone}\" isn't a name such as America/Chicago",
+  }
+
+  zones = by_code("zones", file.zones)
+  City {
+    time_zone,
+    grace_before: file.grace_before_minutes,
+    grace_after: file.grace_after_minutes,
+    lookalikes: read_lookalikes(file.lookalikes),
+    neighbors: read_neighbors(file.neighbors, zones),
+    zones,
+    offenses: by_code("offenses", file.offenses),
+  }
+}
+
+// A neighbor's neighbor isn't a neighbor.
+pub fn City.are_neighbors(self, a: Text, b: Text) -> Bool {
+  @neighbors.has((a, b)) or @neighbors.has((b, a))
+}
+
+fn by_code<T: Copy + Owned>(setting: Str, written: Map<Text, T>) -> Map<Text, T> {
+  var entries = Map<Text, T>()
+  for name, value in written {
+    code = normalize_code(name)
+    if code.is_empty() {
+      fail BadRules { message: "{setting}: a name can't be blank" }
+    }
+
+    if entries.has(code) {
+      fail BadRules { message: "{setting}: {code} is listed twice" }
+    }
+
+    entries[code] = value
+  }
+
+  entries
+}
+
+fn read_lookalikes(groups: [Text]) -> Lookalikes {
+  Lookalikes(groups) catch problem {
+    fail BadRules {
+      message: match problem {
+        :not_letter_or_digit => "lookalikes: a group may have only A to Z and 0 to 9"
+        :repeated(char) => "lookalikes: {char} is listed twice"
+      },
+    }
+  }
+}
+
+fn read_neighbors(pairs: [(Text, Text)], zones: Map<Text, ZoneRules>) -> Set<(Text, Text)> {
+  Set.of(pairs.map(((a, b)) => (listed_zone(a, zones), listed_zone(b, zones))))
+}
+
+fn listed_zone(name: Str, zones: Map<Text, ZoneRules>) -> Text {
+  code = normalize_code(name)
+  if not zones.has(code) {
+    fail BadRules { message: "neighbors: \"{name}\" isn't in zones" }
+  }
+
+  code
+}

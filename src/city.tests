@@ -1,0 +1,37 @@
+// Reads a rules file with these settings after its time zone.
+fn rules(settings: Str) -> City { City.parse(`{"time_zone": "UTC", ` + settings + "}") }
+
+fn refusal(settings: Str) -> Text {
+  _ = rules(settings) catch e { return e.message }
+  "accepted"
+}
+
+test "grace periods and maximum stays are optional" {
+  city = rules(`"zones": {"a1": {}, "B": {"max_stay_minutes": 90}}, "offenses": {}`)
+  expect (city.grace_before, city.grace_after) == (0, 0)
+  expect city.zones.get("A1") == ZoneRules { max_stay_minutes: none }
+  expect city.zones.get("B") == ZoneRules { max_stay_minutes: 90 }
+}
+
+test "neighbors work both ways, and don't chain" {
+  city = rules(
+    `"zones": {"A": {}, "B": {}, "C": {}}, "neighbors": [["a", "B"], ["B", "C"]], "offenses": {}`
+  )
+  expect city.are_neighbors("A", "B") and city.are_neighbors("B", "A")
+  expect not city.are_neighbors("A", "C")
+}
+
+test "a mistake in the rules is refused, and named" {
+  empty = `"zones": {}, "offenses": {}, `
+  expect refusal(empty + `"grace_minutes": 5`).contains("grace_minutes")
+  expect refusal(empty + `"grace_after_minutes": -1`).contains("grace_after_minutes")
+  expect refusal(empty + `"neighbors": [["A", "B"]]`) == `neighbors: "A" isn't in zones`
+  expect refusal(empty + `"lookalikes": ["0O", "OQ"]`) == "lookalikes: O is listed twice"
+  expect refusal(`"zones": {"a": {}, "A": {}}, "offenses": {}`) == "zones: A is listed twice"
+  expect refusal(`"zones": {" ": {}}, "offenses": {}`) == "zones: a name can't be blank"
+  expect refusal(`"zones": {"A": {"max_stay_minutes": 0}}, "offenses": {}`).contains("no limit")
+  expect refusal(`"zones": {}, "offenses": {"H": {"description": "x"}}`).contains("kind")
+  expect City.parse(`{"time_zone": "Mars", "zones": {}, "offenses": {}}`) fails BadRules {
+    message: `time_zone: "Mars" isn't a name such as America/Chicago`,
+  }
+}
