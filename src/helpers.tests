@@ -1,0 +1,27 @@
+// Short ways for tests to write records.
+import time
+import ./city { City }
+import ./plates { Plate }
+import ./records { Citation, Payment, Time }
+
+pub const example_rules: [u8] = embed "../example/rules.json"
+
+// Its grace periods are 5 minutes before and 10 after. Zones 101 and 102 allow 2 hours, 103 allows
+// 10, and 900 has no limit. Zone 102 is next to both 101 and 103.
+pub fn example_city() -> City {
+  City.parse(example_rules) catch e { panic("{e.message}") }
+}
+
+// Reads a time of day, such as 09:30, on January 7, 2027 in the example city.
+pub fn at(clock: Str) -> Time {
+  moment = time.parse("2027-01-07T{clock}:00-06:00") else panic("that isn't HH:MM")
+  moment.seconds() / 60
+}
+
+pub fn cited(plate: Str, zone: Str, clock: Str, offense: Str = "NOPAY") -> Citation {
+  Citation { id: "C1", plate: Plate(plate), zone, issued: at(clock), offense }
+}
+
+pub fn paid(id: Str, plate: Str, zone: Str, start: Str, end: Str) -> Payment {
+  Payment { id, source: :phone, plate: Plate(plate), zone, start: at(start), end: at(end) }
+}

@@ -1,0 +1,13 @@
+// What the city and its payment vendors recorded.
+import ./plates { Plate }
+
+// A time that a record gives, in minutes since 1970. The range has room for the years 0 to 9999.
+pub type Time = Int where -(1 << 33) <= it <= 1 << 33
+
+pub data Citation { id: Text, plate: Plate, zone: Text, issued: Time, offense: Text }
+
+pub type Source = meter | phone
+
+// A paid session. An extension is a session of its own.
+pub data Payment { id: Text, source: Source, plate: Plate, zone: Text, start: Time, end: Time }
+  where start < end
