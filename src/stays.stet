@@ -1,0 +1,56 @@
+// A stay is a run of sessions with no minute between them at which a ticket would be fair.
+import ./city { City }
+import ./coverage { Span }
+import ./records { Payment, Time }
+
+// The payments are in order of their start.
+pub data Stay { excused: Span, payments: List<Payment> }
+
+// Says whether the session was running at this minute, or within a grace period of it.
+pub spec fn is_in_force(payment: Payment, minute: Int, city: City) -> Bool {
+  payment.start - city.grace_before <= minute <= payment.end + city.grace_after
+}
+
+pub spec fn is_paid_for(payments: [Payment], minute: Int, city: City) -> Bool {
+  any payment in payments { is_in_force(payment, minute, city) }
+}
+
+// Returns the minutes that a session excuses, which include the last minute of its grace period.
+pub fn excused_by(payment: Payment, city: City) -> Span {
+  Span { start: payment.start - city.grace_before, end: payment.end + city.grace_after + 1 }
+}
+
+// Returns the stay that these payments make around this minute.
+pub fn stay_at(payments: [Payment], minute: Time, city: City) -> Stay? {
+  claim (result is not none) == is_paid_for(payments, minute, city)
+  claim if result is some(stay) {
+    stay.excused.start <= minute
+      and (every earlier in stay.excused.start..=minute { is_paid_for(payments, earlier, city) })
+      and not is_paid_for(payments, stay.excused.start - 1, city)
+  }
+
+  claim if result is some(stay) {
+    is_paid_for(stay.payments, minute, city)
+      and every payment in stay.payments { payments.has(payment) }
+  }
+
+  excused = try coverage.stretch_at(payments.map(payment => excused_by(payment, city)), minute)
+  Stay { excused, payments: in_order(payments.filter(payment => excused.has(payment.start))) }
+}
+
+// The maximum runs from the start of the first session, and is followed by the usual grace period.
+pub fn Stay.is_over(self, max_stay: u32, minute: Time, city: City) -> Bool {
+  began = @excused.start + city.grace_before
+  minute > began + max_stay + city.grace_after
+}
+
+// Every field is in the key, so that the order of the input doesn't show in the output.
+pub fn in_order(payments: [Payment]) -> List<Payment> {
+  payments.sorted_by(
+    it => (it.start, it.end, it.id[..], Int(it.source), it.plate.text[..], it.zone[..])
+  )
+}
+
+pub fn paid_minutes(payments: [Payment]) -> Int {
+  coverage.count_minutes(payments.map(payment => Span { start: payment.start, end: payment.end }))
+}
