@@ -1,0 +1,59 @@
+import ./helpers { cited, example_city, paid }
+
+// Gives the outcome, the reason and the payments' ids, as in "cancel paid P1 P2".
+fn verdict(citation: Citation, payments: [Payment]) -> Text {
+  decision = decide(citation, payments, example_city())
+  ids = decision.payments.map(payment => " {payment.id}").join("")
+  "{decision.reason.outcome.name} {decision.reason.name}{ids}"
+}
+
+fn nine_to_ten(plate: Str, zone: Str) -> List<Payment> {
+  [paid("P1", plate, zone, "09:00", "10:00")]
+}
+
+test "a ticket in a paid session or its grace periods is canceled" {
+  citation = cited("ABC123", "101", each("08:55", "09:30", "10:10"))
+  expect verdict(citation, nine_to_ten("ABC123", "101")) == "cancel paid P1"
+}
+
+test "a ticket with no payment is upheld" {
+  expect verdict(cited("ABC123", "101", "09:30"), []) == "uphold no_payment"
+  expect verdict(cited("ABC123", "101", "09:30"), nine_to_ten("XYZ789", "101"))
+    == "uphold no_payment"
+}
+
+test "payment doesn't excuse blocking a hydrant" {
+  citation = cited("ABC123", "101", "09:30", "HYDRANT")
+  expect verdict(citation, nine_to_ten("ABC123", "101")) == "uphold unrelated_offense P1"
+  expect verdict(cited("", "", "09:30", "HYDRANT"), []) == "uphold unrelated_offense"
+}
+
+fn extended(zone: Str) -> List<Payment> {
+  [paid("P1", "ABC123", zone, "09:00", "11:00"), paid("P2", "ABC123", zone, "11:05", "13:00")]
+}
+
+test "an extension doesn't buy more than the maximum stay" {
+  expect verdict(cited("ABC123", "101", "11:10"), extended("101")) == "cancel paid P1 P2"
+  expect verdict(cited("ABC123", "101", "11:11"), extended("101")) == "uphold over_max_stay P1 P2"
+  expect verdict(cited("ABC123", "900", "12:59"), extended("900")) == "cancel paid P1 P2"
+}
+
+test "a driver who comes back later starts a new stay" {
+  payments = [paid("P1", "A", "101", "09:00", "11:00"), paid("P2", "A", "101", "11:17", "13:00")]
+  expect verdict(cited("A", "101", "12:30"), payments) == "cancel paid P2"
+}
+
+test "payment can cast doubt on a ticket for overstaying, but can't cancel it" {
+  expect verdict(cited("ABC123", "101", "10:00", "OVERSTAY"), extended("101"))
+    == "review overstay_in_doubt P1 P2"
+  expect verdict(cited("ABC123", "101", "12:00", "OVERSTAY"), extended("101"))
+    == "uphold over_max_stay P1 P2"
+  expect verdict(cited("ABC123", "101", "12:00", "OVERSTAY"), []) == "uphold overstay_stands"
+}
+
+test "what the rules don't cover goes to review" {
+  expect verdict(cited("A", "101", "09:30", "NEW"), nine_to_ten("A", "101"))
+    == "review unknown_offense P1"
+  expect verdict(cited("A", "777", "09:30"), nine_to_ten("A", "777")) == "review unknown_zone P1"
+  expect verdict(cited("", "101", "09:30"), nine_to_ten("", "101")) == "review no_plate"
+}
