@@ -4,6 +4,7 @@ import tzdata
 import unicode
 import zone
 import ./plates { Lookalikes }
+import ./records { Time }
 
 // Payment answers only the first kind. It's evidence in the second, and irrelevant to the third.
 pub type OffenseKind = unpaid | overstay | unrelated
@@ -67,6 +68,11 @@ pub fn City.parse(source: [u8]) -> City {
 // A neighbor's neighbor isn't a neighbor.
 pub fn City.are_neighbors(self, a: Text, b: Text) -> Bool {
   @neighbors.has((a, b)) or @neighbors.has((b, a))
+}
+
+// Writes a time as the city's clocks showed it, by a strftime pattern.
+pub fn City.format(self, pattern: Str, time: Time) -> Text {
+  @time_zone.format(pattern, Moment.from_seconds(time * 60))
 }
 
 fn by_code<T: Copy + Owned>(setting: Str, written: Map<Text, T>) -> Map<Text, T> {

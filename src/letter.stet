@@ -1,0 +1,80 @@
+// Words a decision as one sentence to the driver.
+import ./city { City }
+import ./decision { Decision }
+import ./records { Citation, Payment, Time }
+import ./stays
+
+pub fn sentence(citation: Citation, decision: Decision, city: City) -> Text {
+  issued = city.format("%B %-d, %Y at %-I:%M %p", citation.issued)
+  offense = if city.offenses.get(citation.offense) is some(known) {
+    " for {known.description}"
+  } else {
+    ""
+  }
+
+  verdict = match decision.reason.outcome {
+    :cancel => "is canceled"
+    :review => "will be reviewed by our staff"
+    :uphold => "is upheld"
+  }
+
+  why = Letter { citation, decision, city }.explanation()
+  "Citation {citation.id}, issued on {issued}{offense}, {verdict} because {why}."
+}
+
+type Letter { citation: read Citation, decision: read Decision, city: read City }
+
+fn Letter.explanation(self) -> Text {
+  match @decision.reason {
+    :paid => "you paid for zone {@citation.zone} {@period()}{@grace_note()}"
+    :unknown_offense => "we need to check whether a payment can apply to this offense"
+    :unknown_zone => "we need to check the parking rules for that location"
+    :no_plate => "it has no license plate that we can compare with our payment records"
+    :overstay_in_doubt =>
+      "the payment on record, {@period()}, does not show that the time limit had passed"
+    :unrelated_offense => "paying for parking does not excuse this offense"
+    :over_max_stay =>
+      "zone {@citation.zone} has a maximum stay of {@max_stay()}, which payment cannot extend, "
+        + "and the paid stay began at {@clock(@start())}"
+    :overstay_stands => "our payment records do not show that the vehicle kept to the time limit"
+    :no_payment =>
+      "we found no payment for plate {@citation.plate.text} in zone {@citation.zone} at that time"
+  }
+}
+
+fn Letter.period(self) -> Text {
+  period = "from {@clock(@start())} to {@clock(@end())}"
+  sessions = @decision.payments.size
+  if sessions == 1 { return period }
+  "{period} ({duration(stays.paid_minutes(@decision.payments))} of paid time in {sessions} sessions)"
+}
+
+fn Letter.grace_note(self) -> Text {
+  is_running = @decision.payments.any(payment => payment.start <= @citation.issued <= payment.end)
+  if is_running { "" } else { ", and the citation was issued within a grace period" }
+}
+
+fn Letter.start(self) -> Time {
+  @decision.payments.map(payment => payment.start).min() else panic("this reason has payments")
+}
+
+fn Letter.end(self) -> Time {
+  @decision.payments.map(payment => payment.end).max() else panic("this reason has payments")
+}
+
+fn Letter.max_stay(self) -> Text {
+  rules = @city.zones.get(@citation.zone) else panic("this reason has a known zone")
+  duration(rules.max_stay_minutes else panic("this reason has a maximum stay"))
+}
+
+// Leaves out the date if it's the citation's.
+fn Letter.clock(self, time: Time) -> Text {
+  is_same_day = @city.format("%F", time) == @city.format("%F", @citation.issued)
+  @city.format(if is_same_day { "%-I:%M %p" } else { "%-I:%M %p on %B %-d, %Y" }, time)
+}
+
+fn duration(minutes: Int) -> Text {
+  (hours, rest) =
+    ((minutes / 60).with_noun("hour", "hours"), (minutes % 60).with_noun("minute", "minutes"))
+  if minutes < 60 { rest } else if minutes % 60 == 0 { hours } else { "{hours} {rest}" }
+}

@@ -1,0 +1,43 @@
+import ./decision { decide }
+import ./helpers { at, cited, example_city, paid }
+
+fn letter(citation: Citation, payments: [Payment]) -> Text {
+  sentence(citation, decide(citation, payments, example_city()), example_city())
+}
+
+// Returns the part of the sentence that gives the reason.
+fn why(citation: Citation, payments: [Payment]) -> Text {
+  letter(citation, payments).cut_text(" because ").1 else panic("every sentence has a reason")
+}
+
+test "a sentence names the citation, the outcome and the reason" {
+  expect letter(cited("A", "101", "09:30"), [paid("P1", "A", "101", "09:00", "13:00")])
+    == "Citation C1, issued on January 7, 2027 at 9:30 AM for parking without payment, is canceled "
+      + "because you paid for zone 101 from 9:00 AM to 1:00 PM."
+  expect letter(cited("A", "101", "12:05", "HYDRANT"), [])
+    == "Citation C1, issued on January 7, 2027 at 12:05 PM for blocking a fire hydrant, is upheld "
+      + "because paying for parking does not excuse this offense."
+  expect letter(cited("A", "101", "00:05", "NEW"), [])
+    == "Citation C1, issued on January 7, 2027 at 12:05 AM, will be reviewed by our staff "
+      + "because we need to check whether a payment can apply to this offense."
+}
+
+test "a grace period is mentioned when it was needed" {
+  expect why(cited("A", "101", each("08:59", "10:01")), [paid("P1", "A", "101", "09:00", "10:00")])
+    == "you paid for zone 101 from 9:00 AM to 10:00 AM, and the citation was issued within a grace period."
+}
+
+test "overlapping sessions are added up without their overlap" {
+  payments = [paid("P1", "A", "101", "09:00", "10:00"), paid("P2", "A", "101", "09:30", "10:01")]
+  expect why(cited("A", "101", "09:45"), payments)
+    == "you paid for zone 101 from 9:00 AM to 10:01 AM (1 hour 1 minute of paid time in 2 sessions)."
+}
+
+test "a time on another day has its date" {
+  overnight = Payment { ..paid("P1", "A", "101", "00:00", "08:00"), start: at("00:00") - 120 }
+  expect why(cited("A", "101", "07:00"), [overnight])
+    == "zone 101 has a maximum stay of 2 hours, which payment cannot extend, "
+      + "and the paid stay began at 10:00 PM on January 6, 2027."
+}
+
+expect duration(45) == "45 minutes"
