@@ -1,0 +1,73 @@
+// These tests run the real main on a simulated machine.
+import server/scenarios { CommandResult, run_command, write_file }
+import ./helpers { example_rules }
+
+const citations = """
+  id,plate,zone,issued,offense
+  C2,ABC123,101,2027-01-07 10:30,NOPAY
+  C1,ABC123,101,2027-01-07 10:30,HYDRANT
+  """
+
+const header = "id,source,plate,zone,start,end\n"
+
+fn with_tool(scene: fn()) {
+  scenarios.run(main, autostart: false, () => {
+    write_file("rules.json", example_rules)
+    write_file("citations.csv", citations)
+    write_file("meters.csv", header + "M1,meter,ABC123,101,2027-01-07 09:00,2027-01-07 10:00\n")
+    write_file("phones.csv", header + "P1,phone,abc-123,101,2027-01-07T16:00Z,2027-01-07T17:00Z\n")
+    scene()
+  })
+}
+
+test "a meter session is extended by phone, in another file" with scenarios {
+  expected = """
+    C2: cancel (paid)
+      Citation C2, issued on January 7, 2027 at 10:30 AM for parking without payment, is canceled because you paid for zone 101 from 9:00 AM to 11:00 AM (2 hours of paid time in 2 sessions).
+      - meter M1: ABC123 in zone 101, 2027-01-07 09:00 to 2027-01-07 10:00
+      - phone P1: ABC123 in zone 101, 2027-01-07 10:00 to 2027-01-07 11:00
+
+    C1: uphold (unrelated_offense)
+      Citation C1, issued on January 7, 2027 at 10:30 AM for blocking a fire hydrant, is upheld because paying for parking does not excuse this offense.
+      - meter M1: ABC123 in zone 101, 2027-01-07 09:00 to 2027-01-07 10:00
+      - phone P1: ABC123 in zone 101, 2027-01-07 10:00 to 2027-01-07 11:00
+
+    2 citations: 1 to cancel, 0 to review, 1 to uphold
+
+    """
+  with_tool(() => {
+    expect run_command("--rules rules.json citations.csv meters.csv phones.csv")
+      == CommandResult { stdout: expected }
+  })
+}
+
+test "bad data gives exit code 1, and no rulings" with scenarios {
+  with_tool(() => {
+    write_file("phones.csv", header + "P1,card,A,101,2027-01-07 09:00,2027-01-07 10:00\n")
+    expect run_command("--rules rules.json citations.csv meters.csv phones.csv") == CommandResult {
+      exit_code: 1,
+      stderr: "paid-parking: phones.csv: line 2: source \"card\" isn't meter or phone\n",
+    }
+
+    write_file("rules.json", "[]")
+    expect run_command("--rules rules.json citations.csv meters.csv")
+      == CommandResult { exit_code: 1, stderr: "paid-parking: rules.json: must be an object\n" }
+  })
+}
+
+test "a missing file or argument gives exit code 2" with scenarios {
+  with_tool(() => {
+    expect run_command("--rules rules.json citations.csv x")
+      == CommandResult { exit_code: 2, stderr: "paid-parking: \"x\": no such file or folder\n" }
+    expect run_command("--rules rules.json citations.csv").exit_code == 2
+    expect run_command("citations.csv meters.csv").exit_code == 2
+  })
+}
+
+test "a record can't add a line to the report, or control the terminal" with scenarios {
+  with_tool(() => {
+    write_file("citations.csv", citations.replace("C2", "\"C\n\u{1b}2\""))
+    report = run_command("--rules rules.json citations.csv meters.csv").stdout
+    expect report.starts_with("C\u{fffd}\u{fffd}2: uphold") and not report.contains("\u{1b}")
+  })
+}

@@ -1,0 +1,38 @@
+// Lays out the rulings.
+import printf { replace_control_chars }
+import ./batch { Ruling }
+import ./city { City }
+import ./decision { Outcome }
+import ./letter
+import ./records { Payment }
+
+pub fn as_text(rulings: [Ruling], city: City) -> Text {
+  var text = ""
+  for ruling in rulings {
+    Ruling { citation, decision } = ruling
+    heading = "{citation.id}: {decision.reason.outcome.name} ({decision.reason.name})"
+    text.add("{replace_control_chars(heading)}\n")
+    text.add("  {replace_control_chars(letter.sentence(citation, decision, city))}\n")
+    for payment in decision.payments {
+      text.add("  - {replace_control_chars(describe(payment, city))}\n")
+    }
+
+    text.add("\n")
+  }
+
+  text.add("{summary(rulings)}\n")
+  text
+}
+
+fn summary(rulings: [Ruling]) -> Text {
+  counts = Outcome.all.map(outcome => {
+    "{rulings.count(ruling => ruling.decision.reason.outcome == outcome)} to {outcome.name}"
+  })
+
+  "{rulings.size.with_noun("citation", "citations")}: {counts.join(", ")}"
+}
+
+fn describe(payment: Payment, city: City) -> Text {
+  period = "{city.format("%F %R", payment.start)} to {city.format("%F %R", payment.end)}"
+  "{payment.source.name} {payment.id}: {payment.plate.text} in zone {payment.zone}, {period}"
+}
