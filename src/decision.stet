@@ -1,12 +1,17 @@
 // Decides one citation.
 import ./city { City, OffenseKind, ZoneRules }
+import ./matching { Fit, Match, Trust, find_matches, is_exact, may_excuse, trusted }
 import ./records { Citation, Payment }
-import ./stays { is_in_force, stay_at }
+import ./stays { excused_by, is_in_force, is_paid_for, stay_at }
 
 pub type Outcome = cancel | review | uphold
 
 pub table Reason    | outcome: Outcome {
   paid              | :cancel
+  mistyped_plate    | :cancel
+  neighboring_zone  | :cancel
+  several_mistakes  | :review
+  unclear_stay      | :review
   unknown_offense   | :review
   unknown_zone      | :review
   no_plate          | :review
@@ -34,18 +39,32 @@ pub fn decide(citation: Citation, payments: [Payment], city: City) -> Decision {
   }
 
   // Nothing is canceled without a payment for that time and place.
-  claim if result.reason.outcome == :cancel { has_paid(citation, payments, citation.issued, city) }
+  claim if result.reason.outcome == :cancel {
+    any payment in result.payments { is_in_force(payment, citation.issued, city) }
+  }
+
+  claim if result.reason.outcome == :cancel {
+    every payment in result.payments {
+      payments.has(payment) and may_excuse(payment, citation, city)
+    }
+  }
+
+  matches = find_matches(citation, payments, city)
+  prove every minute: Int {
+    has_paid(citation, payments, minute, city)
+      == is_paid_for(trusted(matches, :certain), minute, city)
+  }
 
   offense = city.offenses.get(citation.offense)
-    else return without_weighing(:unknown_offense, citation, payments, city)
+    else return without_weighing(:unknown_offense, citation, matches, city)
   if offense.kind is :unrelated {
-    return without_weighing(:unrelated_offense, citation, payments, city)
+    return without_weighing(:unrelated_offense, citation, matches, city)
   }
 
   if citation.plate.is_missing() { return Decision { reason: :no_plate } }
   rules = city.zones.get(citation.zone)
-    else return without_weighing(:unknown_zone, citation, payments, city)
-  weighed = weigh(citation, payments, rules, city)
+    else return without_weighing(:unknown_zone, citation, matches, city)
+  weighed = weigh(citation, matches, rules, city)
   match offense.kind {
     :unpaid => weighed
     else => Decision { reason: for_overstay(weighed.reason), payments: weighed.payments }
@@ -53,30 +72,54 @@ pub fn decide(citation: Citation, payments: [Payment], city: City) -> Decision {
 }
 
 // The payments can't decide this citation, but whoever reads it will want to see the driver's own.
-fn without_weighing(
-  reason: Reason,
-  citation: Citation,
-  payments: [Payment],
-  city: City,
-) -> Decision {
-  stay = stay_at(own_payments(citation, payments), citation.issued, city)
-    else return Decision { reason }
+fn without_weighing(reason: Reason, citation: Citation, matches: [Match], city: City) -> Decision {
+  stay = stay_at(trusted(matches, :likely), citation.issued, city) else return Decision { reason }
   Decision { reason, payments: stay.payments }
 }
 
-fn weigh(citation: Citation, payments: [Payment], rules: ZoneRules, city: City) -> Decision {
-  stay = stay_at(own_payments(citation, payments), citation.issued, city)
-    else return Decision { reason: :no_payment }
-  is_over = rules.max_stay_minutes is some(limit) and stay.is_over(limit, citation.issued, city)
-  Decision { reason: if is_over { :over_max_stay } else { :paid }, payments: stay.payments }
+// Uses the most trusted payments that cover the ticket. So a stranger's near match can't lengthen
+// the stay of a driver who paid correctly.
+fn weigh(citation: Citation, matches: [Match], rules: ZoneRules, city: City) -> Decision {
+  claim if result.reason.outcome == :cancel {
+    is_paid_for(result.payments, citation.issued, city)
+      and every payment in result.payments { trusted(matches, :likely).has(payment) }
+  }
+
+  if weigh_trusted(:certain, citation, matches, rules, city) is some(decision) { return decision }
+  if weigh_trusted(:likely, citation, matches, rules, city) is some(decision) { return decision }
+  if weigh_trusted(:doubtful, citation, matches, rules, city) is some(decision) { return decision }
+  Decision { reason: :no_payment }
 }
 
-fn own_payments(citation: Citation, payments: [Payment]) -> List<Payment> {
-  payments.filter(payment => {
-    payment.plate == citation.plate
-      and not payment.plate.is_missing()
-      and payment.zone == citation.zone
-  })
+fn weigh_trusted(
+  trust: Trust,
+  citation: Citation,
+  matches: [Match],
+  rules: ZoneRules,
+  city: City,
+) -> Decision? {
+  stay = try stay_at(trusted(matches, trust), citation.issued, city)
+  if rules.max_stay_minutes is some(limit) and stay.is_over(limit, citation.issued, city) {
+    // Sessions under several plates or zones may not have been one car in one place.
+    reason: Reason = if stay.is_uniform() { :over_max_stay } else { :unclear_stay }
+    return Decision { reason, payments: stay.payments }
+  }
+
+  reason: Reason = match trust {
+    :certain => :paid
+    :likely => if has_in_force(:mistyped_plate, citation, matches, city) {
+      :mistyped_plate
+    } else {
+      :neighboring_zone
+    }
+    :doubtful => :several_mistakes
+  }
+
+  Decision { reason, payments: stay.payments }
+}
+
+fn has_in_force(fit: Fit, citation: Citation, matches: [Match], city: City) -> Bool {
+  matches.any(it => it.fit == fit and excused_by(it.payment, city).has(citation.issued))
 }
 
 // Payments can't show when a car arrived, so they can only cast doubt on a ticket for overstaying.
@@ -94,10 +137,8 @@ spec fn is_for(citation: Citation, kind: OffenseKind, city: City) -> Bool {
 
 // Says whether this minute was paid for under the cited plate, in the cited zone.
 spec fn has_paid(citation: Citation, payments: [Payment], minute: Int, city: City) -> Bool {
-  citation.plate.text.size > 0 and any payment in payments {
-    payment.plate == citation.plate
-      and payment.zone == citation.zone
-      and is_in_force(payment, minute, city)
+  any payment in payments {
+    is_exact(payment, citation) and is_in_force(payment, minute, city)
   }
 }
 

@@ -57,3 +57,37 @@ test "what the rules don't cover goes to review" {
   expect verdict(cited("A", "777", "09:30"), nine_to_ten("A", "777")) == "review unknown_zone P1"
   expect verdict(cited("", "101", "09:30"), nine_to_ten("", "101")) == "review no_plate"
 }
+
+test "one mistake is forgiven" {
+  citation = cited("ABC120", "101", "09:30")
+  expect verdict(citation, nine_to_ten(each("ABC12O", "A8CI2O", "ABC210"), "101"))
+    == "cancel mistyped_plate P1"
+  expect verdict(citation, nine_to_ten("ABC120", "102")) == "cancel neighboring_zone P1"
+}
+
+test "two mistakes go to review" {
+  citation = cited("ABC120", "101", "09:30")
+  expect verdict(citation, nine_to_ten("ABC12O", "102")) == "review several_mistakes P1"
+  expect verdict(citation, nine_to_ten("ABC21O", "101")) == "review several_mistakes P1"
+}
+
+test "a mistyped extension joins the session before it" {
+  payments = [
+    paid("P1", "AB10", "101", "09:00", "10:00"),
+    paid("P2", "AB1O", "101", "10:00", "13:00"),
+  ]
+  expect verdict(cited("AB10", "101", "10:30"), payments) == "cancel mistyped_plate P1 P2"
+  expect verdict(cited("AB10", "101", "11:30"), payments) == "review unclear_stay P1 P2"
+}
+
+test "the zone across the street doesn't lend its longer limit" {
+  expect verdict(cited("ABC123", "102", "12:00"), extended("103")) == "uphold over_max_stay P1 P2"
+}
+
+test "a stranger's near match doesn't lengthen a correctly paid stay" {
+  payments = [
+    paid("P1", "AB21", "101", "07:00", "09:00"),
+    paid("P2", "AB12", "101", "09:00", "10:00"),
+  ]
+  expect verdict(cited("AB12", "101", "09:30"), payments) == "cancel paid P2"
+}

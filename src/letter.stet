@@ -27,6 +27,11 @@ type Letter { citation: read Citation, decision: read Decision, city: read City 
 fn Letter.explanation(self) -> Text {
   match @decision.reason {
     :paid => "you paid for zone {@citation.zone} {@period()}{@grace_note()}"
+    :mistyped_plate | :neighboring_zone =>
+      "you paid for parking {@period()}{@grace_note()}, although {@mistakes()}"
+    :several_mistakes =>
+      "a payment {@period()} may be yours, but it differs from the citation in more than one way"
+    :unclear_stay => "the payments {@period()} may be yours, but if they were for one stay, it was over the maximum of {@max_stay()}"
     :unknown_offense => "we need to check whether a payment can apply to this offense"
     :unknown_zone => "we need to check the parking rules for that location"
     :no_plate => "it has no license plate that we can compare with our payment records"
@@ -52,6 +57,28 @@ fn Letter.period(self) -> Text {
 fn Letter.grace_note(self) -> Text {
   is_running = @decision.payments.any(payment => payment.start <= @citation.issued <= payment.end)
   if is_running { "" } else { ", and the citation was issued within a grace period" }
+}
+
+// Only a cancellation quotes a typed plate, since otherwise it may be someone else's.
+fn Letter.mistakes(self) -> Text {
+  var plates = Set<Text>(), zones = Set<Text>()
+  for payment in @decision.payments {
+    if payment.plate != @citation.plate { plates.add(payment.plate.text) }
+    if payment.zone != @citation.zone { zones.add(payment.zone) }
+  }
+
+  var mistakes = List<Text>()
+  if not plates.is_empty() {
+    mistakes.push("plate {@citation.plate.text} was entered as {plates.keys().join(" and ")}")
+  }
+
+  if not zones.is_empty() {
+    mistakes.push(
+      "neighboring zone {zones.keys().join(" or ")} was chosen instead of zone {@citation.zone}"
+    )
+  }
+
+  mistakes.join(" and ")
 }
 
 fn Letter.start(self) -> Time {

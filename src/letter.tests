@@ -40,4 +40,15 @@ test "a time on another day has its date" {
       + "and the paid stay began at 10:00 PM on January 6, 2027."
 }
 
+test "a cancellation says what the mistake was" {
+  citation = cited("AB10", "101", "10:30")
+  (typo, across) =
+    (paid("P1", "AB1O", "101", "10:00", "11:00"), paid("P2", "AB10", "102", "09:30", "10:45"))
+  expect why(citation, [typo])
+    == "you paid for parking from 10:00 AM to 11:00 AM, although plate AB10 was entered as AB1O."
+  expect why(citation, [across])
+    .ends_with(", although neighboring zone 102 was chosen instead of zone 101.")
+  expect why(citation, [typo, across]).contains("entered as AB1O and neighboring zone 102")
+}
+
 expect duration(45) == "45 minutes"

@@ -44,6 +44,12 @@ pub fn Stay.is_over(self, max_stay: u32, minute: Time, city: City) -> Bool {
   minute > began + max_stay + city.grace_after
 }
 
+// Says whether all of its sessions are for one plate and zone.
+pub fn Stay.is_uniform(self) -> Bool {
+  first = @payments.first() else return true
+  @payments.all(payment => payment.plate == first.plate and payment.zone == first.zone)
+}
+
 // Every field is in the key, so that the order of the input doesn't show in the output.
 pub fn in_order(payments: [Payment]) -> List<Payment> {
   payments.sorted_by(
