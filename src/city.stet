@@ -20,6 +20,7 @@ data RulesFile {
   time_zone: Text,
   grace_before_minutes: u32 = 0,
   grace_after_minutes: u32 = 0,
+  same_visit_minutes: u32 = 240,
   lookalikes: List<Text> = ["0OQ", "1IL", "2Z", "5S", "6G", "8B"],
   zones: Map<Text, ZoneRules>,
   neighbors: List<(Text, Text)> = [],
@@ -32,6 +33,7 @@ pub type City {
   pub readonly time_zone: zone.Zone,
   pub readonly grace_before: u32,
   pub readonly grace_after: u32,
+  pub readonly same_visit: u32,
   pub readonly lookalikes: Lookalikes,
   pub readonly zones: Map<Text, ZoneRules>,
   pub readonly offenses: Map<Text, Offense>,
@@ -58,6 +60,7 @@ pub fn City.parse(source: [u8]) -> City {
     time_zone,
     grace_before: file.grace_before_minutes,
     grace_after: file.grace_after_minutes,
+    same_visit: file.same_visit_minutes,
     lookalikes: read_lookalikes(file.lookalikes),
     neighbors: read_neighbors(file.neighbors, zones),
     zones,
@@ -65,9 +68,9 @@ pub fn City.parse(source: [u8]) -> City {
   }
 }
 
-// A neighbor's neighbor isn't a neighbor.
-pub fn City.are_neighbors(self, a: Text, b: Text) -> Bool {
-  @neighbors.has((a, b)) or @neighbors.has((b, a))
+// Says whether two zones are the same, or neighbors. A neighbor's neighbor isn't close.
+pub fn City.are_close(self, a: Text, b: Text) -> Bool {
+  a == b or @neighbors.has((a, b)) or @neighbors.has((b, a))
 }
 
 // Writes a time as the city's clocks showed it, by a strftime pattern.

@@ -17,8 +17,8 @@ test "neighbors work both ways, and don't chain" {
   city = rules(
     `"zones": {"A": {}, "B": {}, "C": {}}, "neighbors": [["a", "B"], ["B", "C"]], "offenses": {}`
   )
-  expect city.are_neighbors("A", "B") and city.are_neighbors("B", "A")
-  expect not city.are_neighbors("A", "C")
+  expect city.are_close("A", "B") and city.are_close("B", "A")
+  expect not city.are_close("A", "C")
 }
 
 test "a mistake in the rules is refused, and named" {

@@ -1,31 +1,38 @@
 // Decides one citation.
 import ./city { City, OffenseKind, ZoneRules }
 import ./matching { Fit, Match, Trust, find_matches, is_exact, may_excuse, trusted }
-import ./records { Citation, Payment }
+import ./records { Citation, Payment, Sighting }
 import ./stays { excused_by, is_in_force, is_paid_for, stay_at }
 
 pub type Outcome = cancel | review | uphold
 
-pub table Reason    | outcome: Outcome {
-  paid              | :cancel
-  mistyped_plate    | :cancel
-  neighboring_zone  | :cancel
-  several_mistakes  | :review
-  unclear_stay      | :review
-  unknown_offense   | :review
-  unknown_zone      | :review
-  no_plate          | :review
-  overstay_in_doubt | :review
-  unrelated_offense | :uphold
-  over_max_stay     | :uphold
-  overstay_stands   | :uphold
-  no_payment        | :uphold
+pub table Reason     | outcome: Outcome {
+  paid               | :cancel
+  mistyped_plate     | :cancel
+  neighboring_zone   | :cancel
+  several_mistakes   | :review
+  disputed_payment   | :review
+  unclear_stay       | :review
+  unknown_offense    | :review
+  unknown_zone       | :review
+  no_plate           | :review
+  overstay_in_doubt  | :review
+  unrelated_offense  | :uphold
+  over_max_stay      | :uphold
+  overstay_stands    | :uphold
+  other_cars_payment | :uphold
+  no_payment         | :uphold
 }
 
 // The payments are those that bear on the reason, in order of their start.
 pub data Decision { reason: Reason, payments: List<Payment> = [] }
 
-pub fn decide(citation: Citation, payments: [Payment], city: City) -> Decision {
+pub fn decide(
+  citation: Citation,
+  payments: [Payment],
+  sightings: [Sighting],
+  city: City,
+) -> Decision {
   // Payment never excuses another offense.
   claim if is_for(citation, :unrelated, city) { result.reason.outcome == :uphold }
   claim if result.reason.outcome == :cancel { is_for(citation, :unpaid, city) }
@@ -38,18 +45,18 @@ pub fn decide(citation: Citation, payments: [Payment], city: City) -> Decision {
       == if has_overstayed(citation, payments, rules, city) { :uphold } else { :cancel }
   }
 
-  // Nothing is canceled without a payment for that time and place.
+  // Nothing is canceled without a payment for that time and place, or with another car's.
   claim if result.reason.outcome == :cancel {
     any payment in result.payments { is_in_force(payment, citation.issued, city) }
   }
 
   claim if result.reason.outcome == :cancel {
     every payment in result.payments {
-      payments.has(payment) and may_excuse(payment, citation, city)
+      payments.has(payment) and may_excuse(payment, citation, sightings, city)
     }
   }
 
-  matches = find_matches(citation, payments, city)
+  matches = find_matches(citation, payments, sightings, city)
   prove every minute: Int {
     has_paid(citation, payments, minute, city)
       == is_paid_for(trusted(matches, :certain), minute, city)
@@ -88,6 +95,18 @@ fn weigh(citation: Citation, matches: [Match], rules: ZoneRules, city: City) -> 
   if weigh_trusted(:certain, citation, matches, rules, city) is some(decision) { return decision }
   if weigh_trusted(:likely, citation, matches, rules, city) is some(decision) { return decision }
   if weigh_trusted(:doubtful, citation, matches, rules, city) is some(decision) { return decision }
+  unpaid(citation, matches, city)
+}
+
+// No payment that could be the driver's covers the ticket. Says what came closest.
+fn unpaid(citation: Citation, matches: [Match], city: City) -> Decision {
+  claim result.reason.outcome != :cancel
+
+  others = matches.filter(it => it.fit is :other_cars).map(it => it.payment)
+  if stay_at(others, citation.issued, city) is some(stay) {
+    return Decision { reason: :other_cars_payment, payments: stay.payments }
+  }
+
   Decision { reason: :no_payment }
 }
 
@@ -112,7 +131,12 @@ fn weigh_trusted(
     } else {
       :neighboring_zone
     }
-    :doubtful => :several_mistakes
+    :doubtful => if has_in_force(:disputed, citation, matches, city) {
+      :disputed_payment
+    } else {
+      :several_mistakes
+    }
+    :ruled_out => panic("another car's payments are never weighed")
   }
 
   Decision { reason, payments: stay.payments }

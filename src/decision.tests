@@ -1,8 +1,8 @@
-import ./helpers { cited, example_city, paid }
+import ./helpers { cited, example_city, paid, seen }
 
 // Gives the outcome, the reason and the payments' ids, as in "cancel paid P1 P2".
-fn verdict(citation: Citation, payments: [Payment]) -> Text {
-  decision = decide(citation, payments, example_city())
+fn verdict(citation: Citation, payments: [Payment], sightings: [Sighting] = []) -> Text {
+  decision = decide(citation, payments, sightings, example_city())
   ids = decision.payments.map(payment => " {payment.id}").join("")
   "{decision.reason.outcome.name} {decision.reason.name}{ids}"
 }
@@ -90,4 +90,31 @@ test "a stranger's near match doesn't lengthen a correctly paid stay" {
     paid("P2", "AB12", "101", "09:00", "10:00"),
   ]
   expect verdict(cited("AB12", "101", "09:30"), payments) == "cancel paid P2"
+}
+
+// AB12 is cited while there's a payment for AB21.
+fn borrowing(sighting: Sighting) -> Text {
+  verdict(cited("AB12", "101", "09:30"), nine_to_ten("AB21", "101"), [sighting])
+}
+
+test "a near match isn't borrowed if its exact plate was seen there" {
+  expect borrowing(seen("AB21", each("101", "102"), each("04:55", "09:30", "14:10")))
+    == "uphold other_cars_payment P1"
+  expect borrowing(seen("AB21", "101", each("04:54", "14:11"))) == "review disputed_payment P1"
+}
+
+test "a sighting of another place or plate changes nothing" {
+  expect borrowing(seen("AB21", "103", "09:30")) == "cancel mistyped_plate P1"
+  expect borrowing(seen(each("AB12", "XY99", ""), "101", "09:30")) == "cancel mistyped_plate P1"
+}
+
+test "a payment that two cars could have mistyped goes to review" {
+  expect borrowing(seen("A821", "101", "09:45")) == "review disputed_payment P1"
+  expect borrowing(seen("A821", "101", "20:00")) == "cancel mistyped_plate P1"
+}
+
+test "a driver's own payment stands whoever else was there" {
+  expect verdict(cited("AB12", "101", "09:30"), nine_to_ten("AB12", "101"), [
+    seen("AB21", "101", "09:30"),
+  ]) == "cancel paid P1"
 }

@@ -2,7 +2,7 @@
 import time
 import ./city { City }
 import ./plates { Plate }
-import ./records { Citation, Payment, Time }
+import ./records { Citation, Payment, Sighting, Time }
 
 pub const example_rules: [u8] = embed "../example/rules.json"
 
@@ -24,4 +24,8 @@ pub fn cited(plate: Str, zone: Str, clock: Str, offense: Str = "NOPAY") -> Citat
 
 pub fn paid(id: Str, plate: Str, zone: Str, start: Str, end: Str) -> Payment {
   Payment { id, source: :phone, plate: Plate(plate), zone, start: at(start), end: at(end) }
+}
+
+pub fn seen(plate: Str, zone: Str, clock: Str) -> Sighting {
+  Sighting { plate: Plate(plate), zone, seen: at(clock) }
 }

@@ -5,7 +5,7 @@ import unicode
 import zone
 import ./city { City, normalize_code }
 import ./plates { Plate }
-import ./records { Citation, Payment, Source, Time }
+import ./records { Citation, Payment, Sighting, Source, Time }
 
 // Lists all that's wrong with a file, so that it can be mended in one pass.
 pub data BadFile { problems: List<Text> }
@@ -55,6 +55,19 @@ pub fn read_payments(text: Str, city: City) -> List<Payment> {
   })
 
   payments
+}
+
+pub fn read_sightings(text: Str, city: City) -> List<Sighting> {
+  var sightings = List<Sighting>()
+  each_row(text, ["plate", "zone", "seen"], row => {
+    sightings.push(Sighting {
+      plate: Plate(cell(row, "plate")),
+      zone: normalize_code(cell(row, "zone")),
+      seen: read_time(row, "seen", city),
+    })
+  })
+
+  sightings
 }
 
 fn each_row(text: Str, columns: [Str], handle: fn(csv.Reader) fails BadRow) {

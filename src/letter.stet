@@ -31,6 +31,8 @@ fn Letter.explanation(self) -> Text {
       "you paid for parking {@period()}{@grace_note()}, although {@mistakes()}"
     :several_mistakes =>
       "a payment {@period()} may be yours, but it differs from the citation in more than one way"
+    :disputed_payment =>
+      "a payment {@period()} may be yours, but it may also belong to another vehicle seen there"
     :unclear_stay => "the payments {@period()} may be yours, but if they were for one stay, it was over the maximum of {@max_stay()}"
     :unknown_offense => "we need to check whether a payment can apply to this offense"
     :unknown_zone => "we need to check the parking rules for that location"
@@ -42,6 +44,7 @@ fn Letter.explanation(self) -> Text {
       "zone {@citation.zone} has a maximum stay of {@max_stay()}, which payment cannot extend, "
         + "and the paid stay began at {@clock(@start())}"
     :overstay_stands => "our payment records do not show that the vehicle kept to the time limit"
+    :other_cars_payment => "we found no payment for plate {@citation.plate.text} at that time, and a payment under a similar plate belongs to another vehicle that was seen parked there"
     :no_payment =>
       "we found no payment for plate {@citation.plate.text} in zone {@citation.zone} at that time"
   }

@@ -1,13 +1,15 @@
 import ./decision { decide }
-import ./helpers { at, cited, example_city, paid }
+import ./helpers { at, cited, example_city, paid, seen }
+import ./records { Sighting }
 
-fn letter(citation: Citation, payments: [Payment]) -> Text {
-  sentence(citation, decide(citation, payments, example_city()), example_city())
+fn letter(citation: Citation, payments: [Payment], sightings: [Sighting] = []) -> Text {
+  sentence(citation, decide(citation, payments, sightings, example_city()), example_city())
 }
 
 // Returns the part of the sentence that gives the reason.
-fn why(citation: Citation, payments: [Payment]) -> Text {
-  letter(citation, payments).cut_text(" because ").1 else panic("every sentence has a reason")
+fn why(citation: Citation, payments: [Payment], sightings: [Sighting] = []) -> Text {
+  letter(citation, payments, sightings).cut_text(" because ").1
+    else panic("every sentence has a reason")
 }
 
 test "a sentence names the citation, the outcome and the reason" {
@@ -49,6 +51,13 @@ test "a cancellation says what the mistake was" {
   expect why(citation, [across])
     .ends_with(", although neighboring zone 102 was chosen instead of zone 101.")
   expect why(citation, [typo, across]).contains("entered as AB1O and neighboring zone 102")
+}
+
+test "a letter doesn't give away another driver's plate" {
+  sighting = seen("AB21", "101", each("09:30", "23:00"))
+  text =
+    why(cited("AB12", "101", "09:30"), [paid("P1", "AB21", "101", "09:00", "10:00")], [sighting])
+  expect text.contains("another vehicle") and not text.contains("AB21")
 }
 
 expect duration(45) == "45 minutes"

@@ -71,3 +71,18 @@ test "a record can't add a line to the report, or control the terminal" with sce
     expect report.starts_with("C\u{fffd}\u{fffd}2: uphold") and not report.contains("\u{1b}")
   })
 }
+
+test "a sighting or another citation keeps a near match from being borrowed" with scenarios {
+  with_tool(() => {
+    near = "id,plate,zone,issued,offense\nC1,ABC132,101,2027-01-07 09:30,NOPAY\n"
+    write_file("near.csv", near)
+    write_file("both.csv", near + "C2,ABC123,101,2027-01-07 09:40,HYDRANT\n")
+    write_file("seen.csv", "plate,zone,seen\nabc 123,101,2027-01-07 09:40\n")
+    expect run_command("--rules rules.json near.csv meters.csv").stdout
+      .starts_with("C1: cancel (mistyped_plate)")
+    for files in ["both.csv", "--sightings seen.csv near.csv"] {
+      expect run_command("--rules rules.json {files} meters.csv").stdout
+        .starts_with("C1: uphold (other_cars_payment)")
+    }
+  })
+}

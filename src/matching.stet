@@ -1,31 +1,42 @@
 // Judges whether a payment was made for a cited car.
 import ./city { City }
-import ./records { Citation, Payment }
+import ./records { Citation, Payment, Sighting }
+import ./stays { is_same_visit }
 
 // How sure we are that the cited driver made the payment, from most to least.
-pub type Trust = certain | likely | doubtful
+pub type Trust = certain | likely | doubtful | ruled_out
 
 pub table Fit      | trust: Trust {
   exact            | :certain
   mistyped_plate   | :likely
   neighboring_zone | :likely
   several_mistakes | :doubtful
+  disputed         | :doubtful
+  other_cars       | :ruled_out
 }
 
 pub data Match { payment: Payment, fit: Fit }
 
-// Leaves out the payments that are for another plate or place. Their times don't matter here.
-pub fn find_matches(citation: Citation, payments: [Payment], city: City) -> List<Match> {
+// Leaves out the payments that are for another plate or place.
+pub fn find_matches(
+  citation: Citation,
+  payments: [Payment],
+  sightings: [Sighting],
+  city: City,
+) -> List<Match> {
   claim every payment: Payment {
     trusted(result, :certain).has(payment)
       == (payments.has(payment) and is_exact(payment, citation))
   }
 
   claim every payment in trusted(result, :likely) {
-    payments.has(payment) and may_excuse(payment, citation, city)
+    payments.has(payment) and may_excuse(payment, citation, sightings, city)
   }
 
-  payments.filter_map(payment => Match { payment, fit: try fit_of(citation, payment, city) })
+  payments.filter_map(payment => Match {
+    payment,
+    fit: try fit_of(citation, payment, sightings, city),
+  })
 }
 
 // Returns the payments that are trusted at least this much.
@@ -33,11 +44,46 @@ pub fn trusted(matches: [Match], trust: Trust) -> List<Payment> {
   matches.filter(it => Int(it.fit.trust) <= Int(trust)).map(it => it.payment)
 }
 
-fn fit_of(citation: Citation, payment: Payment, city: City) -> Fit? {
-  is_same_zone = payment.zone == citation.zone
-  if not (is_same_zone or city.are_neighbors(payment.zone, citation.zone)) { return none }
+fn fit_of(citation: Citation, payment: Payment, sightings: [Sighting], city: City) -> Fit? {
+  if not city.are_close(payment.zone, citation.zone) { return none }
   likeness = try city.lookalikes.compare(citation.plate, payment.plate)
-  fit_for(likeness.slips, is_same_zone)
+  if likeness is not :exact and rival_fit(citation, payment, sightings, city) is some(fit) {
+    return fit
+  }
+
+  fit_for(likeness.slips, payment.zone == citation.zone)
+}
+
+// Looks for another car that a near-match payment may have been for. Its driver could have chosen
+// the wrong zone too, so the zones next to the payment's count.
+fn rival_fit(citation: Citation, payment: Payment, sightings: [Sighting], city: City) -> Fit? {
+  claim if payment.plate != citation.plate and was_seen_there(payment, sightings, city) {
+    result is not none
+  }
+
+  claim result is none or result is some(:other_cars | :disputed)
+
+  var is_disputed = false
+  for at, sighting in sightings {
+    invariant is_disputed
+      or not was_seen_there(payment, sightings[..at], city)
+      or payment.plate == citation.plate
+
+    if sighting.plate == citation.plate or not city.are_close(sighting.zone, payment.zone) {
+      continue
+    }
+
+    is_then = is_same_visit(payment, sighting.seen, city)
+    if sighting.plate == payment.plate {
+      if is_then { return :other_cars }
+      is_disputed = true
+    } else if is_then and city.lookalikes.compare(sighting.plate, payment.plate) is not none {
+      // Two cars would each have a claim to the same mistyped payment.
+      is_disputed = true
+    }
+  }
+
+  if is_disputed { :disputed } else { none }
 }
 
 table fit_for(plate_slips: Int, is_same_zone: Bool) -> Fit {
@@ -51,12 +97,22 @@ pub spec fn is_exact(payment: Payment, citation: Citation) -> Bool {
   citation.plate.text.size > 0 and payment.plate == citation.plate and payment.zone == citation.zone
 }
 
-// Says whether the payment has at most one mistake: a neighboring zone, or one slip in the plate.
-pub spec fn may_excuse(payment: Payment, citation: Citation, city: City) -> Bool {
-  if payment.plate == citation.plate {
-    payment.zone == citation.zone or city.are_neighbors(payment.zone, citation.zone)
-  } else {
-    payment.zone == citation.zone
-      and city.lookalikes.compare(citation.plate, payment.plate) is some(:lookalike | :swapped)
+// Says whether the payment has at most one mistake: a neighboring zone, or one slip in a plate that
+// wasn't itself seen there.
+pub spec fn may_excuse(
+  payment: Payment,
+  citation: Citation,
+  sightings: [Sighting],
+  city: City,
+) -> Bool {
+  if payment.plate == citation.plate { return city.are_close(payment.zone, citation.zone) }
+  payment.zone == citation.zone
+    and city.lookalikes.compare(citation.plate, payment.plate) is some(:lookalike | :swapped)
+    and not was_seen_there(payment, sightings, city)
+}
+
+pub spec fn was_seen_there(payment: Payment, sightings: [Sighting], city: City) -> Bool {
+  any sighting in sightings {
+    sighting.plate == payment.plate and city.are_close(sighting.zone, payment.zone)
   }
 }

@@ -11,3 +11,11 @@ pub type Source = meter | phone
 // A paid session. An extension is a session of its own.
 pub data Payment { id: Text, source: Source, plate: Plate, zone: Text, start: Time, end: Time }
   where start < end
+
+// A plate that an officer or a camera saw parked.
+pub data Sighting { plate: Plate, zone: Text, seen: Time }
+
+// A citation shows that its car was there, whatever the offense.
+pub fn Citation.sighting(self) -> Sighting {
+  Sighting { plate: @plate, zone: @zone, seen: @issued }
+}

@@ -20,6 +20,12 @@ pub fn excused_by(payment: Payment, city: City) -> Span {
   Span { start: payment.start - city.grace_before, end: payment.end + city.grace_after + 1 }
 }
 
+// Says whether this minute is close enough to the session to be part of the same visit.
+pub fn is_same_visit(payment: Payment, minute: Time, city: City) -> Bool {
+  excused = excused_by(payment, city)
+  excused.start - city.same_visit <= minute < excused.end + city.same_visit
+}
+
 // Returns the stay that these payments make around this minute.
 pub fn stay_at(payments: [Payment], minute: Time, city: City) -> Stay? {
   claim (result is not none) == is_paid_for(payments, minute, city)
