@@ -1,27 +1,31 @@
 // Decides one citation.
 import ./city { City, OffenseKind, ZoneRules }
 import ./matching { Fit, Match, Trust, find_matches, is_exact, may_excuse, trusted }
-import ./records { Citation, Payment, Sighting }
-import ./stays { excused_by, is_in_force, is_paid_for, stay_at }
+import ./records { Citation, Payment, Sighting, Time }
+import ./stays { excused_by, in_order, is_in_force, is_paid_for, is_same_visit, stay_at }
 
 pub type Outcome = cancel | review | uphold
 
-pub table Reason     | outcome: Outcome {
-  paid               | :cancel
-  mistyped_plate     | :cancel
-  neighboring_zone   | :cancel
-  several_mistakes   | :review
-  disputed_payment   | :review
-  unclear_stay       | :review
-  unknown_offense    | :review
-  unknown_zone       | :review
-  no_plate           | :review
-  overstay_in_doubt  | :review
-  unrelated_offense  | :uphold
-  over_max_stay      | :uphold
-  overstay_stands    | :uphold
-  other_cars_payment | :uphold
-  no_payment         | :uphold
+pub table Reason       | outcome: Outcome {
+  paid                 | :cancel
+  mistyped_plate       | :cancel
+  neighboring_zone     | :cancel
+  several_mistakes     | :review
+  disputed_payment     | :review
+  unclear_stay         | :review
+  unknown_offense      | :review
+  unknown_zone         | :review
+  unknown_payment_zone | :review
+  no_plate             | :review
+  overstay_in_doubt    | :review
+  unrelated_offense    | :uphold
+  over_max_stay        | :uphold
+  overstay_stands      | :uphold
+  other_zone           | :uphold
+  expired              | :uphold
+  paid_late            | :uphold
+  other_cars_payment   | :uphold
+  no_payment           | :uphold
 }
 
 // The payments are those that bear on the reason, in order of their start.
@@ -71,7 +75,7 @@ pub fn decide(
   if citation.plate.is_missing() { return Decision { reason: :no_plate } }
   rules = city.zones.get(citation.zone)
     else return without_weighing(:unknown_zone, citation, matches, city)
-  weighed = weigh(citation, matches, rules, city)
+  weighed = weigh(citation, payments, matches, rules, city)
   match offense.kind {
     :unpaid => weighed
     else => Decision { reason: for_overstay(weighed.reason), payments: weighed.payments }
@@ -80,13 +84,18 @@ pub fn decide(
 
 // The payments can't decide this citation, but whoever reads it will want to see the driver's own.
 fn without_weighing(reason: Reason, citation: Citation, matches: [Match], city: City) -> Decision {
-  stay = stay_at(trusted(matches, :likely), citation.issued, city) else return Decision { reason }
-  Decision { reason, payments: stay.payments }
+  Decision { reason, payments: payments_at(trusted(matches, :likely), citation.issued, city) }
 }
 
 // Uses the most trusted payments that cover the ticket. So a stranger's near match can't lengthen
 // the stay of a driver who paid correctly.
-fn weigh(citation: Citation, matches: [Match], rules: ZoneRules, city: City) -> Decision {
+fn weigh(
+  citation: Citation,
+  payments: [Payment],
+  matches: [Match],
+  rules: ZoneRules,
+  city: City,
+) -> Decision {
   claim if result.reason.outcome == :cancel {
     is_paid_for(result.payments, citation.issued, city)
       and every payment in result.payments { trusted(matches, :likely).has(payment) }
@@ -95,19 +104,7 @@ fn weigh(citation: Citation, matches: [Match], rules: ZoneRules, city: City) -> 
   if weigh_trusted(:certain, citation, matches, rules, city) is some(decision) { return decision }
   if weigh_trusted(:likely, citation, matches, rules, city) is some(decision) { return decision }
   if weigh_trusted(:doubtful, citation, matches, rules, city) is some(decision) { return decision }
-  unpaid(citation, matches, city)
-}
-
-// No payment that could be the driver's covers the ticket. Says what came closest.
-fn unpaid(citation: Citation, matches: [Match], city: City) -> Decision {
-  claim result.reason.outcome != :cancel
-
-  others = matches.filter(it => it.fit is :other_cars).map(it => it.payment)
-  if stay_at(others, citation.issued, city) is some(stay) {
-    return Decision { reason: :other_cars_payment, payments: stay.payments }
-  }
-
-  Decision { reason: :no_payment }
+  explain_unpaid(citation, payments, matches, city)
 }
 
 fn weigh_trusted(
@@ -144,6 +141,54 @@ fn weigh_trusted(
 
 fn has_in_force(fit: Fit, citation: Citation, matches: [Match], city: City) -> Bool {
   matches.any(it => it.fit == fit and excused_by(it.payment, city).has(citation.issued))
+}
+
+// No payment that could be the driver's covers the ticket, so this says what came closest.
+fn explain_unpaid(
+  citation: Citation,
+  payments: [Payment],
+  matches: [Match],
+  city: City,
+) -> Decision {
+  claim result.reason.outcome != :cancel
+
+  elsewhere = in_order(payments.filter(payment => {
+    payment.plate == citation.plate and excused_by(payment, city).has(citation.issued)
+  }))
+
+  if elsewhere.any(payment => not city.zones.has(payment.zone)) {
+    return Decision { reason: :unknown_payment_zone, payments: elsewhere }
+  }
+
+  if not elsewhere.is_empty() { return Decision { reason: :other_zone, payments: elsewhere } }
+
+  likely = trusted(matches, :likely)
+  starts = likely
+    .filter(payment => is_same_visit(payment, citation.issued, city))
+    .map(payment => payment.start)
+  if starts.filter(start => start < citation.issued).max() is some(start) {
+    return Decision { reason: :expired, payments: payments_at(likely, start, city) }
+  }
+
+  if starts.min() is some(start) {
+    return Decision { reason: :paid_late, payments: payments_at(likely, start, city) }
+  }
+
+  others = payments_at(
+    matches.filter(it => it.fit is :other_cars).map(it => it.payment),
+    citation.issued,
+    city,
+  )
+  Decision {
+    reason: if others.is_empty() { :no_payment } else { :other_cars_payment },
+    payments: others,
+  }
+}
+
+// Returns the payments of the stay at this minute, if there is one.
+fn payments_at(payments: [Payment], minute: Time, city: City) -> List<Payment> {
+  stay = stay_at(payments, minute, city) else return []
+  stay.payments
 }
 
 // Payments can't show when a car arrived, so they can only cast doubt on a ticket for overstaying.

@@ -118,3 +118,22 @@ test "a driver's own payment stands whoever else was there" {
     seen("AB21", "101", "09:30"),
   ]) == "cancel paid P1"
 }
+
+test "a ticket outside the grace periods is upheld, with the nearest stay" {
+  payments = extended("101") + [paid("P3", "ABC123", "101", "17:30", "18:00")]
+  expect verdict(cited("ABC123", "101", "08:54"), payments) == "uphold paid_late P1 P2"
+  expect verdict(cited("ABC123", "101", each("13:11", "17:10")), payments) == "uphold expired P1 P2"
+  expect verdict(cited("ABC123", "101", "17:11"), payments) == "uphold paid_late P3"
+  expect verdict(cited("ABC123", "101", each("04:54", "22:11")), payments) == "uphold no_payment"
+}
+
+test "a payment for a zone further off doesn't count" {
+  citation = cited("ABC123", "101", "09:30")
+  expect verdict(citation, nine_to_ten("ABC123", each("103", "900"))) == "uphold other_zone P1"
+  expect verdict(citation, nine_to_ten("ABC132", "103")) == "uphold no_payment"
+}
+
+test "a payment for a zone that the rules don't list goes to review" {
+  expect verdict(cited("ABC123", "101", "09:30"), nine_to_ten("ABC123", each("0101", "")))
+    == "review unknown_payment_zone P1"
+}

@@ -36,6 +36,7 @@ fn Letter.explanation(self) -> Text {
     :unclear_stay => "the payments {@period()} may be yours, but if they were for one stay, it was over the maximum of {@max_stay()}"
     :unknown_offense => "we need to check whether a payment can apply to this offense"
     :unknown_zone => "we need to check the parking rules for that location"
+    :unknown_payment_zone => "you paid {@period()}, and we need to check which zone that was for"
     :no_plate => "it has no license plate that we can compare with our payment records"
     :overstay_in_doubt =>
       "the payment on record, {@period()}, does not show that the time limit had passed"
@@ -44,6 +45,10 @@ fn Letter.explanation(self) -> Text {
       "zone {@citation.zone} has a maximum stay of {@max_stay()}, which payment cannot extend, "
         + "and the paid stay began at {@clock(@start())}"
     :overstay_stands => "our payment records do not show that the vehicle kept to the time limit"
+    :other_zone => "your payment {@period()} was for zone {@zones_paid()}, which is not zone {@citation.zone} or next to it"
+    :expired =>
+      "the paid time had ended {duration(@citation.issued - @end())} earlier, at {@clock(@end())}"
+    :paid_late => "the paid time did not begin until {duration(@start() - @citation.issued)} later, at {@clock(@start())}"
     :other_cars_payment => "we found no payment for plate {@citation.plate.text} at that time, and a payment under a similar plate belongs to another vehicle that was seen parked there"
     :no_payment =>
       "we found no payment for plate {@citation.plate.text} in zone {@citation.zone} at that time"
@@ -82,6 +87,10 @@ fn Letter.mistakes(self) -> Text {
   }
 
   mistakes.join(" and ")
+}
+
+fn Letter.zones_paid(self) -> Text {
+  Set.of(@decision.payments.map(payment => payment.zone)).keys().join(" or ")
 }
 
 fn Letter.start(self) -> Time {

@@ -60,4 +60,14 @@ test "a letter doesn't give away another driver's plate" {
   expect text.contains("another vehicle") and not text.contains("AB21")
 }
 
+test "an upheld ticket says how the payment missed" {
+  payments = [paid("P1", "A", "101", "09:00", "10:00")]
+  expect why(cited("A", "101", "10:25"), payments)
+    == "the paid time had ended 25 minutes earlier, at 10:00 AM."
+  expect why(cited("A", "101", "08:50"), payments)
+    == "the paid time did not begin until 10 minutes later, at 9:00 AM."
+  expect why(cited("A", "900", "09:30"), payments)
+    == "your payment from 9:00 AM to 10:00 AM was for zone 101, which is not zone 900 or next to it."
+}
+
 expect duration(45) == "45 minutes"
