@@ -1,6 +1,7 @@
 // Decides a whole file of citations.
 import ./city { City }
 import ./decision { Decision, decide }
+import ./promises { holds_for_whole_files, honors_payment, is_backed, respects_offense }
 import ./records { Citation, Payment, Sighting }
 
 pub data Ruling { citation: Citation, decision: Decision }
@@ -14,6 +15,65 @@ pub fn decide_all(
   // Each citation gets exactly one outcome.
   claim result.map(ruling => ruling.citation) == citations
 
+  // Filing by plate hides nothing that these depend on.
+  claim every ruling in result { respects_offense(ruling.decision, ruling.citation, city) }
+  claim every ruling in result {
+    honors_payment(ruling.decision, ruling.citation, payments, city)
+  }
+
+  claim every ruling in result {
+    is_backed(
+      ruling.decision,
+      ruling.citation,
+      payments,
+      citations.map(citation => citation.sighting()) + sightings,
+      city,
+    )
+  }
+
   seen = citations.map(citation => citation.sighting()) + sightings
-  citations.map(citation => Ruling { citation, decision: decide(citation, payments, seen, city) })
+  payments_by_key = payments.group_by(payment => city.lookalikes.filing_key(payment.plate))
+  seen_by_key = seen.group_by(sighting => city.lookalikes.filing_key(sighting.plate))
+  var rulings = List<Ruling>()
+  for at, citation in citations {
+    invariant rulings.map(ruling => ruling.citation) == citations[..at]
+    invariant every ruling in rulings { respects_offense(ruling.decision, ruling.citation, city) }
+    invariant every ruling in rulings {
+      honors_payment(ruling.decision, ruling.citation, payments, city)
+    }
+
+    invariant every ruling in rulings {
+      is_backed(ruling.decision, ruling.citation, payments, seen, city)
+    }
+
+    key = city.lookalikes.filing_key(citation.plate)
+    its_payments = filed_under(key, payments_by_key)
+    its_sightings = filed_under(key, seen_by_key)
+    decision = decide(citation, its_payments, its_sightings, city)
+    prove every payment in its_payments {
+      payments.has(payment) and city.lookalikes.filing_key(payment.plate) == key
+    }
+
+    prove every payment in payments {
+      if payment.plate == citation.plate { its_payments.has(payment) }
+    }
+
+    prove every payment in its_payments {
+      every sighting in seen {
+        if sighting.plate == payment.plate { its_sightings.has(sighting) }
+      }
+    }
+
+    proof holds_for_whole_files(
+      decision, citation, its_payments, payments, its_sightings, seen, city,
+    )
+    rulings.push(Ruling { citation, decision })
+  }
+
+  rulings
+}
+
+fn filed_under<T>(key: [u8], groups: Map<List<u8>, List<T>>) -> [T] {
+  group = groups.get(key) else return []
+  group
 }

@@ -1,8 +1,9 @@
 // Decides one citation.
-import ./city { City, OffenseKind, ZoneRules }
-import ./matching { Fit, Match, Trust, find_matches, is_exact, may_excuse, trusted }
+import ./city { City, ZoneRules }
+import ./matching { Fit, Match, Trust, find_matches, trusted }
+import ./promises { has_paid, honors_payment, is_backed, respects_offense }
 import ./records { Citation, Payment, Sighting, Time }
-import ./stays { excused_by, in_order, is_in_force, is_paid_for, is_same_visit, stay_at }
+import ./stays { excused_by, in_order, is_paid_for, is_same_visit, stay_at }
 
 pub type Outcome = cancel | review | uphold
 
@@ -37,28 +38,9 @@ pub fn decide(
   sightings: [Sighting],
   city: City,
 ) -> Decision {
-  // Payment never excuses another offense.
-  claim if is_for(citation, :unrelated, city) { result.reason.outcome == :uphold }
-  claim if result.reason.outcome == :cancel { is_for(citation, :unpaid, city) }
-
-  // A driver who paid correctly has the ticket canceled, exactly if the stay was short enough.
-  claim if is_for(citation, :unpaid, city)
-      and city.zones.get(citation.zone) is some(rules)
-      and has_paid(citation, payments, citation.issued, city) {
-    result.reason.outcome
-      == if has_overstayed(citation, payments, rules, city) { :uphold } else { :cancel }
-  }
-
-  // Nothing is canceled without a payment for that time and place, or with another car's.
-  claim if result.reason.outcome == :cancel {
-    any payment in result.payments { is_in_force(payment, citation.issued, city) }
-  }
-
-  claim if result.reason.outcome == :cancel {
-    every payment in result.payments {
-      payments.has(payment) and may_excuse(payment, citation, sightings, city)
-    }
-  }
+  claim respects_offense(result, citation, city)
+  claim honors_payment(result, citation, payments, city)
+  claim is_backed(result, citation, payments, sightings, city)
 
   matches = find_matches(citation, payments, sightings, city)
   prove every minute: Int {
@@ -197,30 +179,5 @@ fn for_overstay(reason: Reason) -> Reason {
     :cancel => :overstay_in_doubt
     :review => reason
     :uphold => if reason is :over_max_stay { reason } else { :overstay_stands }
-  }
-}
-
-spec fn is_for(citation: Citation, kind: OffenseKind, city: City) -> Bool {
-  city.offenses.get(citation.offense) is some(offense) and offense.kind == kind
-}
-
-// Says whether this minute was paid for under the cited plate, in the cited zone.
-spec fn has_paid(citation: Citation, payments: [Payment], minute: Int, city: City) -> Bool {
-  any payment in payments {
-    is_exact(payment, citation) and is_in_force(payment, minute, city)
-  }
-}
-
-// Says whether the car's sessions ran without a break for longer than the limit and both graces.
-spec fn has_overstayed(
-  citation: Citation,
-  payments: [Payment],
-  rules: ZoneRules,
-  city: City,
-) -> Bool {
-  limit = rules.max_stay_minutes else return false
-  allowed = Int(city.grace_before) + Int(limit) + Int(city.grace_after)
-  every minute in citation.issued - allowed - 1..=citation.issued {
-    has_paid(citation, payments, minute, city)
   }
 }

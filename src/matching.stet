@@ -1,5 +1,6 @@
 // Judges whether a payment was made for a cited car.
 import ./city { City }
+import ./promises { is_exact, may_excuse, was_seen_there }
 import ./records { Citation, Payment, Sighting }
 import ./stays { is_same_visit }
 
@@ -91,28 +92,4 @@ table fit_for(plate_slips: Int, is_same_zone: Bool) -> Fit {
   0 | false => :neighboring_zone
   1 | true  => :mistyped_plate
   _ | _     => :several_mistakes
-}
-
-pub spec fn is_exact(payment: Payment, citation: Citation) -> Bool {
-  citation.plate.text.size > 0 and payment.plate == citation.plate and payment.zone == citation.zone
-}
-
-// Says whether the payment has at most one mistake: a neighboring zone, or one slip in a plate that
-// wasn't itself seen there.
-pub spec fn may_excuse(
-  payment: Payment,
-  citation: Citation,
-  sightings: [Sighting],
-  city: City,
-) -> Bool {
-  if payment.plate == citation.plate { return city.are_close(payment.zone, citation.zone) }
-  payment.zone == citation.zone
-    and city.lookalikes.compare(citation.plate, payment.plate) is some(:lookalike | :swapped)
-    and not was_seen_there(payment, sightings, city)
-}
-
-pub spec fn was_seen_there(payment: Payment, sightings: [Sighting], city: City) -> Bool {
-  any sighting in sightings {
-    sighting.plate == payment.plate and city.are_close(sighting.zone, payment.zone)
-  }
 }

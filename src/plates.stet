@@ -71,6 +71,11 @@ pub fn Lookalikes.compare(self, car: Plate, typed: Plate) -> Likeness? {
   if is_only_swapped { :swapped } else { :swapped_and_lookalike }
 }
 
+// Returns a key that a plate shares with all of its near matches, and with a few other plates.
+pub fn Lookalikes.filing_key(self, plate: Plate) -> List<u8> {
+  plate.text.bytes.map(byte => @shapes[byte]).sorted()
+}
+
 // Returns the first position whose two characters don't look alike.
 fn Lookalikes.first_difference(self, a: [u8], b: [u8]) -> Size? {
   require a.size == b.size

@@ -72,3 +72,13 @@ test "all small plates compare as a slow model says" {
     }
   }
 }
+
+test "near matches are filed together" {
+  (lookalikes, all) = (usual(), small_plates().map(text => Plate(text)))
+  for car in all {
+    for typed in all {
+      if lookalikes.compare(car, typed) is none { continue }
+      expect lookalikes.filing_key(car) == lookalikes.filing_key(typed)
+    }
+  }
+}

@@ -1,0 +1,122 @@
+// What's proved of every decision. Nothing here runs.
+import ./city { City, OffenseKind, ZoneRules }
+import ./decision { Decision }
+import ./records { Citation, Payment, Sighting }
+import ./stays { is_in_force }
+
+// Payment never excuses another offense.
+pub spec fn respects_offense(decision: Decision, citation: Citation, city: City) -> Bool {
+  (if is_for(citation, :unrelated, city) { decision.reason.outcome == :uphold })
+    and (if decision.reason.outcome == :cancel { is_for(citation, :unpaid, city) })
+}
+
+// A driver who paid correctly has the ticket canceled, unless the stay was too long.
+pub spec fn honors_payment(
+  decision: Decision,
+  citation: Citation,
+  payments: [Payment],
+  city: City,
+) -> Bool {
+  if is_for(citation, :unpaid, city)
+      and city.zones.get(citation.zone) is some(rules)
+      and has_paid(citation, payments, citation.issued, city) {
+    decision.reason.outcome
+      == if has_overstayed(citation, payments, rules, city) { :uphold } else { :cancel }
+  }
+}
+
+// Nothing is canceled without a payment for that time and place, or with another car's.
+pub spec fn is_backed(
+  decision: Decision,
+  citation: Citation,
+  payments: [Payment],
+  sightings: [Sighting],
+  city: City,
+) -> Bool {
+  if decision.reason.outcome == :cancel {
+    (any payment in decision.payments { is_in_force(payment, citation.issued, city) })
+      and every payment in decision.payments {
+        payments.has(payment) and may_excuse(payment, citation, sightings, city)
+      }
+  }
+}
+
+spec fn is_for(citation: Citation, kind: OffenseKind, city: City) -> Bool {
+  city.offenses.get(citation.offense) is some(offense) and offense.kind == kind
+}
+
+// Says whether this minute was paid for under the cited plate, in the cited zone.
+pub spec fn has_paid(citation: Citation, payments: [Payment], minute: Int, city: City) -> Bool {
+  any payment in payments {
+    is_exact(payment, citation) and is_in_force(payment, minute, city)
+  }
+}
+
+// Says whether the car's sessions ran without a break for longer than the limit and both graces.
+spec fn has_overstayed(
+  citation: Citation,
+  payments: [Payment],
+  rules: ZoneRules,
+  city: City,
+) -> Bool {
+  limit = rules.max_stay_minutes else return false
+  allowed = Int(city.grace_before) + Int(limit) + Int(city.grace_after)
+  every minute in citation.issued - allowed - 1..=citation.issued {
+    has_paid(citation, payments, minute, city)
+  }
+}
+
+pub spec fn is_exact(payment: Payment, citation: Citation) -> Bool {
+  citation.plate.text.size > 0 and payment.plate == citation.plate and payment.zone == citation.zone
+}
+
+// Says whether the payment has at most one mistake: a neighboring zone, or one slip in a plate that
+// wasn't itself seen there.
+pub spec fn may_excuse(
+  payment: Payment,
+  citation: Citation,
+  sightings: [Sighting],
+  city: City,
+) -> Bool {
+  if payment.plate == citation.plate { return city.are_close(payment.zone, citation.zone) }
+  payment.zone == citation.zone
+    and city.lookalikes.compare(citation.plate, payment.plate) is some(:lookalike | :swapped)
+    and not was_seen_there(payment, sightings, city)
+}
+
+pub spec fn was_seen_there(payment: Payment, sightings: [Sighting], city: City) -> Bool {
+  any sighting in sightings {
+    sighting.plate == payment.plate and city.are_close(sighting.zone, payment.zone)
+  }
+}
+
+// A decision can be made from just some of the records, if they include all those that matter.
+pub proof fn holds_for_whole_files(
+  decision: Decision,
+  citation: Citation,
+  some_payments: [Payment],
+  payments: [Payment],
+  some_sightings: [Sighting],
+  sightings: [Sighting],
+  city: City,
+) {
+  require every payment in some_payments { payments.has(payment) }
+  require every payment in payments {
+    if payment.plate == citation.plate { some_payments.has(payment) }
+  }
+
+  require every payment in some_payments {
+    every sighting in sightings {
+      if sighting.plate == payment.plate { some_sightings.has(sighting) }
+    }
+  }
+
+  require honors_payment(decision, citation, some_payments, city)
+  require is_backed(decision, citation, some_payments, some_sightings, city)
+  claim honors_payment(decision, citation, payments, city)
+  claim is_backed(decision, citation, payments, sightings, city)
+
+  prove every minute: Int {
+    has_paid(citation, payments, minute, city) == has_paid(citation, some_payments, minute, city)
+  }
+}
