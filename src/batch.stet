@@ -1,7 +1,10 @@
 // Decides a whole file of citations.
 import ./city { City }
 import ./decision { Decision, decide }
-import ./promises { holds_for_whole_files, honors_payment, is_backed, respects_offense }
+import ./plates { near_matches_share_a_key }
+import ./promises {
+  forgives_mistake, holds_for_whole_files, honors_payment, is_backed, respects_offense,
+}
 import ./records { Citation, Payment, Sighting }
 
 pub data Ruling { citation: Citation, decision: Decision }
@@ -22,16 +25,20 @@ pub fn decide_all(
   }
 
   claim every ruling in result {
-    is_backed(
+    forgives_mistake(
       ruling.decision,
       ruling.citation,
       payments,
-      citations.map(citation => citation.sighting()) + sightings,
+      all_seen(citations, sightings),
       city,
     )
   }
 
-  seen = citations.map(citation => citation.sighting()) + sightings
+  claim every ruling in result {
+    is_backed(ruling.decision, ruling.citation, payments, all_seen(citations, sightings), city)
+  }
+
+  seen = all_seen(citations, sightings)
   payments_by_key = payments.group_by(payment => city.lookalikes.filing_key(payment.plate))
   seen_by_key = seen.group_by(sighting => city.lookalikes.filing_key(sighting.plate))
   var rulings = List<Ruling>()
@@ -40,6 +47,10 @@ pub fn decide_all(
     invariant every ruling in rulings { respects_offense(ruling.decision, ruling.citation, city) }
     invariant every ruling in rulings {
       honors_payment(ruling.decision, ruling.citation, payments, city)
+    }
+
+    invariant every ruling in rulings {
+      forgives_mistake(ruling.decision, ruling.citation, payments, seen, city)
     }
 
     invariant every ruling in rulings {
@@ -64,6 +75,24 @@ pub fn decide_all(
       }
     }
 
+    prove every payment in payments {
+      if city.lookalikes.compare(citation.plate, payment.plate) is not none {
+        its_payments.has(payment)
+      }
+    } by {
+      near_matches_share_a_key(city.lookalikes, citation.plate, payment.plate)
+    }
+
+    prove every payment in its_payments {
+      every sighting in seen {
+        if city.lookalikes.compare(sighting.plate, payment.plate) is not none {
+          its_sightings.has(sighting)
+        }
+      }
+    } by {
+      near_matches_share_a_key(city.lookalikes, sighting.plate, payment.plate)
+    }
+
     proof holds_for_whole_files(
       decision, citation, its_payments, payments, its_sightings, seen, city,
     )
@@ -71,6 +100,15 @@ pub fn decide_all(
   }
 
   rulings
+}
+
+fn all_seen(citations: [Citation], sightings: [Sighting]) -> List<Sighting> {
+  claim every sighting in sightings { result.has(sighting) }
+  claim every citation in citations {
+    result.has(Sighting { plate: citation.plate, zone: citation.zone, seen: citation.issued })
+  }
+
+  citations.map(citation => citation.sighting()) + sightings
 }
 
 fn filed_under<T>(key: [u8], groups: Map<List<u8>, List<T>>) -> [T] {

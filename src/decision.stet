@@ -1,7 +1,9 @@
 // Decides one citation.
 import ./city { City, ZoneRules }
 import ./matching { Fit, Match, Trust, find_matches, trusted }
-import ./promises { has_paid, honors_payment, is_backed, respects_offense }
+import ./promises {
+  forgives_mistake, has_nearly_paid, has_paid, honors_payment, is_backed, respects_offense,
+}
 import ./records { Citation, Payment, Sighting, Time }
 import ./stays { excused_by, in_order, is_paid_for, is_same_visit, stay_at }
 
@@ -40,12 +42,18 @@ pub fn decide(
 ) -> Decision {
   claim respects_offense(result, citation, city)
   claim honors_payment(result, citation, payments, city)
+  claim forgives_mistake(result, citation, payments, sightings, city)
   claim is_backed(result, citation, payments, sightings, city)
 
   matches = find_matches(citation, payments, sightings, city)
   prove every minute: Int {
     has_paid(citation, payments, minute, city)
       == is_paid_for(trusted(matches, :certain), minute, city)
+  }
+
+  prove every minute: Int {
+    has_nearly_paid(citation, payments, sightings, minute, city)
+      == is_paid_for(trusted(matches, :likely), minute, city)
   }
 
   offense = city.offenses.get(citation.offense)

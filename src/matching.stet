@@ -1,6 +1,6 @@
 // Judges whether a payment was made for a cited car.
 import ./city { City }
-import ./promises { is_exact, may_excuse, was_seen_there }
+import ./promises { has_rival, is_exact, is_forgivable, was_seen_there }
 import ./records { Citation, Payment, Sighting }
 import ./stays { is_same_visit }
 
@@ -30,8 +30,9 @@ pub fn find_matches(
       == (payments.has(payment) and is_exact(payment, citation))
   }
 
-  claim every payment in trusted(result, :likely) {
-    payments.has(payment) and may_excuse(payment, citation, sightings, city)
+  claim every payment: Payment {
+    trusted(result, :likely).has(payment)
+      == (payments.has(payment) and is_forgivable(payment, citation, sightings, city))
   }
 
   payments.filter_map(payment => Match {
@@ -46,6 +47,10 @@ pub fn trusted(matches: [Match], trust: Trust) -> List<Payment> {
 }
 
 fn fit_of(citation: Citation, payment: Payment, sightings: [Sighting], city: City) -> Fit? {
+  claim (result == :exact) == is_exact(payment, citation)
+  claim (result is some(fit) and fit.trust is :certain | :likely)
+    == is_forgivable(payment, citation, sightings, city)
+
   if not city.are_close(payment.zone, citation.zone) { return none }
   likeness = try city.lookalikes.compare(citation.plate, payment.plate)
   if likeness is not :exact and rival_fit(citation, payment, sightings, city) is some(fit) {
@@ -58,17 +63,20 @@ fn fit_of(citation: Citation, payment: Payment, sightings: [Sighting], city: Cit
 // Looks for another car that a near-match payment may have been for. Its driver could have chosen
 // the wrong zone too, so the zones next to the payment's count.
 fn rival_fit(citation: Citation, payment: Payment, sightings: [Sighting], city: City) -> Fit? {
-  claim if payment.plate != citation.plate and was_seen_there(payment, sightings, city) {
-    result is not none
+  claim if payment.plate != citation.plate {
+    (result is not none)
+      == (was_seen_there(payment, sightings, city) or has_rival(payment, citation, sightings, city))
   }
 
   claim result is none or result is some(:other_cars | :disputed)
 
   var is_disputed = false
   for at, sighting in sightings {
-    invariant is_disputed
-      or not was_seen_there(payment, sightings[..at], city)
-      or payment.plate == citation.plate
+    invariant if payment.plate != citation.plate {
+      is_disputed
+        == (was_seen_there(payment, sightings[..at], city)
+          or has_rival(payment, citation, sightings[..at], city))
+    }
 
     if sighting.plate == citation.plate or not city.are_close(sighting.zone, payment.zone) {
       continue

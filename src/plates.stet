@@ -79,10 +79,31 @@ pub fn Lookalikes.filing_key(self, plate: Plate) -> List<u8> {
 // Returns the first position whose two characters don't look alike.
 fn Lookalikes.first_difference(self, a: [u8], b: [u8]) -> Size? {
   require a.size == b.size
+  claim if result is some(at) { at < a.size and not @are_alike(a[at], b[at]) }
+  claim every at in 0..(result else a.size) { @are_alike(a[at], b[at]) }
 
   for at in 0..a.size {
     if not @are_alike(a[at], b[at]) { return at }
   }
 
   none
+}
+
+pub proof fn near_matches_share_a_key(lookalikes: Lookalikes, car: Plate, typed: Plate) {
+  claim if lookalikes.compare(car, typed) is not none {
+    lookalikes.filing_key(car) == lookalikes.filing_key(typed)
+  }
+
+  if lookalikes.compare(car, typed) is none { return }
+  actual = car.text.bytes.map(byte => lookalikes.shapes[byte])
+  entered = typed.text.bytes.map(byte => lookalikes.shapes[byte])
+  if lookalikes.first_difference(car.text.bytes, typed.text.bytes) is some(at) {
+    prove entered == actual.swapped(at, at + 1)
+    permutation_swapped(actual, at, at + 1)
+  } else {
+    prove entered == actual
+  }
+
+  prove is_permutation(entered, actual)
+  prove entered.sorted() == actual.sorted()
 }

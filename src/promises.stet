@@ -2,7 +2,7 @@
 import ./city { City, OffenseKind, ZoneRules }
 import ./decision { Decision }
 import ./records { Citation, Payment, Sighting }
-import ./stays { is_in_force }
+import ./stays { is_in_force, is_same_visit }
 
 // Payment never excuses another offense.
 pub spec fn respects_offense(decision: Decision, citation: Citation, city: City) -> Bool {
@@ -22,6 +22,24 @@ pub spec fn honors_payment(
       and has_paid(citation, payments, citation.issued, city) {
     decision.reason.outcome
       == if has_overstayed(citation, payments, rules, city) { :uphold } else { :cancel }
+  }
+}
+
+// A driver who made one mistake has the ticket canceled, unless the stay was too long. Nobody else
+// does.
+pub spec fn forgives_mistake(
+  decision: Decision,
+  citation: Citation,
+  payments: [Payment],
+  sightings: [Sighting],
+  city: City,
+) -> Bool {
+  if is_for(citation, :unpaid, city)
+      and city.zones.get(citation.zone) is some(rules)
+      and not has_paid(citation, payments, citation.issued, city) {
+    (decision.reason.outcome == :cancel)
+      == (has_nearly_paid(citation, payments, sightings, citation.issued, city)
+        and not has_nearly_overstayed(citation, payments, sightings, rules, city))
   }
 }
 
@@ -63,6 +81,59 @@ spec fn has_overstayed(
   allowed = Int(city.grace_before) + Int(limit) + Int(city.grace_after)
   every minute in citation.issued - allowed - 1..=citation.issued {
     has_paid(citation, payments, minute, city)
+  }
+}
+
+// The same two, counting the sessions that have one mistake as well.
+pub spec fn has_nearly_paid(
+  citation: Citation,
+  payments: [Payment],
+  sightings: [Sighting],
+  minute: Int,
+  city: City,
+) -> Bool {
+  any payment in payments {
+    is_forgivable(payment, citation, sightings, city) and is_in_force(payment, minute, city)
+  }
+}
+
+spec fn has_nearly_overstayed(
+  citation: Citation,
+  payments: [Payment],
+  sightings: [Sighting],
+  rules: ZoneRules,
+  city: City,
+) -> Bool {
+  limit = rules.max_stay_minutes else return false
+  allowed = Int(city.grace_before) + Int(limit) + Int(city.grace_after)
+  every minute in citation.issued - allowed - 1..=citation.issued {
+    has_nearly_paid(citation, payments, sightings, minute, city)
+  }
+}
+
+pub spec fn is_forgivable(
+  payment: Payment,
+  citation: Citation,
+  sightings: [Sighting],
+  city: City,
+) -> Bool {
+  citation.plate.text.size > 0
+    and may_excuse(payment, citation, sightings, city)
+    and (payment.plate == citation.plate or not has_rival(payment, citation, sightings, city))
+}
+
+// Says whether another car that was there at the time could have made the payment.
+pub spec fn has_rival(
+  payment: Payment,
+  citation: Citation,
+  sightings: [Sighting],
+  city: City,
+) -> Bool {
+  any sighting in sightings {
+    sighting.plate != citation.plate
+      and city.are_close(sighting.zone, payment.zone)
+      and is_same_visit(payment, sighting.seen, city)
+      and city.lookalikes.compare(sighting.plate, payment.plate) is not none
   }
 }
 
@@ -111,12 +182,39 @@ pub proof fn holds_for_whole_files(
     }
   }
 
+  require every sighting in some_sightings { sightings.has(sighting) }
+  require every payment in payments {
+    if city.lookalikes.compare(citation.plate, payment.plate) is not none {
+      some_payments.has(payment)
+    }
+  }
+
+  require every payment in some_payments {
+    every sighting in sightings {
+      if city.lookalikes.compare(sighting.plate, payment.plate) is not none {
+        some_sightings.has(sighting)
+      }
+    }
+  }
+
+  require forgives_mistake(decision, citation, some_payments, some_sightings, city)
   require honors_payment(decision, citation, some_payments, city)
   require is_backed(decision, citation, some_payments, some_sightings, city)
   claim honors_payment(decision, citation, payments, city)
+  claim forgives_mistake(decision, citation, payments, sightings, city)
   claim is_backed(decision, citation, payments, sightings, city)
 
   prove every minute: Int {
     has_paid(citation, payments, minute, city) == has_paid(citation, some_payments, minute, city)
+  }
+
+  prove every payment in some_payments {
+    is_forgivable(payment, citation, sightings, city)
+      == is_forgivable(payment, citation, some_sightings, city)
+  }
+
+  prove every minute: Int {
+    has_nearly_paid(citation, payments, sightings, minute, city)
+      == has_nearly_paid(citation, some_payments, some_sightings, minute, city)
   }
 }
