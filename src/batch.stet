@@ -2,9 +2,7 @@
 import ./city { City }
 import ./decision { Decision, decide }
 import ./plates { near_matches_share_a_key }
-import ./promises {
-  forgives_mistake, holds_for_whole_files, honors_payment, is_backed, respects_offense,
-}
+import ./promises { has_nearly_paid, has_paid, keeps_promises }
 import ./records { Citation, Payment, Sighting }
 
 pub data Ruling { citation: Citation, decision: Decision }
@@ -17,25 +15,8 @@ pub fn decide_all(
 ) -> List<Ruling> {
   // Each citation gets exactly one outcome.
   claim result.map(ruling => ruling.citation) == citations
-
-  // Filing by plate hides nothing that these depend on.
-  claim every ruling in result { respects_offense(ruling.decision, ruling.citation, city) }
   claim every ruling in result {
-    honors_payment(ruling.decision, ruling.citation, payments, city)
-  }
-
-  claim every ruling in result {
-    forgives_mistake(
-      ruling.decision,
-      ruling.citation,
-      payments,
-      all_seen(citations, sightings),
-      city,
-    )
-  }
-
-  claim every ruling in result {
-    is_backed(ruling.decision, ruling.citation, payments, all_seen(citations, sightings), city)
+    keeps_promises(ruling.decision, ruling.citation, payments, all_seen(citations, sightings), city)
   }
 
   seen = all_seen(citations, sightings)
@@ -44,56 +25,15 @@ pub fn decide_all(
   var rulings = List<Ruling>()
   for at, citation in citations {
     invariant rulings.map(ruling => ruling.citation) == citations[..at]
-    invariant every ruling in rulings { respects_offense(ruling.decision, ruling.citation, city) }
     invariant every ruling in rulings {
-      honors_payment(ruling.decision, ruling.citation, payments, city)
-    }
-
-    invariant every ruling in rulings {
-      forgives_mistake(ruling.decision, ruling.citation, payments, seen, city)
-    }
-
-    invariant every ruling in rulings {
-      is_backed(ruling.decision, ruling.citation, payments, seen, city)
+      keeps_promises(ruling.decision, ruling.citation, payments, seen, city)
     }
 
     key = city.lookalikes.filing_key(citation.plate)
     its_payments = filed_under(key, payments_by_key)
     its_sightings = filed_under(key, seen_by_key)
     decision = decide(citation, its_payments, its_sightings, city)
-    prove every payment in its_payments {
-      payments.has(payment) and city.lookalikes.filing_key(payment.plate) == key
-    }
-
-    prove every payment in payments {
-      if payment.plate == citation.plate { its_payments.has(payment) }
-    }
-
-    prove every payment in its_payments {
-      every sighting in seen {
-        if sighting.plate == payment.plate { its_sightings.has(sighting) }
-      }
-    }
-
-    prove every payment in payments {
-      if city.lookalikes.compare(citation.plate, payment.plate) is not none {
-        its_payments.has(payment)
-      }
-    } by {
-      near_matches_share_a_key(city.lookalikes, citation.plate, payment.plate)
-    }
-
-    prove every payment in its_payments {
-      every sighting in seen {
-        if city.lookalikes.compare(sighting.plate, payment.plate) is not none {
-          its_sightings.has(sighting)
-        }
-      }
-    } by {
-      near_matches_share_a_key(city.lookalikes, sighting.plate, payment.plate)
-    }
-
-    proof holds_for_whole_files(
+    proof filing_hides_nothing(
       decision, citation, its_payments, payments, its_sightings, seen, city,
     )
     rulings.push(Ruling { citation, decision })
@@ -114,4 +54,60 @@ fn all_seen(citations: [Citation], sightings: [Sighting]) -> List<Sighting> {
 fn filed_under<T>(key: [u8], groups: Map<List<u8>, List<T>>) -> [T] {
   group = groups.get(key) else return []
   group
+}
+
+// A decision that's right for the records under the plate's key is right for all the records.
+proof fn filing_hides_nothing(
+  decision: Decision,
+  citation: Citation,
+  its_payments: [Payment],
+  payments: [Payment],
+  its_sightings: [Sighting],
+  sightings: [Sighting],
+  city: City,
+) {
+  require every payment: Payment {
+    its_payments.has(payment)
+      == (payments.has(payment)
+        and city.lookalikes.filing_key(payment.plate) == city.lookalikes.filing_key(citation.plate))
+  }
+
+  require every sighting: Sighting {
+    its_sightings.has(sighting)
+      == (sightings.has(sighting)
+        and city.lookalikes.filing_key(sighting.plate)
+          == city.lookalikes.filing_key(citation.plate))
+  }
+
+  require keeps_promises(decision, citation, its_payments, its_sightings, city)
+  claim keeps_promises(decision, citation, payments, sightings, city)
+
+  prove every payment in payments {
+    if payment.plate == citation.plate
+        or city.lookalikes.compare(citation.plate, payment.plate) is not none {
+      its_payments.has(payment)
+    }
+  } by {
+    near_matches_share_a_key(city.lookalikes, citation.plate, payment.plate)
+  }
+
+  prove every payment in its_payments {
+    every sighting in sightings {
+      if sighting.plate == payment.plate
+          or city.lookalikes.compare(sighting.plate, payment.plate) is not none {
+        its_sightings.has(sighting)
+      }
+    }
+  } by {
+    near_matches_share_a_key(city.lookalikes, sighting.plate, payment.plate)
+  }
+
+  prove every minute: Int {
+    has_paid(citation, payments, minute, city) == has_paid(citation, its_payments, minute, city)
+  }
+
+  prove every minute: Int {
+    has_nearly_paid(citation, payments, sightings, minute, city)
+      == has_nearly_paid(citation, its_payments, its_sightings, minute, city)
+  }
 }

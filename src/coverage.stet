@@ -28,7 +28,6 @@ pub fn join(spans: [Span]) -> List<Span> {
   var joined = List<Span>()
   for at, span in sorted {
     invariant every minute: Int { covers(joined, minute) == covers(sorted[..at], minute) }
-    invariant are_apart(joined)
     invariant every done in joined {
       every i in at..sorted.size { done.start <= sorted[i].start }
     }
@@ -63,7 +62,6 @@ pub fn count_minutes(spans: [Span]) -> Int {
 
   joined = join(spans)
   proof lengths_add_up(joined)
-  proof count_same(all_minutes(), minute => covers(joined, minute), minute => covers(spans, minute))
   joined.sum(span => span.end - span.start)
 }
 

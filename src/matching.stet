@@ -71,13 +71,7 @@ fn rival_fit(citation: Citation, payment: Payment, sightings: [Sighting], city: 
   claim result is none or result is some(:other_cars | :disputed)
 
   var is_disputed = false
-  for at, sighting in sightings {
-    invariant if payment.plate != citation.plate {
-      is_disputed
-        == (was_seen_there(payment, sightings[..at], city)
-          or has_rival(payment, citation, sightings[..at], city))
-    }
-
+  for sighting in sightings {
     if sighting.plate == citation.plate or not city.are_close(sighting.zone, payment.zone) {
       continue
     }

@@ -97,12 +97,6 @@ pub proof fn near_matches_share_a_key(lookalikes: Lookalikes, car: Plate, typed:
   if lookalikes.compare(car, typed) is none { return }
   actual = car.text.bytes.map(byte => lookalikes.shapes[byte])
   entered = typed.text.bytes.map(byte => lookalikes.shapes[byte])
-  if lookalikes.first_difference(car.text.bytes, typed.text.bytes) is some(at) {
-    prove entered == actual.swapped(at, at + 1)
-    permutation_swapped(actual, at, at + 1)
-  } else {
-    prove entered == actual
-  }
 
   prove is_permutation(entered, actual)
   prove entered.sorted() == actual.sorted()

@@ -4,6 +4,19 @@ import ./decision { Decision }
 import ./records { Citation, Payment, Sighting }
 import ./stays { is_in_force, is_same_visit }
 
+pub spec fn keeps_promises(
+  decision: Decision,
+  citation: Citation,
+  payments: [Payment],
+  sightings: [Sighting],
+  city: City,
+) -> Bool {
+  respects_offense(decision, citation, city)
+    and honors_payment(decision, citation, payments, city)
+    and forgives_mistake(decision, citation, payments, sightings, city)
+    and is_backed(decision, citation, payments, sightings, city)
+}
+
 // Payment never excuses another offense.
 pub spec fn respects_offense(decision: Decision, citation: Citation, city: City) -> Bool {
   (if is_for(citation, :unrelated, city) { decision.reason.outcome == :uphold })
@@ -158,63 +171,5 @@ pub spec fn may_excuse(
 pub spec fn was_seen_there(payment: Payment, sightings: [Sighting], city: City) -> Bool {
   any sighting in sightings {
     sighting.plate == payment.plate and city.are_close(sighting.zone, payment.zone)
-  }
-}
-
-// A decision can be made from just some of the records, if they include all those that matter.
-pub proof fn holds_for_whole_files(
-  decision: Decision,
-  citation: Citation,
-  some_payments: [Payment],
-  payments: [Payment],
-  some_sightings: [Sighting],
-  sightings: [Sighting],
-  city: City,
-) {
-  require every payment in some_payments { payments.has(payment) }
-  require every payment in payments {
-    if payment.plate == citation.plate { some_payments.has(payment) }
-  }
-
-  require every payment in some_payments {
-    every sighting in sightings {
-      if sighting.plate == payment.plate { some_sightings.has(sighting) }
-    }
-  }
-
-  require every sighting in some_sightings { sightings.has(sighting) }
-  require every payment in payments {
-    if city.lookalikes.compare(citation.plate, payment.plate) is not none {
-      some_payments.has(payment)
-    }
-  }
-
-  require every payment in some_payments {
-    every sighting in sightings {
-      if city.lookalikes.compare(sighting.plate, payment.plate) is not none {
-        some_sightings.has(sighting)
-      }
-    }
-  }
-
-  require forgives_mistake(decision, citation, some_payments, some_sightings, city)
-  require honors_payment(decision, citation, some_payments, city)
-  require is_backed(decision, citation, some_payments, some_sightings, city)
-  claim honors_payment(decision, citation, payments, city)
-  claim forgives_mistake(decision, citation, payments, sightings, city)
-  claim is_backed(decision, citation, payments, sightings, city)
-
-  prove every minute: Int {
-    has_paid(citation, payments, minute, city) == has_paid(citation, some_payments, minute, city)
-  }
-
-  prove every payment in some_payments {
-    is_forgivable(payment, citation, sightings, city)
-      == is_forgivable(payment, citation, some_sightings, city)
-  }
-
-  prove every minute: Int {
-    has_nearly_paid(citation, payments, sightings, minute, city)
-      == has_nearly_paid(citation, some_payments, some_sightings, minute, city)
   }
 }
