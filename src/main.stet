@@ -13,17 +13,16 @@ type Files = List<cli.File> where it.size > 0, "needs at least one file"
 // Checks parking citations against meter and phone payments, and says of each whether to cancel,
 // review or uphold it.
 data Options {
-  rules: cli.File,            // the city's rules, in JSON
-  sightings: List<cli.File>,  // CSV with plate, zone, seen, for cars that weren't cited
-  citations: cli.File,        // CSV with id, plate, zone, issued, offense
-  payments: Files,            // CSV with id, source, plate, zone, start, end
+  rules: cli.File,                // the city's rules, in JSON
+  sightings: List<cli.File>,      // CSV with plate, zone, seen, for cars that weren't cited
+  format: report.Format = :text,  // text to read, or csv for a mail merge
+  citations: cli.File,            // CSV with id, plate, zone, issued, offense
+  payments: Files,                // CSV with id, source, plate, zone, start, end
 }
 
 Options is cli.Cli {
-  rules as "--rules FILE",
-  sightings as "--sightings FILE",
-  citations as "CITATIONS",
-  payments as "PAYMENTS"
+  rules as "--rules FILE", sightings as "--sightings FILE", format as "--format"
+  citations as "CITATIONS", payments as "PAYMENTS"
 }
 
 data BadInput { file: Text, problems: List<Text> }
@@ -56,7 +55,7 @@ fn check_citations(options: Options) -> Text {
     sightings.append(read_records(file, text => input.read_sightings(text, rules)))
   }
 
-  report.as_text(batch.decide_all(citations, payments, sightings, rules), rules)
+  report.lay_out(batch.decide_all(citations, payments, sightings, rules), options.format, rules)
 }
 
 fn complain(message: Str) { Log.line("paid-parking: {system.unquoted_line(message)}") }

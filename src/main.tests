@@ -86,3 +86,18 @@ test "a sighting or another citation keeps a near match from being borrowed" wit
     }
   })
 }
+
+test "CSV has a row for each citation, and no formulas" with scenarios {
+  expected = """
+    citation,plate,outcome,reason,payments,sentence
+    C2,ABC123,uphold,expired,"meter M1: ABC123 in zone 101, 2027-01-07 09:00 to 2027-01-07 10:00","Citation C2, issued on January 7, 2027 at 10:30 AM for parking without payment, is upheld because the paid time had ended 30 minutes earlier, at 10:00 AM."
+    C1,ABC123,uphold,unrelated_offense,,"Citation C1, issued on January 7, 2027 at 10:30 AM for blocking a fire hydrant, is upheld because paying for parking does not excuse this offense."
+
+    """
+  command = "--rules rules.json --format csv citations.csv meters.csv"
+  with_tool(() => {
+    expect run_command(command) == CommandResult { stdout: expected }
+    write_file("citations.csv", citations.replace("C2", "=1+1"))
+    expect run_command(command).stdout.contains("'=1+1")
+  })
+}

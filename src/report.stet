@@ -1,4 +1,5 @@
 // Lays out the rulings.
+import csv
 import printf { replace_control_chars }
 import ./batch { Ruling }
 import ./city { City }
@@ -6,7 +7,35 @@ import ./decision { Outcome }
 import ./letter
 import ./records { Payment }
 
-pub fn as_text(rulings: [Ruling], city: City) -> Text {
+pub type Format = text | csv
+
+pub fn lay_out(rulings: [Ruling], format: Format, city: City) -> Text {
+  match format {
+    :text => as_text(rulings, city)
+    :csv => as_csv(rulings, city)
+  }
+}
+
+// Staff will open this in a spreadsheet, which mustn't run a cell as a formula.
+fn as_csv(rulings: [Ruling], city: City) -> Text {
+  var writer = csv.Writer.for_people(',', line_ending: :lf)
+  writer.write_row(["citation", "plate", "outcome", "reason", "payments", "sentence"])
+  for ruling in rulings {
+    Ruling { citation, decision } = ruling
+    writer.write_row([
+      citation.id,
+      citation.plate.text,
+      decision.reason.outcome.name,
+      decision.reason.name,
+      decision.payments.map(payment => describe(payment, city)).join("; "),
+      letter.sentence(citation, decision, city),
+    ])
+  }
+
+  writer.take_text()
+}
+
+fn as_text(rulings: [Ruling], city: City) -> Text {
   var text = ""
   for ruling in rulings {
     Ruling { citation, decision } = ruling
