@@ -55,7 +55,7 @@ fn as_text(rulings: [Ruling], city: City) -> Text {
 
 fn summary(rulings: [Ruling]) -> Text {
   counts = Outcome.all.map(outcome => {
-    "{rulings.count(ruling => ruling.decision.reason.outcome == outcome)} to {outcome.name}"
+    "{rulings.count(ruling => ruling.decision.reason.outcome == outcome).with_commas()} to {outcome.name}"
   })
 
   "{rulings.size.with_noun("citation", "citations")}: {counts.join(", ")}"

@@ -1,0 +1,2 @@
+plate,zone,seen
+HGF3385,102,2027-01-07 15:08
