@@ -65,7 +65,7 @@ pub fn count_minutes(spans: [Span]) -> Int {
   joined.sum(span => span.end - span.start)
 }
 
-spec fn all_minutes() -> [Int] { range_list(-minute_limit, minute_limit) }
+pub spec fn all_minutes() -> [Int] { range_list(-minute_limit, minute_limit) }
 
 spec fn minutes_covered(spans: [Span]) -> Int {
   all_minutes().count(minute => covers(spans, minute))

@@ -1,6 +1,6 @@
 // A stay is a run of sessions with no minute between them at which a ticket would be fair.
 import ./city { City }
-import ./coverage { Span }
+import ./coverage { Span, all_minutes }
 import ./records { Payment, Time }
 
 // The payments are in order of their start.
@@ -56,13 +56,19 @@ pub fn Stay.is_uniform(self) -> Bool {
   @payments.all(payment => payment.plate == first.plate and payment.zone == first.zone)
 }
 
-// Every field is in the key, so that the order of the input doesn't show in the output.
+// Every field is in the key, so that the order of the input doesn't show in the output. A row that
+// two exports both have is listed once.
 pub fn in_order(payments: [Payment]) -> List<Payment> {
-  payments.sorted_by(
+  var sorted = payments.sorted_by(
     it => (it.start, it.end, it.id[..], Int(it.source), it.plate.text[..], it.zone[..])
   )
+  sorted.dedup()
+  sorted
 }
 
 pub fn paid_minutes(payments: [Payment]) -> Int {
+  claim result == all_minutes()
+    .count(minute => any payment in payments { payment.start <= minute < payment.end })
+
   coverage.count_minutes(payments.map(payment => Span { start: payment.start, end: payment.end }))
 }

@@ -34,3 +34,9 @@ test "the maximum stay runs from the first session, and has a grace period" {
   expect not stay.is_over(120, at("11:10"), example_city())
   expect stay.is_over(120, at("11:11"), example_city())
 }
+
+test "a row that was exported twice is one session" {
+  (first, second) =
+    (paid("P1", "A", "101", "09:00", "10:00"), paid("P2", "A", "101", "09:00", "10:00"))
+  expect ids_at([first, second, first], "09:30") == "P1 P2"
+}
