@@ -68,3 +68,10 @@ test "a missing column, an empty file or broken CSV is refused" {
   expect read_payments("", example_city()) fails BadFile { .. }
   expect citations(each("C1,A", "\"C1,A,101,2027-01-07 09:30,NOPAY")) fails BadFile { .. }
 }
+
+test "a damaged file is read or refused, and never panics" (position: u16, new_byte: u8?) {
+  var bytes = copy "id,source,plate,zone,start,end\n\"P1\",meter,A1,101,2027-01-07 09:00,2027-01-07T16:00:30Z\n".bytes
+  index = Int(position) % bytes.size
+  if new_byte is some(byte) { bytes[index] = byte } else { bytes.truncate(index) }
+  _ = read_payments(bytes.utf8_lossy(), example_city()) catch e { expect not e.problems.is_empty() }
+}
