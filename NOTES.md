@@ -6,6 +6,7 @@ SPEC.md is a short brief. These are the answers chosen so far, for the owner to 
 - **When does a sighting count?** The brief says "seen parked there", and not when. If the exact plate was seen around the time of the payment, the payment is that car's. If it was seen there only at other times, the payment still cancels nothing, but the citation goes to review.
 - **Is one mistake enough to cancel, and are two?** One cancels: lookalike characters, swapped digits or a neighboring zone. Two or more go to review.
 - **Does time bought past the maximum stay count?** No. A citation for not paying is upheld then, though the driver did pay.
+- **Does a session in the next zone count toward the stay of a driver who then paid correctly?** No, since the car may have moved. So a driver who pays for the next zone first, and the right one second, can stay twice the maximum.
 - **Can payment cancel a citation for overstaying?** No, since the car may have arrived before it paid. If the payments show a stay within the limit, it goes to review.
 - **Do plates have a state?** The brief gives none, so the same plate from two states is taken for one car.
 
@@ -17,3 +18,17 @@ SPEC.md is a short brief. These are the answers chosen so far, for the owner to 
 5. If I paid for my plate in the right zone, and kept to the maximum stay, my ticket for not paying is canceled.
 6. No ticket is canceled unless someone paid for that time and place, under that plate or a near match.
 7. Extending a session never buys more than the maximum stay.
+
+## Other rules
+- Seconds are dropped from every time. A session's last minute, and a grace period's, are covered.
+- Overlapping sessions don't add up: paying for 9:00 to 10:00 and 9:30 to 10:30 covers until 10:30.
+- The maximum stay is the cited zone's. It runs on the clock from the first session's start, through any gaps that the grace periods fill.
+- Neighbors work both ways, and a neighbor's neighbor isn't one.
+- A sighting is "there" if it's in the payment's zone or one next to it.
+- Swapped letters, and a wrong, missing or extra character, aren't near matches.
+- Case, spaces and punctuation in a plate are ignored. Zones and offense codes ignore case and outer spaces.
+- A payment with no plate matches nothing, and a session of no minutes is ignored.
+- A citation's id can't repeat. A payment's can, and identical rows are one session.
+- A local time that the clocks repeated or skipped is refused unless it has an offset, and so is a date with no time.
+- Only a cancellation's sentence quotes a plate other than the cited one.
+- In CSV output, a cell that a spreadsheet could run as a formula begins with an apostrophe.

@@ -1,4 +1,87 @@
 # paid-parking
 
-A command that checks parking citations against meter and phone payments, and says of each whether
-to cancel, review or uphold it.
+Checks parking citations against meter and phone payments, to find drivers who paid but mistyped a
+plate or chose the zone across the street. Each citation comes out as **cancel**, **review** or
+**uphold**, with the relevant payments and a sentence for a letter.
+
+    stet build
+    tmp/main --rules example/rules.json --sightings example/sightings.csv \
+      example/citations.csv example/meters.csv example/phones.csv
+
+That prints [example/report.txt](example/report.txt), which has entries such as this:
+
+    C103: cancel (mistyped_plate)
+      Citation C103, issued on January 7, 2027 at 1:40 PM for parking without payment, is canceled because you paid for parking from 1:00 PM to 2:00 PM, although plate MVX2946 was entered as MVX2964.
+      - phone P2: MVX2964 in zone 102, 2027-01-07 13:00 to 2027-01-07 14:00
+
+Add `--format csv` for a row for each citation, to use in a mail merge. Send drivers only the
+sentence, since the list of payments may show another car's plate.
+
+The exit code is 0 if every citation was decided, 1 for a mistake in a file, 2 for a wrong command
+line or a file that can't be read, and 3 if output was lost. A file's bad rows are all reported, and
+then nothing is decided.
+
+## The files
+The CSV files are UTF-8. Columns are found by name, and other columns are ignored.
+
+| File | Columns |
+|-|-|
+| Citations | `id`, `plate`, `zone`, `issued`, `offense` |
+| Payments, in one or more files | `id`, `source` (meter or phone), `plate`, `zone`, `start`, `end` |
+| Sightings of parked cars, optional | `plate`, `zone`, `seen` |
+
+Each extension is a row of its own. A time such as `2027-01-07 14:30` is local, unless it ends in `Z`
+or an offset such as `-06:00`. Every citation also counts as a sighting.
+
+The rules are JSON, as in [example/rules.json](example/rules.json):
+
+| Setting | Meaning | Default |
+|-|-|-|
+| `time_zone` | The city's, such as `America/Chicago` | required |
+| `zones` | Each zone, with its `max_stay_minutes` if it has a limit | required |
+| `offenses` | Each code's `kind` (`unpaid`, `overstay` or `unrelated`), and a `description` that completes "issued for …" | required |
+| `neighbors` | Pairs of zones that drivers mix up | none |
+| `grace_before_minutes` | How long before a session a ticket is excused | 0 |
+| `grace_after_minutes` | The same after a session, and after the maximum stay | 0 |
+| `same_visit_minutes` | How far beyond a session's grace periods a sighting or a ticket is still part of that visit | 240 |
+| `lookalikes` | Groups of characters that look alike | `["0OQ", "1IL", "2Z", "5S", "6G", "8B"]` |
+
+## How it decides
+Sessions join into one stay if they overlap, or if the grace periods fill the gap between them. A
+*mistake* is a neighboring zone, a pair of adjacent digits swapped, or any number of lookalikes.
+
+| Outcome | Reason | When |
+|-|-|-|
+| cancel | `paid` | A session for that plate and zone covers the ticket |
+| cancel | `mistyped_plate`, `neighboring_zone` | A session with one mistake covers it |
+| review | `several_mistakes` | A session with more mistakes covers it |
+| review | `disputed_payment` | A near match covers it, but that exact plate was seen there on another visit, or a second car there nearly matches too |
+| review | `unclear_stay` | The stay is too long, but is made of sessions under different plates or zones |
+| review | `overstay_in_doubt` | The ticket is for overstaying, but the paid stay was within the limit |
+| review | `unknown_offense`, `unknown_zone`, `unknown_payment_zone`, `no_plate` | The rules don't list a code, or the citation has no plate |
+| uphold | `unrelated_offense` | Payment has no bearing on the offense |
+| uphold | `over_max_stay` | The stay was paid for, but had passed the zone's maximum |
+| uphold | `other_cars_payment` | A near match covers it, but that exact plate was seen there on the same visit |
+| uphold | `expired`, `paid_late`, `other_zone`, `no_payment` | No session covers it |
+| uphold | `overstay_stands` | The same, for a ticket for overstaying |
+
+## What's proved
+These hold for any records, once they've been read. Most are stated in src/promises.stet.
+
+- Each citation gets exactly one outcome, in the order given.
+- An unrelated offense is always upheld, and only a ticket for not paying is ever canceled.
+- In a listed zone, a driver who paid under the right plate and zone has such a ticket canceled,
+  unless those sessions ran past the maximum stay and its grace period. Then it's upheld.
+- Anyone else's is canceled exactly when an undisputed session with one mistake covers it, and the
+  stay, counting such sessions too, was within the maximum.
+- A cancellation never rests on a near match whose exact plate was cited or seen in that zone or the
+  next, at any time.
+- The paid time of a set of sessions counts each minute once.
+
+The proofs take as given which plates are near matches, which zones are neighbors and how long a
+visit lasts. Those are only tested, as are reading the files, the choice between review and uphold
+where the list above is silent, the sentences and the layout. Tests also compare whole runs with a
+slow model, and check that one session never excuses two plates.
+
+A million payments and 100,000 citations take 2 to 10 seconds and 400 to 700 MB. It's slower if
+thousands of records share one plate, such as a placeholder.
