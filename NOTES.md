@@ -6,7 +6,7 @@ SPEC.md is a short brief. These are the answers chosen so far, for the owner to 
 - **When does a sighting count?** The brief says "seen parked there", and not when. If the exact plate was seen around the time of the payment, the payment is that car's. If it was seen there only at other times, the payment still cancels nothing, but the citation goes to review.
 - **Is one mistake enough to cancel, and are two?** One cancels: lookalike characters, swapped digits or a neighboring zone. Two or more go to review.
 - **Does time bought past the maximum stay count?** No. A citation for not paying is upheld then, though the driver did pay.
-- **Does a session in the next zone count toward the stay of a driver who then paid correctly?** No, since the car may have moved. So a driver who pays for the next zone first, and the right one second, can stay twice the maximum.
+- **Does a session with a mistake count toward the stay of a driver who then paid correctly?** No, since the car may have moved, or the near match may be a stranger's. So a driver who pays for the next zone first, and the right one second, can stay twice the maximum.
 - **Can payment cancel a citation for overstaying?** No, since the car may have arrived before it paid. If the payments show a stay within the limit, it goes to review.
 - **Do plates have a state?** The brief gives none, so the same plate from two states is taken for one car.
 
