@@ -98,8 +98,6 @@ proof fn filing_hides_nothing(
         its_sightings.has(sighting)
       }
     }
-  } by {
-    near_matches_share_a_key(city.lookalikes, sighting.plate, payment.plate)
   }
 
   prove every minute: Int {
