@@ -1,6 +1,7 @@
 // Reads records from CSV. A file with a bad row is refused whole, since a payment that was skipped
 // could leave a mistaken ticket standing.
 import csv
+import system
 import unicode
 import zone
 import ./city { City, normalize_code }
@@ -10,6 +11,7 @@ import ./records { Citation, Payment, Sighting, Source, Time }
 // Lists all that's wrong with a file, so that it can be mended in one pass.
 pub data BadFile { problems: List<Text> }
 
+data Row { line: Int, names: [Text], cells: [Text] }
 data BadRow { message: Text }
 
 pub fn read_citations(text: Str, city: City) -> List<Citation> {
@@ -70,45 +72,75 @@ pub fn read_sightings(text: Str, city: City) -> List<Sighting> {
   sightings
 }
 
-fn each_row(text: Str, columns: [Str], handle: fn(csv.Reader) fails BadRow) {
-  var problems = List<Text>()
-  {
-    var reader = csv.named_reader(text, ',')
-    reader.rename_columns(name => name.trim().lower_ascii())
-    for column in columns {
-      if not reader.names.has(column) { problems.push("there's no column named {column}") }
-    }
+fn each_row(text: Str, columns: [Str], handle: fn(Row) fails BadRow) {
+  names = read_header(text, columns)
+  var reader = csv.named_line_reader(','), offset = 0, problems = List<Text>()
 
-    if problems.is_empty() {
-      while reader.next() {
+  // Without these, a stray quote would take the rows below it into its cell.
+  (reader.reread_after_error, reader.max_row_bytes) = (true, system.no_limit)
+  while read_line(edit reader, text, edit offset) is some(step) {
+    match step {
+      :need_input => {}
+      :invalid(kind) => problems.push("{csv.ParseError { line: reader.error_line(), kind }}")
+      :row => {
         // Spreadsheets leave rows of empty cells below the data.
         if reader.row.all(value => value.is_blank()) { continue }
-        handle(reader) catch e { problems.push("line {reader.line}: {e.message}") }
+        row = Row { line: reader.line, names, cells: reader.row }
+        handle(row) catch e { problems.push("line {row.line}: {e.message}") }
       }
     }
-  } catch e {
-    problems.push("{e}")
   }
 
   if not problems.is_empty() { fail BadFile { problems } }
 }
 
-fn cell(row: csv.Reader, column: Str) -> Text {
-  unicode.trim(row.get(column) else panic("each_row has checked the header"))
+// Returns the names of the file's columns, which have to include these.
+fn read_header(text: Str, columns: [Str]) -> List<Text> {
+  names = {
+    var reader = csv.named_reader(text, ',')
+    reader.rename_columns(name => name.trim().lower_ascii())
+    copy reader.names
+  } catch e {
+    fail BadFile { problems: ["{e}"] }
+  }
+
+  missing = columns.filter(column => not names.has(column))
+  if not missing.is_empty() {
+    fail BadFile { problems: missing.map(column => "there's no column named {column}") }
+  }
+
+  names
 }
 
-fn bad_cell(row: csv.Reader, column: Str, why: Str) -> BadRow {
+// Gives the reader its next line, or returns none if no lines are left.
+fn read_line(edit reader: csv.LineReader, text: [u8], edit offset: Int) -> csv.LineResult? {
+  if reader.reread_next() is some(step) { return step }
+  rest = text[offset..]
+  if rest.is_empty() {
+    return if reader.is_mid_row() { reader.end() } else { none }
+  }
+
+  line = rest.first_items(rest.find_or_end('\n') + 1)
+  offset += line.size
+  reader.add_line(line)
+}
+
+fn cell(row: Row, column: Str) -> Text {
+  unicode.trim(row.cells[row.names.find(column) else panic("read_header has checked the names")])
+}
+
+fn bad_cell(row: Row, column: Str, why: Str) -> BadRow {
   BadRow { message: "{column} \"{cell(row, column)}\" {why}" }
 }
 
-fn read_id(row: csv.Reader) -> Text {
+fn read_id(row: Row) -> Text {
   id = cell(row, "id")
   if id.is_empty() { fail BadRow { message: "id is blank" } }
   id
 }
 
 // Seconds are dropped, so that a decision rests on the same times that its letter shows.
-fn read_time(row: csv.Reader, column: Str, city: City) -> Time {
+fn read_time(row: Row, column: Str, city: City) -> Time {
   written = cell(row, column)
 
   // The parser would take a date with no time of day for midnight.

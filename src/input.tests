@@ -1,4 +1,4 @@
-import ./helpers { at, cited, example_city, paid }
+import ./helpers { at, cited, example_city, paid, seen }
 
 fn citations(rows: Str) -> List<Citation> {
   read_citations("id,plate,zone,issued,offense\n{rows}", example_city())
@@ -54,6 +54,66 @@ test "every bad row is reported, with its line" {
   panic("the file was accepted")
 }
 
+fn problems_in(rows: Str) -> List<Text> {
+  _ = citations(rows) catch e { return e.problems }
+  []
+}
+
+test "a row that isn't valid CSV doesn't hide the bad rows after it" {
+  expect problems_in("x,A\ny,A,101,bad,NOPAY") == [
+    "a row has a different number of cells than the header, on line 2",
+    `line 3: issued "bad" isn't a date and time such as 2027-01-07 14:30`,
+  ]
+}
+
+// The cells of a citation after its id.
+table Written      | cells: Str                            | is_bad: Bool {
+  plain            | "A,101,2027-01-07 09:30,NOPAY"        | false
+  quoted           | "\"A\",101,2027-01-07 09:30,NOPAY"    | false
+  on_two_lines     | "\"A\nB\",101,2027-01-07 09:30,NOPAY" | false
+  bad_time         | "A,101,bad,NOPAY"                     | true
+  too_short        | "A"                                   | true
+  too_long         | "A,101,2027-01-07 09:30,NOPAY,more"   | true
+  stray_quote      | "A\"B,101,2027-01-07 09:30,NOPAY"     | true
+  text_after_quote | "\"A\"B,101,2027-01-07 09:30,NOPAY"   | true
+  unclosed_quote   | "\"A,101,2027-01-07 09:30,NOPAY"      | true
+  stray_cr         | "A\rB,101,2027-01-07 09:30,NOPAY"     | true
+}
+
+// A problem begins "line 2: " or has ", on line 2".
+fn line_named(problem: Str) -> Int? {
+  (try (try problem.cut_text("line ").1).words().first()).trim_suffix(":").to_int()
+}
+
+test "just the bad rows are reported, whatever is above them" {
+  ending = each("\n", "\r\n")
+  var rows = "", bad_lines = List<Int?>()
+  for id, row in [each(Written.all), each(Written.all), each(Written.all)] {
+    if id > 0 { rows.add(ending) }
+    if row.is_bad { bad_lines.push(rows.count("\n") + 2) }
+    rows.add("C{id},{row.cells}")
+  }
+
+  expect problems_in(rows).map(problem => line_named(problem)) == bad_lines
+  if bad_lines.is_empty() {
+    expect citations(rows).map(it => it.id) == ["C0", "C1", "C2"]
+  }
+}
+
+test "a quoted cell keeps its line breaks, and may be of any length" {
+  id = each("C\r\n\n1", "C".repeat(1 << 21))
+  expect citations("\n\"{id}\",A,101,2027-01-07 09:30,NOPAY\n\n").map(it => it.id) == [id]
+}
+
+test "a header may follow blank lines or a byte-order mark, but can't repeat a name" {
+  text = "\"plate\",zone,seen\nA,101,2027-01-07 09:30"
+  expect read_sightings(each("\u{feff}", "\n\r\n", "\u{feff}\n") + text, example_city())
+    == [seen("A", "101", "09:30")]
+  expect read_sightings("plate,zone,seen, Zone\nA", example_city()) fails BadFile {
+    problems: ["two columns have the same name, on line 1"],
+  }
+}
+
 test "a citation can't be listed twice" {
   expect citations(
     "C1,A,101,2027-01-07 09:30,NOPAY\nC1,B,101,2027-01-07 09:31,NOPAY"
@@ -74,4 +134,28 @@ test "a damaged file is read or refused, and never panics" (position: u16, new_b
   index = Int(position) % bytes.size
   if new_byte is some(byte) { bytes[index] = byte } else { bytes.truncate(index) }
   _ = read_payments(bytes.utf8_lossy(), example_city()) catch e { expect not e.problems.is_empty() }
+}
+
+// The library's plain reader, which stops at the first invalid row.
+fn plain_rows(text: Str) -> List<List<Text>>? {
+  var reader = csv.named_reader(text, ',') catch _ { return none }
+  rows = reader.read_all() catch _ { return none }
+  rows.filter(row => row.any(value => not value.is_blank()))
+}
+
+fn handled_rows(text: Str) -> List<List<Text>>? {
+  var rows = List<List<Text>>()
+  each_row(text, ["a"], row => rows.push(copy row.cells)) catch _ { return none }
+  rows
+}
+
+test "reading on past invalid rows never accepts a broken file, or loses a row of a good one" {
+  var texts: List<Text> = ["a,b\n"]
+  for _ in 0..6 {
+    texts =
+      texts.flat_map(text => ["x", ",", "\"", "\n", "\r", "\u{feff}"].map(more => text + more))
+    for text in texts {
+      expect (text, handled_rows(text)) == (text, plain_rows(text))
+    }
+  }
 }
