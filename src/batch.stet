@@ -84,7 +84,7 @@ proof fn filing_hides_nothing(
 
   prove every payment in payments {
     if payment.plate == citation.plate
-        or city.lookalikes.compare(citation.plate, payment.plate) is not none {
+        or city.lookalikes.likeness(citation.plate, payment.plate) is not none {
       its_payments.has(payment)
     }
   } by {
@@ -94,7 +94,7 @@ proof fn filing_hides_nothing(
   prove every payment in its_payments {
     every sighting in sightings {
       if sighting.plate == payment.plate
-          or city.lookalikes.compare(sighting.plate, payment.plate) is not none {
+          or city.lookalikes.likeness(sighting.plate, payment.plate) is not none {
         its_sightings.has(sighting)
       }
     }

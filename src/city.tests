@@ -1,3 +1,5 @@
+import ./plates { Plate }
+
 // Reads a rules file with these settings after its time zone.
 fn rules(settings: Str) -> City { City.parse(`{"time_zone": "UTC", ` + settings + "}") }
 
@@ -11,6 +13,26 @@ test "grace periods and maximum stays are optional" {
   expect (city.grace_before, city.grace_after) == (0, 0)
   expect city.zones.get("A1") == ZoneRules { max_stay_minutes: none }
   expect city.zones.get("B") == ZoneRules { max_stay_minutes: 90 }
+}
+
+// Lists each pair of characters that the city takes for one another.
+fn lookalike_pairs(city: City) -> Text {
+  plates = "0123456789ABCDEFGHIJKLMNOPQRSTUVWXYZ".char_list().map(char => Plate("{char}"))
+  var pairs = List<Text>()
+  for at, a in plates {
+    for b in plates[at + 1..] {
+      if city.lookalikes.compare(a, b) is not none { pairs.push(a.text + b.text) }
+    }
+  }
+
+  pairs.join(" ")
+}
+
+test "the lookalikes are the README's, unless the city lists its own" {
+  empty = `"zones": {}, "offenses": {}`
+  expect lookalike_pairs(rules(empty)) == "0O 0Q 1I 1L 2Z 5S 6G 8B IL OQ"
+  expect lookalike_pairs(rules(empty + `, "lookalikes": ["uv", "", "38B"]`)) == "38 3B 8B UV"
+  expect lookalike_pairs(rules(empty + `, "lookalikes": []`)) == ""
 }
 
 test "neighbors work both ways, and don't chain" {
@@ -27,6 +49,7 @@ test "a mistake in the rules is refused, and named" {
   expect refusal(empty + `"grace_after_minutes": -1`).contains("grace_after_minutes")
   expect refusal(empty + `"neighbors": [["A", "B"]]`) == `neighbors: "A" isn't in zones`
   expect refusal(empty + `"lookalikes": ["0O", "OQ"]`) == "lookalikes: O is listed twice"
+  expect refusal(empty + `"lookalikes": ["0-"]`).contains("only A to Z and 0 to 9")
   expect refusal(`"zones": {"a": {}, "A": {}}, "offenses": {}`) == "zones: A is listed twice"
   expect refusal(`"zones": {" ": {}}, "offenses": {}`) == "zones: a name can't be blank"
   expect refusal(`"zones": {"A": {"max_stay_minutes": 0}}, "offenses": {}`).contains("no limit")

@@ -34,17 +34,18 @@ test "a group has letters and digits that are in no other group" {
   expect Lookalikes([each("0-", "0Ø")]) fails BadLookalike.not_letter_or_digit
 }
 
-// Every text of up to three of these characters.
-fn small_plates() -> List<Text> {
-  var all = Set<Text>()
-  chars = ["", "0", "O", "1", "I", "2", "A"]
-  for a in chars {
-    for b in chars {
-      for c in chars { all.add("{a}{b}{c}") }
-    }
+fn every_text(size: Int, chars: [Str]) -> List<Text> {
+  var texts: List<Text> = [""]
+  for _ in 0..size {
+    texts = texts.flat_map(text => chars.map(char => text + char))
   }
 
-  all.keys()
+  Set.of(texts).keys()
+}
+
+// It takes four characters to have two swaps, or a swap with a slip on each side of it.
+fn small_plates() -> List<Text> {
+  every_text(3, ["", "0", "O", "1", "I", "2", "A"]) + every_text(4, ["0", "O", "1", "2"])
 }
 
 fn look(plate: Str) -> Text { plate.replace("O", "0").replace("I", "1") }
@@ -70,6 +71,43 @@ test "all small plates compare as a slow model says" {
     for typed in all {
       expect lookalikes.compare(Plate(car), Plate(typed)) == slow_likeness(car, typed)
     }
+  }
+}
+
+const drawn_chars = "0O1I239A"
+type DrawnChar = Int where 0 <= it < 8
+type Position = Int where 0 <= it < 8
+
+type Slip =
+  | swap(Position, Position)
+  | swap_with_next(Position)
+  | misread(Position)
+  | retype(Position, DrawnChar)
+
+table misread(char: u8) -> u8 {
+  '0'  => 'O'
+  'O'  => '0'
+  '1'  => 'I'
+  'I'  => '1'
+  else => char
+}
+
+test "a long plate with a few slips compares as the model says" (
+  drawn: [DrawnChar; 8],
+  slips: [Slip; 4],
+) {
+  var bytes = drawn.map(index => drawn_chars[index])
+  car = bytes.utf8_lossy()
+  for slip in slips {
+    match slip {
+      :swap(a, b) => bytes.swap(a, b)
+      :swap_with_next(at) => bytes.swap(at, (at + 1) % 8)
+      :misread(at) => bytes[at] = misread(bytes[at])
+      :retype(at, index) => bytes[at] = drawn_chars[index]
+    }
+
+    typed = bytes.utf8_lossy()
+    expect likeness(car, typed) == slow_likeness(car, typed)
   }
 }
 

@@ -146,7 +146,7 @@ pub spec fn has_rival(
     sighting.plate != citation.plate
       and city.are_close(sighting.zone, payment.zone)
       and is_same_visit(payment, sighting.seen, city)
-      and city.lookalikes.compare(sighting.plate, payment.plate) is not none
+      and city.lookalikes.likeness(sighting.plate, payment.plate) is not none
   }
 }
 
@@ -164,7 +164,7 @@ pub spec fn may_excuse(
 ) -> Bool {
   if payment.plate == citation.plate { return city.are_close(payment.zone, citation.zone) }
   payment.zone == citation.zone
-    and city.lookalikes.compare(citation.plate, payment.plate) is some(:lookalike | :swapped)
+    and city.lookalikes.likeness(citation.plate, payment.plate) is some(:lookalike | :swapped)
     and not was_seen_there(payment, sightings, city)
 }
 
