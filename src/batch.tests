@@ -1,127 +1,102 @@
-// Generates small, crowded streets, and compares the outcomes with a slow model of the README.
-import ./decision { Outcome }
-import ./helpers { at, example_city }
+// Generates small towns and their streets, and compares the decisions with a slow model.
+import random
+import ./decision { Outcome, Reason }
+import ./helpers { at }
 import ./letter
+import ./model { Car, Charge, Limit, Listed, Place, Seen, Session, Ticket, Town, When }
 import ./plates { Plate }
 
-// AB12 is one slip from each of the next two, and those are two slips from each other.
-table Car   | plate: Str {
-  plain     | "AB12"
-  swapped   | "AB21"
-  lookalike | "A812"
-  stranger  | "BA12"
-}
-
-table Place | zone: Str | limit: Int? {
-  west      | "101"     | 120
-  middle    | "102"     | 120
-  east      | "103"     | 600
-  far       | "900"     | none
-}
-
-// Times are drawn in steps of 16 minutes, and nudged, so that they often land on a rule's edge.
-type Step = Int where 0 <= it <= 24
-type Nudge = Int where 0 <= it <= 15
-
-data Session { car: Car, place: Place, step: Step, nudge: Nudge, steps: Step }
-data Seen { car: Car, place: Place, step: Step, nudge: Nudge }
-data Ticket { car: Car, place: Place, step: Step, nudge: Nudge, is_hydrant: Bool }
-
-fn minute_of(step: Step, nudge: Nudge) -> Int { at("08:00") + 16 * step + nudge }
-fn Session.start(self) -> Int { minute_of(@step, @nudge) }
-fn Session.end(self) -> Int { @start() + 16 * (@steps + 1) }
-fn Session.excuses(self, minute: Int) -> Bool { @start() - 5 <= minute <= @end() + 10 }
-
-table plate_slips(car: Car, typed: Car) -> Int? {
-  :plain     | :plain     => 0
-  :swapped   | :swapped   => 0
-  :lookalike | :lookalike => 0
-  :stranger  | :stranger  => 0
-  :stranger  | _          => none
-  _          | :stranger  => none
-  :plain     | _          => 1
-  _          | :plain     => 1
-  _          | _          => 2
-}
-
-fn is_close(a: Place, b: Place) -> Bool {
-  a == b or (a is :middle and b is :west | :east) or (b is :middle and a is :west | :east)
-}
-
-// Returns 0 for the driver's own payment, 1 for a likely one and 2 for a doubtful one.
-fn doubt(ticket: Ticket, session: Session, seen: [Seen]) -> Int? {
-  if not is_close(ticket.place, session.place) { return none }
-  var mistakes = (try plate_slips(ticket.car, session.car)) + Int(ticket.place != session.place)
-  if ticket.car == session.car { return mistakes }
-  for other in seen {
-    if other.car == ticket.car or not is_close(other.place, session.place) { continue }
-    is_then = session.start() - 245 <= minute_of(other.step, other.nudge) <= session.end() + 250
-    if other.car == session.car and is_then { return none }
-    if other.car == session.car or (is_then and plate_slips(other.car, session.car) is not none) {
-      mistakes = 2
-    }
-  }
-
-  min(mistakes, 2)
-}
-
-fn model(ticket: Ticket, sessions: [Session], seen: [Seen]) -> Outcome {
-  if ticket.is_hydrant { return :uphold }
-  issued = minute_of(ticket.step, ticket.nudge)
-  for level in 0..=2 {
-    usable = sessions.filter(session => doubt(ticket, session, seen) is some(n) and n <= level)
-    if not usable.any(session => session.excuses(issued)) { continue }
-    var first = issued, last = issued
-    while usable.any(session => session.excuses(first - 1)) { first -= 1 }
-    while usable.any(session => session.excuses(last + 1)) { last += 1 }
-    if ticket.place.limit is some(limit) and issued > first + 5 + limit + 10 {
-      stay = usable.filter(session => first <= session.start() <= last)
-      kinds = Set.of(stay.map(session => (session.car, session.place)))
-      return if kinds.size == 1 { :uphold } else { :review }
+// Writes the town's rules file, and reads it as the command does.
+fn city_of(town: Town) -> City {
+  zones = Place.all[..4].map(place => {
+    limit = if town.limits[Int(place)] is some(minutes) {
+      "\"max_stay_minutes\": {minutes}"
+    } else {
+      ""
     }
 
-    return if level == 2 { :review } else { :cancel }
-  }
-
-  :uphold
-}
-
-fn run(tickets: [Ticket], sessions: [Session], seen: [Seen]) -> List<Ruling> {
-  citations = tickets.map(ticket => Citation {
-    id: "C",
-    plate: Plate(ticket.car.plate),
-    zone: ticket.place.zone,
-    issued: minute_of(ticket.step, ticket.nudge),
-    offense: if ticket.is_hydrant { "HYDRANT" } else { "NOPAY" },
+    "\"{place.name}\": \{{limit}}"
   })
 
-  payments = sessions.map(session => Payment {
+  neighbors = town.neighbors.map(((a, b)) => "[\"{a.name}\", \"{b.name}\"]")
+  offenses = Charge.all[..3].map(
+    it => "\"{it.name}\": \{\"kind\": \"{it.name}\", \"description\": \"parking\"}"
+  )
+  source = """
+    \{
+      "time_zone": "UTC",
+      "grace_before_minutes": {town.grace_before},
+      "grace_after_minutes": {town.grace_after},
+      "same_visit_minutes": {town.same_visit},
+      "lookalikes": [{if town.has_lookalikes { `"8B"` } else { "" }}],
+      "zones": \{{zones.join(", ")}},
+      "neighbors": [{neighbors.join(", ")}],
+      "offenses": \{{offenses.join(", ")}}
+    }
+    """
+  City.parse(source) catch e { panic("{e.message}") }
+}
+
+const morning = at("08:00")
+
+fn payment_of(session: Session) -> Payment {
+  Payment {
     id: "P",
     source: :meter,
     plate: Plate(session.car.plate),
-    zone: session.place.zone,
-    start: session.start(),
-    end: session.end(),
+    zone: session.place.name.upper_ascii(),
+    start: morning + session.start(),
+    end: morning + session.end(),
+  }
+}
+
+fn run(tickets: [Ticket], sessions: [Session], seen: [Seen], city: City) -> List<Ruling> {
+  citations = tickets.map(ticket => Citation {
+    id: "C",
+    plate: Plate(ticket.car.plate),
+    zone: ticket.place.name.upper_ascii(),
+    issued: morning + ticket.when.minute(),
+    offense: ticket.charge.name.upper_ascii(),
   })
 
   sightings = seen.map(it => Sighting {
     plate: Plate(it.car.plate),
-    zone: it.place.zone,
-    seen: minute_of(it.step, it.nudge),
+    zone: it.place.name.upper_ascii(),
+    seen: morning + it.when.minute(),
   })
 
-  decide_all(citations, payments, sightings, example_city())
+  decide_all(citations, sessions.map(session => payment_of(session)), sightings, city)
 }
 
-fn check_street(tickets: [Ticket], sessions: [Session], seen: [Seen]) {
-  rulings = run(tickets, sessions, seen)
-  everyone =
-    seen + tickets.map(it => Seen { car: it.car, place: it.place, step: it.step, nudge: it.nudge })
-  expect rulings.map(ruling => ruling.decision.reason.outcome)
-    == tickets.map(ticket => model(ticket, sessions, everyone))
+// README.md's table.
+fn outcome_of(reason: Reason) -> Outcome {
+  match reason {
+    :paid | :mistyped_plate | :neighboring_zone => :cancel
+    :several_mistakes | :disputed_payment | :unclear_stay | :overstay_in_doubt => :review
+    :unknown_offense | :unknown_zone | :unknown_payment_zone | :no_plate => :review
+    :unrelated_offense | :over_max_stay | :other_cars_payment | :overstay_stands => :uphold
+    :expired | :paid_late | :other_zone | :no_payment => :uphold
+  }
+}
+
+// Returns the reasons that came up.
+fn check_street(town: Town, tickets: [Ticket], sessions: [Session], seen: [Seen]) -> List<Reason> {
+  city = city_of(town)
+  rulings = run(tickets, sessions, seen, city)
+  everyone = seen + tickets.map(it => Seen { car: it.car, place: it.place, when: it.when })
+  expect rulings.size == tickets.size
+  for index, ticket in tickets {
+    (decision, verdict) = (rulings[index].decision, town.verdict(ticket, sessions, everyone))
+    expect (decision.reason, decision.reason.outcome)
+      == (verdict.reason, outcome_of(verdict.reason))
+    listed = Set.of(verdict.sessions.map(session => payment_of(session)))
+    expect Set.of(decision.payments) == listed
+    expect decision.payments.size == listed.size
+    expect decision.payments.map(payment => payment.start).is_sorted()
+  }
 
   // The order of the records makes no difference.
-  expect run(tickets.reversed(), sessions.reversed(), seen.reversed()) == rulings.reversed()
+  expect run(tickets.reversed(), sessions.reversed(), seen.reversed(), city) == rulings.reversed()
 
   // One payment never gets two cars out of their tickets.
   var excused_car = Map<Payment, Plate>()
@@ -129,31 +104,103 @@ fn check_street(tickets: [Ticket], sessions: [Session], seen: [Seen]) {
     Ruling { citation, decision } = ruling
     if decision.reason.outcome is not :cancel { continue }
     for payment in decision.payments {
-      if payment.start - 5 <= citation.issued <= payment.end + 10 {
+      if payment.start - town.grace_before <= citation.issued <= payment.end + town.grace_after {
         expect excused_car.get_or_insert(payment, citation.plate) == citation.plate
       }
     }
   }
 
-  city = example_city()
   for ruling in rulings {
     expect letter.sentence(ruling.citation, ruling.decision, city).ends_with(".")
   }
+
+  rulings.map(ruling => ruling.decision.reason)
+}
+
+// The settings of example/rules.json.
+const example_town = Town {
+  grace_before: 5,
+  grace_after: 10,
+  same_visit: 240,
+  limits: [120, 120, 600, none],
+  neighbors: [(:west, :middle), (:middle, :east)],
+  has_lookalikes: true,
 }
 
 test "a crowded street agrees with the model" (
+  drawn: Town,
   tickets: List<Ticket>,
   sessions: List<Session>,
   seen: List<Seen>,
 ) {
-  check_street(tickets, sessions, seen)
+  for town in [example_town, drawn] { _ = check_street(town, tickets, sessions, seen) }
 }
 
 // With many cars about, nearly every near match is disputed.
 test "a quiet street agrees with the model" (
+  drawn: Town,
   first: Ticket,
   second: Ticket?,
   sessions: List<Session>,
 ) {
-  check_street(if second is some(other) { [first, other] } else { [first] }, sessions, [])
+  tickets: List<Ticket> = if second is some(other) { [first, other] } else { [first] }
+  for town in [example_town, drawn] { _ = check_street(town, tickets, sessions, []) }
+}
+
+// Favors the first choices, which are the ones that can match.
+fn pick<T: Copy>(edit rng: random.Rng, choices: [T]) -> T {
+  choices[min(rng.below(choices.size), rng.below(choices.size))]
+}
+
+fn soon(edit rng: random.Rng, steps: Int) -> When {
+  When { step: rng.below(steps), nudge: rng.below(16) }
+}
+
+fn hurried_town(edit rng: random.Rng) -> Town {
+  var limits: [Limit?; 4] = [none; 4]
+  for edit limit in limits {
+    if rng.below(4) > 0 { limit = 1 + rng.below(20) }
+  }
+
+  listed: [Listed; 4] = [:west, :middle, :east, :far]
+  Town {
+    grace_before: rng.below(4),
+    grace_after: rng.below(4),
+    same_visit: u8(rng.below(8)),
+    limits,
+    neighbors: List.filled_by(rng.below(5), _ => (pick(edit rng, listed), pick(edit rng, listed))),
+    has_lookalikes: rng.below(4) > 0,
+  }
+}
+
+// All happens within an hour, so a rule that's off by a minute soon shows.
+test "hurried streets agree with the model, and give every reason" {
+  var rng = random.new(1), counts = Map<Reason, Int>()
+  for _ in 0..5000 {
+    tickets = List.filled_by(1 + rng.below(3), _ => Ticket {
+      car: pick(edit rng, Car.all),
+      place: pick(edit rng, Place.all),
+      when: soon(edit rng, 2),
+      charge: pick(edit rng, Charge.all),
+    })
+
+    sessions = List.filled_by(rng.below(9), _ => Session {
+      car: pick(edit rng, Car.all),
+      place: pick(edit rng, Place.all),
+      when: soon(edit rng, 2),
+      length: soon(edit rng, 1),
+    })
+
+    seen = List.filled_by(rng.below(3), _ => Seen {
+      car: pick(edit rng, Car.all),
+      place: pick(edit rng, Place.all),
+      when: soon(edit rng, 2),
+    })
+
+    for reason in check_street(hurried_town(edit rng), tickets, sessions, seen) {
+      counts.increment(reason)
+    }
+  }
+
+  expect Reason.all.filter(reason => (counts.get(reason) else 0) < 20) == []
 }

@@ -1,0 +1,186 @@
+// A small town, and a slow model of how README.md and NOTES.md say that its tickets are decided.
+// It shares only the names of the reasons with the program.
+import ./decision { Reason }
+
+// AB12 is one slip from each of the next two, and those are two slips from each other.
+pub table Car | plate: Str {
+  plain       | "AB12"
+  swapped     | "AB21"
+  lookalike   | "A812"
+  stranger    | "BA12"
+  unread      | ""
+}
+
+pub type Place = west | middle | east | far | unlisted
+pub type Charge = unpaid | overstay | unrelated | unlisted
+
+// Times are drawn in steps of 16 minutes, and nudged, so that they often land on a rule's edge.
+pub type Step = Int where 0 <= it <= 24
+pub type Nudge = Int where 0 <= it <= 15
+pub data When { step: Step, nudge: Nudge }
+
+pub fn When.minute(self) -> Int { 16 * @step + @nudge }
+
+pub data Session { car: Car, place: Place, when: When, length: When }
+pub data Seen { car: Car, place: Place, when: When }
+pub data Ticket { car: Car, place: Place, when: When, charge: Charge }
+
+pub fn Session.start(self) -> Int { @when.minute() }
+pub fn Session.end(self) -> Int { @start() + @length.minute() + 1 }
+
+pub type Listed = Place where it is not :unlisted
+pub type Limit = Int where 1 <= it <= 600
+
+pub data Town {
+  grace_before: Nudge,
+  grace_after: Nudge,
+  same_visit: u8,
+  limits: [Limit?; 4],
+  neighbors: List<(Listed, Listed)>,
+  has_lookalikes: Bool,
+}
+
+pub data Verdict { reason: Reason, sessions: List<Session> = [] }
+
+// `seen` has to include the cars that were cited.
+pub fn Town.verdict(self, ticket: Ticket, sessions: [Session], seen: [Seen]) -> Verdict {
+  own = @stay(@usable(:likely, ticket, sessions, seen), ticket.when.minute())
+  if ticket.charge is :unlisted { return Verdict { reason: :unknown_offense, sessions: own } }
+  if ticket.charge is :unrelated { return Verdict { reason: :unrelated_offense, sessions: own } }
+  if ticket.car is :unread { return Verdict { reason: :no_plate } }
+  if ticket.place is :unlisted { return Verdict { reason: :unknown_zone, sessions: own } }
+
+  verdict = @if_covered(ticket, sessions, seen) else @if_uncovered(ticket, sessions, seen)
+  if ticket.charge is :unpaid { return verdict }
+  Verdict { ..verdict, reason: as_overstay(verdict.reason) }
+}
+
+fn as_overstay(reason: Reason) -> Reason {
+  match reason {
+    :paid | :mistyped_plate | :neighboring_zone => :overstay_in_doubt
+    :expired | :paid_late | :other_zone | :other_cars_payment | :no_payment => :overstay_stands
+    else => reason
+  }
+}
+
+fn Town.if_covered(self, ticket: Ticket, sessions: [Session], seen: [Seen]) -> Verdict? {
+  issued = ticket.when.minute()
+  for level in [Level.own, :likely, :doubtful] {
+    stay = @stay(@usable(level, ticket, sessions, seen), issued)
+    began = stay.map(session => session.start()).min() else continue
+    if @limits[Int(ticket.place)] is some(limit) and issued > began + limit + @grace_after {
+      kinds = Set.of(stay.map(session => (session.car, session.place)))
+      return Verdict {
+        reason: if kinds.size == 1 { :over_max_stay } else { :unclear_stay },
+        sessions: stay,
+      }
+    }
+
+    covering = stay.filter(session => @excuses(session, issued))
+    worst = covering.filter_map(session => @standing(ticket, session, seen)).max_by(it => Int(it))
+      else panic("a stay covers its minute")
+    return Verdict { reason: worst.reason, sessions: stay }
+  }
+
+  none
+}
+
+fn Town.if_uncovered(self, ticket: Ticket, sessions: [Session], seen: [Seen]) -> Verdict {
+  issued = ticket.when.minute()
+  elsewhere = sessions.filter(session => session.car == ticket.car and @excuses(session, issued))
+  if not elsewhere.is_empty() {
+    is_unknown = elsewhere.any(session => session.place is :unlisted)
+    return Verdict {
+      reason: if is_unknown { :unknown_payment_zone } else { :other_zone },
+      sessions: elsewhere,
+    }
+  }
+
+  likely = @usable(:likely, ticket, sessions, seen)
+  for (reason, direction) in [(Reason.expired, -1), (Reason.paid_late, 1)] {
+    for distance in 1..=Int(@same_visit) {
+      stay = @stay(likely, issued + direction * distance)
+      if not stay.is_empty() { return Verdict { reason, sessions: stay } }
+    }
+  }
+
+  others = @stay(sessions.filter(it => @standing(ticket, it, seen) == :another_cars), issued)
+  Verdict {
+    reason: if others.is_empty() { :no_payment } else { :other_cars_payment },
+    sessions: others,
+  }
+}
+
+type Level = own | likely | doubtful | barred
+
+// If several sessions cover a ticket, the one that's lowest here gives the reason.
+table Standing | level: Level | reason: Reason {
+  correct      | :own         | :paid
+  wrong_zone   | :likely      | :neighboring_zone
+  wrong_plate  | :likely      | :mistyped_plate
+  wrong_twice  | :doubtful    | :several_mistakes
+  contested    | :doubtful    | :disputed_payment
+  another_cars | :barred      | :other_cars_payment
+}
+
+fn Town.usable(
+  self,
+  level: Level,
+  ticket: Ticket,
+  sessions: [Session],
+  seen: [Seen],
+) -> List<Session> {
+  sessions.filter(
+    session => @standing(ticket, session, seen) is some(it) and Int(it.level) <= Int(level)
+  )
+}
+
+fn Town.standing(self, ticket: Ticket, session: Session, seen: [Seen]) -> Standing? {
+  if not @is_close(ticket.place, session.place) { return none }
+  slips = try plate_slips(ticket.car, session.car, @has_lookalikes)
+  is_right_zone = ticket.place == session.place
+  if slips == 0 {
+    return if is_right_zone { :correct } else { :wrong_zone }
+  }
+
+  there = seen.filter(it => it.car != ticket.car and @is_close(it.place, session.place))
+  then = there.filter(it => @excuses(session, it.when.minute(), margin: @same_visit))
+  if then.any(it => it.car == session.car) { return :another_cars }
+  if there.any(it => it.car == session.car) { return :contested }
+  if then.any(it => plate_slips(it.car, session.car, @has_lookalikes) is not none) {
+    return :contested
+  }
+
+  if slips == 1 and is_right_zone { :wrong_plate } else { :wrong_twice }
+}
+
+table plate_slips(car: Car, typed: Car, has_lookalikes: Bool) -> Int? {
+  :plain     | :plain     | _    => 0
+  :swapped   | :swapped   | _    => 0
+  :lookalike | :lookalike | _    => 0
+  :stranger  | :stranger  | _    => 0
+  :plain     | :swapped   | _    => 1
+  :swapped   | :plain     | _    => 1
+  :plain     | :lookalike | true => 1
+  :lookalike | :plain     | true => 1
+  :swapped   | :lookalike | true => 2
+  :lookalike | :swapped   | true => 2
+  _          | _          | _    => none
+}
+
+fn Town.is_close(self, a: Place, b: Place) -> Bool {
+  a == b or @neighbors.any(((x, y)) => (x == a and y == b) or (x == b and y == a))
+}
+
+fn Town.excuses(self, session: Session, minute: Int, margin: Int = 0) -> Bool {
+  session.start() - @grace_before - margin <= minute <= session.end() + @grace_after + margin
+}
+
+// Walks out from this minute, one at a time, for as long as they're excused.
+fn Town.stay(self, sessions: [Session], minute: Int) -> List<Session> {
+  if not sessions.any(session => @excuses(session, minute)) { return [] }
+  var first = minute, last = minute
+  while sessions.any(session => @excuses(session, first - 1)) { first -= 1 }
+  while sessions.any(session => @excuses(session, last + 1)) { last += 1 }
+  sessions.filter(session => first <= session.start() <= last)
+}
