@@ -13,6 +13,8 @@ pub fn decide_all(
   sightings: [Sighting],
   city: City,
 ) -> List<Ruling> {
+  claim never panics
+
   // Each citation gets exactly one outcome.
   claim result.map(ruling => ruling.citation) == citations
   claim every ruling in result {

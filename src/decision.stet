@@ -2,7 +2,8 @@
 import ./city { City, ZoneRules }
 import ./matching { Fit, Match, Trust, find_matches, trusted }
 import ./promises {
-  forgives_mistake, has_nearly_paid, has_paid, honors_payment, is_backed, respects_offense,
+  can_be_worded, forgives_mistake, has_nearly_paid, has_paid, honors_payment, is_backed,
+  respects_offense,
 }
 import ./records { Citation, Payment, Sighting, Time }
 import ./stays { excused_by, in_order, is_paid_for, is_same_visit, stay_at }
@@ -44,6 +45,7 @@ pub fn decide(
   claim honors_payment(result, citation, payments, city)
   claim forgives_mistake(result, citation, payments, sightings, city)
   claim is_backed(result, citation, payments, sightings, city)
+  claim can_be_worded(result, citation, city)
 
   matches = find_matches(citation, payments, sightings, city)
   prove every minute: Int {
@@ -140,7 +142,9 @@ fn explain_unpaid(
   matches: [Match],
   city: City,
 ) -> Decision {
+  proved require not is_paid_for(trusted(matches, :likely), citation.issued, city)
   claim result.reason.outcome != :cancel
+  claim can_be_worded(result, citation, city)
 
   elsewhere = in_order(payments.filter(payment => {
     payment.plate == citation.plate and excused_by(payment, city).has(citation.issued)

@@ -1,10 +1,14 @@
 // Words a decision as one sentence to the driver.
 import ./city { City }
 import ./decision { Decision }
+import ./promises { can_be_worded }
 import ./records { Citation, Payment, Time }
 import ./stays
 
 pub fn sentence(citation: Citation, decision: Decision, city: City) -> Text {
+  proved require can_be_worded(decision, citation, city)
+  claim never panics
+
   issued = city.format("%B %-d, %Y at %-I:%M %p", citation.issued)
   offense = if city.offenses.get(citation.offense) is some(known) {
     " for {known.description}"

@@ -1,5 +1,5 @@
 // What's proved of every decision. Nothing here runs.
-import ./city { City, OffenseKind, ZoneRules }
+import ./city { City, MaxStay, OffenseKind, ZoneRules }
 import ./decision { Decision }
 import ./records { Citation, Payment, Sighting }
 import ./stays { is_in_force, is_same_visit }
@@ -15,6 +15,7 @@ pub spec fn keeps_promises(
     and honors_payment(decision, citation, payments, city)
     and forgives_mistake(decision, citation, payments, sightings, city)
     and is_backed(decision, citation, payments, sightings, city)
+    and can_be_worded(decision, citation, city)
 }
 
 // Payment never excuses another offense.
@@ -70,6 +71,27 @@ pub spec fn is_backed(
         payments.has(payment) and may_excuse(payment, citation, sightings, city)
       }
   }
+}
+
+// The decision has what its sentence quotes. Paid time that "had ended" is before the ticket, and
+// paid time that "did not begin until later" is after it.
+pub spec fn can_be_worded(decision: Decision, citation: Citation, city: City) -> Bool {
+  has_payments = decision.payments.size > 0
+  match decision.reason {
+    :unknown_offense | :unknown_zone | :no_plate => true
+    :unrelated_offense | :overstay_stands | :no_payment => true
+    :over_max_stay | :unclear_stay => has_payments and max_stay_for(citation, city) is not none
+    :expired => has_payments
+      and every payment in decision.payments { payment.end < citation.issued }
+    :paid_late => has_payments
+      and every payment in decision.payments { citation.issued < payment.start }
+    else => has_payments
+  }
+}
+
+spec fn max_stay_for(citation: Citation, city: City) -> MaxStay? {
+  rules = city.zones.get(citation.zone) else return none
+  rules.max_stay_minutes
 }
 
 spec fn is_for(citation: Citation, kind: OffenseKind, city: City) -> Bool {

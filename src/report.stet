@@ -5,19 +5,29 @@ import ./batch { Ruling }
 import ./city { City }
 import ./decision { Outcome }
 import ./letter
+import ./promises { can_be_worded }
 import ./records { Payment }
 
 pub type Format = text | csv
 
 pub fn lay_out(rulings: [Ruling], format: Format, city: City) -> Text {
+  proved require can_all_be_worded(rulings, city)
+  claim never panics
+
   match format {
     :text => as_text(rulings, city)
     :csv => as_csv(rulings, city)
   }
 }
 
+spec fn can_all_be_worded(rulings: [Ruling], city: City) -> Bool {
+  every ruling in rulings { can_be_worded(ruling.decision, ruling.citation, city) }
+}
+
 // Staff will open this in a spreadsheet, which mustn't run a cell as a formula.
 fn as_csv(rulings: [Ruling], city: City) -> Text {
+  proved require can_all_be_worded(rulings, city)
+
   var writer = csv.Writer.for_people(',', line_ending: :lf)
   writer.write_row(["citation", "plate", "outcome", "reason", "payments", "sentence"])
   for ruling in rulings {
@@ -36,6 +46,8 @@ fn as_csv(rulings: [Ruling], city: City) -> Text {
 }
 
 fn as_text(rulings: [Ruling], city: City) -> Text {
+  proved require can_all_be_worded(rulings, city)
+
   var text = ""
   for ruling in rulings {
     Ruling { citation, decision } = ruling

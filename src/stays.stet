@@ -30,14 +30,17 @@ pub fn is_same_visit(payment: Payment, minute: Time, city: City) -> Bool {
 pub fn stay_at(payments: [Payment], minute: Time, city: City) -> Stay? {
   claim (result is not none) == is_paid_for(payments, minute, city)
   claim if result is some(stay) {
-    stay.excused.start <= minute
-      and (every earlier in stay.excused.start..=minute { is_paid_for(payments, earlier, city) })
+    stay.excused.start <= minute < stay.excused.end
+      and (every inside in stay.excused.start..stay.excused.end {
+        is_paid_for(payments, inside, city)
+      })
       and not is_paid_for(payments, stay.excused.start - 1, city)
   }
 
   claim if result is some(stay) {
-    is_paid_for(stay.payments, minute, city)
-      and every payment in stay.payments { payments.has(payment) }
+    is_paid_for(stay.payments, minute, city) and every payment in stay.payments {
+      payments.has(payment) and stay.excused.has(payment.start)
+    }
   }
 
   excused = try coverage.stretch_at(payments.map(payment => excused_by(payment, city)), minute)
