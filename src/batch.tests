@@ -110,8 +110,13 @@ fn check_street(town: Town, tickets: [Ticket], sessions: [Session], seen: [Seen]
     }
   }
 
-  for ruling in rulings {
-    expect letter.sentence(ruling.citation, ruling.decision, city).ends_with(".")
+  // Only a cancellation's sentence quotes another plate.
+  for index, ruling in rulings {
+    sentence = letter.sentence(ruling.citation, ruling.decision, city)
+    expect sentence.ends_with(".")
+    if ruling.decision.reason.outcome is :cancel { continue }
+    others = Car.all.filter(car => car != tickets[index].car and car is not :unread)
+    expect not others.any(car => sentence.contains(car.plate))
   }
 
   rulings.map(ruling => ruling.decision.reason)

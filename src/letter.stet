@@ -26,6 +26,34 @@ pub fn sentence(citation: Citation, decision: Decision, city: City) -> Text {
   "Citation {citation.id}, issued on {issued}{offense}, {verdict} because {why}."
 }
 
+// Only a cancellation can give away another driver's plate. Any other sentence is the same whatever
+// plates its payments have.
+pub proof fn keeps_plates_private(citation: Citation, one: Decision, other: Decision, city: City) {
+  require can_be_worded(one, citation, city), can_be_worded(other, citation, city)
+  require one.reason.outcome != :cancel, differ_only_in_plates(one, other)
+  claim sentence(citation, one, city) == sentence(citation, other, city)
+
+  prove one.payments.map(payment => payment.start) == other.payments.map(payment => payment.start)
+  prove one.payments.map(payment => payment.end) == other.payments.map(payment => payment.end)
+  prove one.payments.map(payment => payment.zone) == other.payments.map(payment => payment.zone)
+  prove stays.paid_minutes(one.payments) == stays.paid_minutes(other.payments)
+
+  (first, second) =
+    (Letter { citation, decision: one, city }, Letter { citation, decision: other, city })
+  prove first.start() == second.start() and first.end() == second.end()
+  prove first.period() == second.period()
+  prove first.zones_paid() == second.zones_paid()
+  prove first.explanation() == second.explanation()
+}
+
+spec fn differ_only_in_plates(one: Decision, other: Decision) -> Bool {
+  one.reason == other.reason
+    and one.payments.size == other.payments.size
+    and every i, payment in one.payments {
+      payment == Payment { ..other.payments[i], plate: payment.plate }
+    }
+}
+
 type Letter { citation: read Citation, decision: read Decision, city: read City }
 
 fn Letter.explanation(self) -> Text {
