@@ -29,6 +29,11 @@ test "a grace period is mentioned when it was needed" {
     == "you paid for zone 101 from 9:00 AM to 10:00 AM, and the citation was issued within a grace period."
 }
 
+test "a session's first and last minutes need no grace period" {
+  expect why(cited("A", "101", each("09:00", "10:00")), [paid("P1", "A", "101", "09:00", "10:00")])
+    == "you paid for zone 101 from 9:00 AM to 10:00 AM."
+}
+
 test "overlapping sessions are added up without their overlap" {
   payments = [paid("P1", "A", "101", "09:00", "10:00"), paid("P2", "A", "101", "09:30", "10:01")]
   expect why(cited("A", "101", "09:45"), payments)
@@ -68,6 +73,45 @@ test "an upheld ticket says how the payment missed" {
     == "the paid time did not begin until 10 minutes later, at 9:00 AM."
   expect why(cited("A", "900", "09:30"), payments)
     == "your payment from 9:00 AM to 10:00 AM was for zone 101, which is not zone 900 or next to it."
+}
+
+test "an upheld ticket with no payment of its own says so" {
+  citation = cited("AB12", "101", "09:30")
+  expect why(citation, []) == "we found no payment for plate AB12 in zone 101 at that time."
+  expect why(
+    citation,
+    [paid("P1", "AB21", "101", "09:00", "10:00")],
+    [seen("AB21", "101", "09:30")],
+  )
+    == "we found no payment for plate AB12 at that time, and a payment under a similar plate "
+      + "belongs to another vehicle that was seen parked there."
+  expect why(cited("A", "101", "09:30", "OVERSTAY"), [])
+    == "our payment records do not show that the vehicle kept to the time limit."
+}
+
+test "a review says what's in doubt about the payments" {
+  typo = paid("P1", "AB21", "101", "09:00", "10:00")
+  expect why(cited("AB12", "102", "09:30"), [typo])
+    == "a payment from 9:00 AM to 10:00 AM may be yours, "
+      + "but it differs from the citation in more than one way."
+  expect why(cited("AB12", "101", "09:30"), [typo], [seen("AB21", "101", "23:00")])
+    == "a payment from 9:00 AM to 10:00 AM may be yours, "
+      + "but it may also belong to another vehicle seen there."
+  expect why(cited("AB12", "101", "11:30"), [typo, paid("P2", "A812", "101", "10:05", "12:00")])
+    == "the payments from 9:00 AM to 12:00 PM (2 hours 55 minutes of paid time in 2 sessions) "
+      + "may be yours, but if they were for one stay, it was over the maximum of 2 hours."
+  expect why(cited("AB12", "101", "09:30", "OVERSTAY"), [typo])
+    == "the payment on record, from 9:00 AM to 10:00 AM, does not show that the time limit had passed."
+}
+
+test "a review says what the records leave out" {
+  payments = [paid("P1", "A", "777", "09:00", "10:00")]
+  expect why(cited("A", "777", "09:30"), payments)
+    == "we need to check the parking rules for that location."
+  expect why(cited("A", "101", "09:30"), payments)
+    == "you paid from 9:00 AM to 10:00 AM, and we need to check which zone that was for."
+  expect why(cited("", "101", "09:30"), payments)
+    == "it has no license plate that we can compare with our payment records."
 }
 
 expect duration(45) == "45 minutes"
