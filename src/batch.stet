@@ -50,6 +50,13 @@ fn all_seen(citations: [Citation], sightings: [Sighting]) -> List<Sighting> {
     result.has(Sighting { plate: citation.plate, zone: citation.zone, seen: citation.issued })
   }
 
+  // A sighting that was made up could keep a mistake from being forgiven.
+  claim every it in result {
+    sightings.has(it) or any citation in citations {
+      it == Sighting { plate: citation.plate, zone: citation.zone, seen: citation.issued }
+    }
+  }
+
   citations.map(citation => citation.sighting()) + sightings
 }
 

@@ -70,6 +70,8 @@ pub fn City.parse(source: [u8]) -> City {
 
 // Says whether two zones are the same, or neighbors. A neighbor's neighbor isn't close.
 pub fn City.are_close(self, a: Text, b: Text) -> Bool {
+  claim result == (a == b or any pair in @neighbors { pair == (a, b) or pair == (b, a) })
+
   a == b or @neighbors.has((a, b)) or @neighbors.has((b, a))
 }
 

@@ -2,7 +2,7 @@
 import ./city { City, MaxStay, OffenseKind, ZoneRules }
 import ./decision { Decision }
 import ./records { Citation, Payment, Sighting }
-import ./stays { is_in_force, is_same_visit }
+import ./stays { is_during_visit, is_in_force }
 
 pub spec fn keeps_promises(
   decision: Decision,
@@ -15,6 +15,7 @@ pub spec fn keeps_promises(
     and honors_payment(decision, citation, payments, city)
     and forgives_mistake(decision, citation, payments, sightings, city)
     and is_backed(decision, citation, payments, sightings, city)
+    and keeps_to_max_stay(decision, citation, city)
     and can_be_worded(decision, citation, city)
 }
 
@@ -68,8 +69,19 @@ pub spec fn is_backed(
   if decision.reason.outcome == :cancel {
     (any payment in decision.payments { is_in_force(payment, citation.issued, city) })
       and every payment in decision.payments {
-        payments.has(payment) and may_excuse(payment, citation, sightings, city)
+        payments.has(payment) and is_forgivable(payment, citation, sightings, city)
       }
+  }
+}
+
+// However sessions are strung together, none of a cancellation's began longer ago than the maximum
+// stay and its grace period. Nothing is canceled in a zone whose maximum isn't known.
+pub spec fn keeps_to_max_stay(decision: Decision, citation: Citation, city: City) -> Bool {
+  if decision.reason.outcome != :cancel { return true }
+  rules = city.zones.get(citation.zone) else return false
+  limit = rules.max_stay_minutes else return true
+  every payment in decision.payments {
+    citation.issued - payment.start <= Int(limit) + city.grace_after
   }
 }
 
@@ -167,7 +179,7 @@ pub spec fn has_rival(
   any sighting in sightings {
     sighting.plate != citation.plate
       and city.are_close(sighting.zone, payment.zone)
-      and is_same_visit(payment, sighting.seen, city)
+      and is_during_visit(payment, sighting.seen, city)
       and city.lookalikes.likeness(sighting.plate, payment.plate) is not none
   }
 }

@@ -15,6 +15,11 @@ pub spec fn is_paid_for(payments: [Payment], minute: Int, city: City) -> Bool {
   any payment in payments { is_in_force(payment, minute, city) }
 }
 
+pub spec fn is_during_visit(payment: Payment, minute: Int, city: City) -> Bool {
+  payment.start - minute <= Int(city.grace_before) + city.same_visit
+    and minute - payment.end <= Int(city.grace_after) + city.same_visit
+}
+
 // Returns the minutes that a session excuses, which include the last minute of its grace period.
 pub fn excused_by(payment: Payment, city: City) -> Span {
   Span { start: payment.start - city.grace_before, end: payment.end + city.grace_after + 1 }
@@ -22,6 +27,8 @@ pub fn excused_by(payment: Payment, city: City) -> Span {
 
 // Says whether this minute is close enough to the session to be part of the same visit.
 pub fn is_same_visit(payment: Payment, minute: Time, city: City) -> Bool {
+  claim result == is_during_visit(payment, minute, city)
+
   excused = excused_by(payment, city)
   excused.start - city.same_visit <= minute < excused.end + city.same_visit
 }
