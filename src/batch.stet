@@ -2,8 +2,9 @@
 import ./city { City }
 import ./decision { Decision, decide }
 import ./plates { near_matches_share_a_key }
-import ./promises { has_nearly_paid, has_paid, keeps_promises }
+import ./promises { has_nearly_paid, has_paid, is_backed, keeps_promises }
 import ./records { Citation, Payment, Sighting }
+import ./stays { is_in_force }
 
 pub data Ruling { citation: Citation, decision: Decision }
 
@@ -19,6 +20,11 @@ pub fn decide_all(
   claim result.map(ruling => ruling.citation) == citations
   claim every ruling in result {
     keeps_promises(ruling.decision, ruling.citation, payments, all_seen(citations, sightings), city)
+  }
+
+  // One session never gets two plates out of their tickets.
+  claim every one in result {
+    every other in result { not is_spent_twice(one, other, city) }
   }
 
   seen = all_seen(citations, sightings)
@@ -41,7 +47,26 @@ pub fn decide_all(
     rulings.push(Ruling { citation, decision })
   }
 
+  prove every one in rulings {
+    every other in rulings { not is_spent_twice(one, other, city) }
+  } by {
+    prove citations.has(one.citation) and citations.has(other.citation)
+    cited_cars_dont_share(one, other, payments, seen, city)
+  }
+
   rulings
+}
+
+spec fn is_spent_twice(one: Ruling, other: Ruling, city: City) -> Bool {
+  one.citation.plate != other.citation.plate and any payment in one.decision.payments {
+    excuses(payment, one, city) and excuses(payment, other, city)
+  }
+}
+
+spec fn excuses(payment: Payment, ruling: Ruling, city: City) -> Bool {
+  ruling.decision.reason.outcome == :cancel
+    and ruling.decision.payments.has(payment)
+    and is_in_force(payment, ruling.citation.issued, city)
 }
 
 fn all_seen(citations: [Citation], sightings: [Sighting]) -> List<Sighting> {
@@ -117,4 +142,18 @@ proof fn filing_hides_nothing(
     has_nearly_paid(citation, payments, sightings, minute, city)
       == has_nearly_paid(citation, its_payments, its_sightings, minute, city)
   }
+}
+
+// Each cited car was seen there, so it would dispute the other's use of a near match.
+proof fn cited_cars_dont_share(
+  one: Ruling,
+  other: Ruling,
+  payments: [Payment],
+  seen: [Sighting],
+  city: City,
+) {
+  require seen.has(one.citation.sighting()), seen.has(other.citation.sighting())
+  require is_backed(one.decision, one.citation, payments, seen, city)
+  require is_backed(other.decision, other.citation, payments, seen, city)
+  claim not is_spent_twice(one, other, city)
 }
