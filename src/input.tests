@@ -18,6 +18,20 @@ test "columns are found by name, and cells are tidied" {
     == [paid("P1", "AB1", "101", "09:00", "10:00")]
 }
 
+test "a zone is spelled in the same way in every file" {
+  expect payments("P1,phone,A, a1 ,2027-01-07 09:00,2027-01-07 10:00")
+    == [paid("P1", "A", "A1", "09:00", "10:00")]
+  expect read_sightings("plate,zone,seen\nab-1, a1 ,2027-01-07 09:30", example_city())
+    == [seen("AB1", "A1", "09:30")]
+}
+
+test "an extension may have the id of the session that it extends" {
+  rows = "P1,phone,A,101,2027-01-07 09:00,2027-01-07 10:00\n"
+    + "P1,phone,A,101,2027-01-07 10:00,2027-01-07 10:01"
+  expect payments(rows)
+    == [paid("P1", "A", "101", "09:00", "10:00"), paid("P1", "A", "101", "10:00", "10:01")]
+}
+
 test "a time is local unless it has an offset, and loses its seconds" {
   written = each("2027-01-07 09:30", "2027-01-07T09:30:59.9", "2027-01-07T15:30:00Z")
   expect issued(written) == at("09:30")

@@ -1,5 +1,6 @@
 // These tests run the real main on a simulated machine.
-import server/scenarios { CommandResult, run_command, write_file }
+import csv
+import server/scenarios { CommandResult, run_command, start_command, write_file }
 import ./helpers { example_rules }
 
 const citations = """
@@ -99,5 +100,72 @@ test "CSV has a row for each citation, and no formulas" with scenarios {
     expect run_command(command) == CommandResult { stdout: expected }
     write_file("citations.csv", citations.replace("C2", "=1+1"))
     expect run_command(command).stdout.contains("'=1+1")
+  })
+}
+
+test "every file of sightings counts" with scenarios {
+  with_tool(() => {
+    write_file("near.csv", "id,plate,zone,issued,offense\nC1,ABC132,101,2027-01-07 09:30,NOPAY\n")
+    write_file("seen.csv", "plate,zone,seen\nABC123,101,2027-01-07 09:40\n")
+    write_file("other.csv", "plate,zone,seen\nXYZ789,101,2027-01-07 09:40\n")
+    for files in ["seen.csv --sightings other.csv", "other.csv --sightings seen.csv"] {
+      expect run_command("--rules rules.json --sightings {files} near.csv meters.csv").stdout
+        .starts_with("C1: uphold (other_cars_payment)")
+    }
+  })
+}
+
+test "whatever its id, a citation has one entry in each format" with scenarios {
+  plain = ["a,b", "a\"b", "a\n\nb", "a\rb"]
+  formulas = ["=A1", "+A1", "-A1", "@A1"]
+  var file = csv.Writer.for_programs(',')
+  file.write_row(["id", "plate", "zone", "issued", "offense"])
+  for id in plain[..] + formulas[..] {
+    file.write_row([id, "ABC123", "101", "2027-01-07 09:30", "NOPAY"])
+  }
+
+  text = file.take_text()
+  with_tool(() => {
+    write_file("citations.csv", text)
+    sheet = run_command("--rules rules.json --format csv citations.csv meters.csv").stdout
+    rows = (csv.rows(sheet, ',') catch e { panic("{e}") })[1..]
+    expect rows.map(row => row[0]) == plain.map(id => "{id}") + formulas.map(id => "'{id}")
+    expect rows.all(row => row.size == 6 and row[2] == "cancel")
+
+    report = run_command("--rules rules.json citations.csv meters.csv").stdout
+    expect report.count("\n\n") == 8 and report.count(": cancel (paid)\n") == 8
+  })
+}
+
+test "the first and last dates are decided, with the longest settings" with scenarios {
+  rules = """
+    \{
+      "time_zone": "Pacific/Kiritimati",
+      "grace_before_minutes": 4294967295,
+      "grace_after_minutes": 4294967295,
+      "same_visit_minutes": 4294967295,
+      "zones": \{"101": \{"max_stay_minutes": 1}},
+      "offenses": \{"NOPAY": \{"kind": "unpaid", "description": "not paying"}}
+    }
+    """
+  (first, last) = ("0000-01-01 00:00+23:59", "9999-12-31 23:59-23:59")
+  with_tool(() => {
+    write_file("rules.json", rules)
+    write_file(
+      "citations.csv",
+      "id,plate,zone,issued,offense\nC1,A,101,{first},NOPAY\nC2,A,101,{last},NOPAY\n",
+    )
+    write_file("meters.csv", header + "M1,meter,A,101,{first},{last}\n")
+    report = run_command("--rules rules.json citations.csv meters.csv").stdout
+    expect report.lines().filter(line => line.starts_with("C"))
+      == ["C1: cancel (paid)", "C2: uphold (over_max_stay)"]
+  })
+}
+
+test "lost output gives exit code 3" with scenarios {
+  with_tool(() => {
+    process = start_command("--rules rules.json citations.csv meters.csv")
+    process.close_output()
+    expect process.wait_for_exit(5s) == 3
   })
 }
