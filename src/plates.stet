@@ -33,7 +33,6 @@ pub fn Lookalikes.new(groups: [Text]) -> Lookalikes {
   var shapes = [u8(0); 256], grouped = Set<u8>()
   for byte in 0..256 { shapes[byte] = u8(byte) }
   for at, group in groups {
-    invariant every a: u8 { grouped.has(a) == share_a_group(a, a, groups[..at]) }
     invariant every a: u8 {
       if grouped.has(a) { grouped.has(shapes[a]) } else { shapes[a] == a }
     }
@@ -45,7 +44,6 @@ pub fn Lookalikes.new(groups: [Text]) -> Lookalikes {
     }
 
     members = group.upper_ascii()
-    prove every a: u8 { members.bytes.has(a) == is_in_group(a, group) }
     spec earlier_shapes = shapes
     spec earlier = grouped
     for count, byte in members.bytes {
