@@ -137,3 +137,9 @@ test "a payment for a zone that the rules don't list goes to review" {
   expect verdict(cited("ABC123", "101", "09:30"), nine_to_ten("ABC123", each("0101", "")))
     == "review unknown_payment_zone P1"
 }
+
+test "of several stays on one side of a ticket, the nearest is listed" {
+  payments = [paid("P1", "A", "101", "09:00", "09:30"), paid("P2", "A", "101", "10:00", "10:30")]
+  expect verdict(cited("A", "101", "08:30"), payments) == "uphold paid_late P1"
+  expect verdict(cited("A", "101", "11:00"), payments) == "uphold expired P2"
+}

@@ -114,4 +114,12 @@ test "a review says what the records leave out" {
     == "it has no license plate that we can compare with our payment records."
 }
 
+test "a sentence takes in all of its sessions, even if one is inside another" {
+  payments = [paid("P1", "A", "101", "09:00", "11:00"), paid("P2", "A", "102", "09:15", "09:45")]
+  expect why(cited("A", "900", "09:30"), payments)
+    == "your payment from 9:00 AM to 11:00 AM (2 hours of paid time in 2 sessions) "
+      + "was for zone 101 or 102, which is not zone 900 or next to it."
+}
+
 expect duration(45) == "45 minutes"
+expect duration(60) == "1 hour"

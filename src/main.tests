@@ -98,6 +98,7 @@ test "CSV has a row for each citation, and no formulas" with scenarios {
   command = "--rules rules.json --format csv citations.csv meters.csv"
   with_tool(() => {
     expect run_command(command) == CommandResult { stdout: expected }
+    expect run_command("{command} phones.csv").stdout.contains("2027-01-07 10:00; phone P1: ABC123")
     write_file("citations.csv", citations.replace("C2", "=1+1"))
     expect run_command(command).stdout.contains("'=1+1")
   })

@@ -40,3 +40,16 @@ test "a row that was exported twice is one session" {
     (paid("P1", "A", "101", "09:00", "10:00"), paid("P2", "A", "101", "09:00", "10:00"))
   expect ids_at([first, second, first], "09:30") == "P1 P2"
 }
+
+test "sessions that differ in any one field have one order" {
+  first = paid("P1", "A", "101", "09:00", "10:00")
+  second = each(
+    paid("P2", "A", "101", "09:00", "10:00"),
+    paid("P1", "B", "101", "09:00", "10:00"),
+    paid("P1", "A", "102", "09:00", "10:00"),
+    paid("P1", "A", "101", "09:01", "10:00"),
+    paid("P1", "A", "101", "09:00", "10:01"),
+    Payment { ..first, source: :meter },
+  )
+  expect in_order([first, second, first]) == in_order([second, first])
+}
