@@ -173,3 +173,11 @@ test "reading on past invalid rows never accepts a broken file, or loses a row o
     }
   }
 }
+
+// The header is read twice, and the cells are looked up by the first reading's names.
+test "whatever is above the header, a row's cells are its own" {
+  odd = ["", ",", "\"", "\n", "\r", " ", "\u{feff}"]
+  text = "{each(odd)}{each(odd)}{each(odd)}plate,zone,seen\nA,101,2027-01-07 09:30"
+  sightings = read_sightings(text, example_city()) catch _ { return }
+  expect sightings == [seen("A", "101", "09:30")]
+}
