@@ -4,6 +4,7 @@
 SPEC.md is a short brief. These are the answers chosen so far, for the owner to confirm.
 
 - **When does a sighting count?** The brief says "seen parked there", and not when. If the exact plate was seen around the time of the payment, the payment is that car's. If it was seen there only at other times, the payment still cancels nothing, but the citation goes to review.
+- **Does a sighting in a zone that the rules don't list count?** No. So if a camera writes zone 101 as 0101, or leaves it blank, its sightings don't keep a near match from being borrowed, and nothing warns of that.
 - **Is one mistake enough to cancel, and are two?** One cancels: lookalike characters, swapped digits or a neighboring zone. Two or more go to review.
 - **Does time bought past the maximum stay count?** No. A citation for not paying is upheld then, though the driver did pay.
 - **Does a session with a mistake count toward the stay of a driver who then paid correctly?** No, since the car may have moved, or the near match may be a stranger's. So a driver who pays for the next zone first, and the right one second, can stay twice the maximum.
@@ -18,6 +19,8 @@ SPEC.md is a short brief. These are the answers chosen so far, for the owner to 
 5. If I paid for my plate in the right zone, and kept to the maximum stay, my ticket for not paying is canceled.
 6. No ticket is canceled unless someone paid for that time and place, under that plate or a near match.
 7. Extending a session never buys more than the maximum stay.
+8. One session never gets two plates out of their tickets.
+9. Only a cancellation's sentence quotes a plate other than the cited one.
 
 ## Other rules
 - Seconds are dropped from every time. A session's last minute, and a grace period's, are covered.
@@ -30,5 +33,4 @@ SPEC.md is a short brief. These are the answers chosen so far, for the owner to 
 - A payment with no plate matches nothing, and a session of no minutes is ignored.
 - A citation's id can't repeat. A payment's can, and identical rows are one session.
 - A local time that the clocks repeated or skipped is refused unless it has an offset, and so is a date with no time.
-- Only a cancellation's sentence quotes a plate other than the cited one.
 - In CSV output, a cell that a spreadsheet could run as a formula begins with an apostrophe.

@@ -18,8 +18,8 @@ Add `--format csv` for a row for each citation, to use in a mail merge. Send dri
 sentence, since the list of payments may show another car's plate.
 
 The exit code is 0 if every citation was decided, 1 for a mistake in a file, 2 for a wrong command
-line or a file that can't be read, and 3 if output was lost. A file's bad rows are all reported, and
-then nothing is decided.
+line or a file that can't be read, and 3 if output was lost. The run stops at the first file with a
+mistake, and nothing is decided. If that file's header is good, all of its bad rows are reported.
 
 ## The files
 The CSV files are UTF-8. Columns are found by name, and other columns are ignored.
@@ -66,22 +66,36 @@ Sessions join into one stay if they overlap, or if the grace periods fill the ga
 | uphold | `overstay_stands` | The same, for a ticket for overstaying |
 
 ## What's proved
-These hold for any records, once they've been read. Most are stated in src/promises.stet.
+These hold for any rules and records, once they've been read. Most are stated in src/promises.stet.
 
 - Each citation gets exactly one outcome, in the order given.
-- An unrelated offense is always upheld, and only a ticket for not paying is ever canceled.
-- In a listed zone, a driver who paid under the right plate and zone has such a ticket canceled,
-  unless those sessions ran past the maximum stay and its grace period. Then it's upheld.
+- An unrelated offense is always upheld. Only a ticket for not paying, in a listed zone, is ever
+  canceled.
+- A driver who paid under the right plate and zone has such a ticket canceled, unless those sessions
+  ran past the maximum stay and its grace period. Then it's upheld.
 - Anyone else's is canceled exactly when an undisputed session with one mistake covers it, and the
   stay, counting such sessions too, was within the maximum.
+- A plate is a near match exactly when it differs by lookalikes, by one swap of adjacent digits, or
+  by both. Two different characters are lookalikes exactly when one group has both.
 - A cancellation never rests on a near match whose exact plate was cited or seen in that zone or the
   next, at any time.
+- A cancellation lists a session that covers the ticket, and no session does that for two plates.
+- No session that a cancellation lists began longer before the ticket than the maximum stay and its
+  grace period. A correctly paid stay doesn't count mistaken sessions before it (see NOTES.md).
 - The paid time of a set of sessions counts each minute once.
+- Every decision has the payments and the maximum stay that its sentence needs. Deciding, wording and
+  laying out the report never panic, though they could run out of memory.
+- Unless the ticket is canceled, a decision's sentence is the same whatever plates its payments
+  have, so it can't quote another car's.
 
-The proofs take as given which plates are near matches, which zones are neighbors and how long a
-visit lasts. Those are only tested, as are reading the files, the choice between review and uphold
-where the list above is silent, the sentences and the layout. Tests also compare whole runs with a
-slow model, and check that one session never excuses two plates.
+## What's only tested
+- Reading the files and the rules, which includes tidying plates and codes, time zones, the default
+  settings, and that a damaged file causes no panic.
+- The choice between review and uphold where the list above is silent, the reason, and just which
+  payments are listed. Whole runs are compared with the slow model in src/model.tests, on generated
+  settings and streets that give every reason.
+- The words of each sentence, the layout of the report and the exit codes.
 
+## Speed
 A million payments and 100,000 citations take 2 to 10 seconds and 400 to 700 MB. It's slower if
 thousands of records share one plate, such as a placeholder.
