@@ -143,3 +143,8 @@ test "of several stays on one side of a ticket, the nearest is listed" {
   expect verdict(cited("A", "101", "08:30"), payments) == "uphold paid_late P1"
   expect verdict(cited("A", "101", "11:00"), payments) == "uphold expired P2"
 }
+
+test "a sighting in a zone that the rules don't list may have been there" {
+  expect borrowing(seen(each("AB21", "A821"), each("0101", ""), "09:30"))
+    == "review disputed_payment P1"
+}
