@@ -178,7 +178,7 @@ pub spec fn has_rival(
 ) -> Bool {
   any sighting in sightings {
     sighting.plate != citation.plate
-      and city.are_close(sighting.zone, payment.zone)
+      and not are_known_apart(sighting.zone, payment.zone, city)
       and is_during_visit(payment, sighting.seen, city)
       and city.lookalikes.likeness(sighting.plate, payment.plate) is not none
   }
@@ -204,6 +204,11 @@ pub spec fn may_excuse(
 
 pub spec fn was_seen_there(payment: Payment, sightings: [Sighting], city: City) -> Bool {
   any sighting in sightings {
-    sighting.plate == payment.plate and city.are_close(sighting.zone, payment.zone)
+    sighting.plate == payment.plate and not are_known_apart(sighting.zone, payment.zone, city)
   }
+}
+
+// Only the rules can show that two records are about different places.
+spec fn are_known_apart(a: Text, b: Text, city: City) -> Bool {
+  city.zones.has(a) and city.zones.has(b) and not city.are_close(a, b)
 }
