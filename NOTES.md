@@ -4,7 +4,7 @@
 SPEC.md is a short brief. These are the answers chosen so far, for the owner to confirm.
 
 - **When does a sighting count?** The brief says "seen parked there", and not when. If the exact plate was seen around the time of the payment, the payment is that car's. If it was seen there only at other times, the payment still cancels nothing, but the citation goes to review.
-- **Does a sighting in a zone that the rules don't list count?** No. So if a camera writes zone 101 as 0101, or leaves it blank, its sightings don't keep a near match from being borrowed, and nothing warns of that.
+- **Does a sighting in a zone that the rules don't list count?** It may have been anywhere, since a camera can write zone 101 as 0101 or leave it blank. So the near match cancels nothing, and the citation goes to review. Listing every zone that the cameras cover avoids needless reviews.
 - **Is one mistake enough to cancel, and are two?** One cancels: lookalike characters, swapped digits or a neighboring zone. Two or more go to review.
 - **Does time bought past the maximum stay count?** No. A citation for not paying is upheld then, though the driver did pay.
 - **Does a session with a mistake count toward the stay of a driver who then paid correctly?** No, since the car may have moved, or the near match may be a stranger's. So a driver who pays for the next zone first, and the right one second, can stay twice the maximum.

@@ -55,7 +55,7 @@ Sessions join into one stay if they overlap, or if the grace periods fill the ga
 | cancel | `paid` | A session for that plate and zone covers the ticket |
 | cancel | `mistyped_plate`, `neighboring_zone` | A session with one mistake covers it |
 | review | `several_mistakes` | A session with more mistakes covers it |
-| review | `disputed_payment` | A near match covers it, but that exact plate was seen there on another visit, or a second car there nearly matches too |
+| review | `disputed_payment` | A near match covers it, but that exact plate was seen there on another visit or in an unlisted zone, or a second car there nearly matches too |
 | review | `unclear_stay` | The stay is too long, but is made of sessions under different plates or zones |
 | review | `overstay_in_doubt` | The ticket is for overstaying, but the paid stay was within the limit |
 | review | `unknown_offense`, `unknown_zone`, `unknown_payment_zone`, `no_plate` | The rules don't list a code, or the citation has no plate |
@@ -77,8 +77,8 @@ These hold for any rules and records, once they've been read. Most are stated in
   stay, counting such sessions too, was within the maximum.
 - A plate is a near match exactly when it differs by lookalikes, by one swap of adjacent digits, or
   by both. Two different characters are lookalikes exactly when one group has both.
-- A cancellation never rests on a near match whose exact plate was cited or seen in that zone or the
-  next, at any time.
+- A cancellation never rests on a near match whose exact plate was cited or seen in that zone, the
+  next, or one that the rules don't list, at any time.
 - A cancellation lists a session that covers the ticket, and no session does that for two plates.
 - No session that a cancellation lists began longer before the ticket than the maximum stay and its
   grace period. A correctly paid stay doesn't count mistaken sessions before it (see NOTES.md).

@@ -75,6 +75,11 @@ pub fn City.are_close(self, a: Text, b: Text) -> Bool {
   a == b or @neighbors.has((a, b)) or @neighbors.has((b, a))
 }
 
+// A code that the rules don't list, such as 0101 or a blank, could stand for any zone.
+pub fn City.may_be_close(self, a: Text, b: Text) -> Bool {
+  @are_close(a, b) or not @zones.has(a) or not @zones.has(b)
+}
+
 // Writes a time as the city's clocks showed it, by a strftime pattern.
 pub fn City.format(self, pattern: Str, time: Time) -> Text {
   @time_zone.format(pattern, Moment.from_seconds(time * 60))

@@ -64,7 +64,7 @@ fn Letter.explanation(self) -> Text {
     :several_mistakes =>
       "a payment {@period()} may be yours, but it differs from the citation in more than one way"
     :disputed_payment =>
-      "a payment {@period()} may be yours, but it may also belong to another vehicle seen there"
+      "a payment {@period()} may be yours, but it may also belong to another vehicle"
     :unclear_stay => "the payments {@period()} may be yours, but if they were for one stay, it was over the maximum of {@max_stay()}"
     :unknown_offense => "we need to check whether a payment can apply to this offense"
     :unknown_zone => "we need to check the parking rules for that location"

@@ -96,7 +96,7 @@ test "a review says what's in doubt about the payments" {
       + "but it differs from the citation in more than one way."
   expect why(cited("AB12", "101", "09:30"), [typo], [seen("AB21", "101", "23:00")])
     == "a payment from 9:00 AM to 10:00 AM may be yours, "
-      + "but it may also belong to another vehicle seen there."
+      + "but it may also belong to another vehicle."
   expect why(cited("AB12", "101", "11:30"), [typo, paid("P2", "A812", "101", "10:05", "12:00")])
     == "the payments from 9:00 AM to 12:00 PM (2 hours 55 minutes of paid time in 2 sessions) "
       + "may be yours, but if they were for one stay, it was over the maximum of 2 hours."

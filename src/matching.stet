@@ -72,13 +72,13 @@ fn rival_fit(citation: Citation, payment: Payment, sightings: [Sighting], city: 
 
   var is_disputed = false
   for sighting in sightings {
-    if sighting.plate == citation.plate or not city.are_close(sighting.zone, payment.zone) {
+    if sighting.plate == citation.plate or not city.may_be_close(sighting.zone, payment.zone) {
       continue
     }
 
     is_then = is_same_visit(payment, sighting.seen, city)
     if sighting.plate == payment.plate {
-      if is_then { return :other_cars }
+      if is_then and city.are_close(sighting.zone, payment.zone) { return :other_cars }
       is_disputed = true
     } else if is_then and city.lookalikes.compare(sighting.plate, payment.plate) is not none {
       // Two cars would each have a claim to the same mistyped payment.

@@ -143,9 +143,12 @@ fn Town.standing(self, ticket: Ticket, session: Session, seen: [Seen]) -> Standi
     return if is_right_zone { :correct } else { :wrong_zone }
   }
 
-  there = seen.filter(it => it.car != ticket.car and @is_close(it.place, session.place))
+  there = seen.filter(it => it.car != ticket.car and @may_be_close(it.place, session.place))
   then = there.filter(it => @excuses(session, it.when.minute(), margin: @same_visit))
-  if then.any(it => it.car == session.car) { return :another_cars }
+  if then.any(it => it.car == session.car and @is_close(it.place, session.place)) {
+    return :another_cars
+  }
+
   if there.any(it => it.car == session.car) { return :contested }
   if then.any(it => plate_slips(it.car, session.car, @has_lookalikes) is not none) {
     return :contested
@@ -170,6 +173,10 @@ table plate_slips(car: Car, typed: Car, has_lookalikes: Bool) -> Int? {
 
 fn Town.is_close(self, a: Place, b: Place) -> Bool {
   a == b or @neighbors.any(((x, y)) => (x == a and y == b) or (x == b and y == a))
+}
+
+fn Town.may_be_close(self, a: Place, b: Place) -> Bool {
+  a is :unlisted or b is :unlisted or @is_close(a, b)
 }
 
 fn Town.excuses(self, session: Session, minute: Int, margin: Int = 0) -> Bool {
