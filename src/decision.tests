@@ -148,3 +148,8 @@ test "a sighting in a zone that the rules don't list may have been there" {
   expect borrowing(seen(each("AB21", "A821"), each("0101", ""), "09:30"))
     == "review disputed_payment P1"
 }
+
+test "a mistyped payment for a zone that the rules don't list goes to review" {
+  payments = nine_to_ten(each("ABC132", "A8C123", "A8C132"), each("0101", ""))
+  expect verdict(cited("ABC123", "101", "09:30"), payments) == "review unknown_payment_zone P1"
+}
