@@ -15,6 +15,7 @@ pub spec fn keeps_promises(
     and honors_payment(decision, citation, payments, city)
     and forgives_mistake(decision, citation, payments, sightings, city)
     and is_backed(decision, citation, payments, sightings, city)
+    and overlooks_nothing(decision, citation, payments, sightings, city)
     and keeps_to_max_stay(decision, citation, city)
     and can_be_worded(decision, citation, city)
 }
@@ -71,6 +72,21 @@ pub spec fn is_backed(
       and every payment in decision.payments {
         payments.has(payment) and is_forgivable(payment, citation, sightings, city)
       }
+  }
+}
+
+// No ticket is upheld for lack of payment while a session that may be the driver's covers it.
+pub spec fn overlooks_nothing(
+  decision: Decision,
+  citation: Citation,
+  payments: [Payment],
+  sightings: [Sighting],
+  city: City,
+) -> Bool {
+  if decision.reason.outcome != :uphold { return true }
+  decision.reason is :unrelated_offense | :over_max_stay or not any payment in payments {
+    may_be_drivers(payment, citation, sightings, city)
+      and is_in_force(payment, citation.issued, city)
   }
 }
 
@@ -169,6 +185,17 @@ pub spec fn is_forgivable(
     and (payment.plate == citation.plate or not has_rival(payment, citation, sightings, city))
 }
 
+pub spec fn may_be_drivers(
+  payment: Payment,
+  citation: Citation,
+  sightings: [Sighting],
+  city: City,
+) -> Bool {
+  city.lookalikes.likeness(citation.plate, payment.plate) is not none
+    and not are_known_apart(payment.zone, citation.zone, city)
+    and (payment.plate == citation.plate or not was_seen_on_visit(payment, sightings, city))
+}
+
 // Says whether another car that was there at the time could have made the payment.
 pub spec fn has_rival(
   payment: Payment,
@@ -205,6 +232,14 @@ pub spec fn may_excuse(
 pub spec fn was_seen_there(payment: Payment, sightings: [Sighting], city: City) -> Bool {
   any sighting in sightings {
     sighting.plate == payment.plate and not are_known_apart(sighting.zone, payment.zone, city)
+  }
+}
+
+pub spec fn was_seen_on_visit(payment: Payment, sightings: [Sighting], city: City) -> Bool {
+  any sighting in sightings {
+    sighting.plate == payment.plate
+      and city.are_close(sighting.zone, payment.zone)
+      and is_during_visit(payment, sighting.seen, city)
   }
 }
 
