@@ -56,9 +56,10 @@ Sessions join into one stay if they overlap, or if the grace periods fill the ga
 | cancel | `mistyped_plate`, `neighboring_zone` | A session with one mistake covers it |
 | review | `several_mistakes` | A session with more mistakes covers it |
 | review | `disputed_payment` | A near match covers it, but that exact plate was seen there on another visit or in an unlisted zone, or a second car there nearly matches too |
+| review | `unknown_payment_zone` | A session for that plate or a near match covers it, in a zone that the rules don't list |
 | review | `unclear_stay` | The stay is too long, but is made of sessions under different plates or zones |
 | review | `overstay_in_doubt` | The ticket is for overstaying, but the paid stay was within the limit |
-| review | `unknown_offense`, `unknown_zone`, `unknown_payment_zone`, `no_plate` | The rules don't list a code, or the citation has no plate |
+| review | `unknown_offense`, `unknown_zone`, `no_plate` | The rules don't list a code, or the citation has no plate |
 | uphold | `unrelated_offense` | Payment has no bearing on the offense |
 | uphold | `over_max_stay` | The stay was paid for, but had passed the zone's maximum |
 | uphold | `other_cars_payment` | A near match covers it, but that exact plate was seen there on the same visit |
@@ -75,6 +76,9 @@ These hold for any rules and records, once they've been read. Most are stated in
   ran past the maximum stay and its grace period. Then it's upheld.
 - Anyone else's is canceled exactly when an undisputed session with one mistake covers it, and the
   stay, counting such sessions too, was within the maximum.
+- No ticket is upheld for lack of payment while a session that may be the driver's covers it. That's
+  one in that zone, the next or an unlisted one, for that plate or for a near match whose exact
+  plate wasn't seen there on that visit.
 - A plate is a near match exactly when it differs by lookalikes, by one swap of adjacent digits, or
   by both. Two different characters are lookalikes exactly when one group has both.
 - A cancellation never rests on a near match whose exact plate was cited or seen in that zone, the

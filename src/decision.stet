@@ -3,10 +3,10 @@ import ./city { City, ZoneRules }
 import ./matching { Fit, Match, Trust, find_matches, trusted }
 import ./promises {
   can_be_worded, forgives_mistake, has_nearly_paid, has_paid, honors_payment, is_backed,
-  keeps_to_max_stay, overlooks_nothing, respects_offense,
+  keeps_to_max_stay, may_be_drivers, overlooks_nothing, respects_offense,
 }
 import ./records { Citation, Payment, Sighting, Time }
-import ./stays { excused_by, in_order, is_paid_for, is_same_visit, stay_at }
+import ./stays { excused_by, in_order, is_in_force, is_paid_for, is_same_visit, stay_at }
 
 pub type Outcome = cancel | review | uphold
 
@@ -60,6 +60,11 @@ pub fn decide(
       == is_paid_for(trusted(matches, :likely), minute, city)
   }
 
+  prove (any payment in payments {
+    may_be_drivers(payment, citation, sightings, city)
+      and is_in_force(payment, citation.issued, city)
+  }) == is_paid_for(trusted(matches, :doubtful), citation.issued, city)
+
   offense = city.offenses.get(citation.offense)
     else return without_weighing(:unknown_offense, citation, matches, city)
   if offense.kind is :unrelated {
@@ -109,7 +114,10 @@ fn weigh_trusted(
   city: City,
 ) -> Decision? {
   stay = try stay_at(trusted(matches, trust), citation.issued, city)
-  if rules.max_stay_minutes is some(limit) and stay.is_over(limit, citation.issued, city) {
+  is_placed = trust is not :doubtful or not has_in_force(:unknown_zone, citation, matches, city)
+  if is_placed
+      and rules.max_stay_minutes is some(limit)
+      and stay.is_over(limit, citation.issued, city) {
     // Sessions under several plates or zones may not have been one car in one place.
     reason: Reason = if stay.is_uniform() { :over_max_stay } else { :unclear_stay }
     return Decision { reason, payments: stay.payments }
@@ -124,6 +132,8 @@ fn weigh_trusted(
     }
     :doubtful => if has_in_force(:disputed, citation, matches, city) {
       :disputed_payment
+    } else if has_in_force(:unknown_zone, citation, matches, city) {
+      :unknown_payment_zone
     } else {
       :several_mistakes
     }
@@ -151,10 +161,6 @@ fn explain_unpaid(
   elsewhere = in_order(payments.filter(payment => {
     payment.plate == citation.plate and excused_by(payment, city).has(citation.issued)
   }))
-
-  if elsewhere.any(payment => not city.zones.has(payment.zone)) {
-    return Decision { reason: :unknown_payment_zone, payments: elsewhere }
-  }
 
   if not elsewhere.is_empty() { return Decision { reason: :other_zone, payments: elsewhere } }
 

@@ -68,7 +68,8 @@ fn Letter.explanation(self) -> Text {
     :unclear_stay => "the payments {@period()} may be yours, but if they were for one stay, it was over the maximum of {@max_stay()}"
     :unknown_offense => "we need to check whether a payment can apply to this offense"
     :unknown_zone => "we need to check the parking rules for that location"
-    :unknown_payment_zone => "you paid {@period()}, and we need to check which zone that was for"
+    :unknown_payment_zone =>
+      "a payment {@period()} may be yours, but we need to check which zone it was for"
     :no_plate => "it has no license plate that we can compare with our payment records"
     :overstay_in_doubt =>
       "the payment on record, {@period()}, does not show that the time limit had passed"

@@ -109,7 +109,7 @@ test "a review says what the records leave out" {
   expect why(cited("A", "777", "09:30"), payments)
     == "we need to check the parking rules for that location."
   expect why(cited("A", "101", "09:30"), payments)
-    == "you paid from 9:00 AM to 10:00 AM, and we need to check which zone that was for."
+    == "a payment from 9:00 AM to 10:00 AM may be yours, but we need to check which zone it was for."
   expect why(cited("", "101", "09:30"), payments)
     == "it has no license plate that we can compare with our payment records."
 }

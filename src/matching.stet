@@ -1,6 +1,8 @@
 // Judges whether a payment was made for a cited car.
 import ./city { City }
-import ./promises { has_rival, is_exact, is_forgivable, was_seen_there }
+import ./promises {
+  has_rival, is_exact, is_forgivable, may_be_drivers, was_seen_on_visit, was_seen_there,
+}
 import ./records { Citation, Payment, Sighting }
 import ./stays { is_same_visit }
 
@@ -12,6 +14,7 @@ pub table Fit      | trust: Trust {
   mistyped_plate   | :likely
   neighboring_zone | :likely
   several_mistakes | :doubtful
+  unknown_zone     | :doubtful
   disputed         | :doubtful
   other_cars       | :ruled_out
 }
@@ -35,6 +38,11 @@ pub fn find_matches(
       == (payments.has(payment) and is_forgivable(payment, citation, sightings, city))
   }
 
+  claim every payment: Payment {
+    trusted(result, :doubtful).has(payment)
+      == (payments.has(payment) and may_be_drivers(payment, citation, sightings, city))
+  }
+
   payments.filter_map(payment => Match {
     payment,
     fit: try fit_of(citation, payment, sightings, city),
@@ -50,13 +58,16 @@ fn fit_of(citation: Citation, payment: Payment, sightings: [Sighting], city: Cit
   claim (result == :exact) == is_exact(payment, citation)
   claim (result is some(fit) and fit.trust is :certain | :likely)
     == is_forgivable(payment, citation, sightings, city)
+  claim (result is some(fit) and fit.trust is not :ruled_out)
+    == may_be_drivers(payment, citation, sightings, city)
 
-  if not city.are_close(payment.zone, citation.zone) { return none }
+  if not city.may_be_close(payment.zone, citation.zone) { return none }
   likeness = try city.lookalikes.compare(citation.plate, payment.plate)
   if likeness is not :exact and rival_fit(citation, payment, sightings, city) is some(fit) {
     return fit
   }
 
+  if not city.are_close(payment.zone, citation.zone) { return :unknown_zone }
   fit_for(likeness.slips, payment.zone == citation.zone)
 }
 
@@ -66,6 +77,10 @@ fn rival_fit(citation: Citation, payment: Payment, sightings: [Sighting], city: 
   claim if payment.plate != citation.plate {
     (result is not none)
       == (was_seen_there(payment, sightings, city) or has_rival(payment, citation, sightings, city))
+  }
+
+  claim if payment.plate != citation.plate {
+    (result == :other_cars) == was_seen_on_visit(payment, sightings, city)
   }
 
   claim result is none or result is some(:other_cars | :disputed)

@@ -68,7 +68,12 @@ fn Town.if_covered(self, ticket: Ticket, sessions: [Session], seen: [Seen]) -> V
   for level in [Level.own, :likely, :doubtful] {
     stay = @stay(@usable(level, ticket, sessions, seen), issued)
     began = stay.map(session => session.start()).min() else continue
-    if @limits[Int(ticket.place)] is some(limit) and issued > began + limit + @grace_after {
+    covering = stay
+      .filter(session => @excuses(session, issued))
+      .filter_map(session => @standing(ticket, session, seen))
+    if not covering.has(:unplaced)
+        and @limits[Int(ticket.place)] is some(limit)
+        and issued > began + limit + @grace_after {
       kinds = Set.of(stay.map(session => (session.car, session.place)))
       return Verdict {
         reason: if kinds.size == 1 { :over_max_stay } else { :unclear_stay },
@@ -76,9 +81,7 @@ fn Town.if_covered(self, ticket: Ticket, sessions: [Session], seen: [Seen]) -> V
       }
     }
 
-    covering = stay.filter(session => @excuses(session, issued))
-    worst = covering.filter_map(session => @standing(ticket, session, seen)).max_by(it => Int(it))
-      else panic("a stay covers its minute")
+    worst = covering.max_by(it => Int(it)) else panic("a stay covers its minute")
     return Verdict { reason: worst.reason, sessions: stay }
   }
 
@@ -88,13 +91,7 @@ fn Town.if_covered(self, ticket: Ticket, sessions: [Session], seen: [Seen]) -> V
 fn Town.if_uncovered(self, ticket: Ticket, sessions: [Session], seen: [Seen]) -> Verdict {
   issued = ticket.when.minute()
   elsewhere = sessions.filter(session => session.car == ticket.car and @excuses(session, issued))
-  if not elsewhere.is_empty() {
-    is_unknown = elsewhere.any(session => session.place is :unlisted)
-    return Verdict {
-      reason: if is_unknown { :unknown_payment_zone } else { :other_zone },
-      sessions: elsewhere,
-    }
-  }
+  if not elsewhere.is_empty() { return Verdict { reason: :other_zone, sessions: elsewhere } }
 
   likely = @usable(:likely, ticket, sessions, seen)
   for (reason, direction) in [(Reason.expired, -1), (Reason.paid_late, 1)] {
@@ -119,6 +116,7 @@ table Standing | level: Level | reason: Reason {
   wrong_zone   | :likely      | :neighboring_zone
   wrong_plate  | :likely      | :mistyped_plate
   wrong_twice  | :doubtful    | :several_mistakes
+  unplaced     | :doubtful    | :unknown_payment_zone
   contested    | :doubtful    | :disputed_payment
   another_cars | :barred      | :other_cars_payment
 }
@@ -136,11 +134,12 @@ fn Town.usable(
 }
 
 fn Town.standing(self, ticket: Ticket, session: Session, seen: [Seen]) -> Standing? {
-  if not @is_close(ticket.place, session.place) { return none }
+  if not @may_be_close(ticket.place, session.place) { return none }
   slips = try plate_slips(ticket.car, session.car, @has_lookalikes)
   is_right_zone = ticket.place == session.place
+  is_placed = @is_close(ticket.place, session.place)
   if slips == 0 {
-    return if is_right_zone { :correct } else { :wrong_zone }
+    return if is_right_zone { :correct } else if is_placed { :wrong_zone } else { :unplaced }
   }
 
   there = seen.filter(it => it.car != ticket.car and @may_be_close(it.place, session.place))
@@ -154,6 +153,7 @@ fn Town.standing(self, ticket: Ticket, session: Session, seen: [Seen]) -> Standi
     return :contested
   }
 
+  if not is_placed { return :unplaced }
   if slips == 1 and is_right_zone { :wrong_plate } else { :wrong_twice }
 }
 
