@@ -153,3 +153,17 @@ test "a mistyped payment for a zone that the rules don't list goes to review" {
   payments = nine_to_ten(each("ABC132", "A8C123", "A8C132"), each("0101", ""))
   expect verdict(cited("ABC123", "101", "09:30"), payments) == "review unknown_payment_zone P1"
 }
+
+test "a stranger's long stay doesn't take away a driver's review" {
+  (citation, own) = (cited("AB12", "102", "12:30"), paid("P2", "AB12", "0102", "12:00", "13:00"))
+  expect verdict(citation, [own]) == "review unknown_payment_zone P2"
+  expect verdict(citation, [own, paid("P1", "AB21", "102", "08:00", "17:00")])
+    == "review unclear_stay P1 P2"
+}
+
+test "a driver isn't blamed for the length of a stay that may be another car's" {
+  citation = cited("AB12", "102", "12:30", each("NOPAY", "OVERSTAY"))
+  all_day = [paid("P1", "AB21", "103", "08:00", "17:00")]
+  expect verdict(citation, all_day) == "review several_mistakes P1"
+  expect verdict(citation, all_day, [seen("AB21", "103", "23:00")]) == "review disputed_payment P1"
+}
