@@ -16,6 +16,7 @@ pub spec fn keeps_promises(
     and forgives_mistake(decision, citation, payments, sightings, city)
     and is_backed(decision, citation, payments, sightings, city)
     and overlooks_nothing(decision, citation, payments, sightings, city)
+    and blames_fairly(decision, citation, payments, sightings, city)
     and keeps_to_max_stay(decision, citation, city)
     and can_be_worded(decision, citation, city)
 }
@@ -86,6 +87,36 @@ pub spec fn overlooks_nothing(
   if decision.reason.outcome != :uphold { return true }
   decision.reason is :unrelated_offense | :over_max_stay or not any payment in payments {
     may_be_drivers(payment, citation, sightings, city)
+      and is_in_force(payment, citation.issued, city)
+  }
+}
+
+// A driver is blamed for a long stay only on sessions that could have canceled a ticket. Unless
+// the driver paid correctly, no doubtful session covers the ticket either.
+pub spec fn blames_fairly(
+  decision: Decision,
+  citation: Citation,
+  payments: [Payment],
+  sightings: [Sighting],
+  city: City,
+) -> Bool {
+  if decision.reason != :over_max_stay { return true }
+  (every payment in decision.payments {
+    payments.has(payment) and is_forgivable(payment, citation, sightings, city)
+  })
+    and (has_paid(citation, payments, citation.issued, city)
+      or not is_in_doubt(citation, payments, sightings, city))
+}
+
+pub spec fn is_in_doubt(
+  citation: Citation,
+  payments: [Payment],
+  sightings: [Sighting],
+  city: City,
+) -> Bool {
+  any payment in payments {
+    may_be_drivers(payment, citation, sightings, city)
+      and not is_forgivable(payment, citation, sightings, city)
       and is_in_force(payment, citation.issued, city)
   }
 }
