@@ -26,6 +26,7 @@ SPEC.md is a short brief. These are the answers chosen so far, for the owner to 
 - Seconds are dropped from every time. A session's last minute, and a grace period's, are covered.
 - Overlapping sessions don't add up: paying for 9:00 to 10:00 and 9:30 to 10:30 covers until 10:30.
 - The maximum stay is the cited zone's. It runs on the clock from the first session's start, through any gaps that the grace periods fill.
+- Unless a correct session covers a ticket, a doubtful one that covers it keeps it from being upheld for too long a stay. It goes to review.
 - Neighbors work both ways, and a neighbor's neighbor isn't one.
 - A sighting is "there" if it's in the payment's zone or one next to it.
 - Swapped letters, and a wrong, missing or extra character, aren't near matches.

@@ -61,7 +61,7 @@ Sessions join into one stay if they overlap, or if the grace periods fill the ga
 | review | `overstay_in_doubt` | The ticket is for overstaying, but the paid stay was within the limit |
 | review | `unknown_offense`, `unknown_zone`, `no_plate` | The rules don't list a code, or the citation has no plate |
 | uphold | `unrelated_offense` | Payment has no bearing on the offense |
-| uphold | `over_max_stay` | The stay was paid for, but had passed the zone's maximum |
+| uphold | `over_max_stay` | The stay was paid for, correctly or with one mistake, but had passed the zone's maximum |
 | uphold | `other_cars_payment` | A near match covers it, but that exact plate was seen there on the same visit |
 | uphold | `expired`, `paid_late`, `other_zone`, `no_payment` | No session covers it |
 | uphold | `overstay_stands` | The same, for a ticket for overstaying |
@@ -79,6 +79,8 @@ These hold for any rules and records, once they've been read. Most are stated in
 - No ticket is upheld for lack of payment while a session that may be the driver's covers it. That's
   one in that zone, the next or an unlisted one, for that plate or for a near match whose exact
   plate wasn't seen there on that visit.
+- A ticket is upheld for the length of a paid stay only on sessions that are correct, or have one
+  undisputed mistake. Unless a correct one covers it, no session that calls for a review does.
 - A plate is a near match exactly when it differs by lookalikes, by one swap of adjacent digits, or
   by both. Two different characters are lookalikes exactly when one group has both.
 - A cancellation never rests on a near match whose exact plate was cited or seen in that zone, the

@@ -1,12 +1,12 @@
 // Decides one citation.
 import ./city { City, ZoneRules }
-import ./matching { Fit, Match, Trust, find_matches, trusted }
+import ./matching { Fit, Match, find_matches, trusted }
 import ./promises {
   blames_fairly, can_be_worded, forgives_mistake, has_nearly_paid, has_paid, honors_payment,
   is_backed, keeps_to_max_stay, may_be_drivers, overlooks_nothing, respects_offense,
 }
 import ./records { Citation, Payment, Sighting, Time }
-import ./stays { excused_by, in_order, is_in_force, is_paid_for, is_same_visit, stay_at }
+import ./stays { Stay, excused_by, in_order, is_in_force, is_paid_for, is_same_visit, stay_at }
 
 pub type Outcome = cancel | review | uphold
 
@@ -101,47 +101,52 @@ fn weigh(
       and every payment in result.payments { trusted(matches, :likely).has(payment) }
   }
 
-  if weigh_trusted(:certain, citation, matches, rules, city) is some(decision) { return decision }
-  if weigh_trusted(:likely, citation, matches, rules, city) is some(decision) { return decision }
-  if weigh_trusted(:doubtful, citation, matches, rules, city) is some(decision) { return decision }
+  if weigh_certain(citation, matches, rules, city) is some(decision) { return decision }
+  if weigh_likely(citation, matches, rules, city) is some(decision) { return decision }
+  if weigh_doubtful(citation, matches, rules, city) is some(decision) { return decision }
   explain_unpaid(citation, payments, matches, city)
 }
 
-fn weigh_trusted(
-  trust: Trust,
-  citation: Citation,
-  matches: [Match],
-  rules: ZoneRules,
-  city: City,
-) -> Decision? {
-  stay = try stay_at(trusted(matches, trust), citation.issued, city)
-  is_placed = trust is not :doubtful or not has_in_force(:unknown_zone, citation, matches, city)
-  if is_placed
-      and rules.max_stay_minutes is some(limit)
-      and stay.is_over(limit, citation.issued, city) {
-    // Sessions under several plates or zones may not have been one car in one place.
-    reason: Reason = if stay.is_uniform() { :over_max_stay } else { :unclear_stay }
-    return Decision { reason, payments: stay.payments }
-  }
+fn weigh_certain(citation: Citation, matches: [Match], rules: ZoneRules, city: City) -> Decision? {
+  stay = try stay_at(trusted(matches, :certain), citation.issued, city)
+  reason: Reason = if is_too_long(stay, citation, rules, city) { :over_max_stay } else { :paid }
+  Decision { reason, payments: stay.payments }
+}
 
-  reason: Reason = match trust {
-    :certain => :paid
-    :likely => if has_in_force(:mistyped_plate, citation, matches, city) {
-      :mistyped_plate
-    } else {
-      :neighboring_zone
-    }
-    :doubtful => if has_in_force(:disputed, citation, matches, city) {
-      :disputed_payment
-    } else if has_in_force(:unknown_zone, citation, matches, city) {
-      :unknown_payment_zone
-    } else {
-      :several_mistakes
-    }
-    :ruled_out => panic("another car's payments are never weighed")
+fn weigh_likely(citation: Citation, matches: [Match], rules: ZoneRules, city: City) -> Decision? {
+  stay = try stay_at(trusted(matches, :likely), citation.issued, city)
+  reason: Reason = if is_too_long(stay, citation, rules, city) {
+    // This stay may be a stranger's, and a doubtful session the driver's own.
+    if find_doubt(citation, matches, city) is not none { return none }
+
+    // Sessions under several plates or zones may not have been one car in one place.
+    if stay.is_uniform() { :over_max_stay } else { :unclear_stay }
+  } else if has_in_force(:mistyped_plate, citation, matches, city) {
+    :mistyped_plate
+  } else {
+    :neighboring_zone
   }
 
   Decision { reason, payments: stay.payments }
+}
+
+// A payment that's too doubtful to cancel a ticket is too doubtful to uphold one.
+fn weigh_doubtful(citation: Citation, matches: [Match], rules: ZoneRules, city: City) -> Decision? {
+  doubt = try find_doubt(citation, matches, city)
+  stay = try stay_at(trusted(matches, :doubtful), citation.issued, city)
+  is_unclear = is_too_long(stay, citation, rules, city) and not stay.is_uniform()
+  Decision { reason: if is_unclear { :unclear_stay } else { doubt }, payments: stay.payments }
+}
+
+fn find_doubt(citation: Citation, matches: [Match], city: City) -> Reason? {
+  if has_in_force(:disputed, citation, matches, city) { return :disputed_payment }
+  if has_in_force(:unknown_zone, citation, matches, city) { return :unknown_payment_zone }
+  if has_in_force(:several_mistakes, citation, matches, city) { return :several_mistakes }
+  none
+}
+
+fn is_too_long(stay: Stay, citation: Citation, rules: ZoneRules, city: City) -> Bool {
+  rules.max_stay_minutes is some(limit) and stay.is_over(limit, citation.issued, city)
 }
 
 fn has_in_force(fit: Fit, citation: Citation, matches: [Match], city: City) -> Bool {

@@ -65,24 +65,20 @@ fn as_overstay(reason: Reason) -> Reason {
 
 fn Town.if_covered(self, ticket: Ticket, sessions: [Session], seen: [Seen]) -> Verdict? {
   issued = ticket.when.minute()
+  covering = sessions
+    .filter(session => @excuses(session, issued))
+    .filter_map(session => @standing(ticket, session, seen))
   for level in [Level.own, :likely, :doubtful] {
+    worst = covering.filter(it => it.level == level).max_by(it => Int(it)) else continue
     stay = @stay(@usable(level, ticket, sessions, seen), issued)
-    began = stay.map(session => session.start()).min() else continue
-    covering = stay
-      .filter(session => @excuses(session, issued))
-      .filter_map(session => @standing(ticket, session, seen))
-    if not covering.has(:unplaced)
-        and @limits[Int(ticket.place)] is some(limit)
-        and issued > began + limit + @grace_after {
-      kinds = Set.of(stay.map(session => (session.car, session.place)))
-      return Verdict {
-        reason: if kinds.size == 1 { :over_max_stay } else { :unclear_stay },
-        sessions: stay,
-      }
-    }
+    began = stay.map(session => session.start()).min() else panic("a session covers the ticket")
+    is_over = @limits[Int(ticket.place)] is some(limit) and issued > began + limit + @grace_after
+    if is_over and level is :likely and covering.any(it => it.level is :doubtful) { continue }
 
-    worst = covering.max_by(it => Int(it)) else panic("a stay covers its minute")
-    return Verdict { reason: worst.reason, sessions: stay }
+    is_mixed = Set.of(stay.map(session => (session.car, session.place))).size > 1
+    if is_over and is_mixed { return Verdict { reason: :unclear_stay, sessions: stay } }
+    is_blamed = is_over and level is not :doubtful
+    return Verdict { reason: if is_blamed { :over_max_stay } else { worst.reason }, sessions: stay }
   }
 
   none
