@@ -167,3 +167,24 @@ test "a driver isn't blamed for the length of a stay that may be another car's" 
   expect verdict(citation, all_day) == "review several_mistakes P1"
   expect verdict(citation, all_day, [seen("AB21", "103", "23:00")]) == "review disputed_payment P1"
 }
+
+// Two hours with a mistake, and then two more that are paid correctly.
+fn doubled(sighting: Sighting) -> Text {
+  (plate, zone) = each(("AB12", "102"), ("AB21", "101"))
+  payments = [
+    paid("P1", plate, zone, "09:00", "11:00"),
+    paid("P2", "AB12", "101", "11:00", "13:00"),
+  ]
+  verdict(cited("AB12", "101", "12:55"), payments, [sighting])
+}
+
+test "a mistake doesn't double the maximum stay of a car that was seen there" {
+  expect doubled(seen("AB12", "101", each("08:55", "09:05", "10:39")))
+    == "review unclear_stay P1 P2"
+}
+
+test "a car that may have moved or come later keeps its correct payment" {
+  expect doubled(seen("AB12", "101", each("08:54", "10:40"))) == "cancel paid P2"
+  expect doubled(seen("AB12", each("102", ""), "09:05")) == "cancel paid P2"
+  expect doubled(seen("AB21", "101", "09:05")) == "cancel paid P2"
+}
