@@ -2,8 +2,9 @@
 import ./city { City, ZoneRules }
 import ./matching { Fit, Match, find_matches, trusted }
 import ./promises {
-  blames_fairly, can_be_worded, forgives_mistake, has_nearly_paid, has_paid, honors_payment,
-  is_backed, keeps_to_max_stay, may_be_drivers, overlooks_nothing, respects_offense,
+  blames_fairly, can_be_worded, forgives_mistake, has_nearly_paid, has_paid,
+  heeds_earlier_sightings, honors_payment, is_backed, keeps_to_max_stay, may_be_drivers,
+  overlooks_nothing, respects_offense,
 }
 import ./records { Citation, Payment, Sighting, Time }
 import ./stays { Stay, excused_by, in_order, is_in_force, is_paid_for, is_same_visit, stay_at }
@@ -48,6 +49,7 @@ pub fn decide(
   claim overlooks_nothing(result, citation, payments, sightings, city)
   claim blames_fairly(result, citation, payments, sightings, city)
   claim keeps_to_max_stay(result, citation, city)
+  claim heeds_earlier_sightings(result, citation, payments, sightings, city)
   claim can_be_worded(result, citation, city)
 
   matches = find_matches(citation, payments, sightings, city)

@@ -18,6 +18,7 @@ pub spec fn keeps_promises(
     and overlooks_nothing(decision, citation, payments, sightings, city)
     and blames_fairly(decision, citation, payments, sightings, city)
     and keeps_to_max_stay(decision, citation, city)
+    and heeds_earlier_sightings(decision, citation, payments, sightings, city)
     and can_be_worded(decision, citation, city)
 }
 
@@ -132,6 +133,19 @@ pub spec fn keeps_to_max_stay(decision: Decision, citation: Citation, city: City
   }
 }
 
+// Whichever sessions it lists, nothing is canceled for a car that the records show overstaying.
+pub spec fn heeds_earlier_sightings(
+  decision: Decision,
+  citation: Citation,
+  payments: [Payment],
+  sightings: [Sighting],
+  city: City,
+) -> Bool {
+  if was_seen_overstaying(citation, payments, sightings, city) {
+    decision.reason.outcome != :cancel
+  }
+}
+
 // The decision has what its sentence quotes. Paid time that "had ended" is before the ticket, and
 // paid time that "did not begin until later" is after it.
 pub spec fn can_be_worded(decision: Decision, citation: Citation, city: City) -> Bool {
@@ -202,6 +216,26 @@ spec fn has_nearly_overstayed(
   allowed = Int(city.grace_before) + Int(limit) + Int(city.grace_after)
   every minute in citation.issued - allowed - 1..=citation.issued {
     has_nearly_paid(citation, payments, sightings, minute, city)
+  }
+}
+
+// Says whether the car was seen in the cited zone longer ago than the limit and both graces, and
+// has had a session ever since, with or without a mistake.
+pub spec fn was_seen_overstaying(
+  citation: Citation,
+  payments: [Payment],
+  sightings: [Sighting],
+  city: City,
+) -> Bool {
+  limit = max_stay_for(citation, city) else return false
+  any sighting in sightings {
+    sighting.plate == citation.plate
+      and sighting.zone == citation.zone
+      and citation.issued - sighting.seen
+        > Int(city.grace_before) + Int(limit) + Int(city.grace_after)
+      and every minute in sighting.seen..=citation.issued {
+        has_nearly_paid(citation, payments, sightings, minute, city)
+      }
   }
 }
 
