@@ -7,7 +7,7 @@ SPEC.md is a short brief. These are the answers chosen so far, for the owner to 
 - **Does a sighting in a zone that the rules don't list count?** It may have been anywhere, since a camera can write zone 101 as 0101 or leave it blank. So the near match cancels nothing, and the citation goes to review. Listing every zone that the cameras cover avoids needless reviews.
 - **Is one mistake enough to cancel, and are two?** One cancels: lookalike characters, swapped digits or a neighboring zone. Two or more go to review.
 - **Does time bought past the maximum stay count?** No. A citation for not paying is upheld then, though the driver did pay.
-- **Does a session with a mistake count toward the stay of a driver who then paid correctly?** No, since the car may have moved, or the near match may be a stranger's. So a driver who pays for the next zone first, and the right one second, can stay twice the maximum.
+- **Does a session with a mistake count toward the stay of a driver who then paid correctly?** Only as far back as the car was cited or seen in the cited zone, and then a stay that's too long goes to review. Otherwise the car may have moved, or the near match may be a stranger's. So a driver who pays for the next zone first, and isn't seen meanwhile, can stay twice the maximum. The alternative is to review all of these, including drivers who did move.
 - **Can payment cancel a citation for overstaying?** No, since the car may have arrived before it paid. If the payments show a stay within the limit, it goes to review.
 - **Do plates have a state?** The brief gives none, so the same plate from two states is taken for one car.
 
@@ -18,7 +18,7 @@ SPEC.md is a short brief. These are the answers chosen so far, for the owner to 
 4. Overlapping sessions never count the same minute twice.
 5. If I paid for my plate in the right zone, and kept to the maximum stay, my ticket for not paying is canceled.
 6. No ticket is canceled unless someone paid for that time and place, under that plate or a near match.
-7. Extending a session never buys more than the maximum stay.
+7. Extending a session never buys more than the maximum stay, as far as the records show that the car stayed.
 8. One session never gets two plates out of their tickets.
 9. Only a cancellation's sentence quotes a plate other than the cited one.
 

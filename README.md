@@ -73,7 +73,11 @@ These hold for any rules and records, once they've been read. Most are stated in
 - An unrelated offense is always upheld. Only a ticket for not paying, in a listed zone, is ever
   canceled.
 - A driver who paid under the right plate and zone has such a ticket canceled, unless those sessions
-  ran past the maximum stay and its grace period. Then it's upheld.
+  ran past the maximum stay and its grace period. Then it's upheld. Failing that, it goes to review
+  if the car was seen overstaying.
+- Nothing is canceled for a car that was seen overstaying. That's one that was cited or seen in that
+  zone longer ago than the maximum stay and both grace periods, and has had a session ever since,
+  either correct or with one undisputed mistake.
 - Anyone else's is canceled exactly when an undisputed session with one mistake covers it, and the
   stay, counting such sessions too, was within the maximum.
 - No ticket is upheld for lack of payment while a session that may be the driver's covers it. That's
@@ -87,7 +91,7 @@ These hold for any rules and records, once they've been read. Most are stated in
   next, or one that the rules don't list, at any time.
 - A cancellation lists a session that covers the ticket, and no session does that for two plates.
 - No session that a cancellation lists began longer before the ticket than the maximum stay and its
-  grace period. A correctly paid stay doesn't count mistaken sessions before it (see NOTES.md).
+  grace period. A car that nobody saw may have had mistaken sessions before those (see NOTES.md).
 - The paid time of a set of sessions counts each minute once.
 - Every decision has the payments and the maximum stay that its sentence needs. Deciding, wording and
   laying out the report never panic, though they could run out of memory.

@@ -2,7 +2,10 @@
 import ./city { City }
 import ./decision { Decision, decide }
 import ./plates { near_matches_share_a_key }
-import ./promises { has_nearly_paid, has_paid, is_backed, keeps_promises }
+import ./promises {
+  blames_fairly, has_nearly_paid, has_paid, is_backed, is_forgivable, keeps_promises,
+  may_be_drivers, overlooks_nothing, was_seen_overstaying,
+}
 import ./records { Citation, Payment, Sighting }
 import ./stays { is_in_force }
 
@@ -134,6 +137,19 @@ proof fn filing_hides_nothing(
     }
   }
 
+  prove every payment in its_payments {
+    is_forgivable(payment, citation, sightings, city)
+      == is_forgivable(payment, citation, its_sightings, city)
+  }
+
+  prove every payment in its_payments {
+    may_be_drivers(payment, citation, sightings, city)
+      == may_be_drivers(payment, citation, its_sightings, city)
+  }
+
+  prove blames_fairly(decision, citation, payments, sightings, city)
+  prove overlooks_nothing(decision, citation, payments, sightings, city)
+
   prove every minute: Int {
     has_paid(citation, payments, minute, city) == has_paid(citation, its_payments, minute, city)
   }
@@ -142,6 +158,9 @@ proof fn filing_hides_nothing(
     has_nearly_paid(citation, payments, sightings, minute, city)
       == has_nearly_paid(citation, its_payments, its_sightings, minute, city)
   }
+
+  prove was_seen_overstaying(citation, payments, sightings, city)
+    == was_seen_overstaying(citation, its_payments, its_sightings, city)
 }
 
 // Each cited car was seen there, so it would dispute the other's use of a near match.

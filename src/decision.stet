@@ -43,7 +43,7 @@ pub fn decide(
   city: City,
 ) -> Decision {
   claim respects_offense(result, citation, city)
-  claim honors_payment(result, citation, payments, city)
+  claim honors_payment(result, citation, payments, sightings, city)
   claim forgives_mistake(result, citation, payments, sightings, city)
   claim is_backed(result, citation, payments, sightings, city)
   claim overlooks_nothing(result, citation, payments, sightings, city)
@@ -77,7 +77,7 @@ pub fn decide(
   if citation.plate.is_missing() { return Decision { reason: :no_plate } }
   rules = city.zones.get(citation.zone)
     else return without_weighing(:unknown_zone, citation, matches, city)
-  weighed = weigh(citation, payments, matches, rules, city)
+  weighed = weigh(citation, payments, sightings, matches, rules, city)
   match offense.kind {
     :unpaid => weighed
     else => Decision { reason: for_overstay(weighed.reason), payments: weighed.payments }
@@ -89,11 +89,11 @@ fn without_weighing(reason: Reason, citation: Citation, matches: [Match], city: 
   Decision { reason, payments: payments_at(trusted(matches, :likely), citation.issued, city) }
 }
 
-// Uses the most trusted payments that cover the ticket. So a stranger's near match can't lengthen
-// the stay of a driver who paid correctly.
+// Uses the most trusted payments that cover the ticket.
 fn weigh(
   citation: Citation,
   payments: [Payment],
+  sightings: [Sighting],
   matches: [Match],
   rules: ZoneRules,
   city: City,
@@ -103,16 +103,33 @@ fn weigh(
       and every payment in result.payments { trusted(matches, :likely).has(payment) }
   }
 
-  if weigh_certain(citation, matches, rules, city) is some(decision) { return decision }
+  if weigh_certain(citation, sightings, matches, rules, city) is some(decision) { return decision }
   if weigh_likely(citation, matches, rules, city) is some(decision) { return decision }
   if weigh_doubtful(citation, matches, rules, city) is some(decision) { return decision }
   explain_unpaid(citation, payments, matches, city)
 }
 
-fn weigh_certain(citation: Citation, matches: [Match], rules: ZoneRules, city: City) -> Decision? {
+fn weigh_certain(
+  citation: Citation,
+  sightings: [Sighting],
+  matches: [Match],
+  rules: ZoneRules,
+  city: City,
+) -> Decision? {
   stay = try stay_at(trusted(matches, :certain), citation.issued, city)
-  reason: Reason = if is_too_long(stay, citation, rules, city) { :over_max_stay } else { :paid }
-  Decision { reason, payments: stay.payments }
+  if is_too_long(stay, citation, rules, city) {
+    return Decision { reason: :over_max_stay, payments: stay.payments }
+  }
+
+  // An earlier session with a mistake may be a stranger's, or the car may have moved since. So it
+  // lengthens the stay only as far back as the car was seen here.
+  whole = stay_at(trusted(matches, :likely), citation.issued, city)
+    else panic("what's certain is likely too")
+  if was_seen_too_early(whole, citation, sightings, rules, city) {
+    return Decision { reason: :unclear_stay, payments: whole.payments }
+  }
+
+  Decision { reason: :paid, payments: stay.payments }
 }
 
 fn weigh_likely(citation: Citation, matches: [Match], rules: ZoneRules, city: City) -> Decision? {
@@ -149,6 +166,23 @@ fn find_doubt(citation: Citation, matches: [Match], city: City) -> Reason? {
 
 fn is_too_long(stay: Stay, citation: Citation, rules: ZoneRules, city: City) -> Bool {
   rules.max_stay_minutes is some(limit) and stay.is_over(limit, citation.issued, city)
+}
+
+// A car may be seen a grace period before its stay begins, so both grace periods are allowed.
+fn was_seen_too_early(
+  stay: Stay,
+  citation: Citation,
+  sightings: [Sighting],
+  rules: ZoneRules,
+  city: City,
+) -> Bool {
+  limit = rules.max_stay_minutes else return false
+  earliest_arrival = citation.issued - city.grace_after - limit - city.grace_before
+  sightings.any(it => {
+    it.plate == citation.plate
+      and it.zone == citation.zone
+      and stay.excused.start <= it.seen < earliest_arrival
+  })
 }
 
 fn has_in_force(fit: Fit, citation: Citation, matches: [Match], city: City) -> Bool {

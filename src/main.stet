@@ -14,7 +14,7 @@ type Files = List<cli.File> where it.size > 0, "needs at least one file"
 // review or uphold it.
 data Options {
   rules: cli.File,                // the city's rules, in JSON
-  sightings: List<cli.File>,      // CSV with plate, zone, seen, for cars that weren't cited
+  sightings: List<cli.File>,      // CSV with plate, zone, seen, for cars that were seen parked
   format: report.Format = :text,  // text to read, or csv for a mail merge
   citations: cli.File,            // CSV with id, plate, zone, issued, offense
   payments: Files,                // CSV with id, source, plate, zone, start, end

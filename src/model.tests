@@ -75,6 +75,11 @@ fn Town.if_covered(self, ticket: Ticket, sessions: [Session], seen: [Seen]) -> V
     is_over = @limits[Int(ticket.place)] is some(limit) and issued > began + limit + @grace_after
     if is_over and level is :likely and covering.any(it => it.level is :doubtful) { continue }
 
+    if level is :own and not is_over and @was_seen_overstaying(ticket, sessions, seen) {
+      whole = @stay(@usable(:likely, ticket, sessions, seen), issued)
+      return Verdict { reason: :unclear_stay, sessions: whole }
+    }
+
     is_mixed = Set.of(stay.map(session => (session.car, session.place))).size > 1
     if is_over and is_mixed { return Verdict { reason: :unclear_stay, sessions: stay } }
     is_blamed = is_over and level is not :doubtful
@@ -82,6 +87,24 @@ fn Town.if_covered(self, ticket: Ticket, sessions: [Session], seen: [Seen]) -> V
   }
 
   none
+}
+
+// Walks back from the ticket for as long as the car had a session, and looks for it there.
+fn Town.was_seen_overstaying(self, ticket: Ticket, sessions: [Session], seen: [Seen]) -> Bool {
+  limit = @limits[Int(ticket.place)] else return false
+  likely = @usable(:likely, ticket, sessions, seen)
+  times =
+    seen.filter(it => it.car == ticket.car and it.place == ticket.place).map(it => it.when.minute())
+  var minute = ticket.when.minute()
+  while likely.any(session => @excuses(session, minute)) {
+    if times.has(minute) and minute + @grace_before + limit + @grace_after < ticket.when.minute() {
+      return true
+    }
+
+    minute -= 1
+  }
+
+  false
 }
 
 fn Town.if_uncovered(self, ticket: Ticket, sessions: [Session], seen: [Seen]) -> Verdict {

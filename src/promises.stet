@@ -12,7 +12,7 @@ pub spec fn keeps_promises(
   city: City,
 ) -> Bool {
   respects_offense(decision, citation, city)
-    and honors_payment(decision, citation, payments, city)
+    and honors_payment(decision, citation, payments, sightings, city)
     and forgives_mistake(decision, citation, payments, sightings, city)
     and is_backed(decision, citation, payments, sightings, city)
     and overlooks_nothing(decision, citation, payments, sightings, city)
@@ -28,18 +28,26 @@ pub spec fn respects_offense(decision: Decision, citation: Citation, city: City)
     and (if decision.reason.outcome == :cancel { is_for(citation, :unpaid, city) })
 }
 
-// A driver who paid correctly has the ticket canceled, unless the stay was too long.
+// A driver who paid correctly has the ticket canceled, unless the stay was too long. If it takes a
+// sighting to show that, the ticket goes to review.
 pub spec fn honors_payment(
   decision: Decision,
   citation: Citation,
   payments: [Payment],
+  sightings: [Sighting],
   city: City,
 ) -> Bool {
   if is_for(citation, :unpaid, city)
       and city.zones.get(citation.zone) is some(rules)
       and has_paid(citation, payments, citation.issued, city) {
     decision.reason.outcome
-      == if has_overstayed(citation, payments, rules, city) { :uphold } else { :cancel }
+      == if has_overstayed(citation, payments, rules, city) {
+        :uphold
+      } else if was_seen_overstaying(citation, payments, sightings, city) {
+        :review
+      } else {
+        :cancel
+      }
   }
 }
 
