@@ -181,3 +181,12 @@ test "whatever is above the header, a row's cells are its own" {
   sightings = read_sightings(text, example_city()) catch _ { return }
   expect sightings == [seen("A", "101", "09:30")]
 }
+
+test "two ditto marks don't make one citation of two" {
+  rows = """
+    C1,A,101,2027-01-07 09:30,NOPAY
+    C2,B,",2027-01-07 09:31,NOPAY
+    C3,C,",2027-01-07 09:32,NOPAY
+    """
+  expect problems_in(rows) == ["line 3: zone runs into the next row, so look for a stray quote"]
+}
