@@ -126,7 +126,14 @@ fn read_line(edit reader: csv.LineReader, text: [u8], edit offset: Int) -> csv.L
 }
 
 fn cell(row: Row, column: Str) -> Text {
-  unicode.trim(row.cells[row.names.find(column) else panic("read_header has checked the names")])
+  written = row.cells[row.names.find(column) else panic("read_header has checked the names")]
+
+  // Stray quotes in two rows are valid CSV, for one cell that holds all between them.
+  if written.has('\n') and written.has(',') {
+    fail BadRow { message: "{column} runs into the next row, so look for a stray quote" }
+  }
+
+  unicode.trim(written)
 }
 
 fn bad_cell(row: Row, column: Str, why: Str) -> BadRow {
