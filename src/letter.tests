@@ -1,5 +1,5 @@
 import ./decision { decide }
-import ./helpers { at, cited, example_city, paid, seen }
+import ./helpers { at, cited, example_city, fall_back, paid, seen }
 import ./records { Sighting }
 
 fn letter(citation: Citation, payments: [Payment], sightings: [Sighting] = []) -> Text {
@@ -123,3 +123,16 @@ test "a sentence takes in all of its sessions, even if one is inside another" {
 
 expect duration(45) == "45 minutes"
 expect duration(60) == "1 hour"
+
+test "a time that the clocks showed twice says which it was" {
+  citation = Citation { ..cited("A", "101", "00:00"), issued: fall_back + 20 }
+  payment = Payment {
+    ..paid("P1", "A", "101", "00:00", "01:00"),
+    start: fall_back - 70,
+    end: fall_back - 10,
+  }
+
+  expect letter(citation, [payment])
+    == "Citation C1, issued on November 1, 2026 at 1:20 AM CST for parking without payment, "
+      + "is upheld because the paid time had ended 30 minutes earlier, at 1:50 AM CDT."
+}
