@@ -34,5 +34,6 @@ SPEC.md is a short brief. These are the answers chosen so far, for the owner to 
 - A payment with no plate matches nothing, and a session of no minutes is ignored.
 - A citation's id can't repeat. A payment's can, and identical rows are one session.
 - A local time that the clocks repeated or skipped is refused unless it has an offset, and so is a date with no time.
+- In the output, a time that the clocks showed twice has its zone's abbreviation, as in 1:20 AM CST.
 - In a column that's read, a cell with both a line break and a comma is refused, since stray quotes may have joined several rows.
 - In CSV output, a cell that a spreadsheet could run as a formula begins with an apostrophe.

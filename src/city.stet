@@ -85,6 +85,17 @@ pub fn City.format(self, pattern: Str, time: Time) -> Text {
   @time_zone.format(pattern, Moment.from_seconds(time * 60))
 }
 
+// The same, followed by a name such as CDT if the clocks showed that time twice.
+pub fn City.format_clock(self, pattern: Str, time: Time) -> Text {
+  shown = @format(pattern, time)
+  local = @time_zone.to_local(Moment.from_seconds(time * 60))
+  if @time_zone.to_moment(local) is :ambiguous(_, _) {
+    "{shown} {@format("%Z", time)}"
+  } else {
+    shown
+  }
+}
+
 fn by_code<T: Copy + Owned>(setting: Str, written: Map<Text, T>) -> Map<Text, T> {
   var entries = Map<Text, T>()
   for name, value in written {

@@ -9,7 +9,7 @@ pub fn sentence(citation: Citation, decision: Decision, city: City) -> Text {
   proved require can_be_worded(decision, citation, city)
   claim never panics
 
-  issued = city.format("%B %-d, %Y at %-I:%M %p", citation.issued)
+  issued = city.format_clock("%B %-d, %Y at %-I:%M %p", citation.issued)
   offense = if city.offenses.get(citation.offense) is some(known) {
     " for {known.description}"
   } else {
@@ -142,7 +142,8 @@ fn Letter.max_stay(self) -> Text {
 // Leaves out the date if it's the citation's.
 fn Letter.clock(self, time: Time) -> Text {
   is_same_day = @city.format("%F", time) == @city.format("%F", @citation.issued)
-  @city.format(if is_same_day { "%-I:%M %p" } else { "%-I:%M %p on %B %-d, %Y" }, time)
+  clock = @city.format_clock("%-I:%M %p", time)
+  if is_same_day { clock } else { "{clock} on {@city.format("%B %-d, %Y", time)}" }
 }
 
 fn duration(minutes: Int) -> Text {

@@ -74,6 +74,7 @@ fn summary(rulings: [Ruling]) -> Text {
 }
 
 fn describe(payment: Payment, city: City) -> Text {
-  period = "{city.format("%F %R", payment.start)} to {city.format("%F %R", payment.end)}"
-  "{payment.source.name} {payment.id}: {payment.plate.text} in zone {payment.zone}, {period}"
+  start = city.format_clock("%F %R", payment.start)
+  end = city.format_clock("%F %R", payment.end)
+  "{payment.source.name} {payment.id}: {payment.plate.text} in zone {payment.zone}, {start} to {end}"
 }
