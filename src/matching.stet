@@ -1,4 +1,5 @@
 // Judges whether a payment was made for a cited car.
+import cost
 import ./city { City }
 import ./promises {
   has_rival, is_exact, is_forgivable, may_be_drivers, was_seen_on_visit, was_seen_there,
@@ -42,6 +43,9 @@ pub fn find_matches(
     trusted(result, :doubtful).has(payment)
       == (payments.has(payment) and may_be_drivers(payment, citation, sightings, city))
   }
+
+  // Any number of records may lack a plate, and none of them has to be looked at.
+  claim if citation.plate.is_missing() { cost.steps() <= 10 }
 
   payments.filter_map(payment => Match {
     payment,
