@@ -47,6 +47,7 @@ pub fn find_matches(
   // Any number of records may lack a plate, and none of them has to be looked at.
   claim if citation.plate.is_missing() { cost.steps() <= 10 }
 
+  if citation.plate.is_missing() { return [] }
   payments.filter_map(payment => Match {
     payment,
     fit: try fit_of(citation, payment, sightings, city),
