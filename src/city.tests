@@ -1,3 +1,4 @@
+import ./helpers { example_rules }
 import ./plates { Plate }
 
 // Reads a rules file with these settings after its time zone.
@@ -57,4 +58,11 @@ test "a mistake in the rules is refused, and named" {
   expect City.parse(`{"time_zone": "Mars", "zones": {}, "offenses": {}}`) fails BadRules {
     message: `time_zone: "Mars" isn't a name such as America/Chicago`,
   }
+}
+
+test "damaged rules are read or refused, and never panic" (position: u16, new_byte: u8?) {
+  var bytes = copy example_rules
+  index = Int(position) % bytes.size
+  if new_byte is some(byte) { bytes[index] = byte } else { bytes.truncate(index) }
+  _ = City.parse(bytes) catch e { expect not e.message.is_empty() }
 }
