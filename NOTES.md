@@ -10,6 +10,10 @@ SPEC.md is a short brief. These are the answers chosen so far, for the owner to 
 - **Does a session with a mistake count toward the stay of a driver who then paid correctly?** Only as far back as the car was cited or seen in the cited zone, and then a stay that's too long goes to review. Otherwise the car may have moved, or the near match may be a stranger's. So a driver who pays for the next zone first, and isn't seen meanwhile, can stay twice the maximum. The alternative is to review all of these, including drivers who did move.
 - **Can payment cancel a citation for overstaying?** No, since the car may have arrived before it paid. If the payments show a stay within the limit, it goes to review.
 - **Do plates have a state?** The brief gives none, so the same plate from two states is taken for one car.
+- **Is a placeholder such as NONE or TEMP a plate?** Yes, so one payment under it cancels the tickets of every car cited under it there and then, and thousands of them make a run slow. The alternative is a list of placeholders in the rules, which would go to review as having no plate.
+- **How long must a car be gone to start a new stay?** One minute that no session or grace period covers is enough, even if the car was seen there then. The alternative is a setting for how soon a car may return.
+- **What if the payment files don't cover the citations' dates?** Nothing warns of it, and those citations are upheld for no payment. The alternative is to refuse such a run.
+- **May an ignored column, such as an officer's notes, have line breaks?** Yes. So stray quotes there in two rows, such as ditto marks, make one cell of the rows between them, and those records are lost without a warning. The alternative is to refuse line breaks in every column.
 
 ## Rules that must always hold
 1. Every citation gets exactly one outcome.
@@ -28,10 +32,11 @@ SPEC.md is a short brief. These are the answers chosen so far, for the owner to 
 - The maximum stay is the cited zone's. It runs on the clock from the first session's start, through any gaps that the grace periods fill.
 - Unless a correct session covers a ticket, a doubtful one that covers it keeps it from being upheld for too long a stay. It goes to review.
 - Neighbors work both ways, and a neighbor's neighbor isn't one.
-- A sighting is "there" if it's in the payment's zone or one next to it.
-- Swapped letters, and a wrong, missing or extra character, aren't near matches.
+- A sighting is "there" if it's in the payment's zone or one next to it. To show that the cited car overstayed, it has to be in the cited zone.
+- Swapped letters, and a wrong, missing or extra character, aren't near matches. A swap counts only if both characters are digits in the cited plate.
 - Case, spaces and punctuation in a plate are ignored. Zones and offense codes ignore case and outer spaces.
 - A payment with no plate matches nothing, and a session of no minutes is ignored.
+- Two columns can't have the same name, even if they're ignored.
 - A citation's id can't repeat. A payment's can, and identical rows are one session.
 - A local time that the clocks repeated or skipped is refused unless it has an offset, and so is a date with no time.
 - In the output, a time that the clocks showed twice has its zone's abbreviation, as in 1:20 AM CST.

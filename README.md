@@ -14,6 +14,9 @@ That prints [example/report.txt](example/report.txt), which has entries such as 
       Citation C103, issued on January 7, 2027 at 1:40 PM for parking without payment, is canceled because you paid for parking from 1:00 PM to 2:00 PM, although plate MVX2946 was entered as MVX2964.
       - phone P2: MVX2964 in zone 102, 2027-01-07 13:00 to 2027-01-07 14:00
 
+A run remembers nothing of earlier ones. If a day's citations are split between runs, give each run
+the other cars as sightings, or one payment could cancel two cars' tickets.
+
 Add `--format csv` for a row for each citation, to use in a mail merge. Send drivers only the
 sentence, since the list of payments may show another car's plate.
 
@@ -67,19 +70,20 @@ Sessions join into one stay if they overlap, or if the grace periods fill the ga
 | uphold | `overstay_stands` | The same, for a ticket for overstaying |
 
 ## What's proved
-These hold for any rules and records, once they've been read. Most are stated in src/promises.stet.
+These hold within one run, for any rules and records, once they've been read. Most are stated in
+src/promises.stet.
 
 - Each citation gets exactly one outcome, in the order given.
 - An unrelated offense is always upheld. Only a ticket for not paying, in a listed zone, is ever
   canceled.
-- A driver who paid under the right plate and zone has such a ticket canceled, unless those sessions
-  ran past the maximum stay and its grace period. Then it's upheld. Failing that, it goes to review
-  if the car was seen overstaying.
-- Nothing is canceled for a car that was seen overstaying. That's one that was cited or seen in that
-  zone longer ago than the maximum stay and both grace periods, and has had a session ever since,
-  either correct or with one undisputed mistake.
-- Anyone else's is canceled exactly when an undisputed session with one mistake covers it, and the
-  stay, counting such sessions too, was within the maximum.
+- Nothing is canceled for a car that was *seen overstaying*. That's one that was cited or seen in
+  that zone longer ago than the maximum stay and both grace periods, and has had a session ever
+  since, either correct or with one undisputed mistake.
+- If a ticket for not paying, in a listed zone, is covered under the right plate and zone, it's
+  upheld if those sessions ran past the maximum stay and its grace period. Otherwise it goes to
+  review if the car was seen overstaying, and is canceled if it wasn't.
+- Any other such ticket is canceled exactly when an undisputed session with one mistake covers it,
+  and the stay, counting such sessions too, was within the maximum.
 - No ticket is upheld for lack of payment while a session that may be the driver's covers it. That's
   one in that zone, the next or an unlisted one, for that plate or for a near match whose exact
   plate wasn't seen there on that visit.
@@ -91,7 +95,7 @@ These hold for any rules and records, once they've been read. Most are stated in
   next, or one that the rules don't list, at any time.
 - A cancellation lists a session that covers the ticket, and no session does that for two plates.
 - No session that a cancellation lists began longer before the ticket than the maximum stay and its
-  grace period. A car that nobody saw may have had mistaken sessions before those (see NOTES.md).
+  grace period. There may have been mistaken sessions before those (see NOTES.md).
 - The paid time of a set of sessions counts each minute once.
 - Every decision has the payments and the maximum stay that its sentence needs. Deciding, wording and
   laying out the report never panic, though they could run out of memory.
@@ -107,5 +111,6 @@ These hold for any rules and records, once they've been read. Most are stated in
 - The words of each sentence, the layout of the report and the exit codes.
 
 ## Speed
-A million payments and 100,000 citations take 2 to 10 seconds and 400 to 700 MB. It's slower if
-thousands of records share one plate, such as a placeholder.
+A million payments and 100,000 citations take 2 to 10 seconds and 400 to 700 MB. Records with no
+plate don't slow it, but thousands that share a placeholder do: 3,000 each of citations and
+sightings for NONE, and of payments for N0NE, take over 40 seconds.
