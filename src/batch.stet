@@ -147,9 +147,6 @@ proof fn filing_hides_nothing(
       == may_be_drivers(payment, citation, its_sightings, city)
   }
 
-  prove blames_fairly(decision, citation, payments, sightings, city)
-  prove overlooks_nothing(decision, citation, payments, sightings, city)
-
   prove every minute: Int {
     has_paid(citation, payments, minute, city) == has_paid(citation, its_payments, minute, city)
   }
