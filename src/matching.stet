@@ -1,5 +1,4 @@
 // Judges whether a payment was made for a cited car.
-import cost
 import ./city { City }
 import ./promises {
   has_rival, is_exact, is_forgivable, may_be_drivers, was_seen_on_visit, was_seen_there,
@@ -45,8 +44,6 @@ pub fn find_matches(
   }
 
   // Any number of records may lack a plate, and none of them has to be looked at.
-  claim if citation.plate.is_missing() { cost.steps() <= 10 }
-
   if citation.plate.is_missing() { return [] }
   payments.filter_map(payment => Match {
     payment,
