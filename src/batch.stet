@@ -3,8 +3,8 @@ import ./city { City }
 import ./decision { Decision, decide }
 import ./plates { near_matches_share_a_key }
 import ./promises {
-  blames_fairly, has_nearly_paid, has_paid, is_backed, is_forgivable, keeps_promises,
-  may_be_drivers, overlooks_nothing, was_seen_overstaying,
+  has_nearly_paid, has_paid, is_backed, is_forgivable, keeps_promises, may_be_drivers,
+  was_seen_overstaying,
 }
 import ./records { Citation, Payment, Sighting }
 import ./stays { is_in_force }

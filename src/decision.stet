@@ -3,8 +3,8 @@ import ./city { City, ZoneRules }
 import ./matching { Fit, Match, find_matches, trusted }
 import ./promises {
   blames_fairly, can_be_worded, forgives_mistake, has_nearly_paid, has_paid,
-  heeds_earlier_sightings, honors_payment, is_backed, keeps_to_max_stay, may_be_drivers,
-  overlooks_nothing, respects_offense,
+  heeds_earlier_sightings, honors_payment, is_backed, is_in_doubt, keeps_to_max_stay,
+  may_be_drivers, overlooks_nothing, respects_offense,
 }
 import ./records { Citation, Payment, Sighting, Time }
 import ./stays { Stay, excused_by, in_order, is_in_force, is_paid_for, is_same_visit, stay_at }
@@ -67,6 +67,10 @@ pub fn decide(
     may_be_drivers(payment, citation, sightings, city)
       and is_in_force(payment, citation.issued, city)
   }) == is_paid_for(trusted(matches, :doubtful), citation.issued, city)
+
+  prove if is_in_doubt(citation, payments, sightings, city) {
+    find_doubt(citation, matches, city) is not none
+  }
 
   offense = city.offenses.get(citation.offense)
     else return without_weighing(:unknown_offense, citation, matches, city)
