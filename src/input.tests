@@ -191,29 +191,38 @@ test "two ditto marks don't make one citation of two" {
   expect problems_in(rows) == ["line 3: zone runs into the next row, so look for a stray quote"]
 }
 
+// A row's first cell is its number, and `row` has the rest.
 fn check_stray_quotes(header: Str, row: Str, count_records: fn(Str) -> Int fails BadFile) {
-  rows = "1,{row}\n2,{row}\n3,{row}\n"
-  expect count_records("{header}\n{rows}") == 3
-  for second in 0..=rows.size {
+  (names, before, after) =
+    each(("{header}", "", ""), ("memo,{header}", ",", ""), ("{header},notes", "", ",x"))
+  rows = each(1, 3)
+  file = "{names}\n" + List.filled_by(rows, index => "{before}{index + 1},{row}{after}\n").join("")
+  expect count_records(file) == rows
+  for second in 0..=file.size {
     for first in 0..=second {
-      text = "{header}\n{rows[..first]}\"{rows[first..second]}\"{rows[second..]}"
+      text = "{file[..first]}\"{file[first..second]}\"{file[second..]}"
       count = count_records(text) catch _ { continue }
-      expect (text, count) == (text, 3)
+      expect (text, count) == (text, rows)
     }
   }
 }
 
+type FileKind = citations | payments | sightings
+
 test "wherever two stray quotes fall, a file keeps all of its records or is refused" {
   (city, start, end) = (example_city(), "2027-01-07 09:00", "2027-01-07 10:00")
-  check_stray_quotes(
-    "id,plate,zone,issued,offense",
-    "A,101,{start},NOPAY",
-    text => read_citations(text, city).size,
-  )
-  check_stray_quotes(
-    "id,source,plate,zone,start,end",
-    "meter,A,101,{start},{end}",
-    text => read_payments(text, city).size,
-  )
-  check_stray_quotes("plate,zone,seen", "101,{start}", text => read_sightings(text, city).size)
+  match each(FileKind.all) {
+    :citations => check_stray_quotes(
+      "id,plate,zone,issued,offense",
+      "A,101,{start},NOPAY",
+      text => read_citations(text, city).size,
+    )
+    :payments => check_stray_quotes(
+      "id,source,plate,zone,start,end",
+      "meter,A,101,{start},{end}",
+      text => read_payments(text, city).size,
+    )
+    :sightings =>
+      check_stray_quotes("plate,zone,seen", "101,{start}", text => read_sightings(text, city).size)
+  }
 }
