@@ -13,7 +13,6 @@ SPEC.md is a short brief. These are the answers chosen so far, for the owner to 
 - **Is a placeholder such as NONE or TEMP a plate?** Yes, so one payment under it cancels the tickets of every car cited under it there and then, and thousands of them make a run slow. The alternative is a list of placeholders in the rules, which would go to review as having no plate.
 - **How long must a car be gone to start a new stay?** One minute that no session or grace period covers is enough, even if the car was seen there then. The alternative is a setting for how soon a car may return.
 - **What if the payment files don't cover the citations' dates?** Nothing warns of it, and those citations are upheld for no payment. The alternative is to refuse such a run.
-- **May an ignored column, such as an officer's notes, have line breaks?** Yes. So stray quotes there in two rows, such as ditto marks, make one cell of the rows between them, and those records are lost without a warning. The alternative is to refuse line breaks in every column.
 
 ## Rules that must always hold
 1. Every citation gets exactly one outcome.
@@ -25,6 +24,7 @@ SPEC.md is a short brief. These are the answers chosen so far, for the owner to 
 7. Extending a session never buys more than the maximum stay, as far as the records show that the car stayed.
 8. One session never gets two plates out of their tickets.
 9. Only a cancellation's sentence quotes a plate other than the cited one.
+10. Stray quotes never lose a row, in any column of any file: either every row is read, or the file is refused.
 
 ## Other rules
 - Seconds are dropped from every time. A session's last minute, and a grace period's, are covered.
@@ -40,5 +40,5 @@ SPEC.md is a short brief. These are the answers chosen so far, for the owner to 
 - A citation's id can't repeat. A payment's can, and identical rows are one session.
 - A local time that the clocks repeated or skipped is refused unless it has an offset, and so is a date with no time.
 - In the output, a time that the clocks showed twice has its zone's abbreviation, as in 1:20 AM CST.
-- In a column that's read, a cell with both a line break and a comma is refused, since stray quotes may have joined several rows.
+- In a cell, a carriage return by itself counts as a line break.
 - In CSV output, a cell that a spreadsheet could run as a formula begins with an apostrophe.

@@ -36,6 +36,11 @@ The CSV files are UTF-8. Columns are found by name, and other columns are ignore
 Each extension is a row of its own. A time such as `2027-01-07 14:30` is local, unless it ends in `Z`
 or an offset such as `-06:00`. Every citation also counts as a sighting.
 
+Stray quotes, such as ditto marks, can join several rows into one. So a cell with both a line break
+and a comma is refused, even in the header or an ignored column. Real notes with both are refused
+too, so leave that column out of the export. A header is also refused if a date and time follows a
+line break in it, since that's a record.
+
 The rules are JSON, as in [example/rules.json](example/rules.json):
 
 | Setting | Meaning | Default |
@@ -105,6 +110,7 @@ src/promises.stet.
 ## What's only tested
 - Reading the files and the rules, which includes tidying plates and codes, time zones, the default
   settings, and that a damaged file causes no panic.
+- That stray quotes lose no row. A pair is tried at every two places in each kind of file.
 - The choice between review and uphold where the list above is silent, the reason, and just which
   payments are listed. Whole runs are compared with the slow model in src/model.tests, on generated
   settings and streets that give every reason.

@@ -14,6 +14,8 @@ pub data BadFile { problems: List<Text> }
 data Row { line: Int, names: [Text], cells: [Text] }
 data BadRow { message: Text }
 
+const line_breaks = ascii_set("\r\n")
+
 pub fn read_citations(text: Str, city: City) -> List<Citation> {
   var citations = List<Citation>(), line_of = Map<Text, Int>()
   each_row(text, ["id", "plate", "zone", "issued", "offense"], row => {
@@ -81,11 +83,17 @@ fn each_row(text: Str, columns: [Str], handle: fn(Row) fails BadRow) {
   while read_line(edit reader, text, edit offset) is some(step) {
     match step {
       :need_input => {}
-      :invalid(kind) => problems.push("{csv.ParseError { line: reader.error_line(), kind }}")
+      :invalid(kind) => problems.push(describe_invalid(reader, kind))
       :row => {
         // Spreadsheets leave rows of empty cells below the data.
         if reader.row.all(value => value.is_blank()) { continue }
         row = Row { line: reader.line, names, cells: reader.row }
+        if row.cells.find_where(value => may_hold_rows(value)) is some(at) {
+          column = if names[at].is_empty() { "column {at + 1}" } else { names[at] }
+          problems.push(stray_quote_problem(row.line, column))
+          continue
+        }
+
         handle(row) catch e { problems.push("line {row.line}: {e.message}") }
       }
     }
@@ -97,10 +105,11 @@ fn each_row(text: Str, columns: [Str], handle: fn(Row) fails BadRow) {
 // Returns the names of the file's columns, which have to include these.
 fn read_header(text: Str, columns: [Str]) -> List<Text> {
   names = {
+    check_header_quotes(text)
     var reader = csv.named_reader(text, ',')
     reader.rename_columns(name => name.trim().lower_ascii())
     copy reader.names
-  } catch e {
+  } catch csv.ParseError(e) {
     fail BadFile { problems: ["{e}"] }
   }
 
@@ -110,6 +119,46 @@ fn read_header(text: Str, columns: [Str]) -> List<Text> {
   }
 
   names
+}
+
+// Looks at the header as it was written, since trimming a name could remove its line break.
+fn check_header_quotes(text: Str) {
+  var reader = csv.reader(text, ',')
+  if not reader.next() { return }
+  if reader.row.any(name => may_hold_rows(name)) or is_joined_to_record(reader.row) {
+    fail BadFile { problems: [stray_quote_problem(reader.line, "the header")] }
+  }
+}
+
+// Stray quotes in two rows are valid CSV, for one cell that holds all between them.
+fn may_hold_rows(written: Str) -> Bool { written.has(',') and has_line_break(written) }
+
+// Quotes from a row's last cell to the next row's first hold no comma. They make any other row too
+// long, but a header may be any length. The record's time gives it away.
+fn is_joined_to_record(names: [Text]) -> Bool {
+  joint = names.find_where(name => has_line_break(name)) else return false
+  names[joint..].any(name => {
+    name.split_in(line_breaks).any(part => parse_time(unicode.trim(part)) is not none)
+  })
+}
+
+fn has_line_break(written: Str) -> Bool { written.find_in(line_breaks) is not none }
+
+fn stray_quote_problem(line: Int, subject: Str) -> Text {
+  "line {line}: {subject} runs into the next row, so look for a stray quote"
+}
+
+// Stray quotes in two different columns make a row of the wrong length. The reader doesn't give
+// such a row's cells, so they're read again. A row that's broken in another way too has none.
+fn describe_invalid(reader: csv.LineReader, kind: csv.ErrorKind) -> Text {
+  problem = "{csv.ParseError { line: reader.error_line(), kind }}"
+  if kind is not :wrong_cell_count { return problem }
+  rows = csv.rows(reader.raw_lines().utf8_lossy(), ',') catch _ { return problem }
+  if rows.any(cells => cells.any(value => may_hold_rows(value))) {
+    return stray_quote_problem(reader.line, "a cell")
+  }
+
+  problem
 }
 
 // Gives the reader its next line, or returns none if no lines are left.
@@ -126,14 +175,7 @@ fn read_line(edit reader: csv.LineReader, text: [u8], edit offset: Int) -> csv.L
 }
 
 fn cell(row: Row, column: Str) -> Text {
-  written = row.cells[row.names.find(column) else panic("read_header has checked the names")]
-
-  // Stray quotes in two rows are valid CSV, for one cell that holds all between them.
-  if written.has('\n') and written.has(',') {
-    fail BadRow { message: "{column} runs into the next row, so look for a stray quote" }
-  }
-
-  unicode.trim(written)
+  unicode.trim(row.cells[row.names.find(column) else panic("read_header has checked the names")])
 }
 
 fn bad_cell(row: Row, column: Str, why: Str) -> BadRow {
@@ -148,10 +190,7 @@ fn read_id(row: Row) -> Text {
 
 // Seconds are dropped, so that a decision rests on the same times that its letter shows.
 fn read_time(row: Row, column: Str, city: City) -> Time {
-  written = cell(row, column)
-
-  // The parser would take a date with no time of day for midnight.
-  parsed = (if written.has(':') { zone.parse_iso8601(written) } else { none })
+  parsed = parse_time(cell(row, column))
     else fail bad_cell(row, column, "isn't a date and time such as 2027-01-07 14:30")
   moment = match parsed.moment_in(city.time_zone) {
     :unique(moment) => moment
@@ -162,4 +201,9 @@ fn read_time(row: Row, column: Str, city: City) -> Time {
   }
 
   Time.of(moment.seconds().floor_div(60)) else panic("a year has four digits")
+}
+
+fn parse_time(written: Str) -> zone.ParsedTime? {
+  // The parser would take a date with no time of day for midnight.
+  if written.has(':') { zone.parse_iso8601(written) } else { none }
 }

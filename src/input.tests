@@ -150,10 +150,14 @@ test "a damaged file is read or refused, and never panics" (position: u16, new_b
   _ = read_payments(bytes.utf8_lossy(), example_city()) catch e { expect not e.problems.is_empty() }
 }
 
-// The library's plain reader, which stops at the first invalid row.
+// The library's plain reader, which stops at the first invalid row, with README.md's rule on cells.
 fn plain_rows(text: Str) -> List<List<Text>>? {
   var reader = csv.named_reader(text, ',') catch _ { return none }
   rows = reader.read_all() catch _ { return none }
+  for row in rows {
+    if row.any(it => it.contains(",") and (it.contains("\n") or it.contains("\r"))) { return none }
+  }
+
   rows.filter(row => row.any(value => not value.is_blank()))
 }
 
@@ -189,6 +193,47 @@ test "two ditto marks don't make one citation of two" {
     C3,C,",2027-01-07 09:32,NOPAY
     """
   expect problems_in(rows) == ["line 3: zone runs into the next row, so look for a stray quote"]
+}
+
+fn stray_quote_in(where_and_what: Str) -> List<Text> {
+  ["{where_and_what} runs into the next row, so look for a stray quote"]
+}
+
+fn problems_in_sightings(text: Str) -> List<Text> {
+  _ = read_sightings(text, example_city()) catch e { return e.problems }
+  []
+}
+
+test "any cell with a line break and a comma is refused, on the line where its row begins" {
+  quoted = "\"{each("a,b\nc", ",\n", "\r\n,", "a\r,")}\""
+  (header, row) = ("plate,zone,seen", "A,101,2027-01-07 09:30")
+  (text, where_and_what) = each(
+    ("{header},a,Notes\n{row},\"x\ny\",{quoted}", "line 2: notes"),
+    ("{header},\n{row},\n,,,{quoted}", "line 3: column 4"),
+    ("{header}\n\"x\ny\",{quoted}\n{row}", "line 2: a cell"),
+    ("{header}\n{row},x,{quoted}\n{row}", "line 2: a cell"),
+    ("\u{feff}\n{header},{quoted}\n{row},x", "line 2: the header"),
+    ("plate,plate,{quoted}", "line 1: the header"),
+  )
+  expect problems_in_sightings(text) == stray_quote_in(where_and_what)
+}
+
+test "a header that takes in a record is refused, even with no comma between the quotes" {
+  time = "2027-01-07 09:30"
+  text = each(
+    "plate,zone,seen,\"notes\nA\",101,{time},x\n",
+    "seen,plate,zone,\"notes\r\n {time}\",A,101,x\r\n",
+    "plate,zone,\"seen\n\",101,{time}\n",
+    "plate,zone,seen,\"notes\nA\",101,{time},x\nB,101,{time},\"x\nC\",101,{time},x\n",
+  )
+  expect problems_in_sightings(text) == stray_quote_in("line 1: the header")
+}
+
+test "a column's name may have a line break or a comma" {
+  header = "plate,zone,seen,\"rate\n8:00 to 18:00\",\"a, b\",c,d\n"
+  expect read_sightings(header, example_city()) == []
+  expect read_sightings(header + "A,101,2027-01-07 09:30,\"x\ny\",,,", example_city())
+    == [seen("A", "101", "09:30")]
 }
 
 // A row's first cell is its number, and `row` has the rest.
