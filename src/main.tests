@@ -236,3 +236,33 @@ test "a note may have a line break or a comma" with scenarios {
       == CommandResult { stdout: expected }
   })
 }
+
+test "one payment under a placeholder doesn't excuse the cars cited under it" with scenarios {
+  cited = """
+    id,plate,zone,issued,offense
+    C1,NONE,101,2027-01-07 09:30,NOPAY
+    C2,none,102,2027-01-07 09:32,NOPAY
+    C3,No Plate,101,2027-01-07 09:34,NOPAY
+    C4,NONE,101,2027-01-07 09:36,HYDRANT
+    C5,N0NE,101,2027-01-07 09:38,NOPAY
+    """
+  sessions = """
+    M1,meter,NONE,101,2027-01-07 09:00,2027-01-07 10:00
+    M2,meter,NO-PLATE,101,2027-01-07 09:00,2027-01-07 10:00
+    """
+  expected = """
+    citation,plate,outcome,reason,payments,sentence
+    C1,NONE,review,no_plate,,"Citation C1, issued on January 7, 2027 at 9:30 AM for parking without payment, will be reviewed by our staff because it has no license plate that we can compare with our payment records."
+    C2,NONE,review,no_plate,,"Citation C2, issued on January 7, 2027 at 9:32 AM for parking without payment, will be reviewed by our staff because it has no license plate that we can compare with our payment records."
+    C3,NOPLATE,review,no_plate,,"Citation C3, issued on January 7, 2027 at 9:34 AM for parking without payment, will be reviewed by our staff because it has no license plate that we can compare with our payment records."
+    C4,NONE,uphold,unrelated_offense,,"Citation C4, issued on January 7, 2027 at 9:36 AM for blocking a fire hydrant, is upheld because paying for parking does not excuse this offense."
+    C5,N0NE,uphold,no_payment,,"Citation C5, issued on January 7, 2027 at 9:38 AM for parking without payment, is upheld because we found no payment for plate N0NE in zone 101 at that time."
+
+    """
+  with_tool(() => {
+    write_file("citations.csv", cited)
+    write_file("meters.csv", header + sessions)
+    expect run_command("--rules rules.json --format csv citations.csv meters.csv")
+      == CommandResult { stdout: expected }
+  })
+}
