@@ -266,3 +266,55 @@ test "one payment under a placeholder doesn't excuse the cars cited under it" wi
       == CommandResult { stdout: expected }
   })
 }
+
+// What's written for a plate. With the default rules, N0NE and N0TA6 are near matches of
+// placeholders.
+table Entry      | written: Str | is_placeholder: Bool {
+  word_none      | "NONE"       | true
+  like_word_none | "N0NE"       | false
+  no_tag         | "no-tag"     | true
+  like_no_tag    | "N0TA6"      | false
+  blank          | ""           | false
+}
+
+// A ticket, a session or a sighting. There are few zones and hours, so that they often meet.
+data Record { entry: Entry, is_next_zone: Bool, is_later: Bool }
+
+fn Record.cells(self) -> Text {
+  "{@entry.written},{if @is_next_zone { 102 } else { 101 }},2027-01-07 {if @is_later { 11 } else { 10 }}:00"
+}
+
+// Returns the report's entry for each ticket.
+fn entries_for(tickets: [Record], offense: Str, sessions: [Record], seen: [Record]) -> List<Text> {
+  var cited = "id,plate,zone,issued,offense\n"
+  for id, ticket in tickets { cited.add("C{id},{ticket.cells()},{offense}\n") }
+  write_file("citations.csv", cited)
+  write_file(
+    "meters.csv",
+    header + sessions.map(it => "M,meter,{it.cells()},2027-01-07 11:30\n").join(""),
+  )
+  write_file("seen.csv", "plate,zone,seen\n" + seen.map(it => it.cells()).join("\n"))
+  run = run_command("--rules rules.json --sightings seen.csv citations.csv meters.csv")
+  expect run.exit_code == 0
+  copy run.stdout.split_text("\n\n").map(entry => "{entry}")[..tickets.size]
+}
+
+test "a placeholder is decided as a blank plate is, and its payments and sightings change nothing" (
+  tickets: List<Record>,
+  sessions: List<Record>,
+  seen: List<Record>,
+) with scenarios {
+  blanked =
+    tickets.map(it => if it.entry.is_placeholder { Record { ..it, entry: :blank } } else { it })
+  real_sessions = sessions.filter(it => not it.entry.is_placeholder)
+  really_seen = seen.filter(it => not it.entry.is_placeholder)
+  with_tool(() => {
+    for offense in ["NOPAY", "OVERSTAY", "HYDRANT", "UNLISTED"] {
+      entries = entries_for(tickets, offense, sessions, seen)
+      expect entries == entries_for(blanked, offense, real_sessions, really_seen)
+      for index, ticket in tickets {
+        if ticket.entry.is_placeholder { expect not entries[index].contains("cancel") }
+      }
+    }
+  })
+}
