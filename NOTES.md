@@ -10,7 +10,6 @@ SPEC.md is a short brief. These are the answers chosen so far, for the owner to 
 - **Does a session with a mistake count toward the stay of a driver who then paid correctly?** Only as far back as the car was cited or seen in the cited zone, and then a stay that's too long goes to review. Otherwise the car may have moved, or the near match may be a stranger's. So a driver who pays for the next zone first, and isn't seen meanwhile, can stay twice the maximum. The alternative is to review all of these, including drivers who did move.
 - **Can payment cancel a citation for overstaying?** No, since the car may have arrived before it paid. If the payments show a stay within the limit, it goes to review.
 - **Do plates have a state?** The brief gives none, so the same plate from two states is taken for one car.
-- **Is a placeholder such as NONE or TEMP a plate?** Yes, so one payment under it cancels the tickets of every car cited under it there and then, and thousands of them make a run slow. The alternative is a list of placeholders in the rules, which would go to review as having no plate.
 - **How long must a car be gone to start a new stay?** One minute that no session or grace period covers is enough, even if the car was seen there then. The alternative is a setting for how soon a car may return.
 - **What if the payment files don't cover the citations' dates?** Nothing warns of it, and those citations are upheld for no payment. The alternative is to refuse such a run.
 
@@ -25,6 +24,7 @@ SPEC.md is a short brief. These are the answers chosen so far, for the owner to 
 8. One session never gets two plates out of their tickets.
 9. Only a cancellation's sentence quotes a plate other than the cited one.
 10. Stray quotes never lose a row, in any column of any file: either every row is read, or the file is refused.
+11. No ticket is canceled under a placeholder, and no payment or sighting under one changes any ticket's outcome.
 
 ## Other rules
 - Seconds are dropped from every time. A session's last minute, and a grace period's, are covered.

@@ -53,6 +53,11 @@ The rules are JSON, as in [example/rules.json](example/rules.json):
 | `grace_after_minutes` | The same after a session, and after the maximum stay | 0 |
 | `same_visit_minutes` | How far beyond a session's grace periods a sighting or a ticket is still part of that visit | 240 |
 | `lookalikes` | Groups of characters that look alike | `["0OQ", "1IL", "2Z", "5S", "6G", "8B"]` |
+| `placeholders` | Words that aren't plates. A city's list replaces the default, and may be empty | `["NONE", "NOPLATE", "NOTAG", "TEMP", "UNKNOWN"]` |
+
+Placeholders are tidied as plates are, so `no plate` is `NOPLATE`, and each needs a letter or a digit.
+Only an exact match counts, so `N0NE` is a plate. A citation, payment or sighting under a placeholder
+is treated as having no plate, though the CSV's `plate` column still shows the word.
 
 ## How it decides
 Sessions join into one stay if they overlap, or if the grace periods fill the gap between them. A
@@ -67,7 +72,7 @@ Sessions join into one stay if they overlap, or if the grace periods fill the ga
 | review | `unknown_payment_zone` | A session for that plate or a near match covers it, in a zone that the rules don't list |
 | review | `unclear_stay` | The stay is too long, but is made of sessions under different plates or zones |
 | review | `overstay_in_doubt` | The ticket is for overstaying, but the paid stay was within the limit |
-| review | `unknown_offense`, `unknown_zone`, `no_plate` | The rules don't list a code, or the citation has no plate |
+| review | `unknown_offense`, `unknown_zone`, `no_plate` | The rules don't list a code, or the citation's plate is blank or a placeholder |
 | uphold | `unrelated_offense` | Payment has no bearing on the offense |
 | uphold | `over_max_stay` | The stay was paid for, correctly or with one mistake, but had passed the zone's maximum |
 | uphold | `other_cars_payment` | A near match covers it, but that exact plate was seen there on the same visit |
@@ -117,6 +122,6 @@ src/promises.stet.
 - The words of each sentence, the layout of the report and the exit codes.
 
 ## Speed
-A million payments and 100,000 citations take 2 to 10 seconds and 400 to 700 MB. Records with no
-plate don't slow it, but thousands that share a placeholder do: 3,000 each of citations and
-sightings for NONE, and of payments for N0NE, take over 40 seconds.
+A million payments and 100,000 citations take 2 to 10 seconds and 400 to 700 MB. Records with a
+blank plate or a placeholder don't slow it. Thousands that share any other word do, so list that word
+in `placeholders`.

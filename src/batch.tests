@@ -54,6 +54,7 @@ fn run(tickets: [Ticket], sessions: [Session], seen: [Seen], city: City) -> List
   citations = tickets.map(ticket => Citation {
     id: "C",
     plate: Plate(ticket.car.plate),
+    shown_plate: ticket.car.plate,
     zone: ticket.place.name.upper_ascii(),
     issued: morning + ticket.when.minute(),
     offense: ticket.charge.name.upper_ascii(),

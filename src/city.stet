@@ -3,7 +3,7 @@ import json { Json }
 import tzdata
 import unicode
 import zone
-import ./plates { Lookalikes }
+import ./plates { Lookalikes, Plate }
 import ./records { Time }
 
 // Payment answers only the first kind. It's evidence in the second, and irrelevant to the third.
@@ -22,6 +22,7 @@ data RulesFile {
   grace_after_minutes: u32 = 0,
   same_visit_minutes: u32 = 240,
   lookalikes: List<Text> = ["0OQ", "1IL", "2Z", "5S", "6G", "8B"],
+  placeholders: List<Text> = ["NONE", "NOPLATE", "NOTAG", "TEMP", "UNKNOWN"],
   zones: Map<Text, ZoneRules>,
   neighbors: List<(Text, Text)> = [],
   offenses: Map<Text, Offense>,
@@ -38,6 +39,7 @@ pub type City {
   pub readonly zones: Map<Text, ZoneRules>,
   pub readonly offenses: Map<Text, Offense>,
   neighbors: Set<(Text, Text)>,
+  placeholders: Set<Plate>,
 }
 
 pub data BadRules { message: Text }
@@ -62,10 +64,17 @@ pub fn City.parse(source: [u8]) -> City {
     grace_after: file.grace_after_minutes,
     same_visit: file.same_visit_minutes,
     lookalikes: read_lookalikes(file.lookalikes),
+    placeholders: read_placeholders(file.placeholders),
     neighbors: read_neighbors(file.neighbors, zones),
     zones,
     offenses: by_code("offenses", file.offenses),
   }
+}
+
+// A placeholder such as NONE is read as a blank, so that nothing later can take it for a plate.
+pub fn City.read_plate(self, written: Str) -> Plate {
+  plate = Plate(written)
+  if @placeholders.has(plate) { Plate("") } else { plate }
 }
 
 // Says whether two zones are the same, or neighbors. A neighbor's neighbor isn't close.
@@ -123,6 +132,14 @@ fn read_lookalikes(groups: [Text]) -> Lookalikes {
       },
     }
   }
+}
+
+fn read_placeholders(words: [Text]) -> Set<Plate> {
+  if words.first_where(word => Plate(word).is_missing()) is some(empty) {
+    fail BadRules { message: "placeholders: \"{empty}\" has no letter or digit" }
+  }
+
+  Set.of(words.map(word => Plate(word)))
 }
 
 fn read_neighbors(pairs: [(Text, Text)], zones: Map<Text, ZoneRules>) -> Set<(Text, Text)> {

@@ -36,6 +36,21 @@ test "the lookalikes are the README's, unless the city lists its own" {
   expect lookalike_pairs(rules(empty + `, "lookalikes": []`)) == ""
 }
 
+// Lists the words that are still plates, under these further settings.
+fn still_plates(settings: Str) -> Text {
+  city = rules(`"zones": {}, "offenses": {}` + settings)
+  words = ["none", "No Plate", "NO-TAG", "ＴＥＭＰ", "UNKNOWN", "N0NE", "TEMP1", "PAPER-TAG"]
+  words.map(word => city.read_plate(word).text).filter(text => not text.is_empty()).join(" ")
+}
+
+test "the placeholders are the README's, unless the city lists its own" {
+  expect still_plates("") == "N0NE TEMP1 PAPERTAG"
+  expect still_plates(`, "placeholders": ["paper tag", "PAPERTAG", "no plate"]`)
+    == "NONE NOTAG TEMP UNKNOWN N0NE TEMP1"
+  expect still_plates(`, "placeholders": []`)
+    == "NONE NOPLATE NOTAG TEMP UNKNOWN N0NE TEMP1 PAPERTAG"
+}
+
 test "neighbors work both ways, and don't chain" {
   city = rules(
     `"zones": {"A": {}, "B": {}, "C": {}}, "neighbors": [["a", "B"], ["B", "C"]], "offenses": {}`
@@ -51,6 +66,8 @@ test "a mistake in the rules is refused, and named" {
   expect refusal(empty + `"neighbors": [["A", "B"]]`) == `neighbors: "A" isn't in zones`
   expect refusal(empty + `"lookalikes": ["0O", "OQ"]`) == "lookalikes: O is listed twice"
   expect refusal(empty + `"lookalikes": ["0-"]`).contains("only A to Z and 0 to 9")
+  expect refusal(empty + `"placeholders": [""]`) == `placeholders: "" has no letter or digit`
+  expect refusal(empty + `"placeholders": "NONE"`).contains("placeholders")
   expect refusal(`"zones": {"a": {}, "A": {}}, "offenses": {}`) == "zones: A is listed twice"
   expect refusal(`"zones": {" ": {}}, "offenses": {}`) == "zones: a name can't be blank"
   expect refusal(`"zones": {"A": {"max_stay_minutes": 0}}, "offenses": {}`).contains("no limit")

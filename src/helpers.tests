@@ -22,7 +22,7 @@ pub fn at(clock: Str) -> Time {
 pub const fall_back = (time.parse("2026-11-01T07:00:00Z") else panic("bad time")).seconds() / 60
 
 pub fn cited(plate: Str, zone: Str, clock: Str, offense: Str = "NOPAY") -> Citation {
-  Citation { id: "C1", plate: Plate(plate), zone, issued: at(clock), offense }
+  Citation { id: "C1", plate: Plate(plate), shown_plate: plate, zone, issued: at(clock), offense }
 }
 
 pub fn paid(id: Str, plate: Str, zone: Str, start: Str, end: Str) -> Payment {

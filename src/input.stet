@@ -27,7 +27,8 @@ pub fn read_citations(text: Str, city: City) -> List<Citation> {
     line_of[id] = row.line
     citations.push(Citation {
       id,
-      plate: Plate(cell(row, "plate")),
+      plate: city.read_plate(cell(row, "plate")),
+      shown_plate: Plate(cell(row, "plate")).text,
       zone: normalize_code(cell(row, "zone")),
       issued: read_time(row, "issued", city),
       offense: normalize_code(cell(row, "offense")),
@@ -51,7 +52,7 @@ pub fn read_payments(text: Str, city: City) -> List<Payment> {
     payments.push(Payment {
       id,
       source,
-      plate: Plate(cell(row, "plate")),
+      plate: city.read_plate(cell(row, "plate")),
       zone: normalize_code(cell(row, "zone")),
       start,
       end,
@@ -65,7 +66,7 @@ pub fn read_sightings(text: Str, city: City) -> List<Sighting> {
   var sightings = List<Sighting>()
   each_row(text, ["plate", "zone", "seen"], row => {
     sightings.push(Sighting {
-      plate: Plate(cell(row, "plate")),
+      plate: city.read_plate(cell(row, "plate")),
       zone: normalize_code(cell(row, "zone")),
       seen: read_time(row, "seen", city),
     })

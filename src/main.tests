@@ -267,6 +267,41 @@ test "one payment under a placeholder doesn't excuse the cars cited under it" wi
   })
 }
 
+fn write_placeholders(list: Str) {
+  write_file("rules.json", concat([`{"placeholders": `, list, ",", example_rules[1..]]))
+}
+
+test "a city's placeholders replace the usual ones, and can't be empty once tidied" with scenarios {
+  cited = """
+    id,plate,zone,issued,offense
+    C1,NONE,101,2027-01-07 09:30,NOPAY
+    C2,PAPER-TAG,101,2027-01-07 09:32,NOPAY
+    """
+  sessions = """
+    M1,meter,NONE,101,2027-01-07 09:00,2027-01-07 10:00
+    M2,meter,PAPERTAG,101,2027-01-07 09:00,2027-01-07 10:00
+    """
+  expected = """
+    citation,plate,outcome,reason,payments,sentence
+    C1,NONE,cancel,paid,"meter M1: NONE in zone 101, 2027-01-07 09:00 to 2027-01-07 10:00","Citation C1, issued on January 7, 2027 at 9:30 AM for parking without payment, is canceled because you paid for zone 101 from 9:00 AM to 10:00 AM."
+    C2,PAPERTAG,review,no_plate,,"Citation C2, issued on January 7, 2027 at 9:32 AM for parking without payment, will be reviewed by our staff because it has no license plate that we can compare with our payment records."
+
+    """
+  command = "--rules rules.json --format csv citations.csv meters.csv"
+  with_tool(() => {
+    write_file("citations.csv", cited)
+    write_file("meters.csv", header + sessions)
+    write_placeholders(`["paper tag"]`)
+    expect run_command(command) == CommandResult { stdout: expected }
+
+    write_placeholders(`["NONE", "--"]`)
+    expect run_command(command) == CommandResult {
+      exit_code: 1,
+      stderr: "paid-parking: rules.json: placeholders: \"--\" has no letter or digit\n",
+    }
+  })
+}
+
 // What's written for a plate. With the default rules, N0NE and N0TA6 are near matches of
 // placeholders.
 table Entry      | written: Str | is_placeholder: Bool {

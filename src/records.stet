@@ -4,7 +4,15 @@ import ./plates { Plate }
 // A time that a record gives, in minutes since 1970. The range has room for the years 0 to 9999.
 pub type Time = Int where -(1 << 33) <= it <= 1 << 33
 
-pub data Citation { id: Text, plate: Plate, zone: Text, issued: Time, offense: Text }
+pub data Citation {
+  id: Text,
+  plate: Plate,
+  // This is just for the report. It keeps a placeholder's word, which `plate` doesn't.
+  shown_plate: Text,
+  zone: Text,
+  issued: Time,
+  offense: Text,
+}
 
 pub type Source = meter | phone
 

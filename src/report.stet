@@ -34,7 +34,7 @@ fn as_csv(rulings: [Ruling], city: City) -> Text {
     Ruling { citation, decision } = ruling
     writer.write_row([
       citation.id,
-      citation.plate.text,
+      citation.shown_plate,
       decision.reason.outcome.name,
       decision.reason.name,
       decision.payments.map(payment => describe(payment, city)).join("; "),
