@@ -353,3 +353,47 @@ test "a placeholder is decided as a blank plate is, and its payments and sightin
     }
   })
 }
+
+const example_citations: [u8] = embed "../example/citations.csv"
+const example_meters: [u8] = embed "../example/meters.csv"
+const example_phones: [u8] = embed "../example/phones.csv"
+const example_sightings: [u8] = embed "../example/sightings.csv"
+
+test "yesterday's phone payments give a warning" with scenarios {
+  with_tool(() => {
+    write_file("citations.csv", example_citations)
+    write_file("meters.csv", example_meters)
+    write_file("phones.csv", example_phones.replace("2027-01-07", "2027-01-06"))
+    write_file("seen.csv", example_sightings)
+    run = run_command("--rules rules.json --sightings seen.csv citations.csv meters.csv phones.csv")
+    expect run.exit_code == 0
+    expect run.stdout.ends_with("\n10 citations: 1 to cancel, 0 to review, 9 to uphold\n")
+    expect run.stderr
+      == "paid-parking: warning: no phone session begins on 2027-01-07, the date of 10 citations\n"
+  })
+}
+
+test "a session counts for the local date that it begins on, even with no plate" with scenarios {
+  expected = """
+    C3: uphold (no_payment)
+      Citation C3, issued on January 7, 2027 at 9:34 AM for parking without payment, is upheld because we found no payment for plate DDD444 in zone 101 at that time.
+
+    1 citation: 0 to cancel, 0 to review, 1 to uphold
+
+    """
+  with_tool(() => {
+    write_file(
+      "citations.csv",
+      "id,plate,zone,issued,offense\nC3,DDD444,101,2027-01-07 09:34,NOPAY\n",
+    )
+    write_file("meters.csv", header + "M1,meter,,900,2027-01-07 08:00,2027-01-07 09:00\n")
+    write_file(
+      "phones.csv",
+      header + "P9,phone,AAA111,900,2027-01-07T03:00:00Z,2027-01-07T16:00:00Z\n",
+    )
+    expect run_command("--rules rules.json citations.csv meters.csv phones.csv") == CommandResult {
+      stdout: expected,
+      stderr: "paid-parking: warning: no phone session begins on 2027-01-07, the date of 1 citation\n",
+    }
+  })
+}
