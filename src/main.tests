@@ -2,6 +2,7 @@
 import csv
 import server/scenarios { CommandResult, run_command, start_command, write_file }
 import ./helpers { example_rules }
+import ./records { Source }
 
 const citations = """
   id,plate,zone,issued,offense
@@ -394,6 +395,79 @@ test "a session counts for the local date that it begins on, even with no plate"
     expect run_command("--rules rules.json citations.csv meters.csv phones.csv") == CommandResult {
       stdout: expected,
       stderr: "paid-parking: warning: no phone session begins on 2027-01-07, the date of 1 citation\n",
+    }
+  })
+}
+
+// January 8 to 11, at noon or in the first or last minute. It's written in UTC, six hours ahead.
+type Day = Int where 8 <= it <= 11
+
+table Hour | utc: Str | days_ahead: Int {
+  first    | "06:00"  | 0
+  noon     | "18:00"  | 0
+  last     | "05:59"  | 1
+}
+
+data Dated { day: Day, hour: Hour, entry: Entry, is_zone_listed: Bool }
+data DatedSession { begins: Dated, source: Source, has_minutes: Bool }
+
+fn Dated.time(self) -> Text {
+  "2027-01-{(@day + @hour.days_ahead).zero_pad(2)}T{@hour.utc}Z"
+}
+
+fn Dated.cells(self) -> Text {
+  "{@entry.written},{if @is_zone_listed { "101" } else { "" }},{@time()}"
+}
+
+// README.md's rule, one day and one source at a time.
+fn expected_warnings(tickets: [Dated], sessions: [DatedSession]) -> Text {
+  counted = sessions.filter(it => it.has_minutes)
+  var lines = ""
+  for day in 8..=11 {
+    count = tickets.count(it => it.day == day)
+    for source in [Source.meter, :phone] {
+      is_expected = counted.is_empty() or counted.any(it => it.source == source)
+      if count > 0
+          and is_expected
+          and not counted.any(it => it.source == source and it.begins.day == day) {
+        lines.add(
+          "paid-parking: warning: no {source.name} session begins on 2027-01-{day.zero_pad(2)}, "
+        )
+        lines.add("the date of {count} citation{if count == 1 { "" } else { "s" }}\n")
+      }
+    }
+  }
+
+  lines
+}
+
+test "just the dates that lack a source's sessions are warned of, unless the run is refused" (
+  tickets: List<Dated>,
+  sessions: List<DatedSession>,
+) with scenarios {
+  var cited = "id,plate,zone,issued,offense\n", files: [Text; 2] = [header, header]
+  for id, ticket in tickets {
+    cited.add("C{id},{ticket.cells()},{["HYDRANT", "NOPAY", "UNLISTED", "OVERSTAY"][id % 4]}\n")
+  }
+
+  for id, session in sessions {
+    end = if session.has_minutes { "2027-01-13 00:00" } else { session.begins.time() }
+    files[id % 2].add("P{id},{session.source.name},{session.begins.cells()},{end}\n")
+  }
+
+  command = "--rules rules.json citations.csv one.csv other.csv"
+  with_tool(() => {
+    write_file("citations.csv", cited)
+    write_file("one.csv", files[0])
+    write_file("other.csv", files[1])
+    run = run_command(command)
+    expect (run.exit_code, run.stderr) == (0, expected_warnings(tickets, sessions))
+
+    // The sightings are the last file to be read.
+    write_file("seen.csv", "plate,zone\n")
+    expect run_command("--sightings seen.csv {command}") == CommandResult {
+      exit_code: 1,
+      stderr: "paid-parking: seen.csv: there's no column named seen\n",
     }
   })
 }
