@@ -11,7 +11,6 @@ SPEC.md is a short brief. These are the answers chosen so far, for the owner to 
 - **Can payment cancel a citation for overstaying?** No, since the car may have arrived before it paid. If the payments show a stay within the limit, it goes to review.
 - **Do plates have a state?** The brief gives none, so the same plate from two states is taken for one car.
 - **How long must a car be gone to start a new stay?** One minute that no session or grace period covers is enough, even if the car was seen there then. The alternative is a setting for how soon a car may return.
-- **What if the payment files don't cover the citations' dates?** Nothing warns of it, and those citations are upheld for no payment. The alternative is to refuse such a run.
 
 ## Rules that must always hold
 1. Every citation gets exactly one outcome.
@@ -41,4 +40,5 @@ SPEC.md is a short brief. These are the answers chosen so far, for the owner to 
 - A local time that the clocks repeated or skipped is refused unless it has an offset, and so is a date with no time.
 - In the output, a time that the clocks showed twice has its zone's abbreviation, as in 1:20 AM CST.
 - In a cell, a carriage return by itself counts as a line break.
+- Warnings come after the report, even if that was lost. A count in one has commas, as in 1,200 citations.
 - In CSV output, a cell that a spreadsheet could run as a formula begins with an apostrophe.

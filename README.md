@@ -24,6 +24,15 @@ The exit code is 0 if every citation was decided, 1 for a mistake in a file, 2 f
 line or a file that can't be read, and 3 if output was lost. The run stops at the first file with a
 mistake, and nothing is decided. If that file's header is good, all of its bad rows are reported.
 
+An old export would uphold tickets that were paid for. So for each local date that has a citation,
+there's a warning on standard error if none of a source's sessions begins on it:
+
+    paid-parking: warning: no phone session begins on 2027-01-07, the date of 10 citations
+
+Each source that has a session in the run is checked, or both if there are no sessions. A warning
+changes no outcome, nor the exit code. It doesn't notice part of a day that's missing, or a source
+that was left out altogether.
+
 ## The files
 The CSV files are UTF-8. Columns are found by name, and other columns are ignored.
 
@@ -119,7 +128,7 @@ src/promises.stet.
 - The choice between review and uphold where the list above is silent, the reason, and just which
   payments are listed. Whole runs are compared with the slow model in src/model.tests, on generated
   settings and streets that give every reason.
-- The words of each sentence, the layout of the report and the exit codes.
+- The words of each sentence, the layout of the report, the warnings and the exit codes.
 
 ## Speed
 A million payments and 100,000 citations take 2 to 10 seconds and 400 to 700 MB. Records with a

@@ -1,5 +1,6 @@
 // The city's rules, as its rules file gives them.
 import json { Json }
+import time { Date }
 import tzdata
 import unicode
 import zone
@@ -87,6 +88,11 @@ pub fn City.are_close(self, a: Text, b: Text) -> Bool {
 // A code that the rules don't list, such as 0101 or a blank, could stand for any zone.
 pub fn City.may_be_close(self, a: Text, b: Text) -> Bool {
   @are_close(a, b) or not @zones.has(a) or not @zones.has(b)
+}
+
+// Returns the date on the city's clocks.
+pub fn City.date_of(self, time: Time) -> Date {
+  @time_zone.to_local(Moment.from_seconds(time * 60)).date
 }
 
 // Writes a time as the city's clocks showed it, by a strftime pattern.

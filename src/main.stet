@@ -5,6 +5,7 @@ import system
 import ./batch
 import ./city { City }
 import ./input
+import ./missing_days { MissingDay }
 import ./records { Payment, Sighting }
 import ./report
 
@@ -42,7 +43,9 @@ fn read_records<T: Owned>(
   }
 }
 
-fn check_citations(options: Options) -> Text {
+data Findings { report: Text, missing: List<MissingDay> }
+
+fn check_citations(options: Options) -> Findings {
   rules = read_city(options.rules)
   citations = read_records(options.citations, text => input.read_citations(text, rules))
   var payments = List<Payment>()
@@ -55,14 +58,18 @@ fn check_citations(options: Options) -> Text {
     sightings.append(read_records(file, text => input.read_sightings(text, rules)))
   }
 
-  report.lay_out(batch.decide_all(citations, payments, sightings, rules), options.format, rules)
+  rulings = batch.decide_all(citations, payments, sightings, rules)
+  Findings {
+    report: report.lay_out(rulings, options.format, rules),
+    missing: missing_days.find(citations, payments, rules),
+  }
 }
 
 fn complain(message: Str) { Log.line("paid-parking: {system.unquoted_line(message)}") }
 
 fn main() -> u8 {
   options = cli.read<Options>("paid-parking") catch e { return cli.report(e) }
-  output = check_citations(options) catch failure {
+  findings = check_citations(options) catch failure {
     match failure {
       BadInput(bad) => {
         for problem in bad.problems { complain("{bad.file}: {problem}") }
@@ -72,6 +79,12 @@ fn main() -> u8 {
     }
   }
 
-  io.write_stdout(output) catch e { return io.report(3, "paid-parking: output was lost: {e}") }
-  0
+  var exit_code: u8 = 0
+  io.write_stdout(findings.report) catch e {
+    exit_code = io.report(3, "paid-parking: output was lost: {e}")
+  }
+
+  // These come last, so that a long report doesn't scroll them out of sight.
+  for day in findings.missing { complain("warning: {day.describe()}") }
+  exit_code
 }

@@ -1,0 +1,32 @@
+// Finds the citations' dates that the payment files seem to leave out.
+import time { Date }
+import ./city { City }
+import ./records { Citation, Payment, Source }
+
+// None of this source's sessions begins on this date, which has this many citations.
+pub data MissingDay { date: Date, source: Source, citations: Int }
+
+// Returns them in order of date, with meter before phone.
+pub fn find(citations: [Citation], payments: [Payment], city: City) -> List<MissingDay> {
+  var begun = Set<(Date, Source)>(), cited = Map<Date, Int>()
+  for payment in payments { begun.add((city.date_of(payment.start), payment.source)) }
+  for citation in citations { cited.increment(city.date_of(citation.issued)) }
+
+  // A city may have only one source, but it can't have none.
+  sources =
+    Source.all.filter(source => payments.is_empty() or payments.any(it => it.source == source))
+  var missing = List<MissingDay>()
+  for date, count in cited {
+    for source in sources {
+      if not begun.has((date, source)) {
+        missing.push(MissingDay { date, source, citations: count })
+      }
+    }
+  }
+
+  missing.sorted_by(it => (it.date, Int(it.source)))
+}
+
+pub fn MissingDay.describe(self) -> Text {
+  "no {@source.name} session begins on {@date}, the date of {@citations.with_noun("citation")}"
+}

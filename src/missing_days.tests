@@ -1,0 +1,24 @@
+import ./helpers { cited, example_city, fall_back, paid }
+import ./records { Time }
+
+fn warnings(issued: [Time], start: Time) -> List<Text> {
+  citations = issued.map(time => Citation { ..cited("A", "101", "00:00"), issued: time })
+  payment = Payment { ..paid("P1", "A", "101", "00:00", "01:00"), start, end: start + 60 }
+  find(citations, [payment], example_city()).map(day => day.describe())
+}
+
+test "the day that the clocks go back has 25 hours" {
+  midnight = fall_back - 120
+  expect warnings([fall_back], midnight + each(0, 25 * 60 - 1)) == []
+  expect warnings([fall_back], midnight + each(-1, 25 * 60))
+    == ["no phone session begins on 2026-11-01, the date of 1 citation"]
+}
+
+test "dates are in order across years, and a large count has commas" {
+  next_year = fall_back + 62 * 1440
+  expect warnings(List.filled(1200, next_year) + [fall_back, -1], fall_back + 365 * 1440) == [
+    "no phone session begins on 1969-12-31, the date of 1 citation",
+    "no phone session begins on 2026-11-01, the date of 1 citation",
+    "no phone session begins on 2027-01-02, the date of 1,200 citations",
+  ]
+}
