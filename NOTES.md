@@ -1,16 +1,7 @@
 # Notes
 
 ## Open questions
-SPEC.md is a short brief. These are the answers chosen so far, for the owner to confirm.
-
-- **When does a sighting count?** The brief says "seen parked there", and not when. If the exact plate was seen around the time of the payment, the payment is that car's. If it was seen there only at other times, the payment still cancels nothing, but the citation goes to review.
-- **Does a sighting in a zone that the rules don't list count?** It may have been anywhere, since a camera can write zone 101 as 0101 or leave it blank. So the near match cancels nothing, and the citation goes to review. Listing every zone that the cameras cover avoids needless reviews.
-- **Is one mistake enough to cancel, and are two?** One cancels: lookalike characters, swapped digits or a neighboring zone. Two or more go to review.
-- **Does time bought past the maximum stay count?** No. A citation for not paying is upheld then, though the driver did pay.
-- **Does a session with a mistake count toward the stay of a driver who then paid correctly?** Only as far back as the car was cited or seen in the cited zone, and then a stay that's too long goes to review. Otherwise the car may have moved, or the near match may be a stranger's. So a driver who pays for the next zone first, and isn't seen meanwhile, can stay twice the maximum. The alternative is to review all of these, including drivers who did move.
-- **Can payment cancel a citation for overstaying?** No, since the car may have arrived before it paid. If the payments show a stay within the limit, it goes to review.
-- **Do plates have a state?** The brief gives none, so the same plate from two states is taken for one car.
-- **How long must a car be gone to start a new stay?** One minute that no session or grace period covers is enough, even if the car was seen there then. The alternative is a setting for how soon a car may return.
+None.
 
 ## Rules that must always hold
 1. Every citation gets exactly one outcome.
@@ -29,9 +20,17 @@ SPEC.md is a short brief. These are the answers chosen so far, for the owner to 
 - Seconds are dropped from every time. A session's last minute, and a grace period's, are covered.
 - Overlapping sessions don't add up: paying for 9:00 to 10:00 and 9:30 to 10:30 covers until 10:30.
 - The maximum stay is the cited zone's. It runs on the clock from the first session's start, through any gaps that the grace periods fill.
+- Time bought past the maximum stay doesn't count. A citation for not paying is upheld then, though the driver did pay.
+- One minute that no session or grace period covers starts a new stay, even if the car was seen there then.
+- If a driver paid correctly after a session with a mistake, that session counts toward the stay only as far back as the car was cited or seen in the cited zone. A stay that's then too long goes to review. So a driver who paid for the next zone first, and wasn't seen meanwhile, gets the benefit of the doubt.
+- Payment never cancels a citation for overstaying, since the car may have arrived before it paid. If the payments show a stay within the limit, it goes to review.
+- One mistake cancels: lookalike characters, swapped digits or a neighboring zone. Two or more go to review.
 - Unless a correct session covers a ticket, a doubtful one that covers it keeps it from being upheld for too long a stay. It goes to review.
 - Neighbors work both ways, and a neighbor's neighbor isn't one.
 - A sighting is "there" if it's in the payment's zone or one next to it. To show that the cited car overstayed, it has to be in the cited zone.
+- If a near match's exact plate was seen there on the payment's visit, the payment is that car's. If it was seen there only at other times, the payment still cancels nothing, but the citation goes to review.
+- A sighting in a zone that the rules don't list, such as 0101 or a blank, may have been anywhere. So the near match cancels nothing, and the citation goes to review. Listing every zone that the cameras cover avoids needless reviews.
+- Plates have no state, so the same plate from two states is taken for one car.
 - Swapped letters, and a wrong, missing or extra character, aren't near matches. A swap counts only if both characters are digits in the cited plate.
 - Case, spaces and punctuation in a plate are ignored. Zones and offense codes ignore case and outer spaces.
 - A payment with no plate matches nothing, and a session of no minutes is ignored.
