@@ -95,6 +95,9 @@ src/promises.stet.
 - Each citation gets exactly one outcome, in the order given.
 - An unrelated offense is always upheld. Only a ticket for not paying, in a listed zone, is ever
   canceled.
+- A ticket with no plate lists no payments, and goes to review unless its offense is unrelated. Leaving
+  out the payments and sightings that have no plate changes no decision. That a placeholder is read
+  as no plate is only tested.
 - Nothing is canceled for a car that was *seen overstaying*. That's one that was cited or seen in
   that zone longer ago than the maximum stay and both grace periods, and has had a session ever
   since, either correct or with one undisputed mistake.

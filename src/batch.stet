@@ -30,6 +30,16 @@ pub fn decide_all(
     every other in result { not is_spent_twice(one, other, city) }
   }
 
+  // A decision rests on just the records under its plate's key.
+  claim every ruling in result {
+    ruling.decision == decide(
+      ruling.citation,
+      payments_for(ruling.citation, payments, city),
+      sightings_for(ruling.citation, citations.map(it => it.sighting()) + sightings, city),
+      city,
+    )
+  }
+
   seen = all_seen(citations, sightings)
   payments_by_key = payments.group_by(payment => city.lookalikes.filing_key(payment.plate))
   seen_by_key = seen.group_by(sighting => city.lookalikes.filing_key(sighting.plate))
@@ -40,9 +50,20 @@ pub fn decide_all(
       keeps_promises(ruling.decision, ruling.citation, payments, seen, city)
     }
 
+    invariant every ruling in rulings {
+      ruling.decision == decide(
+        ruling.citation,
+        payments_for(ruling.citation, payments, city),
+        sightings_for(ruling.citation, seen, city),
+        city,
+      )
+    }
+
     key = city.lookalikes.filing_key(citation.plate)
     its_payments = filed_under(key, payments_by_key)
     its_sightings = filed_under(key, seen_by_key)
+    prove identical(its_payments, payments_for(citation, payments, city))
+    prove identical(its_sightings, sightings_for(citation, seen, city))
     decision = decide(citation, its_payments, its_sightings, city)
     proof filing_hides_nothing(
       decision, citation, its_payments, payments, its_sightings, seen, city,
@@ -60,6 +81,68 @@ pub fn decide_all(
   rulings
 }
 
+// No payment or sighting without a plate changes any ruling.
+pub proof fn ignores_records_without_plates(
+  citations: [Citation],
+  payments: [Payment],
+  sightings: [Sighting],
+  city: City,
+) {
+  spec kept_payments = payments.filter(it => it.plate.text != "")
+  spec kept_sightings = sightings.filter(it => it.plate.text != "")
+  claim decide_all(citations, payments, sightings, city)
+    == decide_all(citations, kept_payments, kept_sightings, city)
+
+  whole = decide_all(citations, payments, sightings, city)
+  kept = decide_all(citations, kept_payments, kept_sightings, city)
+  spec cited = citations.map(it => it.sighting())
+  prove every at, citation in citations { whole[at] == kept[at] } by {
+    prove whole[at].citation == citation and kept[at].citation == citation
+    blanks_are_filed_apart(citation, cited, payments, sightings, city)
+    prove if citation.plate.text != "" { whole[at] == kept[at] }
+    prove if citation.plate.text == "" { whole[at] == kept[at] }
+  }
+}
+
+proof fn blanks_are_filed_apart(
+  citation: Citation,
+  cited: [Sighting],
+  payments: [Payment],
+  sightings: [Sighting],
+  city: City,
+) {
+  claim if citation.plate.text != "" {
+    payments_for(citation, payments.filter(it => it.plate.text != ""), city)
+      == payments_for(citation, payments, city)
+  }
+
+  claim if citation.plate.text != "" {
+    sightings_for(citation, cited + sightings.filter(it => it.plate.text != ""), city)
+      == sightings_for(citation, cited + sightings, city)
+  }
+
+  if payments.size > 0 {
+    blanks_are_filed_apart(citation, cited, payments[..payments.size - 1], sightings, city)
+  }
+
+  if sightings.size > 0 {
+    blanks_are_filed_apart(citation, cited, payments, sightings[..sightings.size - 1], city)
+  }
+}
+
+// The records that are filed under the cited plate's key.
+spec fn payments_for(citation: Citation, payments: [Payment], city: City) -> [Payment] {
+  payments.filter(
+    it => city.lookalikes.filing_key(it.plate) == city.lookalikes.filing_key(citation.plate)
+  )
+}
+
+spec fn sightings_for(citation: Citation, sightings: [Sighting], city: City) -> [Sighting] {
+  sightings.filter(
+    it => city.lookalikes.filing_key(it.plate) == city.lookalikes.filing_key(citation.plate)
+  )
+}
+
 spec fn is_spent_twice(one: Ruling, other: Ruling, city: City) -> Bool {
   one.citation.plate != other.citation.plate and any payment in one.decision.payments {
     excuses(payment, one, city) and excuses(payment, other, city)
@@ -73,6 +156,7 @@ spec fn excuses(payment: Payment, ruling: Ruling, city: City) -> Bool {
 }
 
 fn all_seen(citations: [Citation], sightings: [Sighting]) -> List<Sighting> {
+  claim result == citations.map(it => it.sighting()) + sightings
   claim every sighting in sightings { result.has(sighting) }
   claim every citation in citations {
     result.has(Sighting { plate: citation.plate, zone: citation.zone, seen: citation.issued })

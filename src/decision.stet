@@ -4,7 +4,7 @@ import ./matching { Fit, Match, find_matches, trusted }
 import ./promises {
   blames_fairly, can_be_worded, forgives_mistake, has_nearly_paid, has_paid,
   heeds_earlier_sightings, honors_payment, is_backed, is_in_doubt, keeps_to_max_stay,
-  may_be_drivers, overlooks_nothing, respects_offense,
+  may_be_drivers, needs_a_plate, overlooks_nothing, respects_offense,
 }
 import ./records { Citation, Payment, Sighting, Time }
 import ./stays { Stay, excused_by, in_order, is_in_force, is_paid_for, is_same_visit, stay_at }
@@ -43,6 +43,7 @@ pub fn decide(
   city: City,
 ) -> Decision {
   claim respects_offense(result, citation, city)
+  claim needs_a_plate(result, citation, city)
   claim honors_payment(result, citation, payments, sightings, city)
   claim forgives_mistake(result, citation, payments, sightings, city)
   claim is_backed(result, citation, payments, sightings, city)

@@ -12,6 +12,7 @@ pub spec fn keeps_promises(
   city: City,
 ) -> Bool {
   respects_offense(decision, citation, city)
+    and needs_a_plate(decision, citation, city)
     and honors_payment(decision, citation, payments, sightings, city)
     and forgives_mistake(decision, citation, payments, sightings, city)
     and is_backed(decision, citation, payments, sightings, city)
@@ -26,6 +27,15 @@ pub spec fn keeps_promises(
 pub spec fn respects_offense(decision: Decision, citation: Citation, city: City) -> Bool {
   (if is_for(citation, :unrelated, city) { decision.reason.outcome == :uphold })
     and (if decision.reason.outcome == :cancel { is_for(citation, :unpaid, city) })
+}
+
+// A ticket with no plate gets no payments, and goes to review unless its offense is unrelated. A
+// placeholder has been read as no plate.
+pub spec fn needs_a_plate(decision: Decision, citation: Citation, city: City) -> Bool {
+  if citation.plate.text != "" { return true }
+  if decision.payments.size > 0 { return false }
+  offense = city.offenses.get(citation.offense) else return decision.reason == :unknown_offense
+  decision.reason == if offense.kind is :unrelated { :unrelated_offense } else { :no_plate }
 }
 
 // A driver who paid correctly has the ticket canceled, unless the stay was too long. If it takes a
