@@ -97,10 +97,7 @@ pub proof fn ignores_records_without_plates(
   kept = decide_all(citations, kept_payments, kept_sightings, city)
   spec cited = citations.map(it => it.sighting())
   prove every at, citation in citations { whole[at] == kept[at] } by {
-    prove whole[at].citation == citation and kept[at].citation == citation
     blanks_are_filed_apart(citation, cited, payments, sightings, city)
-    prove if citation.plate.text != "" { whole[at] == kept[at] }
-    prove if citation.plate.text == "" { whole[at] == kept[at] }
   }
 }
 
