@@ -1,7 +1,7 @@
 # Notes
 
 ## Open questions
-None.
+- **Should rule 10 cover a row that looks just like a name or a note of two lines?** Those are allowed, so two unlikely files are still read without such a row. In one, quotes join the header's last cell to the first cell of the only row, and that row has no readable time. In the other, six or more quotes turn two rows into one valid row, with the second wholly in ignored columns. The alternative is to refuse every line break in a cell.
 
 ## Rules that must always hold
 1. Every citation gets exactly one outcome.
