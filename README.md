@@ -128,6 +128,7 @@ src/promises.stet.
 - Reading the files and the rules, which includes tidying plates and codes, time zones, the default
   settings, and that a damaged file causes no panic.
 - That stray quotes lose no row. A pair is tried at every two places in each kind of file.
+  NOTES.md has two unlikely files that still get through.
 - The choice between review and uphold where the list above is silent, the reason, and just which
   payments are listed. Whole runs are compared with the slow model in src/model.tests, on generated
   settings and streets that give every reason.
