@@ -9,18 +9,21 @@
 3. Nobody's ticket is canceled with a near-match payment whose exact plate was also seen parked there.
 4. Overlapping sessions never count the same minute twice.
 5. If I paid for my plate in the right zone, and kept to the maximum stay, my ticket for not paying is canceled.
-6. No ticket is canceled unless someone paid for that time and place, under that plate or a near match.
-7. Extending a session never buys more than the maximum stay, as far as the records show that the car stayed.
+6. No ticket is canceled unless someone paid for that time and place, under that plate or a near match. The only exception is a ticket for not paying at a free minute.
+7. Free minutes never count toward the maximum stay, and extending never buys more charged minutes than it allows, as far as the records show that the car stayed.
 8. One session never gets two plates out of their tickets.
 9. Only a cancellation's sentence quotes a plate other than the cited one.
 10. Stray quotes never lose a row, in any column of any file: either every row is read, or the file is refused.
 11. No ticket is canceled under a placeholder, and no payment or sighting under one changes any ticket's outcome.
+12. No ticket for not paying or overstaying is upheld at a free minute, and none is canceled as free at a charged one.
+13. A zone without `hours` charges for every minute, even on holidays.
 
 ## Other rules
 - Seconds are dropped from every time. A session's last minute, and a grace period's, are covered.
 - Overlapping sessions don't add up: paying for 9:00 to 10:00 and 9:30 to 10:30 covers until 10:30.
-- The maximum stay is the cited zone's. It runs on the clock from the first session's start, through any gaps that the grace periods fill.
-- Time bought past the maximum stay doesn't count. A citation for not paying is upheld then, though the driver did pay.
+- The maximum stay is the cited zone's. It counts that zone's charged minutes from the first session's start, through any gaps that the grace periods fill.
+- The grace after the maximum stay is in charged minutes too. So a paid stay that reaches its maximum at closing time has that grace the next morning.
+- Time bought past the maximum stay doesn't count. A citation for not paying at a charged minute is upheld then, though the driver did pay.
 - One minute that no session or grace period covers starts a new stay, even if the car was seen there then.
 - If a driver paid correctly after a session with a mistake, that session counts toward the stay only as far back as the car was cited or seen in the cited zone. A stay that's then too long goes to review. So a driver who paid for the next zone first, and wasn't seen meanwhile, gets the benefit of the doubt.
 - Payment never cancels a citation for overstaying, since the car may have arrived before it paid. If the payments show a stay within the limit, it goes to review.
@@ -34,6 +37,9 @@
 - Swapped letters, and a wrong, missing or extra character, aren't near matches. A swap counts only if both characters are digits in the cited plate.
 - Case, spaces and punctuation in a plate are ignored. Zones and offense codes ignore case and outer spaces.
 - A payment with no plate matches nothing, and a session of no minutes is ignored.
+- A session that's wholly in free time still has its grace periods, so one that ends at 7:55 can cover a ticket at 8:05.
+- A holiday runs from midnight to midnight, even in a zone whose hours go past midnight.
+- In `hours`, days are in lower case and an hour has two digits, so `Mon` and `8:00` are refused. `"hours": null` is the same as no `hours`.
 - Two columns can't have the same name, even if they're ignored.
 - A citation's id can't repeat. A payment's can, and identical rows are one session.
 - A local time that the clocks repeated or skipped is refused unless it has an offset, and so is a date with no time.
