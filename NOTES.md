@@ -1,7 +1,7 @@
 # Notes
 
 ## Open questions
-- **Should rule 10 cover a row that looks just like a name or a note of two lines?** Those are allowed, so two unlikely files are still read without such a row. In one, quotes join the header's last cell to the first cell of the only row, and that row has no readable time. In the other, six or more quotes turn two rows into one valid row, with the second wholly in ignored columns. The alternative is to refuse every line break in a cell.
+None.
 
 ## Rules that must always hold
 1. Every citation gets exactly one outcome.
@@ -13,7 +13,9 @@
 7. Free minutes never count toward the maximum stay, and extending never buys more charged minutes than it allows, as far as the records show that the car stayed.
 8. One session never gets two plates out of their tickets.
 9. Only a cancellation's sentence quotes a plate other than the cited one.
-10. Stray quotes never lose a row, in any column of any file: either every row is read, or the file is refused.
+10. Stray quotes never lose a row, in any column of any file: either every row is read, or the file is refused. Names and notes of two lines are allowed, so the limit of this rule is two unlikely files, which are read without a row:
+    - Quotes join the header's last cell to the first cell of the only row, and that row has no readable time.
+    - Six or more quotes turn two rows into one valid row, with the second wholly in ignored columns.
 11. No ticket is canceled under a placeholder, and no payment or sighting under one changes any ticket's outcome.
 12. No ticket for not paying or overstaying is upheld at a free minute, and none is canceled as free at a charged one.
 13. A zone without `hours` charges for every minute, even on holidays.

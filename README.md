@@ -50,6 +50,11 @@ and a comma is refused, even in the header or an ignored column. Real notes with
 too, so leave that column out of the export. A header is also refused if a date and time follows a
 line break in it, since that's a record.
 
+Other names and notes of two lines are allowed, so two unlikely files are still read without a row:
+- Quotes join the header's last cell to the first cell of the only row, and that row has no readable
+  time.
+- Six or more quotes turn two rows into one valid row, with the second wholly in ignored columns.
+
 The rules are JSON, as in [example/rules.json](example/rules.json):
 
 | Setting | Meaning | Default |
@@ -127,8 +132,8 @@ src/promises.stet.
 ## What's only tested
 - Reading the files and the rules, which includes tidying plates and codes, time zones, the default
   settings, and that a damaged file causes no panic.
-- That stray quotes lose no row. A pair is tried at every two places in each kind of file.
-  NOTES.md has two unlikely files that still get through.
+- That stray quotes lose no row, apart from the two unlikely files above. A pair is tried at every
+  two places in each kind of file.
 - The choice between review and uphold where the list above is silent, the reason, and just which
   payments are listed. Whole runs are compared with the slow model in src/model.tests, on generated
   settings and streets that give every reason.
