@@ -4,8 +4,10 @@ import time { Date }
 import tzdata
 import unicode
 import zone
+import ./hours { Calendar, Hours }
 import ./plates { Lookalikes, Plate }
 import ./records { Time }
+import ./weeks { Period, Week }
 
 // Payment answers only the first kind. It's evidence in the second, and irrelevant to the third.
 pub type OffenseKind = unpaid | overstay | unrelated
@@ -15,7 +17,12 @@ pub type Description = Text where not it.is_blank(), "can't be blank"
 pub data Offense { kind: OffenseKind, description: Description }
 
 pub type MaxStay = u32 where it > 0, "can't be 0, so leave it out if there's no limit"
-pub data ZoneRules { max_stay_minutes: MaxStay? }
+pub data ZoneRules { max_stay_minutes: MaxStay?, hours: Hours }
+
+type Periods = List<Period>
+  where it.size > 0, "can't be empty, so leave it out if the zone always charges"
+
+data ZoneEntry { max_stay_minutes: MaxStay?, hours: Periods? }
 
 data RulesFile {
   time_zone: Text,
@@ -24,7 +31,8 @@ data RulesFile {
   same_visit_minutes: u32 = 240,
   lookalikes: List<Text> = ["0OQ", "1IL", "2Z", "5S", "6G", "8B"],
   placeholders: List<Text> = ["NONE", "NOPLATE", "NOTAG", "TEMP", "UNKNOWN"],
-  zones: Map<Text, ZoneRules>,
+  holidays: List<Date> = [],
+  zones: Map<Text, ZoneEntry>,
   neighbors: List<(Text, Text)> = [],
   offenses: Map<Text, Offense>,
 }
@@ -58,7 +66,7 @@ pub fn City.parse(source: [u8]) -> City {
     message: "time_zone: \"{file.time_zone}\" isn't a name such as America/Chicago",
   }
 
-  zones = by_code("zones", file.zones)
+  zones = read_zones(file.zones, Frozen.of(Calendar(time_zone, file.holidays)))
   City {
     time_zone,
     grace_before: file.grace_before_minutes,
@@ -127,6 +135,18 @@ fn by_code<T: Copy + Owned>(setting: Str, written: Map<Text, T>) -> Map<Text, T>
   }
 
   entries
+}
+
+fn read_zones(entries: Map<Text, ZoneEntry>, calendar: Frozen<Calendar>) -> Map<Text, ZoneRules> {
+  var zones = Map<Text, ZoneRules>()
+  for code, entry in by_code("zones", entries) {
+    zones[code] = ZoneRules {
+      max_stay_minutes: entry.max_stay_minutes,
+      hours: if entry.hours is some(periods) { :weekly(Week(periods), calendar) } else { :always },
+    }
+  }
+
+  zones
 }
 
 fn read_lookalikes(groups: [Text]) -> Lookalikes {

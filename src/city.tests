@@ -12,8 +12,8 @@ fn refusal(settings: Str) -> Text {
 test "grace periods and maximum stays are optional" {
   city = rules(`"zones": {"a1": {}, "B": {"max_stay_minutes": 90}}, "offenses": {}`)
   expect (city.grace_before, city.grace_after) == (0, 0)
-  expect city.zones.get("A1") == ZoneRules { max_stay_minutes: none }
-  expect city.zones.get("B") == ZoneRules { max_stay_minutes: 90 }
+  expect city.zones["A1"] is ZoneRules { max_stay_minutes: none, hours: :always }
+  expect city.zones["B"] is ZoneRules { max_stay_minutes: some(90), hours: :always }
 }
 
 // Lists each pair of characters that the city takes for one another.
@@ -75,6 +75,47 @@ test "a mistake in the rules is refused, and named" {
   expect City.parse(`{"time_zone": "Mars", "zones": {}, "offenses": {}}`) fails BadRules {
     message: `time_zone: "Mars" isn't a name such as America/Chicago`,
   }
+}
+
+fn hours_refusal(hours: Str) -> Text {
+  refusal(`"offenses": {}, "zones": {"Elm St": {"hours": ` + hours + "}}")
+}
+
+fn period_refusal(days: Str, from: Str, to: Str) -> Text {
+  hours_refusal("[\{\"days\": [{days}], \"from\": \"{from}\", \"to\": \"{to}\"}]")
+}
+
+test "bad hours are refused, with the name of their zone" {
+  expect period_refusal(`"sun", "sun"`, each("00:00", "23:59"), "24:00") == "accepted"
+  expect hours_refusal("null") == "accepted"
+  expect hours_refusal("[]")
+    == "zones.Elm St.hours: can't be empty, so leave it out if the zone always charges"
+  expect period_refusal("", "08:00", "18:00") == "zones.Elm St.hours[0].days: can't be empty"
+  for day in [`"Mon"`, `"monday"`, `""`, "1", "null", `{"mon": []}`] {
+    expect period_refusal(day, "08:00", "18:00").starts_with("zones.Elm St.hours[0].days[0]")
+  }
+
+  for hours in [`"8 to 6"`, "[null]", `[{"days": ["mon"], "from": "08:00"}]`, `[{"day": 1}]`] {
+    expect hours_refusal(hours).starts_with("zones.Elm St.hours")
+  }
+}
+
+test "a time in hours has to be HH:MM, up to 24:00" {
+  time = each("8:00", "08:0", "0800", "08:60", "24:01", "25:00", "08:00:00", "+8:00", " 8:00", "")
+  expect period_refusal(`"mon"`, "00:00", time)
+    == "zones.Elm St.hours[0].to: must be a time from 00:00 to 24:00, written as HH:MM"
+}
+
+test "hours have to begin before they end" {
+  (from, to) = each(("18:00", "02:00"), ("08:00", "08:00"), ("24:00", "24:00"), ("18:00", "00:00"))
+  expect period_refusal(`"fri"`, from, to)
+    == `zones.Elm St.hours[0]: "from" must be before "to", so hours past midnight take two entries`
+}
+
+test "a bad holiday is refused, even if no zone has hours" {
+  date = each(`"2027-02-29"`, `"2027-1-18"`, `"01/18/2027"`, `"2027-01-18 00:00"`, `""`, "20270118")
+  expect refusal(`"zones": {}, "offenses": {}, "holidays": ["2028-02-29", ` + date + "]")
+    .starts_with("holidays[1]: ")
 }
 
 test "damaged rules are read or refused, and never panic" (position: u16, new_byte: u8?) {

@@ -18,6 +18,10 @@ pub fn at(clock: Str) -> Time {
   moment.seconds() / 60
 }
 
+pub fn minute_of(timestamp: Str) -> Time {
+  (time.parse(timestamp) else panic("that isn't RFC 3339")).seconds() / 60
+}
+
 // The example city's clocks went back from 2:00 to 1:00 at this minute.
 pub const fall_back = (time.parse("2026-11-01T07:00:00Z") else panic("bad time")).seconds() / 60
 

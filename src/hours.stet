@@ -1,0 +1,37 @@
+// Says which minutes a zone charges for. The others are free.
+import time { Date, DayNumber }
+import zone
+import ./coverage { Minute }
+import ./records { Time }
+import ./weeks { Week, minutes_per_day }
+
+// What all of a city's zones share.
+pub type Calendar { time_zone: zone.Zone, holidays: List<DayNumber> }
+  claim @holidays.is_sorted()
+
+pub fn Calendar.new(take time_zone: zone.Zone, holidays: [Date]) -> Calendar {
+  Calendar { time_zone, holidays: holidays.map(date => date.day_number()).sorted() }
+}
+
+// Returns what the clocks show at this minute. weeks.stet describes readings.
+fn Calendar.reading_at(self, minute: Time) -> Minute {
+  minute + @time_zone.offset_at(Moment.from_seconds(minute * 60)).seconds.floor_div(60)
+}
+
+// Returns the first holiday on or after this day.
+fn Calendar.next_holiday(self, day: Int) -> DayNumber? {
+  @holidays.get(@holidays.partition_point(holiday => holiday < day))
+}
+
+fn Calendar.is_holiday(self, reading: Minute) -> Bool {
+  day = reading.floor_div(minutes_per_day)
+  @next_holiday(day) is some(holiday) and holiday == day
+}
+
+pub type Hours = always | weekly(Week, Frozen<Calendar>)
+
+pub fn Hours.charges(self, minute: Time) -> Bool {
+  :weekly(week, calendar) = self else return true
+  reading = calendar.reading_at(minute)
+  week.has(reading) and not calendar.is_holiday(reading)
+}
