@@ -3,19 +3,25 @@ import random
 import ./decision { Outcome, Reason }
 import ./helpers { at }
 import ./letter
-import ./model { Car, Charge, Limit, Listed, Place, Seen, Session, Ticket, Town, When }
+import ./model { Car, Charge, Limit, Listed, Place, Seen, Session, Shift, Ticket, Town, When }
 import ./plates { Plate }
+
+// The town keeps UTC, so its morning is 14:00 on a Thursday.
+fn clock_of(minute: Int) -> Text { "{14 + minute / 60}:{(minute % 60).zero_pad(2)}" }
+
+fn period_of(shift: Shift) -> Text {
+  (from, to) = (clock_of(shift.first()), clock_of(shift.last() + 1))
+  "\{\"days\": [\"thu\"], \"from\": \"{from}\", \"to\": \"{to}\"}"
+}
 
 // Writes the town's rules file, and reads it as the command does.
 fn city_of(town: Town) -> City {
   zones = Place.all[..4].map(place => {
-    limit = if town.limits[Int(place)] is some(minutes) {
-      "\"max_stay_minutes\": {minutes}"
-    } else {
-      ""
-    }
-
-    "\"{place.name}\": \{{limit}}"
+    var settings = List<Text>()
+    if town.limits[Int(place)] is some(minutes) { settings.push("\"max_stay_minutes\": {minutes}") }
+    periods = town.shifts[Int(place)].map(shift => period_of(shift))
+    if not periods.is_empty() { settings.push("\"hours\": [{periods.join(", ")}]") }
+    "\"{place.name}\": \{{settings.join(", ")}}"
   })
 
   neighbors = town.neighbors.map(((a, b)) => "[\"{a.name}\", \"{b.name}\"]")
@@ -29,6 +35,7 @@ fn city_of(town: Town) -> City {
       "grace_after_minutes": {town.grace_after},
       "same_visit_minutes": {town.same_visit},
       "lookalikes": [{if town.has_lookalikes { `"8B"` } else { "" }}],
+      "holidays": [{if town.is_holiday { `"2027-01-07"` } else { "" }}],
       "zones": \{{zones.join(", ")}},
       "neighbors": [{neighbors.join(", ")}],
       "offenses": \{{offenses.join(", ")}}
@@ -72,9 +79,10 @@ fn run(tickets: [Ticket], sessions: [Session], seen: [Seen], city: City) -> List
 // README.md's table.
 fn outcome_of(reason: Reason) -> Outcome {
   match reason {
-    :paid | :mistyped_plate | :neighboring_zone => :cancel
+    :paid | :mistyped_plate | :neighboring_zone | :free_parking => :cancel
     :several_mistakes | :disputed_payment | :unclear_stay | :overstay_in_doubt => :review
-    :unknown_offense | :unknown_zone | :unknown_payment_zone | :no_plate => :review
+    :unknown_offense | :unknown_zone | :unknown_payment_zone | :no_plate | :overstay_in_free_time =>
+      :review
     :unrelated_offense | :over_max_stay | :other_cars_payment | :overstay_stands => :uphold
     :expired | :paid_late | :other_zone | :no_payment => :uphold
   }
@@ -133,13 +141,17 @@ const example_town = Town {
   has_lookalikes: true,
 }
 
+fn without_hours(town: Town) -> Town { Town { ..town, shifts: [[], [], [], []] } }
+
 test "a crowded street agrees with the model" (
   drawn: Town,
   tickets: List<Ticket>,
   sessions: List<Session>,
   seen: List<Seen>,
 ) {
-  for town in [example_town, drawn] { _ = check_street(town, tickets, sessions, seen) }
+  for town in [example_town, drawn, without_hours(drawn)] {
+    _ = check_street(town, tickets, sessions, seen)
+  }
 }
 
 // With many cars about, nearly every near match is disputed.
@@ -150,7 +162,9 @@ test "a quiet street agrees with the model" (
   sessions: List<Session>,
 ) {
   tickets: List<Ticket> = if second is some(other) { [first, other] } else { [first] }
-  for town in [example_town, drawn] { _ = check_street(town, tickets, sessions, []) }
+  for town in [example_town, drawn, without_hours(drawn)] {
+    _ = check_street(town, tickets, sessions, [])
+  }
 }
 
 // Favors the first choices, which are the ones that can match.
@@ -168,6 +182,12 @@ fn hurried_town(edit rng: random.Rng) -> Town {
     if rng.below(4) > 0 { limit = 1 + rng.below(20) }
   }
 
+  var shifts: [List<Shift>; 4] = [[], [], [], []]
+  for edit posted in shifts {
+    posted =
+      List.filled_by(rng.below(4), _ => Shift { one: soon(edit rng, 2), other: soon(edit rng, 2) })
+  }
+
   listed: [Listed; 4] = [:west, :middle, :east, :far]
   Town {
     grace_before: rng.below(4),
@@ -176,6 +196,8 @@ fn hurried_town(edit rng: random.Rng) -> Town {
     limits,
     neighbors: List.filled_by(rng.below(5), _ => (pick(edit rng, listed), pick(edit rng, listed))),
     has_lookalikes: rng.below(4) > 0,
+    shifts,
+    is_holiday: rng.below(10) == 0,
   }
 }
 
@@ -203,8 +225,9 @@ test "hurried streets agree with the model, and give every reason" {
       when: soon(edit rng, 2),
     })
 
-    for reason in check_street(hurried_town(edit rng), tickets, sessions, seen) {
-      counts.increment(reason)
+    drawn = hurried_town(edit rng)
+    for town in [drawn, without_hours(drawn)] {
+      for reason in check_street(town, tickets, sessions, seen) { counts.increment(reason) }
     }
   }
 

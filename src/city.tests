@@ -1,4 +1,4 @@
-import ./helpers { example_rules }
+import ./helpers { example_rules, posted_rules }
 import ./plates { Plate }
 
 // Reads a rules file with these settings after its time zone.
@@ -119,7 +119,7 @@ test "a bad holiday is refused, even if no zone has hours" {
 }
 
 test "damaged rules are read or refused, and never panic" (position: u16, new_byte: u8?) {
-  var bytes = copy example_rules
+  var bytes = each(copy example_rules, posted_rules())
   index = Int(position) % bytes.size
   if new_byte is some(byte) { bytes[index] = byte } else { bytes.truncate(index) }
   _ = City.parse(bytes) catch e { expect not e.message.is_empty() }

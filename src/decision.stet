@@ -4,33 +4,35 @@ import ./matching { Fit, Match, find_matches, trusted }
 import ./promises {
   blames_fairly, can_be_worded, forgives_mistake, has_nearly_paid, has_paid,
   heeds_earlier_sightings, honors_payment, is_backed, is_in_doubt, keeps_to_max_stay,
-  may_be_drivers, needs_a_plate, overlooks_nothing, respects_offense,
+  may_be_drivers, needs_a_plate, overlooks_nothing, respects_free_time, respects_offense,
 }
 import ./records { Citation, Payment, Sighting, Time }
 import ./stays { Stay, excused_by, in_order, is_in_force, is_paid_for, is_same_visit, stay_at }
 
 pub type Outcome = cancel | review | uphold
 
-pub table Reason       | outcome: Outcome {
-  paid                 | :cancel
-  mistyped_plate       | :cancel
-  neighboring_zone     | :cancel
-  several_mistakes     | :review
-  disputed_payment     | :review
-  unclear_stay         | :review
-  unknown_offense      | :review
-  unknown_zone         | :review
-  unknown_payment_zone | :review
-  no_plate             | :review
-  overstay_in_doubt    | :review
-  unrelated_offense    | :uphold
-  over_max_stay        | :uphold
-  overstay_stands      | :uphold
-  other_zone           | :uphold
-  expired              | :uphold
-  paid_late            | :uphold
-  other_cars_payment   | :uphold
-  no_payment           | :uphold
+pub table Reason        | outcome: Outcome {
+  paid                  | :cancel
+  mistyped_plate        | :cancel
+  neighboring_zone      | :cancel
+  free_parking          | :cancel
+  several_mistakes      | :review
+  disputed_payment      | :review
+  unclear_stay          | :review
+  unknown_offense       | :review
+  unknown_zone          | :review
+  unknown_payment_zone  | :review
+  no_plate              | :review
+  overstay_in_doubt     | :review
+  overstay_in_free_time | :review
+  unrelated_offense     | :uphold
+  over_max_stay         | :uphold
+  overstay_stands       | :uphold
+  other_zone            | :uphold
+  expired               | :uphold
+  paid_late             | :uphold
+  other_cars_payment    | :uphold
+  no_payment            | :uphold
 }
 
 // The payments are those that bear on the reason, in order of their start.
@@ -44,6 +46,7 @@ pub fn decide(
 ) -> Decision {
   claim respects_offense(result, citation, city)
   claim needs_a_plate(result, citation, city)
+  claim respects_free_time(result, citation, city)
   claim honors_payment(result, citation, payments, sightings, city)
   claim forgives_mistake(result, citation, payments, sightings, city)
   claim is_backed(result, citation, payments, sightings, city)
@@ -82,6 +85,12 @@ pub fn decide(
   if citation.plate.is_missing() { return Decision { reason: :no_plate } }
   rules = city.zones.get(citation.zone)
     else return without_weighing(:unknown_zone, citation, matches, city)
+  if not rules.hours.charges(citation.issued) {
+    return Decision {
+      reason: if offense.kind is :unpaid { :free_parking } else { :overstay_in_free_time },
+    }
+  }
+
   weighed = weigh(citation, payments, sightings, matches, rules, city)
   match offense.kind {
     :unpaid => weighed

@@ -12,6 +12,25 @@ pub fn example_city() -> City {
   City.parse(example_rules) catch e { panic("{e.message}") }
 }
 
+// The example's rules, with these entries in the hours of zones 101 and 102. Monday, January 18,
+// 2027 is a holiday.
+pub fn rules_with_hours(in_101: Str, in_102: Str) -> List<u8> {
+  example_rules
+    .replace(`"101": {`, `"101": {"hours": [` + in_101 + "], ")
+    .replace(`"102": {`, `"102": {"hours": [` + in_102 + "], ")
+    .replace(`"zones"`, `"holidays": ["2027-01-18"], "zones"`)
+}
+
+pub fn posted_rules() -> List<u8> {
+  daytime = `{"days": ["mon", "tue", "wed", "thu", "fri", "sat"], "from": "08:00", "to": "18:00"}`
+  free_at_lunch = """
+    \{"days": ["mon", "tue", "wed", "thu", "fri"], "from": "08:00", "to": "12:00"},
+    \{"days": ["mon", "tue", "wed", "thu", "fri"], "from": "13:00", "to": "20:00"},
+    \{"days": ["thu"], "from": "11:00", "to": "11:30"}
+    """
+  rules_with_hours(daytime, free_at_lunch)
+}
+
 // Reads a time of day, such as 09:30, on January 7, 2027 in the example city.
 pub fn at(clock: Str) -> Time {
   moment = time.parse("2027-01-07T{clock}:00-06:00") else panic("that isn't HH:MM")

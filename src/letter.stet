@@ -61,6 +61,7 @@ fn Letter.explanation(self) -> Text {
     :paid => "you paid for zone {@citation.zone} {@period()}{@grace_note()}"
     :mistyped_plate | :neighboring_zone =>
       "you paid for parking {@period()}{@grace_note()}, although {@mistakes()}"
+    :free_parking => "no payment was required in zone {@citation.zone} at that time"
     :several_mistakes =>
       "a payment {@period()} may be yours, but it differs from the citation in more than one way"
     :disputed_payment =>
@@ -73,6 +74,8 @@ fn Letter.explanation(self) -> Text {
     :no_plate => "it has no license plate that we can compare with our payment records"
     :overstay_in_doubt =>
       "the payment on record, {@period()}, does not show that the time limit had passed"
+    :overstay_in_free_time => "parking in zone {@citation.zone} was free at that time, "
+      + "so we need to check whether the time limit applied"
     :unrelated_offense => "paying for parking does not excuse this offense"
     :over_max_stay =>
       "zone {@citation.zone} has a maximum stay of {@max_stay()}, which payment cannot extend, "

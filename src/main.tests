@@ -1,7 +1,7 @@
 // These tests run the real main on a simulated machine.
 import csv
 import server/scenarios { CommandResult, run_command, start_command, write_file }
-import ./helpers { example_rules }
+import ./helpers { example_rules, posted_rules, rules_with_hours }
 import ./records { Source }
 
 const citations = """
@@ -469,5 +469,58 @@ test "just the dates that lack a source's sessions are warned of, unless the run
       exit_code: 1,
       stderr: "paid-parking: seen.csv: there's no column named seen\n",
     }
+  })
+}
+
+fn write_case(rules: [u8], cited: Str, sessions: Str) {
+  write_file("rules.json", rules)
+  write_file("citations.csv", cited)
+  write_file("payments.csv", header + sessions)
+}
+
+test "hours that run past midnight in one entry give exit code 1" with scenarios {
+  overnight = `{"days": ["fri"], "from": "18:00", "to": "02:00"}`
+  with_tool(() => {
+    write_file("rules.json", rules_with_hours(overnight, overnight))
+    expect run_command("--rules rules.json citations.csv meters.csv") == CommandResult {
+      exit_code: 1,
+      stderr: "paid-parking: rules.json: zones.101.hours[0]: \"from\" must be before \"to\", so hours past midnight take two entries\n",
+    }
+  })
+}
+
+test "a ticket for not paying is canceled outside its zone's hours, with no grace" with scenarios {
+  cited = """
+    id,plate,zone,issued,offense
+    C1,AAA111,101,2027-01-07 07:59,NOPAY
+    C2,CCC222,101,2027-01-07 08:00,NOPAY
+    C3,EEE333,101,2027-01-07 17:59,NOPAY
+    C4,FFF444,101,2027-01-08T00:00:00Z,EXPIRED
+    C5,HHH777,102,2027-01-07 18:00,NOPAY
+    """
+  sessions = "P1,phone,FFF444,101,2027-01-07 14:00,2027-01-07 18:00"
+  expected = """
+    C1: cancel (free_parking)
+      Citation C1, issued on January 7, 2027 at 7:59 AM for parking without payment, is canceled because no payment was required in zone 101 at that time.
+
+    C2: uphold (no_payment)
+      Citation C2, issued on January 7, 2027 at 8:00 AM for parking without payment, is upheld because we found no payment for plate CCC222 in zone 101 at that time.
+
+    C3: uphold (no_payment)
+      Citation C3, issued on January 7, 2027 at 5:59 PM for parking without payment, is upheld because we found no payment for plate EEE333 in zone 101 at that time.
+
+    C4: cancel (free_parking)
+      Citation C4, issued on January 7, 2027 at 6:00 PM for parking at an expired meter, is canceled because no payment was required in zone 101 at that time.
+
+    C5: uphold (no_payment)
+      Citation C5, issued on January 7, 2027 at 6:00 PM for parking without payment, is upheld because we found no payment for plate HHH777 in zone 102 at that time.
+
+    5 citations: 2 to cancel, 0 to review, 3 to uphold
+
+    """
+  with_tool(() => {
+    write_case(posted_rules(), cited, sessions)
+    expect run_command("--rules rules.json citations.csv payments.csv")
+      == CommandResult { stdout: expected }
   })
 }

@@ -31,6 +31,12 @@ pub fn Session.end(self) -> Int { @start() + @length.minute() + 1 }
 pub type Listed = Place where it is not :unlisted
 pub type Limit = Int where 1 <= it <= 600
 
+// A zone charges at both of these minutes, and at all between them.
+pub data Shift { one: When, other: When }
+
+pub fn Shift.first(self) -> Int { min(@one.minute(), @other.minute()) }
+pub fn Shift.last(self) -> Int { max(@one.minute(), @other.minute()) }
+
 pub data Town {
   grace_before: Nudge,
   grace_after: Nudge,
@@ -38,6 +44,14 @@ pub data Town {
   limits: [Limit?; 4],
   neighbors: List<(Listed, Listed)>,
   has_lookalikes: Bool,
+  // A zone with no shifts has no `hours`.
+  shifts: [List<Shift>; 4] = [[], [], [], []],
+  is_holiday: Bool = false,
+}
+
+fn Town.charges(self, place: Place, minute: Int) -> Bool {
+  shifts = @shifts[Int(place)]
+  shifts.is_empty() or (not @is_holiday and shifts.any(it => it.first() <= minute <= it.last()))
 }
 
 pub data Verdict { reason: Reason, sessions: List<Session> = [] }
@@ -49,6 +63,11 @@ pub fn Town.verdict(self, ticket: Ticket, sessions: [Session], seen: [Seen]) -> 
   if ticket.charge is :unrelated { return Verdict { reason: :unrelated_offense, sessions: own } }
   if ticket.car is :unread { return Verdict { reason: :no_plate } }
   if ticket.place is :unlisted { return Verdict { reason: :unknown_zone, sessions: own } }
+  if not @charges(ticket.place, ticket.when.minute()) {
+    return Verdict {
+      reason: if ticket.charge is :overstay { :overstay_in_free_time } else { :free_parking },
+    }
+  }
 
   verdict = @if_covered(ticket, sessions, seen) else @if_uncovered(ticket, sessions, seen)
   if ticket.charge is :unpaid { return verdict }

@@ -13,6 +13,7 @@ pub spec fn keeps_promises(
 ) -> Bool {
   respects_offense(decision, citation, city)
     and needs_a_plate(decision, citation, city)
+    and respects_free_time(decision, citation, city)
     and honors_payment(decision, citation, payments, sightings, city)
     and forgives_mistake(decision, citation, payments, sightings, city)
     and is_backed(decision, citation, payments, sightings, city)
@@ -38,8 +39,25 @@ pub spec fn needs_a_plate(decision: Decision, citation: Citation, city: City) ->
   decision.reason == if offense.kind is :unrelated { :unrelated_offense } else { :no_plate }
 }
 
-// A driver who paid correctly has the ticket canceled, unless the stay was too long. If it takes a
-// sighting to show that, the ticket goes to review.
+// At a free minute, only an unrelated offense is upheld, and no payment is needed or listed. No
+// other minute is called free.
+pub spec fn respects_free_time(decision: Decision, citation: Citation, city: City) -> Bool {
+  if not is_in_free_time(citation, city) {
+    return decision.reason is not :free_parking | :overstay_in_free_time
+  }
+
+  if decision.reason.outcome == :uphold { return is_for(citation, :unrelated, city) }
+  if citation.plate.text == "" { return true }
+  (if is_for(citation, :unpaid, city) {
+    decision == Decision { reason: :free_parking } and decision.reason.outcome == :cancel
+  })
+    and (if is_for(citation, :overstay, city) {
+      decision == Decision { reason: :overstay_in_free_time }
+    })
+}
+
+// At a charged minute, a driver who paid correctly has the ticket canceled, unless the stay was too
+// long. If it takes a sighting to show that, the ticket goes to review.
 pub spec fn honors_payment(
   decision: Decision,
   citation: Citation,
@@ -49,6 +67,7 @@ pub spec fn honors_payment(
 ) -> Bool {
   if is_for(citation, :unpaid, city)
       and city.zones.get(citation.zone) is some(rules)
+      and not is_in_free_time(citation, city)
       and has_paid(citation, payments, citation.issued, city) {
     decision.reason.outcome
       == if has_overstayed(citation, payments, rules, city) {
@@ -61,8 +80,8 @@ pub spec fn honors_payment(
   }
 }
 
-// A driver who made one mistake has the ticket canceled, unless the stay was too long. Nobody else
-// does.
+// At a charged minute, a driver who made one mistake has the ticket canceled, unless the stay was
+// too long. Nobody else does.
 pub spec fn forgives_mistake(
   decision: Decision,
   citation: Citation,
@@ -72,6 +91,7 @@ pub spec fn forgives_mistake(
 ) -> Bool {
   if is_for(citation, :unpaid, city)
       and city.zones.get(citation.zone) is some(rules)
+      and not is_in_free_time(citation, city)
       and not has_paid(citation, payments, citation.issued, city) {
     (decision.reason.outcome == :cancel)
       == (has_nearly_paid(citation, payments, sightings, citation.issued, city)
@@ -79,7 +99,8 @@ pub spec fn forgives_mistake(
   }
 }
 
-// Nothing is canceled without a payment for that time and place, or with another car's.
+// Nothing is canceled at a charged minute without a payment for that time and place, or at any
+// minute with another car's.
 pub spec fn is_backed(
   decision: Decision,
   citation: Citation,
@@ -88,7 +109,8 @@ pub spec fn is_backed(
   city: City,
 ) -> Bool {
   if decision.reason.outcome == :cancel {
-    (any payment in decision.payments { is_in_force(payment, citation.issued, city) })
+    (is_in_free_time(citation, city)
+        or any payment in decision.payments { is_in_force(payment, citation.issued, city) })
       and every payment in decision.payments {
         payments.has(payment) and is_forgivable(payment, citation, sightings, city)
       }
@@ -151,7 +173,8 @@ pub spec fn keeps_to_max_stay(decision: Decision, citation: Citation, city: City
   }
 }
 
-// Whichever sessions it lists, nothing is canceled for a car that the records show overstaying.
+// Whichever sessions it lists, nothing is canceled at a charged minute for a car that the records
+// show overstaying.
 pub spec fn heeds_earlier_sightings(
   decision: Decision,
   citation: Citation,
@@ -159,7 +182,8 @@ pub spec fn heeds_earlier_sightings(
   sightings: [Sighting],
   city: City,
 ) -> Bool {
-  if was_seen_overstaying(citation, payments, sightings, city) {
+  if was_seen_overstaying(citation, payments, sightings, city)
+      and not is_in_free_time(citation, city) {
     decision.reason.outcome != :cancel
   }
 }
@@ -170,6 +194,7 @@ pub spec fn can_be_worded(decision: Decision, citation: Citation, city: City) ->
   has_payments = decision.payments.size > 0
   match decision.reason {
     :unknown_offense | :unknown_zone | :no_plate => true
+    :free_parking | :overstay_in_free_time => true
     :unrelated_offense | :overstay_stands | :no_payment => true
     :over_max_stay | :unclear_stay => has_payments and max_stay_for(citation, city) is not none
     :expired => has_payments
@@ -183,6 +208,10 @@ pub spec fn can_be_worded(decision: Decision, citation: Citation, city: City) ->
 spec fn max_stay_for(citation: Citation, city: City) -> MaxStay? {
   rules = city.zones.get(citation.zone) else return none
   rules.max_stay_minutes
+}
+
+spec fn is_in_free_time(citation: Citation, city: City) -> Bool {
+  city.zones.get(citation.zone) is some(rules) and not rules.hours.charges(citation.issued)
 }
 
 spec fn is_for(citation: Citation, kind: OffenseKind, city: City) -> Bool {
