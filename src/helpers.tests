@@ -31,6 +31,10 @@ pub fn posted_rules() -> List<u8> {
   rules_with_hours(daytime, free_at_lunch)
 }
 
+pub fn posted_city() -> City {
+  City.parse(posted_rules()) catch e { panic("{e.message}") }
+}
+
 // Reads a time of day, such as 09:30, on January 7, 2027 in the example city.
 pub fn at(clock: Str) -> Time {
   moment = time.parse("2027-01-07T{clock}:00-06:00") else panic("that isn't HH:MM")

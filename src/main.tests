@@ -524,3 +524,36 @@ test "a ticket for not paying is canceled outside its zone's hours, with no grac
       == CommandResult { stdout: expected }
   })
 }
+
+test "a Sunday and a holiday are free, and their free tickets give no warning" with scenarios {
+  cited = """
+    id,plate,zone,issued,offense
+    C1,AAA111,101,2027-01-10 11:00,NOPAY
+    C2,CCC222,101,2027-01-18 11:00,NOPAY
+    C3,EEE333,101,2027-01-18 11:00,OVERSTAY
+    C4,FFF444,101,2027-01-18 11:00,HYDRANT
+    C5,NONE,101,2027-01-18 11:00,NOPAY
+    C6,HHH777,900,2027-01-18 11:00,NOPAY
+    C7,JJJ999,555,2027-01-18 11:00,NOPAY
+    """
+  sessions = "P1,phone,KKK333,101,2027-01-07 09:00,2027-01-07 10:00"
+  expected = """
+    citation,plate,outcome,reason,payments,sentence
+    C1,AAA111,cancel,free_parking,,"Citation C1, issued on January 10, 2027 at 11:00 AM for parking without payment, is canceled because no payment was required in zone 101 at that time."
+    C2,CCC222,cancel,free_parking,,"Citation C2, issued on January 18, 2027 at 11:00 AM for parking without payment, is canceled because no payment was required in zone 101 at that time."
+    C3,EEE333,review,overstay_in_free_time,,"Citation C3, issued on January 18, 2027 at 11:00 AM for staying past the time limit, will be reviewed by our staff because parking in zone 101 was free at that time, so we need to check whether the time limit applied."
+    C4,FFF444,uphold,unrelated_offense,,"Citation C4, issued on January 18, 2027 at 11:00 AM for blocking a fire hydrant, is upheld because paying for parking does not excuse this offense."
+    C5,NONE,review,no_plate,,"Citation C5, issued on January 18, 2027 at 11:00 AM for parking without payment, will be reviewed by our staff because it has no license plate that we can compare with our payment records."
+    C6,HHH777,uphold,no_payment,,"Citation C6, issued on January 18, 2027 at 11:00 AM for parking without payment, is upheld because we found no payment for plate HHH777 in zone 900 at that time."
+    C7,JJJ999,review,unknown_zone,,"Citation C7, issued on January 18, 2027 at 11:00 AM for parking without payment, will be reviewed by our staff because we need to check the parking rules for that location."
+
+    """
+  with_tool(() => {
+    write_case(posted_rules(), cited, sessions)
+    expect run_command("--rules rules.json --format csv citations.csv payments.csv")
+      == CommandResult {
+        stdout: expected,
+        stderr: "paid-parking: warning: no phone session begins on 2027-01-18, the date of 2 citations\n",
+      }
+  })
+}

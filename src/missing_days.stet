@@ -3,14 +3,22 @@ import time { Date }
 import ./city { City }
 import ./records { Citation, Payment, Source }
 
-// None of this source's sessions begins on this date, which has this many citations.
+// None of this source's sessions begins on this date, which has this many citations outside free
+// time.
 pub data MissingDay { date: Date, source: Source, citations: Int }
 
 // Returns them in order of date, with meter before phone.
 pub fn find(citations: [Citation], payments: [Payment], city: City) -> List<MissingDay> {
   var begun = Set<(Date, Source)>(), cited = Map<Date, Int>()
   for payment in payments { begun.add((city.date_of(payment.start), payment.source)) }
-  for citation in citations { cited.increment(city.date_of(citation.issued)) }
+  for citation in citations {
+    // Nobody pays on a free day.
+    if city.zones.get(citation.zone) is some(rules) and not rules.hours.charges(citation.issued) {
+      continue
+    }
+
+    cited.increment(city.date_of(citation.issued))
+  }
 
   // A city may have only one source, but it can't have none.
   sources =

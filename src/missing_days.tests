@@ -1,4 +1,4 @@
-import ./helpers { cited, example_city, fall_back, paid }
+import ./helpers { cited, example_city, fall_back, paid, posted_city }
 import ./records { Time }
 
 fn warnings(issued: [Time], start: Time) -> List<Text> {
@@ -21,4 +21,12 @@ test "dates are in order across years, and a large count has commas" {
     "no phone session begins on 2026-11-01, the date of 1 citation",
     "no phone session begins on 2027-01-02, the date of 1,200 citations",
   ]
+}
+
+test "a citation at a free minute isn't counted, whatever its offense or plate" {
+  free = cited(each("A", ""), "101", "07:59", each("NOPAY", "OVERSTAY", "HYDRANT", "UNLISTED"))
+  expect find([free], [], posted_city()) == []
+
+  counted = [cited("A", "101", "08:00"), cited("A", "900", "07:59"), cited("A", "555", "07:59")]
+  expect find(counted[..] + [free], [], posted_city()).map(day => day.citations) == [3, 3]
 }
