@@ -28,10 +28,42 @@ fn Calendar.is_holiday(self, reading: Minute) -> Bool {
   @next_holiday(day) is some(holiday) and holiday == day
 }
 
+// Returns a later minute, before which the clocks don't change, and no holiday begins or ends.
+fn Calendar.steady_until(self, minute: Time, limit: Time) -> Time {
+  var end: Int = limit
+  if @time_zone.next_change(Moment.from_seconds(minute * 60)) is some(change) {
+    end = min(end, change.micros().ceil_div(1m.micros()))
+  }
+
+  reading = @reading_at(minute)
+  today = reading.floor_div(minutes_per_day)
+  if @next_holiday(today) is some(holiday) {
+    midnight = max(holiday, today + 1) * minutes_per_day
+    end = min(end, minute + midnight - reading)
+  }
+
+  end
+}
+
 pub type Hours = always | weekly(Week, Frozen<Calendar>)
 
 pub fn Hours.charges(self, minute: Time) -> Bool {
   :weekly(week, calendar) = self else return true
   reading = calendar.reading_at(minute)
   week.has(reading) and not calendar.is_holiday(reading)
+}
+
+// Counts the charged minutes from `from` up to but not including `to`. It takes a step or two for
+// each holiday and change of the clocks, and none for each day, since a session may last for years.
+pub fn Hours.count(self, from: Time, to: Time) -> Int {
+  :weekly(week, calendar) = self else return max(to - from, 0)
+  var minute = from, total = 0
+  while minute < to {
+    end = calendar.steady_until(minute, limit: to)
+    reading = calendar.reading_at(minute)
+    if not calendar.is_holiday(reading) { total += week.count(reading, reading + end - minute) }
+    minute = end
+  }
+
+  total
 }

@@ -1,3 +1,5 @@
+import tzdata
+import ./weeks { ClockTime, MinuteOfDay, Period, Weekdays }
 import ./helpers { at, fall_back, minute_of }
 import ./city { City }
 
@@ -46,4 +48,83 @@ test "a date before 1970 has its weekday, and an offset may have seconds" {
   // Chicago's clocks were 5:50:36 behind, so they showed 8:00:24 at this minute.
   opening = minute_of("1880-01-01T13:51:00Z")
   expect hours_of(thursdays).charges(opening) and not hours_of(thursdays).charges(opening - 1)
+}
+
+test "the count leaves out its last minute, and pauses in free time" {
+  hours = hours_of(thursdays)
+  expect hours.count(at("06:30"), at("08:00")) == 0
+  expect hours.count(at("06:30"), at("08:01")) == 1
+  expect hours.count(at("17:00"), at("09:10") + 7 * 1440) == 130
+  expect each(hours, Hours.always).count(at("10:00"), at(each("10:00", "09:00"))) == 0
+}
+
+test "overlapping periods and repeated holidays count once" {
+  lunch = `{"days": ["thu", "thu"], "from": "12:00", "to": "13:00"}`
+  hours = hours_of("{thursdays}, {lunch}, {thursdays}", holidays: `"2027-01-14", "2027-01-14"`)
+  expect hours.count(at("00:00"), at("00:00") + 364 * 1440) == 51 * 600
+}
+
+test "an hour that the clocks repeat counts twice, and one that they skip never" {
+  expect hours_of(early_sundays).count(fall_back - 1440, fall_back + 1440) == 120
+
+  spring_forward = minute_of("2027-03-14T08:00:00Z")
+  hours = hours_of(`{"days": ["sun"], "from": "02:30", "to": "04:00"}`)
+  expect hours.count(spring_forward - 1440, spring_forward + 1440) == 60
+}
+
+test "ten thousand years are counted" {
+  (first, last) = (minute_of("0000-01-01T00:00:00Z"), minute_of("9999-12-31T23:59:00Z"))
+  expect hours_of(thursdays).count(first - 1440, last + 1440) == 521_775 * 600
+}
+
+// Besides the usual two: midnight is skipped, the date goes back, the change is half an hour, a
+// whole day is skipped or repeated, and the change isn't on a whole minute.
+table ClockChange | time_zone: Str        | when: Str {
+  spring          | "America/Chicago"     | "2027-03-14T08:00:00Z"
+  fall            | "America/Chicago"     | "2027-11-07T07:00:00Z"
+  havana          | "America/Havana"      | "2024-03-10T05:00:00Z"
+  st_johns        | "America/St_Johns"    | "2010-11-07T02:31:00Z"
+  lord_howe       | "Australia/Lord_Howe" | "2024-04-06T15:00:00Z"
+  samoa           | "Pacific/Apia"        | "2011-12-30T10:00:00Z"
+  alaska          | "America/Juneau"      | "1867-10-19T00:31:00Z"
+  liberia         | "Africa/Monrovia"     | "1972-01-07T00:44:00Z"
+}
+
+// README.md's rule, by what the clocks show.
+fn is_charged(shown: zone.LocalTime, periods: [Period], holidays: [Date]) -> Bool {
+  day = ["mon", "tue", "wed", "thu", "fri", "sat", "sun"][shown.date.weekday() - 1]
+  minute = 60 * shown.time.hour + shown.time.minute
+  not holidays.has(shown.date) and periods.any(period => {
+    period.days.any(it => it.name == day) and period.from.minute <= minute < period.to.minute
+  })
+}
+
+test "around a change of the clocks, each minute is charged and counted as the clocks show it" (
+  change: ClockChange,
+  drawn: List<Period>,
+  whole_days: Weekdays?,
+  is_holiday: [Bool; 5],
+) {
+  time_zone = tzdata.load(change.time_zone) else panic("that's a time zone")
+  start = minute_of(change.when) - 2 * 1440
+  end = start + 4 * 1440
+  var periods = copy drawn, holidays = List<Date>()
+  if whole_days is some(days) {
+    periods.push(Period { days, from: ClockTime { minute: 0 }, to: ClockTime { minute: 1440 } })
+  }
+
+  for day in reverse 0..5 {
+    date = time_zone.to_local(Moment.from_seconds(60 * (start + day * 1440))).date
+    if is_holiday[day] { holidays.push(date) }
+  }
+
+  hours = Hours.weekly(Week(periods), Frozen.of(Calendar(time_zone, holidays)))
+  whole = hours.count(start, end)
+  var so_far = 0
+  for minute in start..end {
+    expect (hours.count(start, minute), hours.count(minute, end)) == (so_far, whole - so_far)
+    expected = is_charged(time_zone.to_local(Moment.from_seconds(60 * minute)), periods, holidays)
+    expect hours.charges(minute) == expected
+    if expected { so_far += 1 }
+  }
 }

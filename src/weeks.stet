@@ -52,3 +52,16 @@ fn Period.on(self, day: Weekday) -> Span {
 pub fn Week.has(self, reading: Minute) -> Bool {
   @spans.any(span => span.has((reading - first_monday).floor_mod(minutes_per_week)))
 }
+
+// Counts the readings that it has, from `from` up to but not including `to`.
+pub fn Week.count(self, from: Minute, to: Minute) -> Int {
+  @spans.sum(span => running_total(span, to) - running_total(span, from))
+}
+
+// Counts the span's minutes in every week from `first_monday` to this reading. It's negative for an
+// earlier one.
+fn running_total(span: Span, reading: Minute) -> Int {
+  elapsed = reading - first_monday
+  in_last_week = elapsed.floor_mod(minutes_per_week).clamp(span.start, span.end) - span.start
+  elapsed.floor_div(minutes_per_week) * (span.end - span.start) + in_last_week
+}
