@@ -179,7 +179,7 @@ fn find_doubt(citation: Citation, matches: [Match], city: City) -> Reason? {
 }
 
 fn is_too_long(stay: Stay, citation: Citation, rules: ZoneRules, city: City) -> Bool {
-  rules.max_stay_minutes is some(limit) and stay.is_over(limit, citation.issued, city)
+  rules.max_stay_minutes is some(limit) and stay.is_over(limit, citation.issued, rules.hours, city)
 }
 
 // A car may be seen a grace period before its stay begins, so both grace periods are allowed.
@@ -191,12 +191,16 @@ fn was_seen_too_early(
   city: City,
 ) -> Bool {
   limit = rules.max_stay_minutes else return false
-  earliest_arrival = citation.issued - city.grace_after - limit - city.grace_before
-  sightings.any(it => {
-    it.plate == citation.plate
-      and it.zone == citation.zone
-      and stay.excused.start <= it.seen < earliest_arrival
+  times = sightings.filter_map(it => {
+    if stay.excused.start <= it.seen and it.plate == citation.plate and it.zone == citation.zone {
+      it.seen
+    } else {
+      none
+    }
   })
+
+  first_seen = times.min() else return false
+  rules.hours.count(first_seen, citation.issued) > Int(city.grace_before) + limit + city.grace_after
 }
 
 fn has_in_force(fit: Fit, citation: Citation, matches: [Match], city: City) -> Bool {

@@ -47,6 +47,20 @@ fn Calendar.steady_until(self, minute: Time, limit: Time) -> Time {
 
 pub type Hours = always | weekly(Week, Frozen<Calendar>)
 
+pub spec fn Hours.is_charged(self, minute: Int) -> Bool {
+  opaque
+  :weekly(week, calendar) = self else return true
+  time = Time.of(minute) else return false
+  reading = calendar.reading_at(time)
+  week.has(reading)
+    and not any day in calendar.holidays { day == reading.floor_div(minutes_per_day) }
+}
+
+pub spec fn Hours.charged_between(self, from: Int, to: Int) -> Int {
+  opaque
+  range_list(from, to).count(minute => @is_charged(minute))
+}
+
 pub fn Hours.charges(self, minute: Time) -> Bool {
   :weekly(week, calendar) = self else return true
   reading = calendar.reading_at(minute)

@@ -557,3 +557,136 @@ test "a Sunday and a holiday are free, and their free tickets give no warning" w
       }
   })
 }
+
+test "free time pauses a stay if it's covered, and ends it otherwise" with scenarios {
+  cited = """
+    id,plate,zone,issued,offense
+    C1,AAA111,101,2027-01-07 09:10,NOPAY
+    C2,AAA111,101,2027-01-07 09:11,NOPAY
+    C3,CCC222,101,2027-01-07 09:30,NOPAY
+    C4,EEE333,101,2027-01-07 08:05,EXPIRED
+    """
+  sessions = """
+    P1,phone,AAA111,101,2027-01-06 17:00,2027-01-07 10:00
+    P2,phone,CCC222,101,2027-01-06 16:00,2027-01-06 18:00
+    P3,phone,CCC222,101,2027-01-07 08:00,2027-01-07 10:00
+    P4,phone,EEE333,101,2027-01-07 06:30,2027-01-07 07:30
+    """
+  expected = """
+    C1: cancel (paid)
+      Citation C1, issued on January 7, 2027 at 9:10 AM for parking without payment, is canceled because you paid for zone 101 from 5:00 PM on January 6, 2027 to 10:00 AM.
+      - phone P1: AAA111 in zone 101, 2027-01-06 17:00 to 2027-01-07 10:00
+
+    C2: uphold (over_max_stay)
+      Citation C2, issued on January 7, 2027 at 9:11 AM for parking without payment, is upheld because zone 101 has a maximum stay of 2 hours, which payment cannot extend, and the paid stay began at 5:00 PM on January 6, 2027.
+      - phone P1: AAA111 in zone 101, 2027-01-06 17:00 to 2027-01-07 10:00
+
+    C3: cancel (paid)
+      Citation C3, issued on January 7, 2027 at 9:30 AM for parking without payment, is canceled because you paid for zone 101 from 8:00 AM to 10:00 AM.
+      - phone P3: CCC222 in zone 101, 2027-01-07 08:00 to 2027-01-07 10:00
+
+    C4: uphold (expired)
+      Citation C4, issued on January 7, 2027 at 8:05 AM for parking at an expired meter, is upheld because the paid time had ended 35 minutes earlier, at 7:30 AM.
+      - phone P4: EEE333 in zone 101, 2027-01-07 06:30 to 2027-01-07 07:30
+
+    4 citations: 2 to cancel, 0 to review, 2 to uphold
+
+    """
+  with_tool(() => {
+    write_case(posted_rules(), cited, sessions)
+    expect run_command("--rules rules.json citations.csv payments.csv")
+      == CommandResult { stdout: expected }
+  })
+}
+
+test "only the cited zone's hours count, and a free ticket is still a sighting" with scenarios {
+  cited = """
+    id,plate,zone,issued,offense
+    C1,AAA111,102,2027-01-07 14:10,NOPAY
+    C2,CCC222,101,2027-01-07 14:10,NOPAY
+    C3,EEE374,101,2027-01-07 07:50,NOPAY
+    C4,EEE347,101,2027-01-07 08:30,NOPAY
+    """
+  sessions = """
+    P1,phone,AAA111,101,2027-01-07 11:00,2027-01-07 15:00
+    P2,phone,CCC222,102,2027-01-07 11:00,2027-01-07 15:00
+    P3,phone,EEE374,101,2027-01-07 07:45,2027-01-07 09:00
+    """
+  expected = """
+    C1: cancel (neighboring_zone)
+      Citation C1, issued on January 7, 2027 at 2:10 PM for parking without payment, is canceled because you paid for parking from 11:00 AM to 3:00 PM, although neighboring zone 101 was chosen instead of zone 102.
+      - phone P1: AAA111 in zone 101, 2027-01-07 11:00 to 2027-01-07 15:00
+
+    C2: uphold (over_max_stay)
+      Citation C2, issued on January 7, 2027 at 2:10 PM for parking without payment, is upheld because zone 101 has a maximum stay of 2 hours, which payment cannot extend, and the paid stay began at 11:00 AM.
+      - phone P2: CCC222 in zone 102, 2027-01-07 11:00 to 2027-01-07 15:00
+
+    C3: cancel (free_parking)
+      Citation C3, issued on January 7, 2027 at 7:50 AM for parking without payment, is canceled because no payment was required in zone 101 at that time.
+
+    C4: uphold (other_cars_payment)
+      Citation C4, issued on January 7, 2027 at 8:30 AM for parking without payment, is upheld because we found no payment for plate EEE347 at that time, and a payment under a similar plate belongs to another vehicle that was seen parked there.
+      - phone P3: EEE374 in zone 101, 2027-01-07 07:45 to 2027-01-07 09:00
+
+    4 citations: 2 to cancel, 0 to review, 2 to uphold
+
+    """
+  with_tool(() => {
+    write_case(posted_rules(), cited, sessions)
+    expect run_command("--rules rules.json citations.csv payments.csv")
+      == CommandResult { stdout: expected }
+  })
+}
+
+fn night_rules() -> List<u8> {
+  past_midnight = """
+    \{"days": ["sat"], "from": "23:30", "to": "24:00"},
+    \{"days": ["sun"], "from": "00:00", "to": "01:30"}
+    """
+  rules_with_hours(past_midnight, `{"days": ["sun"], "from": "02:30", "to": "08:00"}`)
+}
+
+test "a stay counts a repeated hour twice, and a skipped one never" with scenarios {
+  cited = """
+    id,plate,zone,issued,offense
+    C1,AAA111,101,2027-11-07T01:10:00-06:00,NOPAY
+    C2,AAA111,101,2027-11-07T01:11:00-06:00,NOPAY
+    C3,EEE333,101,2027-11-07T01:45:00-05:00,NOPAY
+    C4,CCC222,102,2027-03-14 05:10,NOPAY
+    C5,CCC222,102,2027-03-14 05:11,NOPAY
+    """
+  sessions = """
+    P1,phone,AAA111,101,2027-11-06 22:00,2027-11-07 03:00
+    P2,phone,CCC222,102,2027-03-14 01:00,2027-03-14 06:00
+    """
+  expected = """
+    C1: cancel (paid)
+      Citation C1, issued on November 7, 2027 at 1:10 AM CST for parking without payment, is canceled because you paid for zone 101 from 10:00 PM on November 6, 2027 to 3:00 AM.
+      - phone P1: AAA111 in zone 101, 2027-11-06 22:00 to 2027-11-07 03:00
+
+    C2: uphold (over_max_stay)
+      Citation C2, issued on November 7, 2027 at 1:11 AM CST for parking without payment, is upheld because zone 101 has a maximum stay of 2 hours, which payment cannot extend, and the paid stay began at 10:00 PM on November 6, 2027.
+      - phone P1: AAA111 in zone 101, 2027-11-06 22:00 to 2027-11-07 03:00
+
+    C3: cancel (free_parking)
+      Citation C3, issued on November 7, 2027 at 1:45 AM CDT for parking without payment, is canceled because no payment was required in zone 101 at that time.
+
+    C4: cancel (paid)
+      Citation C4, issued on March 14, 2027 at 5:10 AM for parking without payment, is canceled because you paid for zone 102 from 1:00 AM to 6:00 AM.
+      - phone P2: CCC222 in zone 102, 2027-03-14 01:00 to 2027-03-14 06:00
+
+    C5: uphold (over_max_stay)
+      Citation C5, issued on March 14, 2027 at 5:11 AM for parking without payment, is upheld because zone 102 has a maximum stay of 2 hours, which payment cannot extend, and the paid stay began at 1:00 AM.
+      - phone P2: CCC222 in zone 102, 2027-03-14 01:00 to 2027-03-14 06:00
+
+    5 citations: 3 to cancel, 0 to review, 2 to uphold
+
+    """
+  with_tool(() => {
+    write_case(night_rules(), cited, sessions)
+    expect run_command("--rules rules.json citations.csv payments.csv") == CommandResult {
+      stdout: expected,
+      stderr: "paid-parking: warning: no phone session begins on 2027-11-07, the date of 2 citations\n",
+    }
+  })
+}

@@ -54,6 +54,16 @@ fn Town.charges(self, place: Place, minute: Int) -> Bool {
   shifts.is_empty() or (not @is_holiday and shifts.any(it => it.first() <= minute <= it.last()))
 }
 
+// Counts the cited zone's charged minutes, from this one up to the ticket's.
+fn Town.used_since(self, start: Int, ticket: Ticket) -> Int {
+  var used = 0
+  for minute in start..ticket.when.minute() {
+    if @charges(ticket.place, minute) { used += 1 }
+  }
+
+  used
+}
+
 pub data Verdict { reason: Reason, sessions: List<Session> = [] }
 
 // `seen` has to include the cars that were cited.
@@ -91,7 +101,8 @@ fn Town.if_covered(self, ticket: Ticket, sessions: [Session], seen: [Seen]) -> V
     worst = covering.filter(it => it.level == level).max_by(it => Int(it)) else continue
     stay = @stay(@usable(level, ticket, sessions, seen), issued)
     began = stay.map(session => session.start()).min() else panic("a session covers the ticket")
-    is_over = @limits[Int(ticket.place)] is some(limit) and issued > began + limit + @grace_after
+    is_over = @limits[Int(ticket.place)] is some(limit)
+      and @used_since(began, ticket) > limit + @grace_after
     if is_over and level is :likely and covering.any(it => it.level is :doubtful) { continue }
 
     if level is :own and not is_over and @was_seen_overstaying(ticket, sessions, seen) {
@@ -116,7 +127,7 @@ fn Town.was_seen_overstaying(self, ticket: Ticket, sessions: [Session], seen: [S
     seen.filter(it => it.car == ticket.car and it.place == ticket.place).map(it => it.when.minute())
   var minute = ticket.when.minute()
   while likely.any(session => @excuses(session, minute)) {
-    if times.has(minute) and minute + @grace_before + limit + @grace_after < ticket.when.minute() {
+    if times.has(minute) and @used_since(minute, ticket) > @grace_before + limit + @grace_after {
       return true
     }
 

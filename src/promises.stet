@@ -1,7 +1,7 @@
 // What's proved of every decision. Nothing here runs.
 import ./city { City, MaxStay, OffenseKind, ZoneRules }
 import ./decision { Decision }
-import ./records { Citation, Payment, Sighting }
+import ./records { Citation, Payment, Sighting, Time }
 import ./stays { is_during_visit, is_in_force }
 
 pub spec fn keeps_promises(
@@ -162,14 +162,14 @@ pub spec fn is_in_doubt(
   }
 }
 
-// However sessions are strung together, none of a cancellation's began longer ago than the maximum
-// stay and its grace period. Nothing is canceled in a zone whose maximum isn't known.
+// However sessions are strung together, none of a cancellation's began more charged minutes ago
+// than the maximum stay and its grace period. Nothing is canceled in an unlisted zone.
 pub spec fn keeps_to_max_stay(decision: Decision, citation: Citation, city: City) -> Bool {
   if decision.reason.outcome != :cancel { return true }
   rules = city.zones.get(citation.zone) else return false
   limit = rules.max_stay_minutes else return true
   every payment in decision.payments {
-    citation.issued - payment.start <= Int(limit) + city.grace_after
+    rules.hours.charged_between(payment.start, citation.issued) <= Int(limit) + city.grace_after
   }
 }
 
@@ -225,7 +225,8 @@ pub spec fn has_paid(citation: Citation, payments: [Payment], minute: Int, city:
   }
 }
 
-// Says whether the car's sessions ran without a break for longer than the limit and both graces.
+// Says whether the car's sessions ran without a break for more charged minutes than the limit and
+// its grace period. The grace period before them runs on the clock.
 spec fn has_overstayed(
   citation: Citation,
   payments: [Payment],
@@ -233,9 +234,11 @@ spec fn has_overstayed(
   city: City,
 ) -> Bool {
   limit = rules.max_stay_minutes else return false
-  allowed = Int(city.grace_before) + Int(limit) + Int(city.grace_after)
-  every minute in citation.issued - allowed - 1..=citation.issued {
-    has_paid(citation, payments, minute, city)
+  any began: Time {
+    rules.hours.charged_between(began, citation.issued) > Int(limit) + city.grace_after
+      and every minute in began - city.grace_before..=citation.issued {
+        has_paid(citation, payments, minute, city)
+      }
   }
 }
 
@@ -260,25 +263,28 @@ spec fn has_nearly_overstayed(
   city: City,
 ) -> Bool {
   limit = rules.max_stay_minutes else return false
-  allowed = Int(city.grace_before) + Int(limit) + Int(city.grace_after)
-  every minute in citation.issued - allowed - 1..=citation.issued {
-    has_nearly_paid(citation, payments, sightings, minute, city)
+  any began: Time {
+    rules.hours.charged_between(began, citation.issued) > Int(limit) + city.grace_after
+      and every minute in began - city.grace_before..=citation.issued {
+        has_nearly_paid(citation, payments, sightings, minute, city)
+      }
   }
 }
 
-// Says whether the car was seen in the cited zone longer ago than the limit and both graces, and
-// has had a session ever since, with or without a mistake.
+// Says whether the car was seen in the cited zone more charged minutes ago than the limit and both
+// graces, and has had a session ever since, with or without a mistake.
 pub spec fn was_seen_overstaying(
   citation: Citation,
   payments: [Payment],
   sightings: [Sighting],
   city: City,
 ) -> Bool {
-  limit = max_stay_for(citation, city) else return false
+  rules = city.zones.get(citation.zone) else return false
+  limit = rules.max_stay_minutes else return false
   any sighting in sightings {
     sighting.plate == citation.plate
       and sighting.zone == citation.zone
-      and citation.issued - sighting.seen
+      and rules.hours.charged_between(sighting.seen, citation.issued)
         > Int(city.grace_before) + Int(limit) + Int(city.grace_after)
       and every minute in sighting.seen..=citation.issued {
         has_nearly_paid(citation, payments, sightings, minute, city)

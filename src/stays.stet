@@ -1,10 +1,11 @@
 // A stay is a run of sessions with no minute between them at which a ticket would be fair.
 import ./city { City }
 import ./coverage { Span, all_minutes }
+import ./hours { Hours }
 import ./records { Payment, Time }
 
-// The payments are in order of their start.
-pub data Stay { excused: Span, payments: List<Payment> }
+// The payments are in order of their start, and `began` is the first one's.
+pub data Stay { began: Time, excused: Span, payments: List<Payment> }
 
 // Says whether the session was running at this minute, or within a grace period of it.
 pub spec fn is_in_force(payment: Payment, minute: Int, city: City) -> Bool {
@@ -42,6 +43,7 @@ pub fn stay_at(payments: [Payment], minute: Time, city: City) -> Stay? {
         is_paid_for(payments, inside, city)
       })
       and not is_paid_for(payments, stay.excused.start - 1, city)
+      and stay.began == stay.excused.start + city.grace_before
   }
 
   claim if result is some(stay) {
@@ -51,13 +53,17 @@ pub fn stay_at(payments: [Payment], minute: Time, city: City) -> Stay? {
   }
 
   excused = try coverage.stretch_at(payments.map(payment => excused_by(payment, city)), minute)
-  Stay { excused, payments: in_order(payments.filter(payment => excused.has(payment.start))) }
+  Stay {
+    began: excused.start + city.grace_before,
+    excused,
+    payments: in_order(payments.filter(payment => excused.has(payment.start))),
+  }
 }
 
 // The maximum runs from the start of the first session, and is followed by the usual grace period.
-pub fn Stay.is_over(self, max_stay: u32, minute: Time, city: City) -> Bool {
-  began = @excused.start + city.grace_before
-  minute > began + max_stay + city.grace_after
+// Only charged minutes count toward either.
+pub fn Stay.is_over(self, max_stay: u32, minute: Time, hours: Hours, city: City) -> Bool {
+  hours.count(@began, minute) > Int(max_stay) + city.grace_after
 }
 
 // Says whether all of its sessions are for one plate and zone.

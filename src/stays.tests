@@ -31,8 +31,8 @@ test "an overlap doesn't move the end of a stay, or count twice" {
 test "the maximum stay runs from the first session, and has a grace period" {
   payments = [paid("P1", "A", "101", "09:00", "11:00"), paid("P2", "A", "101", "11:00", "12:00")]
   stay = stay_at(payments, at("11:10"), example_city()) else panic("that minute was paid for")
-  expect not stay.is_over(120, at("11:10"), example_city())
-  expect stay.is_over(120, at("11:11"), example_city())
+  expect not stay.is_over(120, at("11:10"), :always, example_city())
+  expect stay.is_over(120, at("11:11"), :always, example_city())
 }
 
 test "a row that was exported twice is one session" {
