@@ -55,38 +55,4 @@ pub fn stretch_at(spans: [Span], minute: Minute) -> Span? {
   join(spans).first_where(stretch => stretch.has(minute))
 }
 
-// Counts the minutes that at least one of the spans covers.
-pub fn count_minutes(spans: [Span]) -> Int {
-  // No minute counts twice, and none is left out.
-  claim result == minutes_covered(spans)
-
-  joined = join(spans)
-  proof lengths_add_up(joined)
-  joined.sum(span => span.end - span.start)
-}
-
 pub spec fn all_minutes() -> [Int] { range_list(-minute_limit, minute_limit) }
-
-spec fn minutes_covered(spans: [Span]) -> Int {
-  all_minutes().count(minute => covers(spans, minute))
-}
-
-proof fn lengths_add_up(spans: [Span]) {
-  require are_apart(spans)
-  claim spans.sum(span => span.end - span.start) == minutes_covered(spans)
-
-  last = spans.last() else return
-  earlier = spans[..spans.size - 1]
-  lengths_add_up(earlier)
-  last_adds_its_length(spans, -minute_limit, minute_limit)
-}
-
-proof fn last_adds_its_length(spans: [Span], from: Int, to: Int) {
-  require spans.size > 0, are_apart(spans), from <= to
-  claim range_list(from, to).count(minute => covers(spans, minute))
-    == range_list(from, to).count(minute => covers(spans[..spans.size - 1], minute))
-      + max(min(spans[spans.size - 1].end, to) - max(spans[spans.size - 1].start, from), 0)
-  decreases to - from
-
-  if from < to { last_adds_its_length(spans, from, to - 1) }
-}

@@ -12,20 +12,3 @@ test "a stretch includes its first minute and not its end" {
   expect stretch_at(spans, each(0, 60, 89)) == span(0, 90)
   expect stretch_at(spans, each(-1, 90, 99, 110)) is none
 }
-
-test "overlapping spans count a minute once" {
-  expect count_minutes([span(0, 60), span(30, 90), span(0, 60)]) == 90
-  expect count_minutes([span(0, 60), span(70, 80)]) == 70
-}
-
-type Small = Int where 0 <= it <= 30
-
-test "the count is that of a set of minutes" (drawn: List<(Small, Small)>) {
-  spans = drawn.map(((start, extra)) => span(start, start + 1 + extra))
-  var minutes = Set<Int>()
-  for one in spans {
-    for minute in one.start..one.end { minutes.add(minute) }
-  }
-
-  expect count_minutes(spans) == minutes.size
-}

@@ -215,6 +215,7 @@ fn explain_unpaid(
   city: City,
 ) -> Decision {
   proved require not is_paid_for(trusted(matches, :likely), citation.issued, city)
+  proved require city.zones.has(citation.zone)
   claim result.reason.outcome != :cancel
   claim can_be_worded(result, citation, city)
 

@@ -1,7 +1,7 @@
 // Says which minutes a zone charges for. The others are free.
 import time { Date, DayNumber }
 import zone
-import ./coverage { Minute }
+import ./coverage { Minute, Span, all_minutes, covers }
 import ./records { Time }
 import ./weeks { Week, minutes_per_day }
 
@@ -80,4 +80,16 @@ pub fn Hours.count(self, from: Time, to: Time) -> Int {
   }
 
   total
+}
+
+// Counts the charged minutes that at least one of the spans covers.
+pub fn Hours.count_within(self, spans: [Span]) -> Int {
+  proved require every span in spans {
+    Time.of(span.start) is not none and Time.of(span.end) is not none
+  }
+
+  // No minute counts twice, and none is left out.
+  claim result == all_minutes().count(minute => covers(spans, minute) and @is_charged(minute))
+
+  coverage.join(spans).sum(span => @count(span.start, span.end))
 }

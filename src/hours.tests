@@ -128,3 +128,22 @@ test "around a change of the clocks, each minute is charged and counted as the c
     if expected { so_far += 1 }
   }
 }
+
+fn span(start: Minute, end: Minute) -> Span { Span { start, end } }
+
+test "overlapping spans count a minute once" {
+  expect Hours.always.count_within([span(0, 60), span(30, 90), span(0, 60)]) == 90
+  expect Hours.always.count_within([span(0, 60), span(70, 80)]) == 70
+}
+
+type Small = Int where 0 <= it <= 30
+
+test "the count is that of a set of minutes" (drawn: List<(Small, Small)>) {
+  spans = drawn.map(((start, extra)) => span(start, start + 1 + extra))
+  var minutes = Set<Int>()
+  for one in spans {
+    for minute in one.start..one.end { minutes.add(minute) }
+  }
+
+  expect Hours.always.count_within(spans) == minutes.size
+}

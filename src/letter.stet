@@ -1,5 +1,5 @@
 // Words a decision as one sentence to the driver.
-import ./city { City }
+import ./city { City, ZoneRules }
 import ./decision { Decision }
 import ./promises { can_be_worded }
 import ./records { Citation, Payment, Time }
@@ -36,7 +36,9 @@ pub proof fn keeps_plates_private(citation: Citation, one: Decision, other: Deci
   prove one.payments.map(payment => payment.start) == other.payments.map(payment => payment.start)
   prove one.payments.map(payment => payment.end) == other.payments.map(payment => payment.end)
   prove one.payments.map(payment => payment.zone) == other.payments.map(payment => payment.zone)
-  prove stays.paid_minutes(one.payments) == stays.paid_minutes(other.payments)
+  prove if city.zones.get(citation.zone) is some(rules) {
+    stays.paid_minutes(one.payments, rules.hours) == stays.paid_minutes(other.payments, rules.hours)
+  }
 
   (first, second) =
     (Letter { citation, decision: one, city }, Letter { citation, decision: other, city })
@@ -95,7 +97,8 @@ fn Letter.period(self) -> Text {
   period = "from {@clock(@start())} to {@clock(@end())}"
   sessions = @decision.payments.size
   if sessions == 1 { return period }
-  "{period} ({duration(stays.paid_minutes(@decision.payments))} of paid time in {sessions} sessions)"
+  paid = stays.paid_minutes(@decision.payments, @zone_rules().hours)
+  "{period} ({duration(paid)} of paid time in {sessions} sessions)"
 }
 
 fn Letter.grace_note(self) -> Text {
@@ -137,9 +140,12 @@ fn Letter.end(self) -> Time {
   @decision.payments.map(payment => payment.end).max() else panic("this reason has payments")
 }
 
+fn Letter.zone_rules(self) -> read ZoneRules {
+  @city.zones.get(@citation.zone) else panic("this reason has a known zone")
+}
+
 fn Letter.max_stay(self) -> Text {
-  rules = @city.zones.get(@citation.zone) else panic("this reason has a known zone")
-  duration(rules.max_stay_minutes else panic("this reason has a maximum stay"))
+  duration(@zone_rules().max_stay_minutes else panic("this reason has a maximum stay"))
 }
 
 // Leaves out the date if it's the citation's.

@@ -1,5 +1,5 @@
 import ./decision { decide }
-import ./helpers { at, cited, example_city, fall_back, paid, seen }
+import ./helpers { at, cited, example_city, fall_back, paid, posted_city, seen }
 import ./records { Sighting }
 
 fn letter(citation: Citation, payments: [Payment], sightings: [Sighting] = []) -> Text {
@@ -135,4 +135,12 @@ test "a time that the clocks showed twice says which it was" {
   expect letter(citation, [payment])
     == "Citation C1, issued on November 1, 2026 at 1:20 AM CST for parking without payment, "
       + "is upheld because the paid time had ended 30 minutes earlier, at 1:50 AM CDT."
+}
+
+test "paid time is in the cited zone's charged minutes, even if there are none" {
+  (end, expected) = each(("07:58", "(0 minutes"), ("08:00", "(0 minutes"), ("08:01", "(1 minute"))
+  (citation, zone) = (cited("A", "101", "08:05"), each("101", "900", "555"))
+  payments = [paid("P1", "A", zone, "06:00", end), paid("P2", "A", zone, "07:00", end)]
+  expect sentence(citation, decide(citation, payments, [], posted_city()), posted_city())
+    .contains("{expected} of paid time in 2 sessions)")
 }

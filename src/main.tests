@@ -690,3 +690,71 @@ test "a stay counts a repeated hour twice, and a skipped one never" with scenari
     }
   })
 }
+
+test "time paid before opening counts neither toward the stay nor in the letter" with scenarios {
+  cited = """
+    id,plate,zone,issued,offense
+    C1,AAA111,101,2027-01-07 10:10,NOPAY
+    C2,AAA111,101,2027-01-07 10:11,NOPAY
+    C3,CCC222,101,2027-01-07 09:00,OVERSTAY
+    """
+  sessions = """
+    P1,phone,AAA111,101,2027-01-07 06:30,2027-01-07 10:00
+    P2,phone,AAA111,101,2027-01-07 09:30,2027-01-07 11:00
+    P3,phone,CCC222,101,2027-01-07 06:30,2027-01-07 10:00
+    """
+  expected = """
+    C1: cancel (paid)
+      Citation C1, issued on January 7, 2027 at 10:10 AM for parking without payment, is canceled because you paid for zone 101 from 6:30 AM to 11:00 AM (3 hours of paid time in 2 sessions).
+      - phone P1: AAA111 in zone 101, 2027-01-07 06:30 to 2027-01-07 10:00
+      - phone P2: AAA111 in zone 101, 2027-01-07 09:30 to 2027-01-07 11:00
+
+    C2: uphold (over_max_stay)
+      Citation C2, issued on January 7, 2027 at 10:11 AM for parking without payment, is upheld because zone 101 has a maximum stay of 2 hours, which payment cannot extend, and the paid stay began at 6:30 AM.
+      - phone P1: AAA111 in zone 101, 2027-01-07 06:30 to 2027-01-07 10:00
+      - phone P2: AAA111 in zone 101, 2027-01-07 09:30 to 2027-01-07 11:00
+
+    C3: review (overstay_in_doubt)
+      Citation C3, issued on January 7, 2027 at 9:00 AM for staying past the time limit, will be reviewed by our staff because the payment on record, from 6:30 AM to 10:00 AM, does not show that the time limit had passed.
+      - phone P3: CCC222 in zone 101, 2027-01-07 06:30 to 2027-01-07 10:00
+
+    3 citations: 1 to cancel, 1 to review, 1 to uphold
+
+    """
+  with_tool(() => {
+    write_case(posted_rules(), cited, sessions)
+    expect run_command("--rules rules.json citations.csv payments.csv")
+      == CommandResult { stdout: expected }
+  })
+}
+
+test "a stay that's measured from a sighting counts only charged minutes" with scenarios {
+  cited = """
+    id,plate,zone,issued,offense
+    C1,AAA111,101,2027-01-07 10:15,NOPAY
+    C2,AAA111,101,2027-01-07 10:16,NOPAY
+    """
+  sessions = """
+    P1,phone,AAA111,102,2027-01-07 06:00,2027-01-07 09:00
+    P2,phone,AAA111,101,2027-01-07 09:00,2027-01-07 11:00
+    """
+  expected = """
+    C1: cancel (paid)
+      Citation C1, issued on January 7, 2027 at 10:15 AM for parking without payment, is canceled because you paid for zone 101 from 9:00 AM to 11:00 AM.
+      - phone P2: AAA111 in zone 101, 2027-01-07 09:00 to 2027-01-07 11:00
+
+    C2: review (unclear_stay)
+      Citation C2, issued on January 7, 2027 at 10:16 AM for parking without payment, will be reviewed by our staff because the payments from 6:00 AM to 11:00 AM (3 hours of paid time in 2 sessions) may be yours, but if they were for one stay, it was over the maximum of 2 hours.
+      - phone P1: AAA111 in zone 102, 2027-01-07 06:00 to 2027-01-07 09:00
+      - phone P2: AAA111 in zone 101, 2027-01-07 09:00 to 2027-01-07 11:00
+
+    2 citations: 1 to cancel, 1 to review, 0 to uphold
+
+    """
+  with_tool(() => {
+    write_case(posted_rules(), cited, sessions)
+    write_file("sightings.csv", "plate,zone,seen\nAAA111,101,2027-01-07 06:30\n")
+    expect run_command("--rules rules.json --sightings sightings.csv citations.csv payments.csv")
+      == CommandResult { stdout: expected }
+  })
+}

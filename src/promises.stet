@@ -191,7 +191,8 @@ pub spec fn heeds_earlier_sightings(
 // The decision has what its sentence quotes. Paid time that "had ended" is before the ticket, and
 // paid time that "did not begin until later" is after it.
 pub spec fn can_be_worded(decision: Decision, citation: Citation, city: City) -> Bool {
-  has_payments = decision.payments.size > 0
+  // Paid time is counted by the cited zone's hours, so payments can't be quoted without them.
+  has_payments = decision.payments.size > 0 and city.zones.has(citation.zone)
   match decision.reason {
     :unknown_offense | :unknown_zone | :no_plate => true
     :free_parking | :overstay_in_free_time => true

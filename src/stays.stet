@@ -82,9 +82,10 @@ pub fn in_order(payments: [Payment]) -> List<Payment> {
   sorted
 }
 
-pub fn paid_minutes(payments: [Payment]) -> Int {
-  claim result == all_minutes()
-    .count(minute => any payment in payments { payment.start <= minute < payment.end })
+pub fn paid_minutes(payments: [Payment], hours: Hours) -> Int {
+  claim result == all_minutes().count(minute => {
+    hours.is_charged(minute) and any payment in payments { payment.start <= minute < payment.end }
+  })
 
-  coverage.count_minutes(payments.map(payment => Span { start: payment.start, end: payment.end }))
+  hours.count_within(payments.map(payment => Span { start: payment.start, end: payment.end }))
 }

@@ -25,7 +25,7 @@ test "sessions join if the grace periods fill the gap between them" {
 test "an overlap doesn't move the end of a stay, or count twice" {
   payments = [paid("P1", "A", "101", "09:00", "10:00"), paid("P2", "A", "101", "09:30", "10:30")]
   expect ids_at(payments, "10:41") == "no stay"
-  expect paid_minutes(payments) == 90
+  expect paid_minutes(payments, :always) == 90
 }
 
 test "the maximum stay runs from the first session, and has a grace period" {
