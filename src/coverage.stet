@@ -1,7 +1,7 @@
 // Stretches of time, in whole minutes, and how they join into continuous coverage.
 
 // Minutes since 1970, in UTC. The range has room for any date, with any grace period added.
-const minute_limit = 1 << 40
+pub const minute_limit = 1 << 40
 pub type Minute = Int where -minute_limit <= it <= minute_limit
 
 // Runs from `start` up to, but not including, `end`.
@@ -13,7 +13,7 @@ pub spec fn covers(spans: [Span], minute: Int) -> Bool {
   any span in spans { span.start <= minute < span.end }
 }
 
-spec fn are_apart(spans: [Span]) -> Bool {
+pub spec fn are_apart(spans: [Span]) -> Bool {
   every j in 0..spans.size {
     every i in 0..j { spans[i].end < spans[j].start }
   }

@@ -112,6 +112,7 @@ fn weigh(
   rules: ZoneRules,
   city: City,
 ) -> Decision {
+  proved require city.zones.has(citation.zone)
   claim if result.reason.outcome == :cancel {
     is_paid_for(result.payments, citation.issued, city)
       and every payment in result.payments { trusted(matches, :likely).has(payment) }
@@ -190,6 +191,15 @@ fn was_seen_too_early(
   rules: ZoneRules,
   city: City,
 ) -> Bool {
+  claim result
+    == (rules.max_stay_minutes is some(most) and any it in sightings {
+      it.plate == citation.plate
+        and it.zone == citation.zone
+        and stay.excused.start <= it.seen
+        and rules.hours.charged_between(it.seen, citation.issued)
+          > Int(city.grace_before) + most + city.grace_after
+    })
+
   limit = rules.max_stay_minutes else return false
   times = sightings.filter_map(it => {
     if stay.excused.start <= it.seen and it.plate == citation.plate and it.zone == citation.zone {

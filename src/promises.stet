@@ -212,7 +212,7 @@ spec fn max_stay_for(citation: Citation, city: City) -> MaxStay? {
 }
 
 spec fn is_in_free_time(citation: Citation, city: City) -> Bool {
-  city.zones.get(citation.zone) is some(rules) and not rules.hours.charges(citation.issued)
+  city.zones.get(citation.zone) is some(rules) and not rules.hours.is_charged(citation.issued)
 }
 
 spec fn is_for(citation: Citation, kind: OffenseKind, city: City) -> Bool {
