@@ -114,7 +114,6 @@ pub fn Hours.count(self, from: Time, to: Time) -> Int {
 
     end = calendar.steady_until(minute, limit: to)
     reading = calendar.reading_at(minute)
-    proof counts_add_up(self, from, minute, end)
     proof steady_minutes_are_readings(self, week, calendar, minute, end)
     if not calendar.is_holiday(reading) { total += week.count(reading, reading + end - minute) }
     minute = end
@@ -145,22 +144,12 @@ pub fn Hours.count_within(self, spans: [Span]) -> Int {
   total
 }
 
-pub proof fn counts_add_up(hours: Hours, from: Int, middle: Int, to: Int) {
-  require from <= middle <= to
-  claim hours.charged_between(from, to)
-    == hours.charged_between(from, middle) + hours.charged_between(middle, to)
-
-  range_list_join(from, middle, to)
-}
-
 // Each minute that a stay begins earlier adds one charged minute, or none.
 pub proof fn earlier_is_longer(hours: Hours, earlier: Int, later: Int, to: Int) {
   about hours.charged_between(earlier, to), hours.charged_between(later, to)
   claim if earlier <= later {
     0 <= hours.charged_between(earlier, to) - hours.charged_between(later, to) <= later - earlier
   }
-
-  if earlier <= later <= to { counts_add_up(hours, earlier, later, to) }
 }
 
 proof fn steady_minutes_are_readings(

@@ -120,8 +120,6 @@ proof fn total_grows_in_span(span: Span, reading: Minute, next: Minute) {
   require is_in_week(span), next == reading + 1
   claim running_total(span, next)
     == running_total(span, reading) + Int(span.start <= minute_of_week(reading) < span.end)
-
-  cases minute_of_week(next) == 0
 }
 
 proof fn next_span_adds_its_own(spans: [Span], at: Int, from: Minute, to: Minute) {
