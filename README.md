@@ -31,7 +31,8 @@ there's a warning on standard error if none of a source's sessions begins on it:
 
 Each source that has a session in the run is checked, or both if there are no sessions. A warning
 changes no outcome, nor the exit code. It doesn't notice part of a day that's missing, or a source
-that was left out altogether.
+that was left out altogether. Nobody pays on a free day, so the warnings ignore every citation issued
+at a free minute of a listed zone.
 
 ## The files
 The CSV files are UTF-8. Columns are found by name, and other columns are ignored.
@@ -60,7 +61,8 @@ The rules are JSON, as in [example/rules.json](example/rules.json):
 | Setting | Meaning | Default |
 |-|-|-|
 | `time_zone` | The city's, such as `America/Chicago` | required |
-| `zones` | Each zone, with its `max_stay_minutes` if it has a limit | required |
+| `zones` | Each zone, with its `max_stay_minutes` if it has a limit, and its `hours` unless it always charges | required |
+| `holidays` | Dates on which the zones that have `hours` are free, such as `["2027-01-18"]` | none |
 | `offenses` | Each code's `kind` (`unpaid`, `overstay` or `unrelated`), and a `description` that completes "issued for …" | required |
 | `neighbors` | Pairs of zones that drivers mix up | none |
 | `grace_before_minutes` | How long before a session a ticket is excused | 0 |
@@ -73,12 +75,43 @@ Placeholders are tidied as plates are, so `no plate` is `NOPLATE`, and each need
 Only an exact match counts, so `N0NE` is a plate. A citation, payment or sighting under a placeholder
 is treated as having no plate, though the CSV's `plate` column still shows the word.
 
+### Charging hours
+A zone that charges only at some times lists them:
+
+    "101": {
+      "max_stay_minutes": 120,
+      "hours": [
+        {"days": ["mon", "tue", "wed", "thu", "fri"], "from": "08:00", "to": "18:00"},
+        {"days": ["sat"], "from": "20:00", "to": "24:00"},
+        {"days": ["sun"], "from": "00:00", "to": "02:00"}
+      ]
+    }
+
+Days are `mon` to `sun`, and each one is listed, so `["mon", "sat"]` is two days. Times are `HH:MM`,
+and `to` may be `24:00`. Hours past midnight take two entries. Overlaps and repeats are harmless.
+Empty `hours` or `days`, a bad day, time or date, or a `from` that isn't before `to` gives exit code 1.
+
+A minute is *charged* if the city's clocks show an entry's day, at or after `from` and before `to`, on
+a date that isn't a holiday. Others are *free*. An hour that the clocks repeat counts twice, and a
+skipped one never. A zone without `hours` always charges, even on holidays.
+
 ## How it decides
 Sessions join into one stay if they overlap, or if the grace periods fill the gap between them. A
 *mistake* is a neighboring zone, a pair of adjacent digits swapped, or any number of lookalikes.
 
+Only the cited zone's hours count, wherever a session was bought. A ticket at a free minute is decided
+whatever the payments and sightings show, though `unknown_offense`, `unrelated_offense`, `no_plate`
+and `unknown_zone` come first. Grace periods don't stretch free time.
+
+A stay's length is its charged minutes, up to but not including the ticket's. Free time pauses the
+count: with hours of 8:00 to 18:00, a session from 17:00 has used 130 minutes at 9:10 the next day. The
+"paid time" in a letter is in charged minutes too. Sessions, their grace periods and
+`same_visit_minutes` run on the clock, so a free minute that nothing covers starts a new stay.
+
 | Outcome | Reason | When |
 |-|-|-|
+| cancel | `free_parking` | The ticket is for not paying, at a free minute |
+| review | `overstay_in_free_time` | The ticket is for overstaying, at a free minute |
 | cancel | `paid` | A session for that plate and zone covers the ticket |
 | cancel | `mistyped_plate`, `neighboring_zone` | A session with one mistake covers it |
 | review | `several_mistakes` | A session with more mistakes covers it |
@@ -103,12 +136,18 @@ src/promises.stet.
 - A ticket with no plate lists no payments, and goes to review unless its offense is unrelated. Leaving
   out the payments and sightings that have no plate changes no decision. That a placeholder is read
   as no plate is only tested.
-- Nothing is canceled for a car that was *seen overstaying*. That's one that was cited or seen in
-  that zone longer ago than the maximum stay and both grace periods, and has had a session ever
-  since, either correct or with one undisputed mistake.
-- If a ticket for not paying, in a listed zone, is covered under the right plate and zone, it's
-  upheld if those sessions ran past the maximum stay and its grace period. Otherwise it goes to
-  review if the car was seen overstaying, and is canceled if it wasn't.
+- A zone with hours charges for a minute exactly when one of its entries has that local day and time,
+  and the date isn't a holiday. One without hours charges for every minute. A count of charged minutes
+  is what counting them one by one would give. Working out the local day and time is only tested.
+- At a free minute, nothing but an unrelated offense is upheld. If the ticket has a plate, it's
+  canceled if it's for not paying, and goes to review if it's for overstaying, with no payments
+  listed. No ticket at a charged minute, or in an unlisted zone, gets either reason for free time.
+- At a charged minute, nothing is canceled for a car that was *seen overstaying*. That's one that was
+  cited or seen in that zone more charged minutes ago than the maximum stay and both grace periods,
+  and has had a session ever since, either correct or with one undisputed mistake.
+- If a ticket for not paying, at a listed zone's charged minute, is covered under the right plate and
+  zone, it's upheld if those sessions ran for more charged minutes than the maximum stay and its grace
+  period. Otherwise it goes to review if the car was seen overstaying, and is canceled if it wasn't.
 - Any other such ticket is canceled exactly when an undisputed session with one mistake covers it,
   and the stay, counting such sessions too, was within the maximum.
 - No ticket is upheld for lack of payment while a session that may be the driver's covers it. That's
@@ -120,10 +159,12 @@ src/promises.stet.
   by both. Two different characters are lookalikes exactly when one group has both.
 - A cancellation never rests on a near match whose exact plate was cited or seen in that zone, the
   next, or one that the rules don't list, at any time.
-- A cancellation lists a session that covers the ticket, and no session does that for two plates.
-- No session that a cancellation lists began longer before the ticket than the maximum stay and its
-  grace period. There may have been mistaken sessions before those (see NOTES.md).
-- The paid time of a set of sessions counts each minute once.
+- A cancellation at a charged minute lists a session that covers the ticket, and no session does that
+  for two plates.
+- No session that a cancellation lists began more charged minutes before the ticket than the maximum
+  stay and its grace period. There may have been mistaken sessions before those (see NOTES.md).
+- The paid time of a set of sessions counts each charged minute once, and no free one. That a letter
+  counts by the cited zone's hours is only tested.
 - Every decision has the payments and the maximum stay that its sentence needs. Deciding, wording and
   laying out the report never panic, though they could run out of memory.
 - Unless the ticket is canceled, a decision's sentence is the same whatever plates its payments
@@ -143,3 +184,6 @@ src/promises.stet.
 A million payments and 100,000 citations take 2 to 10 seconds and 400 to 700 MB. Records with a
 blank plate or a placeholder don't slow it. Thousands that share any other word do, so list that word
 in `placeholders`.
+
+Hours and sessions that last a year don't slow it either. Counting paid time up to the year 9999 takes
+about 5 ms for each letter that needs it.
