@@ -1,7 +1,10 @@
 # Notes
 
 ## Open questions
-None.
+1. `forgive_several_mistakes` was to cancel every `several_mistakes` ticket for not paying, but two kinds would break a rule below, so they still go to review with the same answer. Is that what the city wants?
+   - The stay had passed the zone's maximum (rule 7). A driver who made no mistake would have that ticket upheld.
+   - Another session of the stay is disputed (rules 3 and 8). The cancellation would list it, and tell the driver that they paid it, though it may be another car's.
+2. Should a forgiven session count toward the stay of a later ticket that a correct session, or one with one mistake, covers? It doesn't, since the setting may change no other answer. So a driver who pays for two hours with several mistakes, and then two more correctly, has a ticket in either canceled.
 
 ## Rules that must always hold
 1. Every citation gets exactly one outcome.
@@ -29,7 +32,9 @@ None.
 - One minute that no session or grace period covers starts a new stay, even if the car was seen there then.
 - If a driver paid correctly after a session with a mistake, that session counts toward the stay only as far back as the car was cited or seen in the cited zone. A stay that's then too long goes to review. So a driver who paid for the next zone first, and wasn't seen meanwhile, gets the benefit of the doubt.
 - Payment never cancels a citation for overstaying, since the car may have arrived before it paid. If the payments show a stay within the limit, it goes to review.
-- One mistake cancels: lookalike characters, swapped digits or a neighboring zone. Two or more go to review.
+- One mistake cancels: lookalike characters, swapped digits or a neighboring zone. Two or more go to review, unless the city sets `forgive_several_mistakes`. Then they cancel a ticket for not paying, if the stay is within the maximum and none of its sessions is disputed.
+- A forgiven stay may have a session in an unlisted zone, if that one doesn't cover the ticket. It's listed and counted, but the sentence doesn't name its zone as a mistake, since 0101 may be the cited zone.
+- `forgive_several_mistakes` has to be `true` or `false`, so `null` is refused.
 - Unless a correct session covers a ticket, a doubtful one that covers it keeps it from being upheld for too long a stay. It goes to review.
 - Neighbors work both ways, and a neighbor's neighbor isn't one.
 - A sighting is "there" if it's in the payment's zone or one next to it. To show that the cited car overstayed, it has to be in the cited zone.
