@@ -29,6 +29,7 @@ data RulesFile {
   grace_before_minutes: u32 = 0,
   grace_after_minutes: u32 = 0,
   same_visit_minutes: u32 = 240,
+  forgive_several_mistakes: Bool = false,
   lookalikes: List<Text> = ["0OQ", "1IL", "2Z", "5S", "6G", "8B"],
   placeholders: List<Text> = ["NONE", "NOPLATE", "NOTAG", "TEMP", "UNKNOWN"],
   holidays: List<Date> = [],
@@ -44,6 +45,7 @@ pub type City {
   pub readonly grace_before: u32,
   pub readonly grace_after: u32,
   pub readonly same_visit: u32,
+  pub readonly forgives_several_mistakes: Bool,
   pub readonly lookalikes: Lookalikes,
   pub readonly zones: Map<Text, ZoneRules>,
   pub readonly offenses: Map<Text, Offense>,
@@ -72,6 +74,7 @@ pub fn City.parse(source: [u8]) -> City {
     grace_before: file.grace_before_minutes,
     grace_after: file.grace_after_minutes,
     same_visit: file.same_visit_minutes,
+    forgives_several_mistakes: file.forgive_several_mistakes,
     lookalikes: read_lookalikes(file.lookalikes),
     placeholders: read_placeholders(file.placeholders),
     neighbors: read_neighbors(file.neighbors, zones),

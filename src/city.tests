@@ -51,6 +51,17 @@ test "the placeholders are the README's, unless the city lists its own" {
     == "NONE NOPLATE NOTAG TEMP UNKNOWN N0NE TEMP1 PAPERTAG"
 }
 
+test "several mistakes are forgiven only if the city says true" {
+  empty = `"zones": {}, "offenses": {}`
+  setting = empty + `, "forgive_several_mistakes": `
+  expect rules(setting + "true").forgives_several_mistakes
+  expect not rules(each(empty, setting + "false")).forgives_several_mistakes
+  expect refusal(setting + "null") == "forgive_several_mistakes: is null"
+  for value in [`"yes"`, `"true"`, "1", "0", "[]"] {
+    expect refusal(setting + value) == "forgive_several_mistakes: must be true or false"
+  }
+}
+
 test "neighbors work both ways, and don't chain" {
   city = rules(
     `"zones": {"A": {}, "B": {}, "C": {}}, "neighbors": [["a", "B"], ["B", "C"]], "offenses": {}`

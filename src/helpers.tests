@@ -12,6 +12,11 @@ pub fn example_city() -> City {
   City.parse(example_rules) catch e { panic("{e.message}") }
 }
 
+// Adds forgive_several_mistakes to these rules, with a value that's written in JSON.
+pub fn with_forgiveness(rules: [u8], value: Str = "true") -> List<u8> {
+  rules.replace(`"zones"`, `"forgive_several_mistakes": ` + value + `, "zones"`)
+}
+
 // The example's rules, with these entries in the hours of zones 101 and 102. Monday, January 18,
 // 2027 is a holiday.
 pub fn rules_with_hours(in_101: Str, in_102: Str) -> List<u8> {

@@ -1,7 +1,7 @@
 // These tests run the real main on a simulated machine.
 import csv
 import server/scenarios { CommandResult, run_command, start_command, write_file }
-import ./helpers { example_rules, posted_rules, rules_with_hours }
+import ./helpers { example_rules, posted_rules, rules_with_hours, with_forgiveness }
 import ./records { Source }
 
 const citations = """
@@ -756,5 +756,15 @@ test "a stay that's measured from a sighting counts only charged minutes" with s
     write_file("sightings.csv", "plate,zone,seen\nAAA111,101,2027-01-07 06:30\n")
     expect run_command("--rules rules.json --sightings sightings.csv citations.csv payments.csv")
       == CommandResult { stdout: expected }
+  })
+}
+
+test "a forgive_several_mistakes that isn't true or false gives exit code 1" with scenarios {
+  with_tool(() => {
+    write_file("rules.json", with_forgiveness(example_rules, each(`"yes"`, "1")))
+    expect run_command("--rules rules.json citations.csv meters.csv") == CommandResult {
+      exit_code: 1,
+      stderr: "paid-parking: rules.json: forgive_several_mistakes: must be true or false\n",
+    }
   })
 }
