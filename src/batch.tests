@@ -34,6 +34,7 @@ fn city_of(town: Town) -> City {
       "grace_before_minutes": {town.grace_before},
       "grace_after_minutes": {town.grace_after},
       "same_visit_minutes": {town.same_visit},
+      "forgive_several_mistakes": {town.is_forgiving},
       "lookalikes": [{if town.has_lookalikes { `"8B"` } else { "" }}],
       "holidays": [{if town.is_holiday { `"2027-01-07"` } else { "" }}],
       "zones": \{{zones.join(", ")}},
@@ -79,7 +80,7 @@ fn run(tickets: [Ticket], sessions: [Session], seen: [Seen], city: City) -> List
 // README.md's table.
 fn outcome_of(reason: Reason) -> Outcome {
   match reason {
-    :paid | :mistyped_plate | :neighboring_zone | :free_parking => :cancel
+    :paid | :mistyped_plate | :neighboring_zone | :forgiven_mistakes | :free_parking => :cancel
     :several_mistakes | :disputed_payment | :unclear_stay | :overstay_in_doubt => :review
     :unknown_offense | :unknown_zone | :unknown_payment_zone | :no_plate | :overstay_in_free_time =>
       :review
@@ -143,13 +144,15 @@ const example_town = Town {
 
 fn without_hours(town: Town) -> Town { Town { ..town, shifts: [[], [], [], []] } }
 
+fn forgiving(town: Town) -> Town { Town { ..town, is_forgiving: true } }
+
 test "a crowded street agrees with the model" (
   drawn: Town,
   tickets: List<Ticket>,
   sessions: List<Session>,
   seen: List<Seen>,
 ) {
-  for town in [example_town, drawn, without_hours(drawn)] {
+  for town in [example_town, forgiving(example_town), drawn, without_hours(drawn)] {
     _ = check_street(town, tickets, sessions, seen)
   }
 }
@@ -162,7 +165,7 @@ test "a quiet street agrees with the model" (
   sessions: List<Session>,
 ) {
   tickets: List<Ticket> = if second is some(other) { [first, other] } else { [first] }
-  for town in [example_town, drawn, without_hours(drawn)] {
+  for town in [example_town, forgiving(example_town), drawn, without_hours(drawn)] {
     _ = check_street(town, tickets, sessions, [])
   }
 }
@@ -226,7 +229,7 @@ test "hurried streets agree with the model, and give every reason" {
     })
 
     drawn = hurried_town(edit rng)
-    for town in [drawn, without_hours(drawn)] {
+    for town in [drawn, without_hours(drawn), forgiving(drawn), forgiving(without_hours(drawn))] {
       for reason in check_street(town, tickets, sessions, seen) { counts.increment(reason) }
     }
   }

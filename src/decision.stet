@@ -15,6 +15,7 @@ pub table Reason        | outcome: Outcome {
   paid                  | :cancel
   mistyped_plate        | :cancel
   neighboring_zone      | :cancel
+  forgiven_mistakes     | :cancel
   free_parking          | :cancel
   several_mistakes      | :review
   disputed_payment      | :review
@@ -93,6 +94,10 @@ pub fn decide(
 
   weighed = weigh(citation, payments, sightings, matches, rules, city)
   match offense.kind {
+    :unpaid if can_forgive(weighed.reason, citation, matches, rules, city) => Decision {
+      reason: :forgiven_mistakes,
+      payments: weighed.payments,
+    }
     :unpaid => weighed
     else => Decision { reason: for_overstay(weighed.reason), payments: weighed.payments }
   }
@@ -177,6 +182,22 @@ fn find_doubt(citation: Citation, matches: [Match], city: City) -> Reason? {
   if has_in_force(:unknown_zone, citation, matches, city) { return :unknown_payment_zone }
   if has_in_force(:several_mistakes, citation, matches, city) { return :several_mistakes }
   none
+}
+
+// Forgiveness excuses the mistakes and nothing else. It buys no time past the maximum stay, and
+// doesn't give the driver a session that may be another car's.
+fn can_forgive(
+  reason: Reason,
+  citation: Citation,
+  matches: [Match],
+  rules: ZoneRules,
+  city: City,
+) -> Bool {
+  if not city.forgives_several_mistakes or reason is not :several_mistakes { return false }
+  stay = stay_at(trusted(matches, :doubtful), citation.issued, city)
+    else panic("a session with several mistakes covers the ticket")
+  not is_too_long(stay, citation, rules, city)
+    and not matches.any(it => it.fit is :disputed and stay.excused.has(it.payment.start))
 }
 
 fn is_too_long(stay: Stay, citation: Citation, rules: ZoneRules, city: City) -> Bool {

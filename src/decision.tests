@@ -1,8 +1,15 @@
-import ./helpers { cited, example_city, paid, seen }
+import ./helpers { cited, example_city, forgiving_city, paid, seen }
 
 // Gives the outcome, the reason and the payments' ids, as in "cancel paid P1 P2".
 fn verdict(citation: Citation, payments: [Payment], sightings: [Sighting] = []) -> Text {
-  decision = decide(citation, payments, sightings, example_city())
+  summarize(decide(citation, payments, sightings, example_city()))
+}
+
+fn forgiving_verdict(citation: Citation, payments: [Payment], sightings: [Sighting] = []) -> Text {
+  summarize(decide(citation, payments, sightings, forgiving_city()))
+}
+
+fn summarize(decision: Decision) -> Text {
   ids = decision.payments.map(payment => " {payment.id}").join("")
   "{decision.reason.outcome.name} {decision.reason.name}{ids}"
 }
@@ -187,4 +194,53 @@ test "a car that may have moved or come later keeps its correct payment" {
   expect doubled(seen("AB12", "101", each("08:54", "10:40"))) == "cancel paid P2"
   expect doubled(seen("AB12", each("102", ""), "09:05")) == "cancel paid P2"
   expect doubled(seen("AB21", "101", "09:05")) == "cancel paid P2"
+}
+
+test "a city can forgive several mistakes, but only on a ticket for not paying" {
+  (plate, zone) = each(("ABC12O", "102"), ("ABC21O", "101"), ("A8C21O", "102"))
+  payments = nine_to_ten(plate, zone)
+  expect forgiving_verdict(cited("ABC120", "101", each("08:55", "10:10")), payments)
+    == "cancel forgiven_mistakes P1"
+  expect forgiving_verdict(cited("ABC120", "101", "09:30", "OVERSTAY"), payments)
+    == "review several_mistakes P1"
+}
+
+test "forgiven mistakes don't buy more than the cited zone's maximum stay" {
+  payments = [
+    paid("P1", "AB21", "103", "09:00", "11:00"),
+    paid("P2", "AB21", "103", "11:05", "13:00"),
+  ]
+  expect forgiving_verdict(cited("AB12", "102", "11:10"), payments)
+    == "cancel forgiven_mistakes P1 P2"
+  expect forgiving_verdict(cited("AB12", "102", "11:11"), payments)
+    == "review several_mistakes P1 P2"
+  expect forgiving_verdict(cited("AB12", "102", "11:11"), [
+    paid("P1", "AB21", "103", "09:00", "17:00"),
+  ]) == "review several_mistakes P1"
+}
+
+// P1 covers the ticket with several mistakes. Another car could have paid P2, but not P1.
+fn beside_disputed(start: Str, end: Str) -> Text {
+  other_car =
+    each(seen("A213", "101", "23:00"), seen("A213", "", "09:30"), seen("A231", "101", "09:30"))
+  payments = nine_to_ten("A132", "102") + [paid("P2", "A213", "101", start, end)]
+  forgiving_verdict(cited("A123", "101", "09:30"), payments, [other_car])
+}
+
+test "a stay isn't forgiven if any of its sessions may be another car's" {
+  expect beside_disputed("08:00", "08:44") == "review several_mistakes P2 P1"
+  expect beside_disputed("10:16", "11:00") == "review several_mistakes P1 P2"
+}
+
+test "a disputed session outside the stay doesn't stop it from being forgiven" {
+  expect beside_disputed("08:00", "08:43") == "cancel forgiven_mistakes P1"
+  expect beside_disputed("10:17", "11:00") == "cancel forgiven_mistakes P1"
+}
+
+test "a payment with several mistakes isn't borrowed from a car that was seen there" {
+  (citation, payments) = (cited("AB12", "101", "09:30"), nine_to_ten("AB21", "102"))
+  expect forgiving_verdict(citation, payments, [seen("AB21", each("101", "103"), "09:30")])
+    == "uphold other_cars_payment P1"
+  expect forgiving_verdict(citation, payments, [seen("AB21", "102", "23:00")])
+    == "review disputed_payment P1"
 }

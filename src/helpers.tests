@@ -17,6 +17,10 @@ pub fn with_forgiveness(rules: [u8], value: Str = "true") -> List<u8> {
   rules.replace(`"zones"`, `"forgive_several_mistakes": ` + value + `, "zones"`)
 }
 
+pub fn forgiving_city() -> City {
+  City.parse(with_forgiveness(example_rules)) catch e { panic("{e.message}") }
+}
+
 // The example's rules, with these entries in the hours of zones 101 and 102. Monday, January 18,
 // 2027 is a holiday.
 pub fn rules_with_hours(in_101: Str, in_102: Str) -> List<u8> {

@@ -61,7 +61,7 @@ type Letter { citation: read Citation, decision: read Decision, city: read City 
 fn Letter.explanation(self) -> Text {
   match @decision.reason {
     :paid => "you paid for zone {@citation.zone} {@period()}{@grace_note()}"
-    :mistyped_plate | :neighboring_zone =>
+    :mistyped_plate | :neighboring_zone | :forgiven_mistakes =>
       "you paid for parking {@period()}{@grace_note()}, although {@mistakes()}"
     :free_parking => "no payment was required in zone {@citation.zone} at that time"
     :several_mistakes =>
@@ -111,7 +111,9 @@ fn Letter.mistakes(self) -> Text {
   var plates = Set<Text>(), zones = Set<Text>()
   for payment in @decision.payments {
     if payment.plate != @citation.plate { plates.add(payment.plate.text) }
-    if payment.zone != @citation.zone { zones.add(payment.zone) }
+
+    // A code that the rules don't list isn't a neighbor, and may stand for the cited zone.
+    if payment.zone != @citation.zone and @city.zones.has(payment.zone) { zones.add(payment.zone) }
   }
 
   var mistakes = List<Text>()

@@ -1,5 +1,5 @@
 import ./decision { decide }
-import ./helpers { at, cited, example_city, fall_back, paid, posted_city, seen }
+import ./helpers { at, cited, example_city, fall_back, forgiving_city, paid, posted_city, seen }
 import ./records { Sighting }
 
 fn letter(citation: Citation, payments: [Payment], sightings: [Sighting] = []) -> Text {
@@ -56,6 +56,20 @@ test "a cancellation says what the mistake was" {
   expect why(citation, [across])
     .ends_with(", although neighboring zone 102 was chosen instead of zone 101.")
   expect why(citation, [typo, across]).contains("entered as AB1O and neighboring zone 102")
+}
+
+test "a forgiven ticket names each wrong plate and neighboring zone, but no unlisted zone" {
+  citation = cited("AB12", "102", "09:30")
+  payments = [
+    paid("P1", "AB12", each("0102", ""), "08:30", "09:00"),
+    paid("P2", "AB21", "101", "09:00", "10:00"),
+    paid("P3", "A812", "103", "10:00", "10:30"),
+  ]
+  expect sentence(citation, decide(citation, payments, [], forgiving_city()), forgiving_city())
+    == "Citation C1, issued on January 7, 2027 at 9:30 AM for parking without payment, is canceled "
+      + "because you paid for parking from 8:30 AM to 10:30 AM (2 hours of paid time in 3 sessions), "
+      + "although plate AB12 was entered as AB21 and A812 "
+      + "and neighboring zone 101 or 103 was chosen instead of zone 102."
 }
 
 test "a letter doesn't give away another driver's plate" {

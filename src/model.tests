@@ -47,6 +47,7 @@ pub data Town {
   // A zone with no shifts has no `hours`.
   shifts: [List<Shift>; 4] = [[], [], [], []],
   is_holiday: Bool = false,
+  is_forgiving: Bool = false,
 }
 
 fn Town.charges(self, place: Place, minute: Int) -> Bool {
@@ -80,8 +81,21 @@ pub fn Town.verdict(self, ticket: Ticket, sessions: [Session], seen: [Seen]) -> 
   }
 
   verdict = @if_covered(ticket, sessions, seen) else @if_uncovered(ticket, sessions, seen)
-  if ticket.charge is :unpaid { return verdict }
+  if ticket.charge is :unpaid { return @after_forgiving(verdict, ticket, seen) }
   Verdict { ..verdict, reason: as_overstay(verdict.reason) }
+}
+
+fn Town.after_forgiving(self, verdict: Verdict, ticket: Ticket, seen: [Seen]) -> Verdict {
+  if not @is_forgiving or verdict.reason is not :several_mistakes { return verdict }
+  for session in verdict.sessions {
+    if @standing(ticket, session, seen) == :contested { return verdict }
+    if @limits[Int(ticket.place)] is some(limit)
+        and @used_since(session.start(), ticket) > limit + @grace_after {
+      return verdict
+    }
+  }
+
+  Verdict { ..verdict, reason: :forgiven_mistakes }
 }
 
 fn as_overstay(reason: Reason) -> Reason {
