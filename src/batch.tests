@@ -108,6 +108,16 @@ fn check_street(town: Town, tickets: [Ticket], sessions: [Session], seen: [Seen]
   // The order of the records makes no difference.
   expect run(tickets.reversed(), sessions.reversed(), seen.reversed(), city) == rulings.reversed()
 
+  // Forgiveness changes only the reason, of a ticket for not paying that had several mistakes.
+  if town.is_forgiving {
+    strict = run(tickets, sessions, seen, city_of(Town { ..town, is_forgiving: false }))
+    for index, ruling in rulings {
+      if ruling == strict[index] { continue }
+      expect tickets[index].charge is :unpaid and ruling.decision.reason is :forgiven_mistakes
+      expect strict[index].decision == Decision { ..ruling.decision, reason: :several_mistakes }
+    }
+  }
+
   // One payment never gets two cars out of their tickets.
   var excused_car = Map<Payment, Plate>()
   for ruling in rulings {

@@ -26,3 +26,9 @@ BEGIN {
 
 "$PROGRAM" --rules "$rules" citations.csv payments.csv > out
 test "$(tail -n 1 out)" = "100,000 citations: 25,000 to cancel, 25,000 to review, 50,000 to uphold"
+
+# Those to review have swapped digits in the next zone, which a city can forgive.
+sed 's/"zones"/"forgive_several_mistakes": true, "zones"/' "$rules" > forgiving.json
+"$PROGRAM" --rules forgiving.json citations.csv payments.csv > out
+test "$(tail -n 1 out)" = "100,000 citations: 50,000 to cancel, 0 to review, 50,000 to uphold"
+test "$(grep -c "(forgiven_mistakes)" out)" = 25000
