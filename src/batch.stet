@@ -1,10 +1,10 @@
 // Decides a whole file of citations.
 import ./city { City }
-import ./decision { Decision, decide }
+import ./decision { Decision, decide, forgiveness_changes_nothing_else }
 import ./plates { near_matches_share_a_key }
 import ./promises {
-  has_nearly_paid, has_paid, is_backed, is_forgivable, keeps_promises, may_be_drivers,
-  was_seen_overstaying,
+  has_nearly_paid, has_paid, is_backed, is_forgivable, is_undisputed, keeps_promises,
+  may_be_drivers, may_have_paid, unforgiven, was_seen_overstaying,
 }
 import ./records { Citation, Payment, Sighting }
 import ./stays { is_in_force }
@@ -98,6 +98,41 @@ pub proof fn ignores_records_without_plates(
   spec cited = citations.map(it => it.sighting())
   prove every at, citation in citations { whole[at] == kept[at] } by {
     blanks_are_filed_apart(citation, cited, payments, sightings, city)
+  }
+}
+
+// Without forgive_several_mistakes, a run gives the same rulings, except that each forgiven ticket
+// goes to review with the same payments.
+pub proof fn forgiveness_changes_no_other_ruling(
+  citations: [Citation],
+  payments: [Payment],
+  sightings: [Sighting],
+  city: City,
+) {
+  spec strict_city = city.without_forgiveness()
+  claim if all_seen(citations, sightings) returns _ {
+    decide_all(citations, payments, sightings, strict_city).map(it => it.decision)
+      == decide_all(citations, payments, sightings, city).map(it => unforgiven(it.decision))
+  }
+
+  if not (all_seen(citations, sightings) returns _) { return }
+  rulings = decide_all(citations, payments, sightings, city)
+  strict = decide_all(citations, payments, sightings, strict_city)
+  seen = all_seen(citations, sightings)
+  prove every at, citation in citations {
+    strict[at].decision == unforgiven(rulings[at].decision)
+  } by {
+    prove identical(
+      payments_for(citation, payments, city),
+      payments_for(citation, payments, strict_city),
+    )
+    prove identical(sightings_for(citation, seen, city), sightings_for(citation, seen, strict_city))
+    forgiveness_changes_nothing_else(
+      citation,
+      payments_for(citation, payments, city),
+      sightings_for(citation, seen, city),
+      city,
+    )
   }
 }
 
@@ -226,6 +261,16 @@ proof fn filing_hides_nothing(
   prove every payment in its_payments {
     may_be_drivers(payment, citation, sightings, city)
       == may_be_drivers(payment, citation, its_sightings, city)
+  }
+
+  prove every payment in its_payments {
+    is_undisputed(payment, citation, sightings, city)
+      == is_undisputed(payment, citation, its_sightings, city)
+  }
+
+  prove every minute: Int {
+    may_have_paid(citation, payments, sightings, minute, city)
+      == may_have_paid(citation, its_payments, its_sightings, minute, city)
   }
 
   prove every minute: Int {

@@ -83,6 +83,11 @@ pub fn City.parse(source: [u8]) -> City {
   }
 }
 
+// The same rules, with forgive_several_mistakes set to false.
+pub spec fn City.without_forgiveness(self) -> City {
+  City { ..self, forgives_several_mistakes: false }
+}
+
 // A placeholder such as NONE is read as a blank, so that nothing later can take it for a plate.
 pub fn City.read_plate(self, written: Str) -> Plate {
   plate = Plate(written)

@@ -2,9 +2,10 @@
 import ./city { City, ZoneRules }
 import ./matching { Fit, Match, find_matches, trusted }
 import ./promises {
-  blames_fairly, can_be_worded, forgives_mistake, has_nearly_paid, has_paid,
-  heeds_earlier_sightings, honors_payment, is_backed, is_in_doubt, keeps_to_max_stay,
-  may_be_drivers, needs_a_plate, overlooks_nothing, respects_free_time, respects_offense,
+  blames_fairly, can_be_worded, forgives_mistake, forgives_several_mistakes, has_disputed_stay,
+  has_nearly_paid, has_only_several_mistakes, has_paid, heeds_earlier_sightings, honors_payment,
+  is_backed, is_in_doubt, is_undisputed, keeps_to_max_stay, may_be_drivers, may_have_overstayed,
+  may_have_paid, needs_a_plate, overlooks_nothing, respects_free_time, respects_offense, unforgiven,
 }
 import ./records { Citation, Payment, Sighting, Time }
 import ./stays { Stay, excused_by, in_order, is_in_force, is_paid_for, is_same_visit, stay_at }
@@ -50,6 +51,7 @@ pub fn decide(
   claim respects_free_time(result, citation, city)
   claim honors_payment(result, citation, payments, sightings, city)
   claim forgives_mistake(result, citation, payments, sightings, city)
+  claim forgives_several_mistakes(result, citation, payments, sightings, city)
   claim is_backed(result, citation, payments, sightings, city)
   claim overlooks_nothing(result, citation, payments, sightings, city)
   claim blames_fairly(result, citation, payments, sightings, city)
@@ -68,10 +70,10 @@ pub fn decide(
       == is_paid_for(trusted(matches, :likely), minute, city)
   }
 
-  prove (any payment in payments {
-    may_be_drivers(payment, citation, sightings, city)
-      and is_in_force(payment, citation.issued, city)
-  }) == is_paid_for(trusted(matches, :doubtful), citation.issued, city)
+  prove every minute: Int {
+    may_have_paid(citation, payments, sightings, minute, city)
+      == is_paid_for(trusted(matches, :doubtful), minute, city)
+  }
 
   prove if is_in_doubt(citation, payments, sightings, city) {
     find_doubt(citation, matches, city) is not none
@@ -93,6 +95,8 @@ pub fn decide(
   }
 
   weighed = weigh(citation, payments, sightings, matches, rules, city)
+  proof doubt_is_as_promised(citation, payments, sightings, matches, city)
+  proof doubtful_stay_is_as_promised(citation, payments, sightings, matches, rules, city)
   match offense.kind {
     :unpaid if can_forgive(weighed.reason, citation, matches, rules, city) => Decision {
       reason: :forgiven_mistakes,
@@ -123,6 +127,20 @@ fn weigh(
       and every payment in result.payments { trusted(matches, :likely).has(payment) }
   }
 
+  claim result.reason != :forgiven_mistakes
+  claim if result.reason == :several_mistakes {
+    stay_at(trusted(matches, :doubtful), citation.issued, city) is some(stay)
+      and result.payments == stay.payments
+  }
+
+  claim if stay_at(trusted(matches, :doubtful), citation.issued, city) is some(stay)
+      and not is_too_long(stay, citation, rules, city) {
+    (result.reason == :several_mistakes)
+      == (not is_paid_for(trusted(matches, :likely), citation.issued, city)
+        and find_doubt(citation, matches, city) == :several_mistakes)
+  }
+
+  proof doubt_never_shortens_a_stay(citation, matches, rules, city)
   if weigh_certain(citation, sightings, matches, rules, city) is some(decision) { return decision }
   if weigh_likely(citation, matches, rules, city) is some(decision) { return decision }
   if weigh_doubtful(citation, matches, rules, city) is some(decision) { return decision }
@@ -193,11 +211,18 @@ fn can_forgive(
   rules: ZoneRules,
   city: City,
 ) -> Bool {
+  proved require if reason is :several_mistakes {
+    is_paid_for(trusted(matches, :doubtful), citation.issued, city)
+  }
+
   if not city.forgives_several_mistakes or reason is not :several_mistakes { return false }
   stay = stay_at(trusted(matches, :doubtful), citation.issued, city)
     else panic("a session with several mistakes covers the ticket")
-  not is_too_long(stay, citation, rules, city)
-    and not matches.any(it => it.fit is :disputed and stay.excused.has(it.payment.start))
+  not is_too_long(stay, citation, rules, city) and not has_disputed_session(stay, matches)
+}
+
+fn has_disputed_session(stay: Stay, matches: [Match]) -> Bool {
+  matches.any(it => it.fit is :disputed and stay.excused.has(it.payment.start))
 }
 
 fn is_too_long(stay: Stay, citation: Citation, rules: ZoneRules, city: City) -> Bool {
@@ -247,7 +272,7 @@ fn explain_unpaid(
 ) -> Decision {
   proved require not is_paid_for(trusted(matches, :likely), citation.issued, city)
   proved require city.zones.has(citation.zone)
-  claim result.reason.outcome != :cancel
+  claim result.reason.outcome == :uphold
   claim can_be_worded(result, citation, city)
 
   elsewhere = in_order(payments.filter(payment => {
@@ -291,5 +316,135 @@ fn for_overstay(reason: Reason) -> Reason {
     :cancel => :overstay_in_doubt
     :review => reason
     :uphold => if reason is :over_max_stay { reason } else { :overstay_stands }
+  }
+}
+
+proof fn doubt_never_shortens_a_stay(
+  citation: Citation,
+  matches: [Match],
+  rules: ZoneRules,
+  city: City,
+) {
+  claim if stay_at(trusted(matches, :likely), citation.issued, city) is some(likely)
+      and stay_at(trusted(matches, :doubtful), citation.issued, city) is some(doubtful)
+      and is_too_long(likely, citation, rules, city) {
+    is_too_long(doubtful, citation, rules, city)
+  }
+
+  likely = stay_at(trusted(matches, :likely), citation.issued, city) else return
+  doubtful = stay_at(trusted(matches, :doubtful), citation.issued, city) else return
+  prove every payment in trusted(matches, :likely) { trusted(matches, :doubtful).has(payment) }
+  prove not is_paid_for(trusted(matches, :likely), doubtful.excused.start - 1, city)
+  prove doubtful.began <= likely.began
+  prove rules.hours.charged_between(likely.began, citation.issued)
+    <= rules.hours.charged_between(doubtful.began, citation.issued)
+}
+
+// The fits of the sessions that cover a ticket say whether it has only several mistakes.
+proof fn doubt_is_as_promised(
+  citation: Citation,
+  payments: [Payment],
+  sightings: [Sighting],
+  matches: [Match],
+  city: City,
+) {
+  require matches == find_matches(citation, payments, sightings, city)
+  claim has_only_several_mistakes(citation, payments, sightings, city)
+    == (not is_paid_for(trusted(matches, :likely), citation.issued, city)
+      and find_doubt(citation, matches, city) == :several_mistakes)
+
+  prove every it in matches {
+    if it.fit is not :other_cars { trusted(matches, :doubtful).has(it.payment) }
+  }
+
+  prove every it in matches {
+    if it.fit is not :other_cars {
+      payments.has(it.payment) and may_be_drivers(it.payment, citation, sightings, city)
+    }
+  }
+
+  prove every payment in payments {
+    if may_be_drivers(payment, citation, sightings, city) {
+      trusted(matches, :doubtful).has(payment)
+        and any it in matches { it.payment == payment and it.fit is not :other_cars }
+    }
+  }
+}
+
+// What can_forgive asks of the stay is what the promise asks of the records.
+proof fn doubtful_stay_is_as_promised(
+  citation: Citation,
+  payments: [Payment],
+  sightings: [Sighting],
+  matches: [Match],
+  rules: ZoneRules,
+  city: City,
+) {
+  require matches == find_matches(citation, payments, sightings, city)
+  require city.zones.get(citation.zone) is some(listed) and identical(listed, rules)
+  claim if stay_at(trusted(matches, :doubtful), citation.issued, city) is some(stay) {
+    is_too_long(stay, citation, rules, city)
+      == may_have_overstayed(citation, payments, sightings, city)
+  }
+
+  claim if stay_at(trusted(matches, :doubtful), citation.issued, city) is some(stay) {
+    has_disputed_session(stay, matches) == has_disputed_stay(citation, payments, sightings, city)
+  }
+
+  claim if stay_at(trusted(matches, :doubtful), citation.issued, city) is some(stay)
+      and not has_disputed_session(stay, matches) {
+    every payment in stay.payments {
+      payments.has(payment) and is_undisputed(payment, citation, sightings, city)
+    }
+  }
+
+  stay = stay_at(trusted(matches, :doubtful), citation.issued, city) else return
+  prove every minute: Int {
+    may_have_paid(citation, payments, sightings, minute, city)
+      == is_paid_for(trusted(matches, :doubtful), minute, city)
+  }
+
+  prove every it in matches {
+    if it.fit is not :other_cars { trusted(matches, :doubtful).has(it.payment) }
+  }
+
+  prove every it in matches {
+    if it.fit is not :other_cars {
+      payments.has(it.payment) and may_be_drivers(it.payment, citation, sightings, city)
+    }
+  }
+
+  prove every payment in payments {
+    if may_be_drivers(payment, citation, sightings, city) {
+      trusted(matches, :doubtful).has(payment)
+        and any it in matches { it.payment == payment and it.fit is not :other_cars }
+    }
+  }
+
+  prove every start: Time {
+    stay.excused.has(start)
+      == every minute in min(start, citation.issued)..=max(start, citation.issued) {
+        may_have_paid(citation, payments, sightings, minute, city)
+      }
+  }
+}
+
+// The setting changes only the reason, of a ticket for not paying that had several mistakes.
+pub proof fn forgiveness_changes_nothing_else(
+  citation: Citation,
+  payments: [Payment],
+  sightings: [Sighting],
+  city: City,
+) {
+  claim decide(citation, payments, sightings, city.without_forgiveness())
+    == unforgiven(decide(citation, payments, sightings, city))
+
+  off = city.without_forgiveness()
+  prove find_matches(citation, payments, sightings, city)
+    == find_matches(citation, payments, sightings, off)
+  matches = find_matches(citation, payments, sightings, city)
+  prove if city.zones.get(citation.zone) is some(rules) {
+    weigh(citation, payments, sightings, matches, rules, city)
+      == weigh(citation, payments, sightings, matches, rules, off)
   }
 }

@@ -1,7 +1,8 @@
 // Judges whether a payment was made for a cited car.
 import ./city { City }
 import ./promises {
-  has_rival, is_exact, is_forgivable, may_be_drivers, was_seen_on_visit, was_seen_there,
+  has_rival, is_exact, is_forgivable, is_undisputed, may_be_drivers, was_seen_on_visit,
+  was_seen_there,
 }
 import ./records { Citation, Payment, Sighting }
 import ./stays { is_same_visit }
@@ -43,6 +44,20 @@ pub fn find_matches(
       == (payments.has(payment) and may_be_drivers(payment, citation, sightings, city))
   }
 
+  claim every it in result {
+    if it.fit is not :other_cars {
+      (it.fit is :disputed) != is_undisputed(it.payment, citation, sightings, city)
+    }
+  }
+
+  claim every it in result {
+    if it.fit is not :other_cars | :disputed {
+      (it.fit is :unknown_zone) != city.are_close(it.payment.zone, citation.zone)
+        and (it.fit is :several_mistakes | :unknown_zone)
+          != is_forgivable(it.payment, citation, sightings, city)
+    }
+  }
+
   // Any number of records may lack a plate, and none of them has to be looked at.
   if citation.plate.is_missing() { return [] }
   payments.filter_map(payment => Match {
@@ -62,6 +77,11 @@ fn fit_of(citation: Citation, payment: Payment, sightings: [Sighting], city: Cit
     == is_forgivable(payment, citation, sightings, city)
   claim (result is some(fit) and fit.trust is not :ruled_out)
     == may_be_drivers(payment, citation, sightings, city)
+  claim (result is some(fit) and fit is not :other_cars | :disputed)
+    == is_undisputed(payment, citation, sightings, city)
+  claim if result is some(fit) and fit is not :other_cars | :disputed {
+    (fit is :unknown_zone) != city.are_close(payment.zone, citation.zone)
+  }
 
   if not city.may_be_close(payment.zone, citation.zone) { return none }
   likeness = try city.lookalikes.compare(citation.plate, payment.plate)

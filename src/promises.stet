@@ -16,6 +16,7 @@ pub spec fn keeps_promises(
     and respects_free_time(decision, citation, city)
     and honors_payment(decision, citation, payments, sightings, city)
     and forgives_mistake(decision, citation, payments, sightings, city)
+    and forgives_several_mistakes(decision, citation, payments, sightings, city)
     and is_backed(decision, citation, payments, sightings, city)
     and overlooks_nothing(decision, citation, payments, sightings, city)
     and blames_fairly(decision, citation, payments, sightings, city)
@@ -81,7 +82,7 @@ pub spec fn honors_payment(
 }
 
 // At a charged minute, a driver who made one mistake has the ticket canceled, unless the stay was
-// too long. Nobody else does.
+// too long. Nobody else does, except by the next promise.
 pub spec fn forgives_mistake(
   decision: Decision,
   citation: Citation,
@@ -93,14 +94,40 @@ pub spec fn forgives_mistake(
       and city.zones.get(citation.zone) is some(rules)
       and not is_in_free_time(citation, city)
       and not has_paid(citation, payments, citation.issued, city) {
-    (decision.reason.outcome == :cancel)
+    (decision.reason.outcome == :cancel and decision.reason != :forgiven_mistakes)
       == (has_nearly_paid(citation, payments, sightings, citation.issued, city)
         and not has_nearly_overstayed(citation, payments, sightings, rules, city))
   }
 }
 
+// If the city says so, a ticket for not paying that only sessions with several mistakes cover is
+// canceled, unless the stay was too long or has a disputed session. No other is forgiven.
+pub spec fn forgives_several_mistakes(
+  decision: Decision,
+  citation: Citation,
+  payments: [Payment],
+  sightings: [Sighting],
+  city: City,
+) -> Bool {
+  if decision.reason == :forgiven_mistakes and decision.reason.outcome != :cancel { return false }
+  (decision.reason == :forgiven_mistakes)
+    == (city.forgives_several_mistakes
+      and is_for(citation, :unpaid, city)
+      and city.zones.has(citation.zone)
+      and not is_in_free_time(citation, city)
+      and has_only_several_mistakes(citation, payments, sightings, city)
+      and not may_have_overstayed(citation, payments, sightings, city)
+      and not has_disputed_stay(citation, payments, sightings, city))
+}
+
+// What a decision would have been if the city didn't forgive several mistakes.
+pub spec fn unforgiven(decision: Decision) -> Decision {
+  if decision.reason != :forgiven_mistakes { return decision }
+  Decision { ..decision, reason: :several_mistakes }
+}
+
 // Nothing is canceled at a charged minute without a payment for that time and place, or at any
-// minute with another car's.
+// minute with another car's. Only a forgiven ticket lists a session with more than one mistake.
 pub spec fn is_backed(
   decision: Decision,
   citation: Citation,
@@ -109,10 +136,16 @@ pub spec fn is_backed(
   city: City,
 ) -> Bool {
   if decision.reason.outcome == :cancel {
-    (is_in_free_time(citation, city)
-        or any payment in decision.payments { is_in_force(payment, citation.issued, city) })
+    (is_in_free_time(citation, city) or any payment in decision.payments {
+      is_in_force(payment, citation.issued, city) and city.are_close(payment.zone, citation.zone)
+    })
       and every payment in decision.payments {
-        payments.has(payment) and is_forgivable(payment, citation, sightings, city)
+        payments.has(payment)
+          and if decision.reason == :forgiven_mistakes {
+            is_undisputed(payment, citation, sightings, city)
+          } else {
+            is_forgivable(payment, citation, sightings, city)
+          }
       }
   }
 }
@@ -272,6 +305,73 @@ spec fn has_nearly_overstayed(
   }
 }
 
+// The same two, counting every session that may be the driver's.
+pub spec fn may_have_paid(
+  citation: Citation,
+  payments: [Payment],
+  sightings: [Sighting],
+  minute: Int,
+  city: City,
+) -> Bool {
+  any payment in payments {
+    may_be_drivers(payment, citation, sightings, city) and is_in_force(payment, minute, city)
+  }
+}
+
+pub spec fn may_have_overstayed(
+  citation: Citation,
+  payments: [Payment],
+  sightings: [Sighting],
+  city: City,
+) -> Bool {
+  rules = city.zones.get(citation.zone) else return false
+  limit = rules.max_stay_minutes else return false
+  any began: Time {
+    rules.hours.charged_between(began, citation.issued) > Int(limit) + city.grace_after
+      and every minute in began - city.grace_before..=citation.issued {
+        may_have_paid(citation, payments, sightings, minute, city)
+      }
+  }
+}
+
+// Says whether a session that may be the driver's covers the ticket, and each one that does is
+// undisputed, is in that zone or the next, and has more than one mistake.
+pub spec fn has_only_several_mistakes(
+  citation: Citation,
+  payments: [Payment],
+  sightings: [Sighting],
+  city: City,
+) -> Bool {
+  may_have_paid(citation, payments, sightings, citation.issued, city)
+    and every payment in payments {
+      if may_be_drivers(payment, citation, sightings, city)
+          and is_in_force(payment, citation.issued, city) {
+        is_undisputed(payment, citation, sightings, city)
+          and city.are_close(payment.zone, citation.zone)
+          and not is_forgivable(payment, citation, sightings, city)
+      }
+    }
+}
+
+// Says whether sessions that may be the driver's run without a break between the ticket and the
+// start of a disputed one.
+pub spec fn has_disputed_stay(
+  citation: Citation,
+  payments: [Payment],
+  sightings: [Sighting],
+  city: City,
+) -> Bool {
+  any payment in payments {
+    may_be_drivers(payment, citation, sightings, city)
+      and not is_undisputed(payment, citation, sightings, city)
+      and every minute in min(payment.start, citation.issued)..=max(
+        payment.start, citation.issued,
+      ) {
+        may_have_paid(citation, payments, sightings, minute, city)
+      }
+  }
+}
+
 // Says whether the car was seen in the cited zone more charged minutes ago than the limit and both
 // graces, and has had a session ever since, with or without a mistake.
 pub spec fn was_seen_overstaying(
@@ -313,6 +413,19 @@ pub spec fn may_be_drivers(
   city.lookalikes.likeness(citation.plate, payment.plate) is not none
     and not are_known_apart(payment.zone, citation.zone, city)
     and (payment.plate == citation.plate or not was_seen_on_visit(payment, sightings, city))
+}
+
+// Says whether the payment may be the driver's, and no other car has a claim to it.
+pub spec fn is_undisputed(
+  payment: Payment,
+  citation: Citation,
+  sightings: [Sighting],
+  city: City,
+) -> Bool {
+  may_be_drivers(payment, citation, sightings, city)
+    and (payment.plate == citation.plate
+      or not (was_seen_there(payment, sightings, city)
+        or has_rival(payment, citation, sightings, city)))
 }
 
 // Says whether another car that was there at the time could have made the payment.

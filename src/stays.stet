@@ -43,6 +43,7 @@ pub fn stay_at(payments: [Payment], minute: Time, city: City) -> Stay? {
         is_paid_for(payments, inside, city)
       })
       and not is_paid_for(payments, stay.excused.start - 1, city)
+      and not is_paid_for(payments, stay.excused.end, city)
       and stay.began == stay.excused.start + city.grace_before
   }
 
