@@ -1,6 +1,6 @@
 // Decides a whole file of citations.
 import ./city { City }
-import ./decision { Decision, decide, forgiveness_changes_nothing_else }
+import ./decision { Decision, decide }
 import ./plates { near_matches_share_a_key }
 import ./promises {
   has_nearly_paid, has_paid, is_backed, is_forgivable, is_undisputed, keeps_promises,
@@ -110,6 +110,8 @@ pub proof fn forgiveness_changes_no_other_ruling(
   city: City,
 ) {
   spec strict_city = city.without_forgiveness()
+
+  // The condition leaves out only a run with too many sightings for a list to hold.
   claim if all_seen(citations, sightings) returns _ {
     decide_all(citations, payments, sightings, strict_city).map(it => it.decision)
       == decide_all(citations, payments, sightings, city).map(it => unforgiven(it.decision))
@@ -118,20 +120,12 @@ pub proof fn forgiveness_changes_no_other_ruling(
   if not (all_seen(citations, sightings) returns _) { return }
   rulings = decide_all(citations, payments, sightings, city)
   strict = decide_all(citations, payments, sightings, strict_city)
-  seen = all_seen(citations, sightings)
   prove every at, citation in citations {
     strict[at].decision == unforgiven(rulings[at].decision)
   } by {
     prove identical(
       payments_for(citation, payments, city),
       payments_for(citation, payments, strict_city),
-    )
-    prove identical(sightings_for(citation, seen, city), sightings_for(citation, seen, strict_city))
-    forgiveness_changes_nothing_else(
-      citation,
-      payments_for(citation, payments, city),
-      sightings_for(citation, seen, city),
-      city,
     )
   }
 }

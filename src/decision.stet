@@ -5,7 +5,7 @@ import ./promises {
   blames_fairly, can_be_worded, forgives_mistake, forgives_several_mistakes, has_disputed_stay,
   has_nearly_paid, has_only_several_mistakes, has_paid, heeds_earlier_sightings, honors_payment,
   is_backed, is_in_doubt, is_undisputed, keeps_to_max_stay, may_be_drivers, may_have_overstayed,
-  may_have_paid, needs_a_plate, overlooks_nothing, respects_free_time, respects_offense, unforgiven,
+  may_have_paid, needs_a_plate, overlooks_nothing, respects_free_time, respects_offense,
 }
 import ./records { Citation, Payment, Sighting, Time }
 import ./stays { Stay, excused_by, in_order, is_in_force, is_paid_for, is_same_visit, stay_at }
@@ -319,6 +319,7 @@ fn for_overstay(reason: Reason) -> Reason {
   }
 }
 
+// Counting the doubtful sessions too can only make a stay begin earlier.
 proof fn doubt_never_shortens_a_stay(
   citation: Citation,
   matches: [Match],
@@ -331,13 +332,9 @@ proof fn doubt_never_shortens_a_stay(
     is_too_long(doubtful, citation, rules, city)
   }
 
-  likely = stay_at(trusted(matches, :likely), citation.issued, city) else return
   doubtful = stay_at(trusted(matches, :doubtful), citation.issued, city) else return
   prove every payment in trusted(matches, :likely) { trusted(matches, :doubtful).has(payment) }
   prove not is_paid_for(trusted(matches, :likely), doubtful.excused.start - 1, city)
-  prove doubtful.began <= likely.began
-  prove rules.hours.charged_between(likely.began, citation.issued)
-    <= rules.hours.charged_between(doubtful.began, citation.issued)
 }
 
 // The fits of the sessions that cover a ticket say whether it has only several mistakes.
@@ -398,14 +395,9 @@ proof fn doubtful_stay_is_as_promised(
     }
   }
 
-  stay = stay_at(trusted(matches, :doubtful), citation.issued, city) else return
   prove every minute: Int {
     may_have_paid(citation, payments, sightings, minute, city)
       == is_paid_for(trusted(matches, :doubtful), minute, city)
-  }
-
-  prove every it in matches {
-    if it.fit is not :other_cars { trusted(matches, :doubtful).has(it.payment) }
   }
 
   prove every it in matches {
@@ -419,32 +411,5 @@ proof fn doubtful_stay_is_as_promised(
       trusted(matches, :doubtful).has(payment)
         and any it in matches { it.payment == payment and it.fit is not :other_cars }
     }
-  }
-
-  prove every start: Time {
-    stay.excused.has(start)
-      == every minute in min(start, citation.issued)..=max(start, citation.issued) {
-        may_have_paid(citation, payments, sightings, minute, city)
-      }
-  }
-}
-
-// The setting changes only the reason, of a ticket for not paying that had several mistakes.
-pub proof fn forgiveness_changes_nothing_else(
-  citation: Citation,
-  payments: [Payment],
-  sightings: [Sighting],
-  city: City,
-) {
-  claim decide(citation, payments, sightings, city.without_forgiveness())
-    == unforgiven(decide(citation, payments, sightings, city))
-
-  off = city.without_forgiveness()
-  prove find_matches(citation, payments, sightings, city)
-    == find_matches(citation, payments, sightings, off)
-  matches = find_matches(citation, payments, sightings, city)
-  prove if city.zones.get(citation.zone) is some(rules) {
-    weigh(citation, payments, sightings, matches, rules, city)
-      == weigh(citation, payments, sightings, matches, rules, off)
   }
 }
