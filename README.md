@@ -68,6 +68,7 @@ The rules are JSON, as in [example/rules.json](example/rules.json):
 | `grace_before_minutes` | How long before a session a ticket is excused | 0 |
 | `grace_after_minutes` | The same after a session, and after the maximum stay | 0 |
 | `same_visit_minutes` | How far beyond a session's grace periods a sighting or a ticket is still part of that visit | 240 |
+| `forgive_several_mistakes` | `true` to cancel tickets for not paying that have several mistakes, as described below | `false` |
 | `lookalikes` | Groups of characters that look alike | `["0OQ", "1IL", "2Z", "5S", "6G", "8B"]` |
 | `placeholders` | Words that aren't plates. A city's list replaces the default, and may be empty | `["NONE", "NOPLATE", "NOTAG", "TEMP", "UNKNOWN"]` |
 
@@ -114,7 +115,8 @@ count: with hours of 8:00 to 18:00, a session from 17:00 has used 130 minutes at
 | review | `overstay_in_free_time` | The ticket is for overstaying, at a free minute |
 | cancel | `paid` | A session for that plate and zone covers the ticket |
 | cancel | `mistyped_plate`, `neighboring_zone` | A session with one mistake covers it |
-| review | `several_mistakes` | A session with more mistakes covers it |
+| cancel | `forgiven_mistakes` | A session with more mistakes covers it, and they're forgiven |
+| review | `several_mistakes` | The same, but they aren't forgiven |
 | review | `disputed_payment` | A near match covers it, but that exact plate was seen there on another visit or in an unlisted zone, or a second car there nearly matches too |
 | review | `unknown_payment_zone` | A session for that plate or a near match covers it, in a zone that the rules don't list |
 | review | `unclear_stay` | The stay is too long, but is made of sessions under different plates or zones |
@@ -125,6 +127,18 @@ count: with hours of 8:00 to 18:00, a session from 17:00 has used 130 minutes at
 | uphold | `other_cars_payment` | A near match covers it, but that exact plate was seen there on the same visit |
 | uphold | `expired`, `paid_late`, `other_zone`, `no_payment` | No session covers it |
 | uphold | `overstay_stands` | The same, for a ticket for overstaying |
+
+### Forgiving several mistakes
+With `"forgive_several_mistakes": true`, a ticket for not paying that would go to review as
+`several_mistakes` is canceled as `forgiven_mistakes`. It lists the same payments, and its sentence
+names each plate and zone that was entered wrongly:
+
+    …is canceled because you paid for parking from 2:00 PM to 3:00 PM, although plate WPA6412 was entered as WPA6142 and neighboring zone 102 was chosen instead of zone 101.
+
+Only the mistakes are forgiven. So the ticket still goes to review as `several_mistakes` if the stay
+had passed the zone's maximum, or if another of its sessions is disputed and may be another car's.
+A wrong character or a neighbor's neighbor still isn't a mistake, and no other answer changes, even
+for overstaying. Any value but `true` or `false` gives exit code 1.
 
 ## What's proved
 These hold within one run, for any rules and records, once they've been read. Most are stated in
@@ -148,8 +162,16 @@ src/promises.stet.
 - If a ticket for not paying, at a listed zone's charged minute, is covered under the right plate and
   zone, it's upheld if those sessions ran for more charged minutes than the maximum stay and its grace
   period. Otherwise it goes to review if the car was seen overstaying, and is canceled if it wasn't.
-- Any other such ticket is canceled exactly when an undisputed session with one mistake covers it,
-  and the stay, counting such sessions too, was within the maximum.
+- Unless it's forgiven, any other such ticket is canceled exactly when an undisputed session with one
+  mistake covers it, and the stay, counting such sessions too, was within the maximum.
+- A ticket is canceled as `forgiven_mistakes` exactly when all of these hold:
+  - The setting is on, and the ticket is for not paying, at a listed zone's charged minute.
+  - A session that may be the driver's covers it. Each one that does is undisputed, is in that zone or
+    the next, and has more than one mistake.
+  - The stay, counting every session that may be the driver's, was within the maximum and has no
+    disputed session.
+- Turning the setting off makes each forgiven ticket `several_mistakes`, with the same payments, and
+  changes no other decision.
 - No ticket is upheld for lack of payment while a session that may be the driver's covers it. That's
   one in that zone, the next or an unlisted one, for that plate or for a near match whose exact
   plate wasn't seen there on that visit.
@@ -157,8 +179,8 @@ src/promises.stet.
   undisputed mistake. Unless a correct one covers it, no session that calls for a review does.
 - A plate is a near match exactly when it differs by lookalikes, by one swap of adjacent digits, or
   by both. Two different characters are lookalikes exactly when one group has both.
-- A cancellation never rests on a near match whose exact plate was cited or seen in that zone, the
-  next, or one that the rules don't list, at any time.
+- A cancellation never lists a near match whose exact plate was cited or seen in the payment's zone,
+  the next, or one that the rules don't list, at any time.
 - A cancellation at a charged minute lists a session that covers the ticket, and no session does that
   for two plates.
 - No session that a cancellation lists began more charged minutes before the ticket than the maximum
