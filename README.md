@@ -142,55 +142,81 @@ for overstaying. Any value but `true` or `false` gives exit code 1.
 
 ## What's proved
 These hold within one run, for any rules and records, once they've been read. Most are stated in
-src/promises.stet.
+src/promises.stet. They use these words:
 
+- A session *covers* a ticket that was issued during it or its grace periods.
+- It's *correct* if it has the cited plate and zone.
+- It *may be the driver's* if it's in the cited zone, a neighbor or an unlisted zone, and is for the
+  cited plate, or for a near match whose exact plate wasn't seen there on that visit.
+- Such a near match is *disputed* if another car has a claim to it, as under `disputed_payment` above.
+- A session is *trusted* if it's correct, or has just one mistake and no other car has a claim to it.
+- A stay is *too long* if, by the time of the ticket, it had run for more charged minutes than the
+  maximum stay and the grace period after it.
+
+**Every ticket**
 - Each citation gets exactly one outcome, in the order given.
 - An unrelated offense is always upheld. Only a ticket for not paying, in a listed zone, is ever
   canceled.
 - A ticket with no plate lists no payments, and goes to review unless its offense is unrelated. Leaving
   out the payments and sightings that have no plate changes no decision. That a placeholder is read
   as no plate is only tested.
+- A plate is a near match exactly when it differs by lookalikes, by one swap of adjacent digits of the
+  cited plate, or by both. Two different characters are lookalikes exactly when one group has both.
+
+**Free time**
 - A zone with hours charges for a minute exactly when one of its entries has that local day and time,
   and the date isn't a holiday. One without hours charges for every minute. A count of charged minutes
   is what counting them one by one would give. Working out the local day and time is only tested.
 - At a free minute, nothing but an unrelated offense is upheld. If the ticket has a plate, it's
   canceled if it's for not paying, and goes to review if it's for overstaying, with no payments
   listed. No ticket at a charged minute, or in an unlisted zone, gets either reason for free time.
-- At a charged minute, nothing is canceled for a car that was *seen overstaying*. That's one that was
-  cited or seen in that zone more charged minutes ago than the maximum stay and both grace periods,
-  and has had a session ever since, either correct or with one undisputed mistake.
-- If a ticket for not paying, at a listed zone's charged minute, is covered under the right plate and
-  zone, it's upheld if those sessions ran for more charged minutes than the maximum stay and its grace
-  period. Otherwise it goes to review if the car was seen overstaying, and is canceled if it wasn't.
-- Unless it's forgiven, any other such ticket is canceled exactly when an undisputed session with one
-  mistake covers it, and the stay, counting such sessions too, was within the maximum.
-- A ticket is canceled as `forgiven_mistakes` exactly when all of these hold:
-  - The setting is on, and the ticket is for not paying, at a listed zone's charged minute.
+
+**A ticket for not paying, at a listed zone's charged minute**
+- It's never canceled if the car was *seen overstaying*. That means that the car was cited or seen in
+  that zone more charged minutes ago than the maximum stay and both grace periods, and that trusted
+  sessions cover every minute since.
+- If a correct session covers it, it's upheld if the correct sessions make too long a stay. Otherwise
+  it's canceled, or goes to review if the car was seen overstaying.
+- If no correct session covers it, it's canceled for a single mistake exactly when a trusted session
+  covers it, and the trusted sessions don't make too long a stay.
+- The only other way to cancel it is `forgiven_mistakes`, which it gets exactly when all of these hold:
+  - `forgive_several_mistakes` is on.
   - A session that may be the driver's covers it. Each one that does is undisputed, is in that zone or
-    the next, and has more than one mistake.
-  - The stay, counting every session that may be the driver's, was within the maximum and has no
-    disputed session.
-- Turning the setting off makes each forgiven ticket `several_mistakes`, with the same payments, and
-  changes no other decision.
-- No ticket is upheld for lack of payment while a session that may be the driver's covers it. That's
-  one in that zone, the next or an unlisted one, for that plate or for a near match whose exact
-  plate wasn't seen there on that visit.
-- A ticket is upheld for the length of a paid stay only on sessions that are correct, or have one
-  undisputed mistake. Unless a correct one covers it, no session that calls for a review does.
-- A plate is a near match exactly when it differs by lookalikes, by one swap of adjacent digits, or
-  by both. Two different characters are lookalikes exactly when one group has both.
-- A cancellation never lists a near match whose exact plate was cited or seen in the payment's zone,
-  the next, or one that the rules don't list, at any time.
+    a neighbor, and has more than one mistake.
+  - The stay, counting every session that may be the driver's, isn't too long and has no disputed
+    session.
+- Turning that setting off makes each forgiven ticket `several_mistakes`, with the same payments, and
+  changes no other decision in the run.
+
+**Upheld tickets**
+- If a session that may be the driver's covers a ticket, it's upheld only as `unrelated_offense` or
+  `over_max_stay`.
+- An `over_max_stay` lists only trusted sessions. If an untrusted one that may be the driver's covers
+  the ticket, it gets that reason only if a correct one covers it too.
+- When a ticket for overstaying is upheld as `over_max_stay`, that the stay really was too long is
+  only tested.
+
+**Canceled tickets**
+- A cancellation never lists a near match whose exact plate was cited or seen, at any time, in the
+  payment's zone, a neighbor of that zone or an unlisted one.
 - A cancellation at a charged minute lists a session that covers the ticket, and no session does that
-  for two plates.
+  for two plates. Two plates' cancellations may still both list a session that covers neither ticket.
 - No session that a cancellation lists began more charged minutes before the ticket than the maximum
-  stay and its grace period. There may have been mistaken sessions before those (see NOTES.md).
+  stay and the grace period after it.
+
+**Letters**
 - The paid time of a set of sessions counts each charged minute once, and no free one. That a letter
   counts by the cited zone's hours is only tested.
 - Every decision has the payments and the maximum stay that its sentence needs. Deciding, wording and
   laying out the report never panic, though they could run out of memory.
 - Unless the ticket is canceled, a decision's sentence is the same whatever plates its payments
   have, so it can't quote another car's.
+
+**The rules on the maximum stay share a gap:** a car can stay longer and still have its ticket canceled.
+If a correct session covers the ticket, an earlier one with one mistake counts only as far back as the
+car was seen in that zone. If any trusted session covers it, earlier untrusted ones don't count at all,
+even if the car was seen then, and even if the city forgives several mistakes (NOTES.md, open
+question 2).
 
 ## What's only tested
 - Reading the files and the rules, which includes tidying plates and codes, time zones, the default
