@@ -70,3 +70,79 @@ WPA6412, in zone 101, unless another is given.
    ticket: cited at 14:30, paid as WPA6142 in 102 from 14:00 to 15:00, and then WPA4612, which was seen
    there five days before, pays for 101 from 15:00.
 7. **`N/A` isn't a default placeholder.** One session under it canceled three tickets under it.
+
+## 2027-01-08, a second review, of commit 62ede9b
+
+The code hasn't changed since the review above, so its findings still stand, and aren't repeated.
+
+### What was tried
+- The words of the output, on 36,600 generated tickets that gave all 22 reasons, around clock changes
+  and holidays. The letters' times, paid time, grace periods and named mistakes were worked out again
+  from the listed payments, and the warnings from the files. All agreed, as did the text and the CSV.
+  Shuffling the rows and splitting them into overlapping files changed nothing.
+- About 40 streets written by hand, and about 100 odd times, headers, settings and command lines. Also
+  the line numbers in errors, and the program's output as its input. Nothing panicked.
+- A million bad rows, unclosed quotes in large files, a 4.4 GB file and a file given 20,000 times. None
+  gave trouble. Then a year's records for cars that park often, which gave bug 1.
+
+The inputs use example/rules.json, on 2027-01-07, and tickets are for `NOPAY`, unless they say otherwise.
+
+### Bugs
+**1. A few frequent parkers with a mistyped plate saved in their app make a small run take minutes.**
+- Input: 15 delivery vans, such as VANA137 and VANC137, that always pay as VANA317, VANC317 and so on.
+  On each of 260 days from 2026-01-01, each pays for zone 101 from :00 to :20 of every hour from 8:00 to
+  17:00, is seen there under its real plate at :05 and :15, and is cited at 12:10. That's 3,900
+  citations, 39,000 payments and 78,000 sightings.
+- Right: seconds. With the plates typed correctly it takes 1.7 s, and README.md gives 2 to 10 seconds
+  for 25 times as many payments and citations. These drivers are the ones that the command is for.
+- Seen: 176 s, with the right answers. One van alone takes 8 s, and the 15 without sightings take 7 s.
+- Unlike the first review's bug 1, this needs no numeric plates, and no van's plate resembles
+  another's. Two more inputs that are slow:
+  - 100 commuters with swapped digits pay for 8 hours on each weekday of a year, are cited on a tenth
+    of those days, and are seen by a camera every 5 minutes. That takes 58 s, or 2 s without the typos.
+  - A fleet, CTY0000 to CTY0999, makes no typos, and has a million one-hour payments in a year, in the
+    four zones, with a sighting for each and 10,000 citations. It was stopped after 150 s. With 1,000
+    unrelated plates it takes 5 s.
+
+**2. A session that ends at `9999-12-31 23:59` is printed with the wrong end.** This is minor, since the
+outcome is right, but it's a common way to export a session or permit with no end.
+- Input: WPA6412 pays for zone 900 from 9:00 to `9999-12-31 23:59`, and is cited there at 9:30.
+- Right: "to 11:59 PM on December 31, 9999", since a time with no offset is local (README.md).
+- Seen: "to 5:59 PM on December 31, 9999", and `9999-12-31 17:59` in the list of payments. In Los Angeles
+  it's 3:59 PM, and in Tokyo or UTC it's right.
+
+**More on the first review's bug 2:** four quotes are enough to lose a file's only row, even though the
+row has its times. These payments give exit code 0, and a ticket for WPA6412 in 101 at 9:30 is upheld
+as `no_payment`. The only sign is the warning that no session begins that day.
+
+    id,source,plate,zone,start,end,"note
+    P1","phone,WPA6412,101,2027-01-07 09:00,2027-01-07 10:00,"
+
+### For the owner to decide
+Each of these follows README.md or NOTES.md, but could hurt a driver or the city. The cited car is
+WPA6412, in zone 101, unless another is given.
+
+1. **A corrected row doesn't replace the old one,** since a payment's id may repeat. There's no warning.
+   - One export has P1 from 9:00 to 11:00, and a later one has it stopped at 9:30. The driver comes back
+     and pays from 11:00 to 12:00. A ticket at 11:30 is upheld as `over_max_stay`.
+   - If the later export has P1 under another plate, both cars' tickets are canceled with "phone P1",
+     which is what rule 8 is meant to prevent.
+2. **One minute, bought after the ticket, cancels it.** A car that's cited at 9:00, and again at 12:00,
+   pays from 12:04 to 12:05. The second ticket is canceled as `paid`, though the first shows that the car
+   was there unpaid three hours before. The same trick undoes an `over_max_stay`: pay for 102 from 9:00
+   to 13:00, be cited in 101 at 12:30, and then buy a minute in 101 at 12:34.
+3. **A near match is borrowed although the cited car was elsewhere when it was bought.** WPA6142, a real
+   car that's seen in zone 900 at 8:00, pays for 101 from 9:00 to 11:00. WPA6412 is seen in 900 at 9:01
+   and 10:00, and cited in 101 at 10:45. The ticket is canceled, and the letter quotes WPA6142.
+4. **A car that moved across the street is taken to have chosen the wrong zone.** It pays for 103 from
+   8:00 to 17:00, is seen in 103 at 14:00, and is cited in 102 at 14:30. The letter upholds the ticket
+   because 102's two hours began at 8:00. A ticket for `OVERSTAY` gets the same answer, with no review,
+   though the sighting shows that the car had been in 102 for half an hour at most.
+5. **A ticket for overstaying is upheld in a zone with no maximum stay.** In zone 900, with no payment,
+   the letter says that the records "do not show that the vehicle kept to the time limit".
+6. **`"time_zone": "EST"` is accepted, and has no summer time.** On 2027-07-07, a New York driver pays from
+   `13:00Z` to `14:00Z`, and is cited at 9:30. That's upheld as `expired`, with no warning. With
+   `America/New_York` it's canceled.
+7. **A letter can say "0 minutes of paid time".** Give 101 hours from 8:00, pay for zone 900 from 7:00 to
+   8:00 and from 7:30 to 8:00, and be cited at 8:05. The `other_zone` letter counts by 101's hours,
+   though the sessions were for 900, which always charges.
