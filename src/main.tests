@@ -901,3 +901,105 @@ test "forgiving several mistakes changes no other offense, and allows no new mis
       == CommandResult { stdout: expected }
   })
 }
+
+test "a car that was seen in another zone isn't blamed for one long stay" with scenarios {
+  cited = """
+    id,plate,zone,issued,offense
+    C1,YEC9347,102,2027-01-07 14:30,NOPAY
+    C2,YEC9347,102,2027-01-07 14:31,OVERSTAY
+    C3,WPA6412,101,2027-01-07 11:30,NOPAY
+    """
+  sessions = """
+    P1,phone,YEC9347,103,2027-01-07 08:00,2027-01-07 17:00
+    P2,phone,WPA6412,101,2027-01-07 09:00,2027-01-07 11:00
+    P3,phone,WPA6412,101,2027-01-07 11:15,2027-01-07 12:00
+    """
+  seen = """
+    plate,zone,seen
+    YEC9347,103,2027-01-07 14:00
+    WPA6412,900,2027-01-07 10:00
+    """
+  expected = """
+    C1: review (may_have_moved)
+      Citation C1, issued on January 7, 2027 at 2:30 PM for parking without payment, will be reviewed by our staff because the vehicle was seen in another zone during the paid stay, so we need to check how long it was in zone 102.
+      - phone P1: YEC9347 in zone 103, 2027-01-07 08:00 to 2027-01-07 17:00
+
+    C2: review (may_have_moved)
+      Citation C2, issued on January 7, 2027 at 2:31 PM for staying past the time limit, will be reviewed by our staff because the vehicle was seen in another zone during the paid stay, so we need to check how long it was in zone 102.
+      - phone P1: YEC9347 in zone 103, 2027-01-07 08:00 to 2027-01-07 17:00
+
+    C3: review (may_have_moved)
+      Citation C3, issued on January 7, 2027 at 11:30 AM for parking without payment, will be reviewed by our staff because the vehicle was seen in another zone during the paid stay, so we need to check how long it was in zone 101.
+      - phone P2: WPA6412 in zone 101, 2027-01-07 09:00 to 2027-01-07 11:00
+      - phone P3: WPA6412 in zone 101, 2027-01-07 11:15 to 2027-01-07 12:00
+
+    3 citations: 0 to cancel, 3 to review, 0 to uphold
+
+    """
+  with_tool(() => {
+    write_case(example_rules, cited, sessions)
+    write_file("sightings.csv", seen)
+    expect run_command("--rules rules.json --sightings sightings.csv citations.csv payments.csv")
+      == CommandResult { stdout: expected }
+  })
+}
+
+test "only a recent sighting or citation in a listed zone shows that a car may have moved"
+    with scenarios {
+  cited = """
+    id,plate,zone,issued,offense
+    C1,AAA111,101,2027-01-07 12:30,NOPAY
+    C2,CCC333,101,2027-01-07 12:30,NOPAY
+    C3,DDD444,101,2027-01-07 12:30,NOPAY
+    C4,EEE777,101,2027-01-07 12:30,NOPAY
+    C5,FFF999,101,2027-01-07 12:30,NOPAY
+    C6,FFF999,900,2027-01-07 12:00,HYDRANT
+    """
+  sessions = """
+    P1,phone,AAA111,101,2027-01-07 09:00,2027-01-07 13:00
+    P2,phone,CCC333,101,2027-01-07 09:00,2027-01-07 13:00
+    P3,phone,DDD444,101,2027-01-07 09:00,2027-01-07 13:00
+    P4,phone,EEE777,101,2027-01-07 09:00,2027-01-07 13:00
+    P5,phone,FFF999,101,2027-01-07 09:00,2027-01-07 13:00
+    """
+  seen = """
+    plate,zone,seen
+    AAA111,900,2027-01-07 10:20
+    CCC333,900,2027-01-07 10:19
+    DDD444,0101,2027-01-07 12:00
+    EEE777,900,2027-01-07 12:30
+    """
+  expected = """
+    C1: review (may_have_moved)
+      Citation C1, issued on January 7, 2027 at 12:30 PM for parking without payment, will be reviewed by our staff because the vehicle was seen in another zone during the paid stay, so we need to check how long it was in zone 101.
+      - phone P1: AAA111 in zone 101, 2027-01-07 09:00 to 2027-01-07 13:00
+
+    C2: uphold (over_max_stay)
+      Citation C2, issued on January 7, 2027 at 12:30 PM for parking without payment, is upheld because zone 101 has a maximum stay of 2 hours, which payment cannot extend, and the paid stay began at 9:00 AM.
+      - phone P2: CCC333 in zone 101, 2027-01-07 09:00 to 2027-01-07 13:00
+
+    C3: uphold (over_max_stay)
+      Citation C3, issued on January 7, 2027 at 12:30 PM for parking without payment, is upheld because zone 101 has a maximum stay of 2 hours, which payment cannot extend, and the paid stay began at 9:00 AM.
+      - phone P3: DDD444 in zone 101, 2027-01-07 09:00 to 2027-01-07 13:00
+
+    C4: uphold (over_max_stay)
+      Citation C4, issued on January 7, 2027 at 12:30 PM for parking without payment, is upheld because zone 101 has a maximum stay of 2 hours, which payment cannot extend, and the paid stay began at 9:00 AM.
+      - phone P4: EEE777 in zone 101, 2027-01-07 09:00 to 2027-01-07 13:00
+
+    C5: review (may_have_moved)
+      Citation C5, issued on January 7, 2027 at 12:30 PM for parking without payment, will be reviewed by our staff because the vehicle was seen in another zone during the paid stay, so we need to check how long it was in zone 101.
+      - phone P5: FFF999 in zone 101, 2027-01-07 09:00 to 2027-01-07 13:00
+
+    C6: uphold (unrelated_offense)
+      Citation C6, issued on January 7, 2027 at 12:00 PM for blocking a fire hydrant, is upheld because paying for parking does not excuse this offense.
+
+    6 citations: 0 to cancel, 2 to review, 4 to uphold
+
+    """
+  with_tool(() => {
+    write_case(example_rules, cited, sessions)
+    write_file("sightings.csv", seen)
+    expect run_command("--rules rules.json --sightings sightings.csv citations.csv payments.csv")
+      == CommandResult { stdout: expected }
+  })
+}
