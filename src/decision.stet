@@ -2,10 +2,11 @@
 import ./city { City, ZoneRules }
 import ./matching { Fit, Match, find_matches, trusted }
 import ./promises {
-  blames_fairly, can_be_worded, forgives_mistake, forgives_several_mistakes, has_disputed_stay,
-  has_nearly_paid, has_only_several_mistakes, has_paid, heeds_earlier_sightings, honors_payment,
-  is_backed, is_in_doubt, is_undisputed, keeps_to_max_stay, may_be_drivers, may_have_overstayed,
-  may_have_paid, needs_a_plate, overlooks_nothing, respects_free_time, respects_offense,
+  allows_for_moving, blames_fairly, can_be_worded, forgives_mistake, forgives_several_mistakes,
+  has_disputed_stay, has_nearly_paid, has_only_several_mistakes, has_paid, heeds_earlier_sightings,
+  honors_payment, is_backed, is_in_doubt, is_undisputed, keeps_to_max_stay, may_be_drivers,
+  may_have_overstayed, may_have_paid, needs_a_plate, overlooks_nothing, respects_free_time,
+  respects_offense,
 }
 import ./records { Citation, Payment, Sighting, Time }
 import ./stays { Stay, excused_by, in_order, is_in_force, is_paid_for, is_same_visit, stay_at }
@@ -55,6 +56,7 @@ pub fn decide(
   claim is_backed(result, citation, payments, sightings, city)
   claim overlooks_nothing(result, citation, payments, sightings, city)
   claim blames_fairly(result, citation, payments, sightings, city)
+  claim allows_for_moving(result, citation, sightings, city)
   claim keeps_to_max_stay(result, citation, city)
   claim heeds_earlier_sightings(result, citation, payments, sightings, city)
   claim can_be_worded(result, citation, city)

@@ -20,6 +20,7 @@ pub spec fn keeps_promises(
     and is_backed(decision, citation, payments, sightings, city)
     and overlooks_nothing(decision, citation, payments, sightings, city)
     and blames_fairly(decision, citation, payments, sightings, city)
+    and allows_for_moving(decision, citation, sightings, city)
     and keeps_to_max_stay(decision, citation, city)
     and heeds_earlier_sightings(decision, citation, payments, sightings, city)
     and can_be_worded(decision, citation, city)
@@ -192,6 +193,31 @@ pub spec fn is_in_doubt(
     may_be_drivers(payment, citation, sightings, city)
       and not is_forgivable(payment, citation, sightings, city)
       and is_in_force(payment, citation.issued, city)
+  }
+}
+
+// Nobody is blamed for too long a stay if the records show that the car was elsewhere during it.
+pub spec fn allows_for_moving(
+  decision: Decision,
+  citation: Citation,
+  sightings: [Sighting],
+  city: City,
+) -> Bool {
+  if was_recently_elsewhere(citation, sightings, city) { decision.reason != :over_max_stay }
+}
+
+// Says whether the car was seen in another listed zone before the ticket, and so recently that a
+// stay that began then wouldn't be too long.
+pub spec fn was_recently_elsewhere(citation: Citation, sightings: [Sighting], city: City) -> Bool {
+  rules = city.zones.get(citation.zone) else return false
+  limit = rules.max_stay_minutes else return false
+  any sighting in sightings {
+    sighting.plate == citation.plate
+      and sighting.zone != citation.zone
+      and city.zones.has(sighting.zone)
+      and sighting.seen < citation.issued
+      and rules.hours.charged_between(sighting.seen, citation.issued)
+        <= Int(limit) + city.grace_after
   }
 }
 
