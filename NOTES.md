@@ -22,13 +22,14 @@
 11. No ticket is canceled under a placeholder, and no payment or sighting under one changes any ticket's outcome.
 12. No ticket for not paying or overstaying is upheld at a free minute, and none is canceled as free at a charged one.
 13. A zone without `hours` charges for every minute, even on holidays.
+14. No ticket is upheld for too long a stay if the car was recently seen in another listed zone.
 
 ## Other rules
 - Seconds are dropped from every time. A session's last minute, and a grace period's, are covered.
 - Overlapping sessions don't add up: paying for 9:00 to 10:00 and 9:30 to 10:30 covers until 10:30.
 - The maximum stay is the cited zone's. It counts that zone's charged minutes from the first session's start, through any gaps that the grace periods fill.
 - The grace after the maximum stay is in charged minutes too. So a paid stay that reaches its maximum at closing time has that grace the next morning.
-- Time bought past the maximum stay doesn't count. A citation for not paying at a charged minute is upheld then, though the driver did pay.
+- Time bought past the maximum stay doesn't count. A citation for not paying at a charged minute is upheld then, though the driver did pay, unless the car may have moved.
 - One minute that no session or grace period covers starts a new stay, even if the car was seen there then.
 - If a driver paid correctly after a session with a mistake, that session counts toward the stay only as far back as the car was cited or seen in the cited zone. A stay that's then too long goes to review. So a driver who paid for the next zone first, and wasn't seen meanwhile, gets the benefit of the doubt.
 - Payment never cancels a citation for overstaying, since the car may have arrived before it paid. If the payments show a stay within the limit, it goes to review.

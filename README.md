@@ -109,6 +109,9 @@ count: with hours of 8:00 to 18:00, a session from 17:00 has used 130 minutes at
 "paid time" in a letter is in charged minutes too. Sessions, their grace periods and
 `same_visit_minutes` run on the clock, so a free minute that nothing covers starts a new stay.
 
+A car was *recently seen elsewhere* if its exact plate was cited or seen in another listed zone before
+the ticket's minute, by no more charged minutes than the maximum stay and the grace period after it.
+
 | Outcome | Reason | When |
 |-|-|-|
 | cancel | `free_parking` | The ticket is for not paying, at a free minute |
@@ -120,6 +123,7 @@ count: with hours of 8:00 to 18:00, a session from 17:00 has used 130 minutes at
 | review | `disputed_payment` | A near match covers it, but that exact plate was seen there on another visit or in an unlisted zone, or a second car there nearly matches too |
 | review | `unknown_payment_zone` | A session for that plate or a near match covers it, in a zone that the rules don't list |
 | review | `unclear_stay` | The stay is too long, but is made of sessions under different plates or zones |
+| review | `may_have_moved` | It would be `over_max_stay`, but the car was recently seen elsewhere |
 | review | `overstay_in_doubt` | The ticket is for overstaying, but the paid stay was within the limit |
 | review | `unknown_offense`, `unknown_zone`, `no_plate` | The rules don't list a code, or the citation's plate is blank or a placeholder |
 | uphold | `unrelated_offense` | Payment has no bearing on the offense |

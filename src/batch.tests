@@ -81,7 +81,8 @@ fn run(tickets: [Ticket], sessions: [Session], seen: [Seen], city: City) -> List
 fn outcome_of(reason: Reason) -> Outcome {
   match reason {
     :paid | :mistyped_plate | :neighboring_zone | :forgiven_mistakes | :free_parking => :cancel
-    :several_mistakes | :disputed_payment | :unclear_stay | :overstay_in_doubt => :review
+    :several_mistakes | :disputed_payment | :unclear_stay | :may_have_moved | :overstay_in_doubt =>
+      :review
     :unknown_offense | :unknown_zone | :unknown_payment_zone | :no_plate | :overstay_in_free_time =>
       :review
     :unrelated_offense | :over_max_stay | :other_cars_payment | :overstay_stands => :uphold

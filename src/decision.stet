@@ -22,6 +22,7 @@ pub table Reason        | outcome: Outcome {
   several_mistakes      | :review
   disputed_payment      | :review
   unclear_stay          | :review
+  may_have_moved        | :review
   unknown_offense       | :review
   unknown_zone          | :review
   unknown_payment_zone  | :review
@@ -96,7 +97,8 @@ pub fn decide(
     }
   }
 
-  weighed = weigh(citation, payments, sightings, matches, rules, city)
+  by_payments = weigh(citation, payments, sightings, matches, rules, city)
+  weighed = heed_sightings(by_payments, citation, sightings, rules, city)
   proof doubt_is_as_promised(citation, payments, sightings, matches, city)
   proof doubtful_stay_is_as_promised(citation, payments, sightings, matches, rules, city)
   match offense.kind {
@@ -204,6 +206,21 @@ fn find_doubt(citation: Citation, matches: [Match], city: City) -> Reason? {
   none
 }
 
+// Payments only suggest how long a car stayed. If a sighting says otherwise, a person decides.
+fn heed_sightings(
+  take decision: Decision,
+  citation: Citation,
+  sightings: [Sighting],
+  rules: ZoneRules,
+  city: City,
+) -> Decision {
+  if decision.reason is :over_max_stay and may_have_moved(citation, sightings, rules, city) {
+    return Decision { reason: :may_have_moved, payments: decision.payments }
+  }
+
+  decision
+}
+
 // Forgiveness excuses the mistakes and nothing else. It buys no time past the maximum stay, and
 // doesn't give the driver a session that may be another car's.
 fn can_forgive(
@@ -259,6 +276,24 @@ fn was_seen_too_early(
 
   first_seen = times.min() else return false
   rules.hours.count(first_seen, citation.issued) > Int(city.grace_before) + limit + city.grace_after
+}
+
+// A car that was in another zone this recently could have come since, and kept to the maximum stay.
+fn may_have_moved(citation: Citation, sightings: [Sighting], rules: ZoneRules, city: City) -> Bool {
+  limit = rules.max_stay_minutes else return false
+  times = sightings.filter_map(it => {
+    if it.seen < citation.issued
+        and it.plate == citation.plate
+        and it.zone != citation.zone
+        and city.zones.has(it.zone) {
+      it.seen
+    } else {
+      none
+    }
+  })
+
+  last_seen = times.max() else return false
+  rules.hours.count(last_seen, citation.issued) <= Int(limit) + city.grace_after
 }
 
 fn has_in_force(fit: Fit, citation: Citation, matches: [Match], city: City) -> Bool {

@@ -1,4 +1,4 @@
-import ./helpers { cited, example_city, forgiving_city, paid, seen }
+import ./helpers { cited, example_city, forgiving_city, paid, posted_city, seen }
 
 // Gives the outcome, the reason and the payments' ids, as in "cancel paid P1 P2".
 fn verdict(citation: Citation, payments: [Payment], sightings: [Sighting] = []) -> Text {
@@ -243,4 +243,18 @@ test "a payment with several mistakes isn't borrowed from a car that was seen th
     == "uphold other_cars_payment P1"
   expect forgiving_verdict(citation, payments, [seen("AB21", "102", "23:00")])
     == "review disputed_payment P1"
+}
+
+// Zone 102 is free from 12:00 to 13:00, so 11:20 is 130 of its charged minutes before the ticket.
+test "how recently a car was seen elsewhere is counted in the cited zone's charged minutes" {
+  (clock, expected) =
+    each(("11:20", "review may_have_moved P1"), ("11:19", "uphold over_max_stay P1"))
+  citation = cited("AB12", "102", "14:30", each("NOPAY", "OVERSTAY"))
+  all_day = [paid("P1", "AB12", "103", "08:00", "17:00")]
+  sightings = [
+    seen("AB12", "900", clock),
+    seen("AB12", "900", "08:00"),
+    seen("AB21", "900", "14:00"),
+  ]
+  expect summarize(decide(citation, all_day, sightings, posted_city())) == expected
 }

@@ -69,6 +69,8 @@ fn Letter.explanation(self) -> Text {
     :disputed_payment =>
       "a payment {@period()} may be yours, but it may also belong to another vehicle"
     :unclear_stay => "the payments {@period()} may be yours, but if they were for one stay, it was over the maximum of {@max_stay()}"
+    :may_have_moved => "the vehicle was seen in another zone during the paid stay, "
+      + "so we need to check how long it was in zone {@citation.zone}"
     :unknown_offense => "we need to check whether a payment can apply to this offense"
     :unknown_zone => "we need to check the parking rules for that location"
     :unknown_payment_zone =>

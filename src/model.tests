@@ -80,9 +80,21 @@ pub fn Town.verdict(self, ticket: Ticket, sessions: [Session], seen: [Seen]) -> 
     }
   }
 
-  verdict = @if_covered(ticket, sessions, seen) else @if_uncovered(ticket, sessions, seen)
+  var verdict = @if_covered(ticket, sessions, seen) else @if_uncovered(ticket, sessions, seen)
+  if verdict.reason is :over_max_stay and @was_recently_elsewhere(ticket, seen) {
+    verdict.reason = :may_have_moved
+  }
+
   if ticket.charge is :unpaid { return @after_forgiving(verdict, ticket, seen) }
   Verdict { ..verdict, reason: as_overstay(verdict.reason) }
+}
+
+fn Town.was_recently_elsewhere(self, ticket: Ticket, seen: [Seen]) -> Bool {
+  limit = @limits[Int(ticket.place)] else return false
+  seen
+    .filter(it => it.car == ticket.car and it.place != ticket.place and it.place is not :unlisted)
+    .map(it => it.when.minute())
+    .any(then => then < ticket.when.minute() and @used_since(then, ticket) <= limit + @grace_after)
 }
 
 fn Town.after_forgiving(self, verdict: Verdict, ticket: Ticket, seen: [Seen]) -> Verdict {

@@ -59,7 +59,7 @@ pub spec fn respects_free_time(decision: Decision, citation: Citation, city: Cit
 }
 
 // At a charged minute, a driver who paid correctly has the ticket canceled, unless the stay was too
-// long. If it takes a sighting to show that, the ticket goes to review.
+// long. If it takes a sighting to show that, or one casts doubt on it, the ticket goes to review.
 pub spec fn honors_payment(
   decision: Decision,
   citation: Citation,
@@ -73,7 +73,7 @@ pub spec fn honors_payment(
       and has_paid(citation, payments, citation.issued, city) {
     decision.reason.outcome
       == if has_overstayed(citation, payments, rules, city) {
-        :uphold
+        if was_recently_elsewhere(citation, sightings, city) { :review } else { :uphold }
       } else if was_seen_overstaying(citation, payments, sightings, city) {
         :review
       } else {
@@ -196,14 +196,19 @@ pub spec fn is_in_doubt(
   }
 }
 
-// Nobody is blamed for too long a stay if the records show that the car was elsewhere during it.
+// Nobody is blamed for too long a stay if the car was recently seen elsewhere.
+// No other car is said to have been.
 pub spec fn allows_for_moving(
   decision: Decision,
   citation: Citation,
   sightings: [Sighting],
   city: City,
 ) -> Bool {
-  if was_recently_elsewhere(citation, sightings, city) { decision.reason != :over_max_stay }
+  if was_recently_elsewhere(citation, sightings, city) {
+    decision.reason != :over_max_stay
+  } else {
+    decision.reason != :may_have_moved
+  }
 }
 
 // Says whether the car was seen in another listed zone before the ticket, and so recently that a
