@@ -1003,3 +1003,97 @@ test "only a recent sighting or citation in a listed zone shows that a car may h
       == CommandResult { stdout: expected }
   })
 }
+
+test "a later export's row replaces the session that it corrects" with scenarios {
+  cited = """
+    id,plate,zone,issued,offense
+    C1,WPA6412,101,2027-01-07 11:30,NOPAY
+    C2,AAA111,101,2027-01-07 09:30,NOPAY
+    C3,YEC9347,101,2027-01-07 09:30,NOPAY
+    C4,DDD444,101,2027-01-07 09:30,NOPAY
+    """
+  sessions = """
+    P1,phone,WPA6412,101,2027-01-07 09:00,2027-01-07 11:00
+    P2,phone,AAA111,101,2027-01-07 09:00,2027-01-07 11:00
+    P4,phone,DDD444,101,2027-01-07 09:00,2027-01-07 10:00
+    """
+  later = """
+    P1,phone,WPA6412,101,2027-01-07T15:00:00Z,2027-01-07 09:30
+    P2,phone,YEC9347,101,2027-01-07 09:00,2027-01-07 11:00
+    P3,phone,WPA6412,101,2027-01-07 11:00,2027-01-07 12:00
+    P4,phone,DDD444,101,2027-01-07 09:00,2027-01-07 10:00
+    """
+  expected = """
+    C1: cancel (paid)
+      Citation C1, issued on January 7, 2027 at 11:30 AM for parking without payment, is canceled because you paid for zone 101 from 11:00 AM to 12:00 PM.
+      - phone P3: WPA6412 in zone 101, 2027-01-07 11:00 to 2027-01-07 12:00
+
+    C2: uphold (no_payment)
+      Citation C2, issued on January 7, 2027 at 9:30 AM for parking without payment, is upheld because we found no payment for plate AAA111 in zone 101 at that time.
+
+    C3: cancel (paid)
+      Citation C3, issued on January 7, 2027 at 9:30 AM for parking without payment, is canceled because you paid for zone 101 from 9:00 AM to 11:00 AM.
+      - phone P2: YEC9347 in zone 101, 2027-01-07 09:00 to 2027-01-07 11:00
+
+    C4: cancel (paid)
+      Citation C4, issued on January 7, 2027 at 9:30 AM for parking without payment, is canceled because you paid for zone 101 from 9:00 AM to 10:00 AM.
+      - phone P4: DDD444 in zone 101, 2027-01-07 09:00 to 2027-01-07 10:00
+
+    4 citations: 3 to cancel, 0 to review, 1 to uphold
+
+    """
+  with_tool(() => {
+    write_case(example_rules, cited, sessions)
+    write_file("later.csv", header + later)
+    expect run_command("--rules rules.json citations.csv payments.csv later.csv") == CommandResult {
+      stdout: expected,
+      stderr: "paid-parking: warning: later rows corrected 2 sessions\n",
+    }
+  })
+}
+
+test "only a row with a plate and the same source, id and start is a correction" with scenarios {
+  cited = """
+    id,plate,zone,issued,offense
+    C1,AAA111,101,2027-01-07 09:30,NOPAY
+    C2,CCC333,101,2027-01-07 09:30,NOPAY
+    C3,DDD444,101,2027-01-07 09:30,NOPAY
+    C4,EEE777,101,2027-01-07 09:30,NOPAY
+    """
+  sessions = """
+    P1,phone,AAA111,101,2027-01-07 09:00,2027-01-07 10:00
+    P1,phone,AAA111,101,2027-01-07 10:00,2027-01-07 11:00
+    P1,meter,CCC333,101,2027-01-07 09:00,2027-01-07 10:00
+    P2,phone,DDD444,101,2027-01-07 09:00,2027-01-07 10:00
+    P2,phone,NONE,101,2027-01-07 09:00,2027-01-07 10:00
+    P3,phone,EEE777,101,2027-01-07 09:00,2027-01-07 10:00
+    P3,phone,EEE777,101,2027-01-07 09:00,2027-01-07 09:00
+    """
+  expected = """
+    C1: cancel (paid)
+      Citation C1, issued on January 7, 2027 at 9:30 AM for parking without payment, is canceled because you paid for zone 101 from 9:00 AM to 11:00 AM (2 hours of paid time in 2 sessions).
+      - phone P1: AAA111 in zone 101, 2027-01-07 09:00 to 2027-01-07 10:00
+      - phone P1: AAA111 in zone 101, 2027-01-07 10:00 to 2027-01-07 11:00
+
+    C2: cancel (paid)
+      Citation C2, issued on January 7, 2027 at 9:30 AM for parking without payment, is canceled because you paid for zone 101 from 9:00 AM to 10:00 AM.
+      - meter P1: CCC333 in zone 101, 2027-01-07 09:00 to 2027-01-07 10:00
+
+    C3: cancel (paid)
+      Citation C3, issued on January 7, 2027 at 9:30 AM for parking without payment, is canceled because you paid for zone 101 from 9:00 AM to 10:00 AM.
+      - phone P2: DDD444 in zone 101, 2027-01-07 09:00 to 2027-01-07 10:00
+
+    C4: uphold (no_payment)
+      Citation C4, issued on January 7, 2027 at 9:30 AM for parking without payment, is upheld because we found no payment for plate EEE777 in zone 101 at that time.
+
+    4 citations: 3 to cancel, 0 to review, 1 to uphold
+
+    """
+  with_tool(() => {
+    write_case(example_rules, cited, sessions)
+    expect run_command("--rules rules.json citations.csv payments.csv") == CommandResult {
+      stdout: expected,
+      stderr: "paid-parking: warning: later rows corrected 1 session\n",
+    }
+  })
+}
