@@ -1097,3 +1097,58 @@ test "only a row with a plate and the same source, id and start is a correction"
     }
   })
 }
+
+// A row of payments. There are few sources, ids and starts, so that rows often share them.
+type HalfHours = Int where 0 <= it <= 3
+data Exported { source: Source, is_other_id: Bool, begins: Record, length: HalfHours }
+
+fn Exported.line(self) -> Text {
+  end = 30 * @length + if @begins.is_later { 11 * 60 } else { 10 * 60 }
+  "{if @is_other_id { "P2" } else { "P1" }},{@source.name},{@begins.cells()},"
+    + "2027-01-07 {end / 60}:{(end % 60).zero_pad(2)}\n"
+}
+
+fn Exported.session(self) -> (Source, Bool, Bool)? {
+  if @begins.entry.is_placeholder or @begins.entry is :blank { return none }
+  (@source, @is_other_id, @begins.is_later)
+}
+
+fn run_exports(older: [Exported], newer: [Exported]) -> CommandResult {
+  write_file("older.csv", header + older.map(row => row.line()).join(""))
+  write_file("newer.csv", header + newer.map(row => row.line()).join(""))
+  run_command("--rules rules.json citations.csv older.csv newer.csv")
+}
+
+test "rows that later ones replaced change nothing but the last warning" (
+  tickets: List<Record>,
+  older: List<Exported>,
+  newer: List<Exported>,
+) with scenarios {
+  rows = older + newer
+  var standing = List<Exported>(), corrected = Set<(Source, Bool, Bool)>()
+  for index, row in rows {
+    if row.session() is some(session) {
+      later = rows[index + 1..].filter(it => it.session() == session)
+      if later.any(it => it != row) { corrected.add(session) }
+      if not later.is_empty() { continue }
+    }
+
+    standing.push(row)
+  }
+
+  warning = match corrected.size {
+    0 => ""
+    1 => "paid-parking: warning: later rows corrected 1 session\n"
+    else => "paid-parking: warning: later rows corrected {corrected.size} sessions\n"
+  }
+
+  // No session begins on the first ticket's date, so there's always an earlier warning.
+  var cited = "id,plate,zone,issued,offense\nC,A,101,2027-01-08 10:00,NOPAY\n"
+  for id, ticket in tickets { cited.add("C{id},{ticket.cells()},NOPAY\n") }
+  with_tool(() => {
+    write_file("citations.csv", cited)
+    plain = run_exports(standing.reversed(), [])
+    expect run_exports(older, newer)
+      == CommandResult { stdout: plain.stdout, stderr: plain.stderr + warning }
+  })
+}
