@@ -23,6 +23,7 @@
 12. No ticket for not paying or overstaying is upheld at a free minute, and none is canceled as free at a charged one.
 13. A zone without `hours` charges for every minute, even on holidays.
 14. No ticket is upheld for too long a stay if the car was recently seen in another listed zone.
+15. A row that a later one replaced changes no ticket's answer.
 
 ## Other rules
 - Seconds are dropped from every time. A session's last minute, and a grace period's, are covered.
@@ -49,7 +50,8 @@
 - A holiday runs from midnight to midnight, even in a zone whose hours go past midnight.
 - In `hours`, days are in lower case and an hour has two digits, so `Mon` and `8:00` are refused. `"hours": null` is the same as no `hours`.
 - Two columns can't have the same name, even if they're ignored.
-- A citation's id can't repeat. A payment's can, and identical rows are one session.
+- A citation's id can't repeat. A payment's can, and its case matters, so p1 doesn't correct P1.
+- A session's rows differ only if they still do once plates, zones and times are tidied. One that was corrected and then put back counts as corrected.
 - A local time that the clocks repeated or skipped is refused unless it has an offset, and so is a date with no time.
 - In the output, a time that the clocks showed twice has its zone's abbreviation, as in 1:20 AM CST.
 - In a cell, a carriage return by itself counts as a line break.

@@ -46,6 +46,13 @@ The CSV files are UTF-8. Columns are found by name, and other columns are ignore
 Each extension is a row of its own. A time such as `2027-01-07 14:30` is local, unless it ends in `Z`
 or an offset such as `-06:00`. Every citation also counts as a sighting.
 
+Payment rows with the same source, id and starting minute are one session, and only the last of them
+counts. If that has no minutes, the session is gone. A row with no plate neither replaces another nor
+is replaced. So **give the payment files oldest first**, and note that two payments that share a
+source, id and start are taken for one. If any sessions' rows differ, a last warning counts them:
+
+    paid-parking: warning: later rows corrected 2 sessions
+
 Stray quotes, such as ditto marks, can join several rows into one. So a cell with both a line break
 and a comma is refused, even in the header or an ignored column. Real notes with both are refused
 too, so leave that column out of the export. A header is also refused if a date and time follows a

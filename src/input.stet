@@ -6,7 +6,7 @@ import unicode
 import zone
 import ./city { City, normalize_code }
 import ./plates { Plate }
-import ./records { Citation, Payment, Sighting, Source, Time }
+import ./records { Citation, PaymentRow, Sighting, Source, Time }
 
 // Lists all that's wrong with a file, so that it can be mended in one pass.
 pub data BadFile { problems: List<Text> }
@@ -38,18 +38,15 @@ pub fn read_citations(text: Str, city: City) -> List<Citation> {
   citations
 }
 
-pub fn read_payments(text: Str, city: City) -> List<Payment> {
-  var payments = List<Payment>()
+pub fn read_payments(text: Str, city: City) -> List<PaymentRow> {
+  var payments = List<PaymentRow>()
   each_row(text, ["id", "source", "plate", "zone", "start", "end"], row => {
     id = read_id(row)
     source = Source.from_name(cell(row, "source").lower_ascii())
       else fail bad_cell(row, "source", "isn't meter or phone")
     (start, end) = (read_time(row, "start", city), read_time(row, "end", city))
     if end < start { fail bad_cell(row, "end", "is before the start") }
-
-    // A session of no minutes bought nothing, so it mustn't earn a grace period.
-    if end == start { return }
-    payments.push(Payment {
+    payments.push(PaymentRow {
       id,
       source,
       plate: city.read_plate(cell(row, "plate")),

@@ -1,11 +1,15 @@
+import ./corrections
 import ./helpers { at, cited, example_city, paid, seen }
+import ./records { Payment }
 
 fn citations(rows: Str) -> List<Citation> {
   read_citations("id,plate,zone,issued,offense\n{rows}", example_city())
 }
 
 fn payments(rows: Str) -> List<Payment> {
-  read_payments("id,source,plate,zone,start,end\n{rows}", example_city())
+  corrections.apply(
+    read_payments("id,source,plate,zone,start,end\n{rows}", example_city())
+  ).payments
 }
 
 fn issued(written: Str) -> Time { citations("C1,A,101,{written},NOPAY")[0].issued }

@@ -4,9 +4,10 @@ import io
 import system
 import ./batch
 import ./city { City }
+import ./corrections
 import ./input
 import ./missing_days { MissingDay }
-import ./records { Payment, Sighting }
+import ./records { PaymentRow, Sighting }
 import ./report
 
 type Files = List<cli.File> where it.size > 0, "needs at least one file"
@@ -18,7 +19,7 @@ data Options {
   sightings: List<cli.File>,      // CSV with plate, zone, seen, for cars that were seen parked
   format: report.Format = :text,  // text to read, or csv for a mail merge
   citations: cli.File,            // CSV with id, plate, zone, issued, offense
-  payments: Files,                // CSV with id, source, plate, zone, start, end
+  payments: Files,                // CSV with id, source, plate, zone, start, end, oldest file first
 }
 
 Options is cli.Cli {
@@ -43,25 +44,27 @@ fn read_records<T: Owned>(
   }
 }
 
-data Findings { report: Text, missing: List<MissingDay> }
+data Findings { report: Text, missing: List<MissingDay>, corrected_sessions: Int }
 
 fn check_citations(options: Options) -> Findings {
   rules = read_city(options.rules)
   citations = read_records(options.citations, text => input.read_citations(text, rules))
-  var payments = List<Payment>()
+  var rows = List<PaymentRow>()
   for file in options.payments {
-    payments.append(read_records(file, text => input.read_payments(text, rules)))
+    rows.append(read_records(file, text => input.read_payments(text, rules)))
   }
 
+  sessions = corrections.apply(rows)
   var sightings = List<Sighting>()
   for file in options.sightings {
     sightings.append(read_records(file, text => input.read_sightings(text, rules)))
   }
 
-  rulings = batch.decide_all(citations, payments, sightings, rules)
+  rulings = batch.decide_all(citations, sessions.payments, sightings, rules)
   Findings {
     report: report.lay_out(rulings, options.format, rules),
-    missing: missing_days.find(citations, payments, rules),
+    missing: missing_days.find(citations, sessions.payments, rules),
+    corrected_sessions: sessions.corrected,
   }
 }
 
@@ -86,5 +89,9 @@ fn main() -> u8 {
 
   // These come last, so that a long report doesn't scroll them out of sight.
   for day in findings.missing { complain("warning: {day.describe()}") }
+  if findings.corrected_sessions > 0 {
+    complain("warning: later rows corrected {findings.corrected_sessions.with_noun("session")}")
+  }
+
   exit_code
 }

@@ -325,10 +325,10 @@ fn entries_for(tickets: [Record], offense: Str, sessions: [Record], seen: [Recor
   var cited = "id,plate,zone,issued,offense\n"
   for id, ticket in tickets { cited.add("C{id},{ticket.cells()},{offense}\n") }
   write_file("citations.csv", cited)
-  write_file(
-    "meters.csv",
-    header + sessions.map(it => "M,meter,{it.cells()},2027-01-07 11:30\n").join(""),
-  )
+
+  // Different sessions get different ids, so that none corrects another.
+  rows = sessions.map(it => "\"{it.cells()}\",meter,{it.cells()},2027-01-07 11:30\n")
+  write_file("meters.csv", header + rows.join(""))
   write_file("seen.csv", "plate,zone,seen\n" + seen.map(it => it.cells()).join("\n"))
   run = run_command("--rules rules.json --sightings seen.csv citations.csv meters.csv")
   expect run.exit_code == 0

@@ -16,6 +16,10 @@ pub data Citation {
 
 pub type Source = meter | phone
 
+// A row of a payment file. It may have no minutes, and a later row may replace it.
+pub data PaymentRow { id: Text, source: Source, plate: Plate, zone: Text, start: Time, end: Time }
+  where start <= end
+
 // A paid session. An extension is a session of its own.
 pub data Payment { id: Text, source: Source, plate: Plate, zone: Text, start: Time, end: Time }
   where start < end
