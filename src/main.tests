@@ -1152,3 +1152,26 @@ test "rows that later ones replaced change nothing but the last warning" (
       == CommandResult { stdout: plain.stdout, stderr: plain.stderr + warning }
   })
 }
+
+test "a session that ends in the last minute of 9999 is shown as it was given" with scenarios {
+  cited = """
+    id,plate,zone,issued,offense
+    C1,WPA6412,900,2027-01-07 09:30,NOPAY
+    """
+  sessions = """
+    P1,phone,WPA6412,900,2027-01-07 09:00,9999-12-31 23:59
+    """
+  expected = """
+    C1: cancel (paid)
+      Citation C1, issued on January 7, 2027 at 9:30 AM for parking without payment, is canceled because you paid for zone 900 from 9:00 AM to 11:59 PM on December 31, 9999.
+      - phone P1: WPA6412 in zone 900, 2027-01-07 09:00 to 9999-12-31 23:59
+
+    1 citation: 1 to cancel, 0 to review, 0 to uphold
+
+    """
+  with_tool(() => {
+    write_case(example_rules, cited, sessions)
+    expect run_command("--rules rules.json citations.csv payments.csv")
+      == CommandResult { stdout: expected }
+  })
+}
