@@ -1,5 +1,6 @@
+import time
 import ./corrections
-import ./helpers { at, cited, example_city, paid, seen }
+import ./helpers { at, cited, example_city, example_rules, paid, seen }
 import ./records { Payment }
 
 fn citations(rows: Str) -> List<Citation> {
@@ -41,6 +42,32 @@ test "a time is local unless it has an offset, and loses its seconds" {
   expect issued(written) == at("09:30")
   expect issued("1969-12-31T23:59:59.5Z") == -1
   expect issued("0000-01-01 00:00") < issued("9999-12-31 23:59")
+}
+
+// These are far to each side of UTC, and have odd offsets or summer time in December.
+const time_zones: List<Text> = [
+  "UTC", "America/Chicago", "America/St_Johns", "America/Santiago", "Etc/GMT+12", "Asia/Tokyo",
+  "Australia/Lord_Howe", "Pacific/Kiritimati", "Africa/Monrovia",
+]
+
+test "a local time is shown as it was given, on any date and in any time zone" (
+  drawn: time.Date,
+  clock: time.TimeOfDay,
+) {
+  for name in time_zones {
+    city = City.parse(example_rules.replace("America/Chicago", name))
+    for date in ["9999-12-31", "0000-01-01", "0001-01-01", "{drawn}"] {
+      given = "{date} {clock.hour.zero_pad(2)}:{clock.minute.zero_pad(2)}"
+      text = "plate,zone,seen\nA,101,{given}:{clock.second.zero_pad(2)}"
+      sightings = read_sightings(text, city) catch e {
+        expect e.problems[0].ends_with("so add its UTC offset")
+        continue
+      }
+
+      expect (name, city.format_clock("%F %R", sightings[0].seen)) == (name, given)
+      expect "{city.date_of(sightings[0].seen)}" == date
+    }
+  }
 }
 
 test "a time that could mean two things is refused" {
