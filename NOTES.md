@@ -54,6 +54,7 @@
 - A session's rows differ only if they still do once plates, zones and times are tidied. One that was corrected and then put back counts as corrected.
 - A local time that the clocks repeated or skipped is refused unless it has an offset, and so is a date with no time.
 - In the output, a time that the clocks showed twice has its zone's abbreviation, as in 1:20 AM CST.
+- A time that's after the year 9999 on the city's clocks, as `9999-12-31T23:00Z` is in Tokyo, is shown as that year's last minute.
 - In a cell, a carriage return by itself counts as a line break.
 - Warnings come after the report, even if that was lost. A count in one has commas, as in 1,200 citations.
 - In CSV output, a cell that a spreadsheet could run as a formula begins with an apostrophe.

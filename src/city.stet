@@ -106,22 +106,30 @@ pub fn City.may_be_close(self, a: Text, b: Text) -> Bool {
   @are_close(a, b) or not @zones.has(a) or not @zones.has(b)
 }
 
-// Returns the date on the city's clocks.
-pub fn City.date_of(self, time: Time) -> Date {
-  @time_zone.to_local(Moment.from_seconds(time * 60)).date
+fn City.offset_at(self, time: Time) -> zone.Offset {
+  @time_zone.offset_at(Moment.from_seconds(time * 60))
 }
 
-// Writes a time as the city's clocks showed it, by a strftime pattern.
+// Returns what the city's clocks showed. Zone.to_local and Zone.format won't do, since they stop at
+// the end of 9999 in UTC, which may be hours before it ends in the city.
+fn City.local_time(self, minute: Time) -> zone.LocalTime {
+  shifted = Moment.from_seconds(minute * 60 + @offset_at(minute).seconds)
+  zone.LocalTime { date: time.date(shifted), time: time.time_of_day(shifted) }
+}
+
+pub fn City.date_of(self, time: Time) -> Date { @local_time(time).date }
+
+// Writes a time as the city's clocks showed it, by a strftime pattern that has no time zone.
 pub fn City.format(self, pattern: Str, time: Time) -> Text {
-  @time_zone.format(pattern, Moment.from_seconds(time * 60))
+  local = @local_time(time)
+  zone.format(pattern, local.date.at(local.time))
 }
 
 // The same, followed by a name such as CDT if the clocks showed that time twice.
 pub fn City.format_clock(self, pattern: Str, time: Time) -> Text {
   shown = @format(pattern, time)
-  local = @time_zone.to_local(Moment.from_seconds(time * 60))
-  if @time_zone.to_moment(local) is :ambiguous(_, _) {
-    "{shown} {@format("%Z", time)}"
+  if @time_zone.to_moment(@local_time(time)) is :ambiguous(_, _) {
+    "{shown} {@offset_at(time).name}"
   } else {
     shown
   }

@@ -198,7 +198,9 @@ fn read_time(row: Row, column: Str, city: City) -> Time {
       fail bad_cell(row, column, "was skipped as the clocks went forward, so add its UTC offset")
   }
 
-  Time.of(moment.seconds().floor_div(60)) else panic("a year has four digits")
+  // On early dates, a time zone's offset has seconds too. Rounding up keeps the local minute.
+  minute_began = moment.seconds() - parsed.local_time().time.second
+  Time.of(minute_began.ceil_div(60)) else panic("a year has four digits")
 }
 
 fn parse_time(written: Str) -> zone.ParsedTime? {

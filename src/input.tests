@@ -39,6 +39,7 @@ test "an extension may have the id of the session that it extends" {
 
 test "a time is local unless it has an offset, and loses its seconds" {
   written = each("2027-01-07 09:30", "2027-01-07T09:30:59.9", "2027-01-07T15:30:00Z")
+  expect issued("2027-01-07 09:29:60") == at("09:30")
   expect issued(written) == at("09:30")
   expect issued("1969-12-31T23:59:59.5Z") == -1
   expect issued("0000-01-01 00:00") < issued("9999-12-31 23:59")
@@ -56,7 +57,7 @@ test "a local time is shown as it was given, on any date and in any time zone" (
 ) {
   for name in time_zones {
     city = City.parse(example_rules.replace("America/Chicago", name))
-    for date in ["9999-12-31", "0000-01-01", "0001-01-01", "{drawn}"] {
+    for date in ["9999-12-31", "0000-01-01", "0001-01-01", "2026-11-01", "{drawn}"] {
       given = "{date} {clock.hour.zero_pad(2)}:{clock.minute.zero_pad(2)}"
       text = "plate,zone,seen\nA,101,{given}:{clock.second.zero_pad(2)}"
       sightings = read_sightings(text, city) catch e {
