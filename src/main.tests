@@ -1175,3 +1175,91 @@ test "a session that ends in the last minute of 9999 is shown as it was given" w
       == CommandResult { stdout: expected }
   })
 }
+
+test "a forgiven session doesn't double the maximum stay" with scenarios {
+  cited = """
+    id,plate,zone,issued,offense
+    C1,NNN347,101,2027-01-07 09:30,NOPAY
+    C2,NNN347,101,2027-01-07 12:50,NOPAY
+    C3,NNN347,101,2027-01-07 12:51,OVERSTAY
+    """
+  sessions = """
+    P1,phone,NNN374,102,2027-01-07 09:00,2027-01-07 11:00
+    P2,phone,NNN347,101,2027-01-07 11:00,2027-01-07 13:00
+    """
+  expected = """
+    C1: cancel (forgiven_mistakes)
+      Citation C1, issued on January 7, 2027 at 9:30 AM for parking without payment, is canceled because you paid for parking from 9:00 AM to 1:00 PM (4 hours of paid time in 2 sessions), although plate NNN347 was entered as NNN374 and neighboring zone 102 was chosen instead of zone 101.
+      - phone P1: NNN374 in zone 102, 2027-01-07 09:00 to 2027-01-07 11:00
+      - phone P2: NNN347 in zone 101, 2027-01-07 11:00 to 2027-01-07 13:00
+
+    C2: review (unclear_stay)
+      Citation C2, issued on January 7, 2027 at 12:50 PM for parking without payment, will be reviewed by our staff because the payments from 9:00 AM to 1:00 PM (4 hours of paid time in 2 sessions) may be yours, but if they were for one stay, it was over the maximum of 2 hours.
+      - phone P1: NNN374 in zone 102, 2027-01-07 09:00 to 2027-01-07 11:00
+      - phone P2: NNN347 in zone 101, 2027-01-07 11:00 to 2027-01-07 13:00
+
+    C3: review (unclear_stay)
+      Citation C3, issued on January 7, 2027 at 12:51 PM for staying past the time limit, will be reviewed by our staff because the payments from 9:00 AM to 1:00 PM (4 hours of paid time in 2 sessions) may be yours, but if they were for one stay, it was over the maximum of 2 hours.
+      - phone P1: NNN374 in zone 102, 2027-01-07 09:00 to 2027-01-07 11:00
+      - phone P2: NNN347 in zone 101, 2027-01-07 11:00 to 2027-01-07 13:00
+
+    3 citations: 1 to cancel, 2 to review, 0 to uphold
+
+    """
+  with_tool(() => {
+    write_case(with_forgiveness(example_rules), cited, sessions)
+    expect run_command("--rules rules.json citations.csv payments.csv")
+      == CommandResult { stdout: expected }
+  })
+}
+
+test "a doubtful session counts toward a stay as far back as the car was seen" with scenarios {
+  cited = """
+    id,plate,zone,issued,offense
+    C1,AAA111,101,2027-01-07 12:50,NOPAY
+    C2,AAA111,101,2027-01-07 12:51,NOPAY
+    C3,WPA6412,101,2027-01-07 12:55,NOPAY
+    C4,NNN347,101,2027-01-07 12:55,NOPAY
+    """
+  sessions = """
+    P1,phone,AAA111,0101,2027-01-07 09:00,2027-01-07 11:00
+    P2,phone,AAA111,101,2027-01-07 11:00,2027-01-07 13:00
+    P3,phone,WPA6142,102,2027-01-07 09:00,2027-01-07 11:00
+    P4,phone,WPA6142,101,2027-01-07 11:00,2027-01-07 13:00
+    P5,phone,NNN374,102,2027-01-07 09:00,2027-01-07 11:00
+    P6,phone,NNN347,101,2027-01-07 11:00,2027-01-07 13:00
+    """
+  seen = """
+    plate,zone,seen
+    AAA111,101,2027-01-07 10:35
+    WPA6412,101,2027-01-07 09:05
+    """
+  expected = """
+    C1: cancel (paid)
+      Citation C1, issued on January 7, 2027 at 12:50 PM for parking without payment, is canceled because you paid for zone 101 from 11:00 AM to 1:00 PM.
+      - phone P2: AAA111 in zone 101, 2027-01-07 11:00 to 2027-01-07 13:00
+
+    C2: review (unclear_stay)
+      Citation C2, issued on January 7, 2027 at 12:51 PM for parking without payment, will be reviewed by our staff because the payments from 9:00 AM to 1:00 PM (4 hours of paid time in 2 sessions) may be yours, but if they were for one stay, it was over the maximum of 2 hours.
+      - phone P1: AAA111 in zone 0101, 2027-01-07 09:00 to 2027-01-07 11:00
+      - phone P2: AAA111 in zone 101, 2027-01-07 11:00 to 2027-01-07 13:00
+
+    C3: review (unclear_stay)
+      Citation C3, issued on January 7, 2027 at 12:55 PM for parking without payment, will be reviewed by our staff because the payments from 9:00 AM to 1:00 PM (4 hours of paid time in 2 sessions) may be yours, but if they were for one stay, it was over the maximum of 2 hours.
+      - phone P3: WPA6142 in zone 102, 2027-01-07 09:00 to 2027-01-07 11:00
+      - phone P4: WPA6142 in zone 101, 2027-01-07 11:00 to 2027-01-07 13:00
+
+    C4: cancel (paid)
+      Citation C4, issued on January 7, 2027 at 12:55 PM for parking without payment, is canceled because you paid for zone 101 from 11:00 AM to 1:00 PM.
+      - phone P6: NNN347 in zone 101, 2027-01-07 11:00 to 2027-01-07 13:00
+
+    4 citations: 2 to cancel, 2 to review, 0 to uphold
+
+    """
+  with_tool(() => {
+    write_case(example_rules, cited, sessions)
+    write_file("sightings.csv", seen)
+    expect run_command("--rules rules.json --sightings sightings.csv citations.csv payments.csv")
+      == CommandResult { stdout: expected }
+  })
+}
