@@ -238,7 +238,7 @@ pub spec fn keeps_to_max_stay(decision: Decision, citation: Citation, city: City
 }
 
 // Whichever sessions it lists, nothing is canceled at a charged minute for a car that the records
-// show overstaying.
+// show overstaying. Nor is its driver told that the payments show no overstay.
 pub spec fn heeds_earlier_sightings(
   decision: Decision,
   citation: Citation,
@@ -248,7 +248,7 @@ pub spec fn heeds_earlier_sightings(
 ) -> Bool {
   if was_seen_overstaying(citation, payments, sightings, city)
       and not is_in_free_time(citation, city) {
-    decision.reason.outcome != :cancel
+    decision.reason.outcome != :cancel and decision.reason != :overstay_in_doubt
   }
 }
 
@@ -404,7 +404,7 @@ pub spec fn has_disputed_stay(
 }
 
 // Says whether the car was seen in the cited zone more charged minutes ago than the limit and both
-// graces, and has had a session ever since, with or without a mistake.
+// graces, and sessions that may be the driver's, trusted or not, cover every minute since.
 pub spec fn was_seen_overstaying(
   citation: Citation,
   payments: [Payment],
@@ -419,7 +419,7 @@ pub spec fn was_seen_overstaying(
       and rules.hours.charged_between(sighting.seen, citation.issued)
         > Int(city.grace_before) + Int(limit) + Int(city.grace_after)
       and every minute in sighting.seen..=citation.issued {
-        has_nearly_paid(citation, payments, sightings, minute, city)
+        may_have_paid(citation, payments, sightings, minute, city)
       }
   }
 }
