@@ -1,10 +1,7 @@
 # Notes
 
 ## Open questions
-1. `forgive_several_mistakes` was to cancel every `several_mistakes` ticket for not paying, but two kinds would break a rule below, so they still go to review with the same answer. Is that what the city wants?
-   - The stay had passed the zone's maximum (rule 7). A driver who made no mistake would have that ticket upheld.
-   - Another session of the stay is disputed (rules 3 and 8). The cancellation would list it, and tell the driver that they paid it, though it may be another car's.
-2. Should a forgiven session count toward the stay of a later ticket that a correct session, or one with one mistake, covers? It doesn't, since the setting may change no other answer. So a driver who pays for two hours with several mistakes, and then two more correctly, has a ticket in either canceled.
+1. Should rule 14 cover `overstay_stands` too? It's taken to mean only `over_max_stay`. So a ticket for overstaying that no session covers is upheld, even if the car was seen in another zone ten minutes before.
 
 ## Rules that must always hold
 1. Every citation gets exactly one outcome.
@@ -24,6 +21,7 @@
 13. A zone without `hours` charges for every minute, even on holidays.
 14. No ticket is upheld for too long a stay if the car was recently seen in another listed zone.
 15. A row that a later one replaced changes no ticket's answer.
+16. No ticket at a charged minute is canceled if the car was seen overstaying on sessions that may be its driver's.
 
 ## Other rules
 - Seconds are dropped from every time. A session's last minute, and a grace period's, are covered.
@@ -32,7 +30,8 @@
 - The grace after the maximum stay is in charged minutes too. So a paid stay that reaches its maximum at closing time has that grace the next morning.
 - Time bought past the maximum stay doesn't count. A citation for not paying at a charged minute is upheld then, though the driver did pay, unless the car may have moved.
 - One minute that no session or grace period covers starts a new stay, even if the car was seen there then.
-- If a driver paid correctly after a session with a mistake, that session counts toward the stay only as far back as the car was cited or seen in the cited zone. A stay that's then too long goes to review. So a driver who paid for the next zone first, and wasn't seen meanwhile, gets the benefit of the doubt.
+- If a correct session follows one with a mistake, or a trusted session follows a doubtful one, the earlier one counts toward the stay only as far back as the car was cited or seen in the cited zone. A stay that's then too long goes to review. So a driver who paid for the next zone first, and wasn't seen meanwhile, gets the benefit of the doubt.
+- If a correct session covers a ticket, and trusted sessions are enough to show that the car was seen overstaying, its `unclear_stay` lists only trusted ones.
 - Payment never cancels a citation for overstaying, since the car may have arrived before it paid. If the payments show a stay within the limit, it goes to review.
 - One mistake cancels: lookalike characters, swapped digits or a neighboring zone. Two or more go to review, unless the city sets `forgive_several_mistakes`. Then they cancel a ticket for not paying, if the stay is within the maximum and none of its sessions is disputed.
 - A forgiven stay may have a session in an unlisted zone, if that one doesn't cover the ticket. It's listed and counted, but the sentence doesn't name its zone as a mistake, since 0101 may be the cited zone.

@@ -116,6 +116,11 @@ count: with hours of 8:00 to 18:00, a session from 17:00 has used 130 minutes at
 "paid time" in a letter is in charged minutes too. Sessions, their grace periods and
 `same_visit_minutes` run on the clock, so a free minute that nothing covers starts a new stay.
 
+A car was *seen overstaying* if it was cited or seen in the cited zone more charged minutes ago than the
+maximum stay and both grace periods, and sessions that may be the driver's, trusted or not, cover every
+minute since. A ticket at a charged minute that would be canceled, or be `overstay_in_doubt`, is then
+`unclear_stay`, and lists that whole stay.
+
 A car was *recently seen elsewhere* if its exact plate was cited or seen in another listed zone before
 the ticket's minute, by no more charged minutes than the maximum stay and the grace period after it.
 
@@ -223,11 +228,10 @@ src/promises.stet. They use these words:
 - Unless the ticket is canceled, a decision's sentence is the same whatever plates its payments
   have, so it can't quote another car's.
 
-**The rules on the maximum stay share a gap:** a car can stay longer and still have its ticket canceled.
-If a correct session covers the ticket, an earlier one with one mistake counts only as far back as the
-car was seen in that zone. If any trusted session covers it, earlier untrusted ones don't count at all,
-even if the car was seen then, and even if the city forgives several mistakes (NOTES.md, open
-question 2).
+**The rules on the maximum stay share a gap:** a car that wasn't seen overstaying can stay longer and
+still have its ticket canceled. If a correct session covers the ticket, an earlier one with one mistake
+counts only as far back as the car was seen in that zone. So does an untrusted one, if any trusted
+session covers it.
 
 ## What's only tested
 - Reading the files and the rules, which includes tidying plates and codes, time zones, the default

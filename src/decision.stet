@@ -98,7 +98,7 @@ pub fn decide(
   }
 
   by_payments = weigh(citation, payments, sightings, matches, rules, city)
-  weighed = heed_sightings(by_payments, citation, sightings, rules, city)
+  weighed = heed_sightings(by_payments, citation, sightings, matches, rules, city)
   proof doubt_is_as_promised(citation, payments, sightings, matches, city)
   proof doubtful_stay_is_as_promised(citation, payments, sightings, matches, rules, city)
   match offense.kind {
@@ -211,11 +211,18 @@ fn heed_sightings(
   take decision: Decision,
   citation: Citation,
   sightings: [Sighting],
+  matches: [Match],
   rules: ZoneRules,
   city: City,
 ) -> Decision {
   if decision.reason is :over_max_stay and may_have_moved(citation, sightings, rules, city) {
     return Decision { reason: :may_have_moved, payments: decision.payments }
+  }
+
+  if decision.reason.outcome is :cancel
+      and stay_at(trusted(matches, :doubtful), citation.issued, city) is some(whole)
+      and was_seen_too_early(whole, citation, sightings, rules, city) {
+    return Decision { reason: :unclear_stay, payments: whole.payments }
   }
 
   decision

@@ -175,9 +175,9 @@ test "a driver isn't blamed for the length of a stay that may be another car's" 
   expect verdict(citation, all_day, [seen("AB21", "103", "23:00")]) == "review disputed_payment P1"
 }
 
-// Two hours with a mistake, and then two more that are paid correctly.
+// Two hours with mistakes or in an unlisted zone, and then two more that are paid correctly.
 fn doubled(sighting: Sighting) -> Text {
-  (plate, zone) = each(("AB12", "102"), ("AB21", "101"))
+  (plate, zone) = each(("AB12", "102"), ("AB21", "101"), ("AB21", "102"), ("AB12", "0101"))
   payments = [
     paid("P1", plate, zone, "09:00", "11:00"),
     paid("P2", "AB12", "101", "11:00", "13:00"),
@@ -194,6 +194,26 @@ test "a car that may have moved or come later keeps its correct payment" {
   expect doubled(seen("AB12", "101", each("08:54", "10:40"))) == "cancel paid P2"
   expect doubled(seen("AB12", each("102", ""), "09:05")) == "cancel paid P2"
   expect doubled(seen("AB21", "101", "09:05")) == "cancel paid P2"
+}
+
+test "a disputed session lengthens the stay of a car that was seen, but another car's doesn't" {
+  (clock, expected) = each(("23:00", "review unclear_stay P1 P2"), ("10:00", "cancel paid P2"))
+  payments = [
+    paid("P1", "AB21", "101", "09:00", "11:00"),
+    paid("P2", "AB12", "101", "11:00", "13:00"),
+  ]
+  sightings = [seen("AB12", "101", "09:05"), seen("AB21", "101", clock)]
+  expect verdict(cited("AB12", "101", "12:55"), payments, sightings) == expected
+}
+
+test "if trusted sessions are enough to show a car overstaying, no others are listed" {
+  payments = [
+    paid("P0", "AB12", "0101", "08:00", "09:00"),
+    paid("P1", "AB12", "102", "09:00", "11:00"),
+    paid("P2", "AB12", "101", "11:00", "13:00"),
+  ]
+  expect verdict(cited("AB12", "101", "12:55"), payments, [seen("AB12", "101", "09:05")])
+    == "review unclear_stay P1 P2"
 }
 
 test "a city can forgive several mistakes, but only on a ticket for not paying" {

@@ -85,8 +85,20 @@ pub fn Town.verdict(self, ticket: Ticket, sessions: [Session], seen: [Seen]) -> 
     verdict.reason = :may_have_moved
   }
 
-  if ticket.charge is :unpaid { return @after_forgiving(verdict, ticket, seen) }
-  Verdict { ..verdict, reason: as_overstay(verdict.reason) }
+  verdict = if ticket.charge is :unpaid {
+    @after_forgiving(verdict, ticket, seen)
+  } else {
+    Verdict { ..verdict, reason: as_overstay(verdict.reason) }
+  }
+
+  is_let_off = verdict.reason is :paid | :mistyped_plate | :neighboring_zone | :forgiven_mistakes
+    | :overstay_in_doubt
+  if is_let_off and @was_seen_overstaying(:doubtful, ticket, sessions, seen) {
+    whole = @stay(@usable(:doubtful, ticket, sessions, seen), ticket.when.minute())
+    return Verdict { reason: :unclear_stay, sessions: whole }
+  }
+
+  verdict
 }
 
 fn Town.was_recently_elsewhere(self, ticket: Ticket, seen: [Seen]) -> Bool {
@@ -131,7 +143,7 @@ fn Town.if_covered(self, ticket: Ticket, sessions: [Session], seen: [Seen]) -> V
       and @used_since(began, ticket) > limit + @grace_after
     if is_over and level is :likely and covering.any(it => it.level is :doubtful) { continue }
 
-    if level is :own and not is_over and @was_seen_overstaying(ticket, sessions, seen) {
+    if level is :own and not is_over and @was_seen_overstaying(:likely, ticket, sessions, seen) {
       whole = @stay(@usable(:likely, ticket, sessions, seen), issued)
       return Verdict { reason: :unclear_stay, sessions: whole }
     }
@@ -146,13 +158,19 @@ fn Town.if_covered(self, ticket: Ticket, sessions: [Session], seen: [Seen]) -> V
 }
 
 // Walks back from the ticket for as long as the car had a session, and looks for it there.
-fn Town.was_seen_overstaying(self, ticket: Ticket, sessions: [Session], seen: [Seen]) -> Bool {
+fn Town.was_seen_overstaying(
+  self,
+  level: Level,
+  ticket: Ticket,
+  sessions: [Session],
+  seen: [Seen],
+) -> Bool {
   limit = @limits[Int(ticket.place)] else return false
-  likely = @usable(:likely, ticket, sessions, seen)
+  counted = @usable(level, ticket, sessions, seen)
   times =
     seen.filter(it => it.car == ticket.car and it.place == ticket.place).map(it => it.when.minute())
   var minute = ticket.when.minute()
-  while likely.any(session => @excuses(session, minute)) {
+  while counted.any(session => @excuses(session, minute)) {
     if times.has(minute) and @used_since(minute, ticket) > @grace_before + limit + @grace_after {
       return true
     }

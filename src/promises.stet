@@ -83,7 +83,7 @@ pub spec fn honors_payment(
 }
 
 // At a charged minute, a driver who made one mistake has the ticket canceled, unless the stay was
-// too long. Nobody else does, except by the next promise.
+// too long or the car was seen overstaying. Nobody else does, except by the next promise.
 pub spec fn forgives_mistake(
   decision: Decision,
   citation: Citation,
@@ -97,7 +97,8 @@ pub spec fn forgives_mistake(
       and not has_paid(citation, payments, citation.issued, city) {
     (decision.reason.outcome == :cancel and decision.reason != :forgiven_mistakes)
       == (has_nearly_paid(citation, payments, sightings, citation.issued, city)
-        and not has_nearly_overstayed(citation, payments, sightings, rules, city))
+        and not has_nearly_overstayed(citation, payments, sightings, rules, city)
+        and not was_seen_overstaying(citation, payments, sightings, city))
   }
 }
 
