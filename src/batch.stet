@@ -8,6 +8,7 @@ import ./promises {
 }
 import ./records { Citation, Payment, Sighting }
 import ./stays { is_in_force }
+import ./whereabouts { Whereabouts }
 
 pub data Ruling { citation: Citation, decision: Decision }
 
@@ -35,7 +36,9 @@ pub fn decide_all(
     ruling.decision == decide(
       ruling.citation,
       payments_for(ruling.citation, payments, city),
-      sightings_for(ruling.citation, citations.map(it => it.sighting()) + sightings, city),
+      Whereabouts(
+        sightings_for(ruling.citation, citations.map(it => it.sighting()) + sightings, city)
+      ),
       city,
     )
   }
@@ -43,7 +46,7 @@ pub fn decide_all(
   seen = all_seen(citations, sightings)
   payments_by_key = payments.group_by(payment => city.lookalikes.filing_key(payment.plate))
   seen_by_key = seen.group_by(sighting => city.lookalikes.filing_key(sighting.plate))
-  var rulings = List<Ruling>()
+  var rulings = List<Ruling>(), whereabouts_by_key = Map<List<u8>, Whereabouts>()
   for at, citation in citations {
     invariant rulings.map(ruling => ruling.citation) == citations[..at]
     invariant every ruling in rulings {
@@ -54,7 +57,7 @@ pub fn decide_all(
       ruling.decision == decide(
         ruling.citation,
         payments_for(ruling.citation, payments, city),
-        sightings_for(ruling.citation, seen, city),
+        Whereabouts(sightings_for(ruling.citation, seen, city)),
         city,
       )
     }
@@ -64,7 +67,8 @@ pub fn decide_all(
     its_sightings = filed_under(key, seen_by_key)
     prove identical(its_payments, payments_for(citation, payments, city))
     prove identical(its_sightings, sightings_for(citation, seen, city))
-    decision = decide(citation, its_payments, its_sightings, city)
+    whereabouts = whereabouts_by_key.get_or_insert_by(key, () => Whereabouts(its_sightings))
+    decision = decide(citation, its_payments, whereabouts, city)
     proof filing_hides_nothing(
       decision, citation, its_payments, payments, its_sightings, seen, city,
     )

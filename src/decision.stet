@@ -8,8 +8,9 @@ import ./promises {
   may_have_overstayed, may_have_paid, needs_a_plate, overlooks_nothing, respects_free_time,
   respects_offense,
 }
-import ./records { Citation, Payment, Sighting, Time }
-import ./stays { Stay, excused_by, in_order, is_in_force, is_paid_for, is_same_visit, stay_at }
+import ./records { Citation, Payment, Time }
+import ./stays { Stay, excused_by, in_order, is_in_force, is_paid_for, stay_at, visit_of }
+import ./whereabouts { Whereabouts }
 
 pub type Outcome = cancel | review | uphold
 
@@ -42,12 +43,8 @@ pub table Reason        | outcome: Outcome {
 // The payments are those that bear on the reason, in order of their start.
 pub data Decision { reason: Reason, payments: List<Payment> = [] }
 
-pub fn decide(
-  citation: Citation,
-  payments: [Payment],
-  sightings: [Sighting],
-  city: City,
-) -> Decision {
+pub fn decide(citation: Citation, payments: [Payment], seen: Whereabouts, city: City) -> Decision {
+  spec sightings = seen.sightings
   claim respects_offense(result, citation, city)
   claim needs_a_plate(result, citation, city)
   claim respects_free_time(result, citation, city)
@@ -62,7 +59,7 @@ pub fn decide(
   claim heeds_earlier_sightings(result, citation, payments, sightings, city)
   claim can_be_worded(result, citation, city)
 
-  matches = find_matches(citation, payments, sightings, city)
+  matches = find_matches(citation, payments, seen, city)
   prove every minute: Int {
     has_paid(citation, payments, minute, city)
       == is_paid_for(trusted(matches, :certain), minute, city)
@@ -97,10 +94,10 @@ pub fn decide(
     }
   }
 
-  by_payments = weigh(citation, payments, sightings, matches, rules, city)
-  weighed = heed_sightings(by_payments, citation, sightings, matches, rules, city)
-  proof doubt_is_as_promised(citation, payments, sightings, matches, city)
-  proof doubtful_stay_is_as_promised(citation, payments, sightings, matches, rules, city)
+  by_payments = weigh(citation, payments, seen, matches, rules, city)
+  weighed = heed_sightings(by_payments, citation, seen, matches, rules, city)
+  proof doubt_is_as_promised(citation, payments, seen, matches, city)
+  proof doubtful_stay_is_as_promised(citation, payments, seen, matches, rules, city)
   match offense.kind {
     :unpaid if can_forgive(weighed.reason, citation, matches, rules, city) => Decision {
       reason: :forgiven_mistakes,
@@ -120,7 +117,7 @@ fn without_weighing(reason: Reason, citation: Citation, matches: [Match], city: 
 fn weigh(
   citation: Citation,
   payments: [Payment],
-  sightings: [Sighting],
+  seen: Whereabouts,
   matches: [Match],
   rules: ZoneRules,
   city: City,
@@ -145,7 +142,7 @@ fn weigh(
   }
 
   proof doubt_never_shortens_a_stay(citation, matches, rules, city)
-  if weigh_certain(citation, sightings, matches, rules, city) is some(decision) { return decision }
+  if weigh_certain(citation, seen, matches, rules, city) is some(decision) { return decision }
   if weigh_likely(citation, matches, rules, city) is some(decision) { return decision }
   if weigh_doubtful(citation, matches, rules, city) is some(decision) { return decision }
   explain_unpaid(citation, payments, matches, city)
@@ -153,7 +150,7 @@ fn weigh(
 
 fn weigh_certain(
   citation: Citation,
-  sightings: [Sighting],
+  seen: Whereabouts,
   matches: [Match],
   rules: ZoneRules,
   city: City,
@@ -167,7 +164,7 @@ fn weigh_certain(
   // lengthens the stay only as far back as the car was seen here.
   whole = stay_at(trusted(matches, :likely), citation.issued, city)
     else panic("what's certain is likely too")
-  if was_seen_too_early(whole, citation, sightings, rules, city) {
+  if was_seen_too_early(whole, citation, seen, rules, city) {
     return Decision { reason: :unclear_stay, payments: whole.payments }
   }
 
@@ -210,18 +207,18 @@ fn find_doubt(citation: Citation, matches: [Match], city: City) -> Reason? {
 fn heed_sightings(
   take decision: Decision,
   citation: Citation,
-  sightings: [Sighting],
+  seen: Whereabouts,
   matches: [Match],
   rules: ZoneRules,
   city: City,
 ) -> Decision {
-  if decision.reason is :over_max_stay and may_have_moved(citation, sightings, rules, city) {
+  if decision.reason is :over_max_stay and may_have_moved(citation, seen, rules, city) {
     return Decision { reason: :may_have_moved, payments: decision.payments }
   }
 
   if decision.reason.outcome is :cancel
       and stay_at(trusted(matches, :doubtful), citation.issued, city) is some(whole)
-      and was_seen_too_early(whole, citation, sightings, rules, city) {
+      and was_seen_too_early(whole, citation, seen, rules, city) {
     return Decision { reason: :unclear_stay, payments: whole.payments }
   }
 
@@ -259,12 +256,12 @@ fn is_too_long(stay: Stay, citation: Citation, rules: ZoneRules, city: City) -> 
 fn was_seen_too_early(
   stay: Stay,
   citation: Citation,
-  sightings: [Sighting],
+  seen: Whereabouts,
   rules: ZoneRules,
   city: City,
 ) -> Bool {
   claim result
-    == (rules.max_stay_minutes is some(most) and any it in sightings {
+    == (rules.max_stay_minutes is some(most) and any it in seen.sightings {
       it.plate == citation.plate
         and it.zone == citation.zone
         and stay.excused.start <= it.seen
@@ -273,12 +270,8 @@ fn was_seen_too_early(
     })
 
   limit = rules.max_stay_minutes else return false
-  times = sightings.filter_map(it => {
-    if stay.excused.start <= it.seen and it.plate == citation.plate and it.zone == citation.zone {
-      it.seen
-    } else {
-      none
-    }
+  times = seen.places(citation.plate).filter_map(it => {
+    if it.zone == citation.zone { it.first_from(stay.excused.start) } else { none }
   })
 
   first_seen = times.min() else return false
@@ -286,17 +279,11 @@ fn was_seen_too_early(
 }
 
 // A car that was in another zone this recently could have come since, and kept to the maximum stay.
-fn may_have_moved(citation: Citation, sightings: [Sighting], rules: ZoneRules, city: City) -> Bool {
+fn may_have_moved(citation: Citation, seen: Whereabouts, rules: ZoneRules, city: City) -> Bool {
   limit = rules.max_stay_minutes else return false
-  times = sightings.filter_map(it => {
-    if it.seen < citation.issued
-        and it.plate == citation.plate
-        and it.zone != citation.zone
-        and city.zones.has(it.zone) {
-      it.seen
-    } else {
-      none
-    }
+  times = seen.places(citation.plate).filter_map(it => {
+    is_elsewhere = it.zone != citation.zone and city.zones.has(it.zone)
+    if is_elsewhere { it.last_before(citation.issued) } else { none }
   })
 
   last_seen = times.max() else return false
@@ -327,7 +314,7 @@ fn explain_unpaid(
 
   likely = trusted(matches, :likely)
   starts = likely
-    .filter(payment => is_same_visit(payment, citation.issued, city))
+    .filter(payment => visit_of(payment, city).has(citation.issued))
     .map(payment => payment.start)
   if starts.filter(start => start < citation.issued).max() is some(start) {
     return Decision { reason: :expired, payments: payments_at(likely, start, city) }
@@ -385,11 +372,14 @@ proof fn doubt_never_shortens_a_stay(
 proof fn doubt_is_as_promised(
   citation: Citation,
   payments: [Payment],
-  sightings: [Sighting],
+  seen: Whereabouts,
   matches: [Match],
   city: City,
 ) {
-  require matches == find_matches(citation, payments, sightings, city)
+  spec sightings = seen.sightings
+
+  require matches == find_matches(citation, payments, seen, city)
+
   claim has_only_several_mistakes(citation, payments, sightings, city)
     == (not is_paid_for(trusted(matches, :likely), citation.issued, city)
       and find_doubt(citation, matches, city) == :several_mistakes)
@@ -416,13 +406,16 @@ proof fn doubt_is_as_promised(
 proof fn doubtful_stay_is_as_promised(
   citation: Citation,
   payments: [Payment],
-  sightings: [Sighting],
+  seen: Whereabouts,
   matches: [Match],
   rules: ZoneRules,
   city: City,
 ) {
-  require matches == find_matches(citation, payments, sightings, city)
+  spec sightings = seen.sightings
+
+  require matches == find_matches(citation, payments, seen, city)
   require city.zones.get(citation.zone) is some(listed) and identical(listed, rules)
+
   claim if stay_at(trusted(matches, :doubtful), citation.issued, city) is some(stay) {
     is_too_long(stay, citation, rules, city)
       == may_have_overstayed(citation, payments, sightings, city)

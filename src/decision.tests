@@ -1,12 +1,13 @@
 import ./helpers { cited, example_city, forgiving_city, paid, posted_city, seen }
+import ./records { Sighting }
 
 // Gives the outcome, the reason and the payments' ids, as in "cancel paid P1 P2".
 fn verdict(citation: Citation, payments: [Payment], sightings: [Sighting] = []) -> Text {
-  summarize(decide(citation, payments, sightings, example_city()))
+  summarize(decide(citation, payments, Whereabouts(sightings), example_city()))
 }
 
 fn forgiving_verdict(citation: Citation, payments: [Payment], sightings: [Sighting] = []) -> Text {
-  summarize(decide(citation, payments, sightings, forgiving_city()))
+  summarize(decide(citation, payments, Whereabouts(sightings), forgiving_city()))
 }
 
 fn summarize(decision: Decision) -> Text {
@@ -276,5 +277,5 @@ test "how recently a car was seen elsewhere is counted in the cited zone's charg
     seen("AB12", "900", "08:00"),
     seen("AB21", "900", "14:00"),
   ]
-  expect summarize(decide(citation, all_day, sightings, posted_city())) == expected
+  expect summarize(decide(citation, all_day, Whereabouts(sightings), posted_city())) == expected
 }

@@ -4,8 +4,9 @@ import ./promises {
   has_rival, is_exact, is_forgivable, is_undisputed, may_be_drivers, was_seen_on_visit,
   was_seen_there,
 }
-import ./records { Citation, Payment, Sighting }
-import ./stays { is_same_visit }
+import ./records { Citation, Payment }
+import ./stays { visit_of }
+import ./whereabouts { Whereabouts }
 
 // How sure we are that the cited driver made the payment, from most to least.
 pub type Trust = certain | likely | doubtful | ruled_out
@@ -20,15 +21,16 @@ pub table Fit      | trust: Trust {
   other_cars       | :ruled_out
 }
 
-pub data Match { payment: Payment, fit: Fit }
+pub data Match { payment: read Payment, fit: Fit }
 
 // Leaves out the payments that are for another plate or place.
 pub fn find_matches(
   citation: Citation,
   payments: [Payment],
-  sightings: [Sighting],
+  seen: Whereabouts,
   city: City,
 ) -> List<Match> {
+  spec sightings = seen.sightings
   claim every payment: Payment {
     trusted(result, :certain).has(payment)
       == (payments.has(payment) and is_exact(payment, citation))
@@ -60,10 +62,7 @@ pub fn find_matches(
 
   // Any number of records may lack a plate, and none of them has to be looked at.
   if citation.plate.is_missing() { return [] }
-  payments.filter_map(payment => Match {
-    payment,
-    fit: try fit_of(citation, payment, sightings, city),
-  })
+  payments.filter_map(payment => Match { payment, fit: try fit_of(citation, payment, seen, city) })
 }
 
 // Returns the payments that are trusted at least this much.
@@ -71,7 +70,8 @@ pub fn trusted(matches: [Match], trust: Trust) -> List<Payment> {
   matches.filter(it => Int(it.fit.trust) <= Int(trust)).map(it => it.payment)
 }
 
-fn fit_of(citation: Citation, payment: Payment, sightings: [Sighting], city: City) -> Fit? {
+fn fit_of(citation: Citation, payment: Payment, seen: Whereabouts, city: City) -> Fit? {
+  spec sightings = seen.sightings
   claim (result == :exact) == is_exact(payment, citation)
   claim (result is some(fit) and fit.trust is :certain | :likely)
     == is_forgivable(payment, citation, sightings, city)
@@ -85,9 +85,7 @@ fn fit_of(citation: Citation, payment: Payment, sightings: [Sighting], city: Cit
 
   if not city.may_be_close(payment.zone, citation.zone) { return none }
   likeness = try city.lookalikes.compare(citation.plate, payment.plate)
-  if likeness is not :exact and rival_fit(citation, payment, sightings, city) is some(fit) {
-    return fit
-  }
+  if likeness is not :exact and rival_fit(citation, payment, seen, city) is some(fit) { return fit }
 
   if not city.are_close(payment.zone, citation.zone) { return :unknown_zone }
   fit_for(likeness.slips, payment.zone == citation.zone)
@@ -95,7 +93,8 @@ fn fit_of(citation: Citation, payment: Payment, sightings: [Sighting], city: Cit
 
 // Looks for another car that a near-match payment may have been for. Its driver could have chosen
 // the wrong zone too, so the zones next to the payment's count.
-fn rival_fit(citation: Citation, payment: Payment, sightings: [Sighting], city: City) -> Fit? {
+fn rival_fit(citation: Citation, payment: Payment, seen: Whereabouts, city: City) -> Fit? {
+  spec sightings = seen.sightings
   claim if payment.plate != citation.plate {
     (result is not none)
       == (was_seen_there(payment, sightings, city) or has_rival(payment, citation, sightings, city))
@@ -107,23 +106,26 @@ fn rival_fit(citation: Citation, payment: Payment, sightings: [Sighting], city: 
 
   claim result is none or result is some(:other_cars | :disputed)
 
-  var is_disputed = false
-  for sighting in sightings {
-    if sighting.plate == citation.plate or not city.may_be_close(sighting.zone, payment.zone) {
-      continue
-    }
+  visit = visit_of(payment, city)
+  places = seen.places(payment.plate)
+  if places.any(it => it.has_time_in(visit) and city.are_close(it.zone, payment.zone)) {
+    return :other_cars
+  }
 
-    is_then = is_same_visit(payment, sighting.seen, city)
-    if sighting.plate == payment.plate {
-      if is_then and city.are_close(sighting.zone, payment.zone) { return :other_cars }
-      is_disputed = true
-    } else if is_then and city.lookalikes.compare(sighting.plate, payment.plate) is not none {
-      // Two cars would each have a claim to the same mistyped payment.
-      is_disputed = true
+  if places.any(it => city.may_be_close(it.zone, payment.zone)) { return :disputed }
+
+  // Two cars may each have a claim to the same mistyped payment.
+  for plate, its_places in seen.by_plate {
+    if plate != citation.plate
+        and city.lookalikes.compare(plate, payment.plate) is not none
+        and its_places.any(
+          it => it.has_time_in(visit) and city.may_be_close(it.zone, payment.zone)
+        ) {
+      return :disputed
     }
   }
 
-  if is_disputed { :disputed } else { none }
+  none
 }
 
 table fit_for(plate_slips: Int, is_same_zone: Bool) -> Fit {

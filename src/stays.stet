@@ -26,12 +26,12 @@ pub fn excused_by(payment: Payment, city: City) -> Span {
   Span { start: payment.start - city.grace_before, end: payment.end + city.grace_after + 1 }
 }
 
-// Says whether this minute is close enough to the session to be part of the same visit.
-pub fn is_same_visit(payment: Payment, minute: Time, city: City) -> Bool {
-  claim result == is_during_visit(payment, minute, city)
+// Returns the minutes that are close enough to a session to be part of the same visit.
+pub fn visit_of(payment: Payment, city: City) -> Span {
+  claim every minute: Int { result.has(minute) == is_during_visit(payment, minute, city) }
 
   excused = excused_by(payment, city)
-  excused.start - city.same_visit <= minute < excused.end + city.same_visit
+  Span { start: excused.start - city.same_visit, end: excused.end + city.same_visit }
 }
 
 // Returns the stay that these payments make around this minute.
