@@ -8,6 +8,7 @@ import ./promises {
 }
 import ./records { Citation, Payment, Sighting }
 import ./stays { is_in_force }
+import ./timeline { Timeline }
 import ./whereabouts { Whereabouts }
 
 pub data Ruling { citation: Citation, decision: Decision }
@@ -44,9 +45,12 @@ pub fn decide_all(
   }
 
   seen = all_seen(citations, sightings)
-  payments_by_key = payments.group_by(payment => city.lookalikes.filing_key(payment.plate))
+
+  // The groups only borrow the payments, since a Timeline makes its own copies.
+  borrowed: List<read Payment> = payments.map(it => it)
+  payments_by_key = borrowed.group_by(payment => city.lookalikes.filing_key(payment.plate))
   seen_by_key = seen.group_by(sighting => city.lookalikes.filing_key(sighting.plate))
-  var rulings = List<Ruling>(), whereabouts_by_key = Map<List<u8>, Whereabouts>()
+  var rulings = List<Ruling>(), files = Map<List<u8>, File>()
   for at, citation in citations {
     invariant rulings.map(ruling => ruling.citation) == citations[..at]
     invariant every ruling in rulings {
@@ -67,8 +71,8 @@ pub fn decide_all(
     its_sightings = filed_under(key, seen_by_key)
     prove identical(its_payments, payments_for(citation, payments, city))
     prove identical(its_sightings, sightings_for(citation, seen, city))
-    whereabouts = whereabouts_by_key.get_or_insert_by(key, () => Whereabouts(its_sightings))
-    decision = decide(citation, its_payments, whereabouts, city)
+    file = files.get_or_insert_by(key, () => File(its_payments, its_sightings, city))
+    decision = file.decide(citation, city)
     proof filing_hides_nothing(
       decision, citation, its_payments, payments, its_sightings, seen, city,
     )
@@ -83,6 +87,17 @@ pub fn decide_all(
   }
 
   rulings
+}
+
+// The records under one key, which are put in order when a citation first needs them.
+type File { timeline: Timeline, seen: Whereabouts }
+
+fn File.new(payments: [read Payment], sightings: [Sighting], city: City) -> File {
+  File { timeline: Timeline(payments, city), seen: Whereabouts(sightings) }
+}
+
+fn File.decide(self, citation: Citation, city: City) -> Decision {
+  decide(citation, @timeline.around(citation.issued, city), @seen, city)
 }
 
 // No payment or sighting without a plate changes any ruling.

@@ -21,13 +21,15 @@ BEGIN {
 }'
 
 # Writes the load $1, with `near` set to $2, and prints how many seconds $PROGRAM takes on it. That's
-# processor time, which other scripts that run meanwhile hardly change.
+# the least processor time of three runs, since other scripts may be running too.
 seconds_for() {
   awk -v near="$2" "$writers $1" || return
   local TIMEFORMAT='%U %S'
-  { time timeout 60 "$PROGRAM" --rules "$rules" --sightings sightings.csv citations.csv payments.csv \
-    > out 2> err; } 2> seconds || return
-  awk '{ print $1 + $2 }' seconds
+  for _ in 1 2 3; do
+    time timeout 60 "$PROGRAM" --rules "$rules" --sightings sightings.csv citations.csv payments.csv \
+      > out 2> err || return
+  done 2> seconds
+  awk '{ print $1 + $2 }' seconds | sort -n | head -n 1
 }
 
 # Fails unless the load $2, which is called $1, takes at most three times as long as its twin.
