@@ -1,14 +1,15 @@
 // Decides a whole file of citations.
 import ./city { City }
-import ./decision { Decision, decide }
+import ./decision { Decision, decide, forgiveness_changes_nothing_else }
 import ./plates { near_matches_share_a_key }
 import ./promises {
-  has_nearly_paid, has_paid, is_backed, is_forgivable, is_undisputed, keeps_promises,
-  may_be_drivers, may_have_paid, unforgiven, was_seen_overstaying,
+  has_disputed_stay, has_nearly_overstayed, has_nearly_paid, has_overstayed, has_paid, is_backed,
+  is_forgivable, is_undisputed, keeps_promises, may_be_drivers, may_have_overstayed, may_have_paid,
+  unforgiven, was_seen_overstaying,
 }
 import ./records { Citation, Payment, Sighting }
-import ./stays { is_in_force }
-import ./timeline { Timeline }
+import ./stays { is_in_force, is_paid_for }
+import ./timeline { Timeline, are_between_gaps }
 import ./whereabouts { Whereabouts }
 
 pub data Ruling { citation: Citation, decision: Decision }
@@ -34,14 +35,7 @@ pub fn decide_all(
 
   // A decision rests on just the records under its plate's key.
   claim every ruling in result {
-    ruling.decision == decide(
-      ruling.citation,
-      payments_for(ruling.citation, payments, city),
-      Whereabouts(
-        sightings_for(ruling.citation, citations.map(it => it.sighting()) + sightings, city)
-      ),
-      city,
-    )
+    is_from_own_file(ruling, payments, citations.map(it => it.sighting()) + sightings, city)
   }
 
   seen = all_seen(citations, sightings)
@@ -57,18 +51,23 @@ pub fn decide_all(
       keeps_promises(ruling.decision, ruling.citation, payments, seen, city)
     }
 
-    invariant every ruling in rulings {
-      ruling.decision == decide(
-        ruling.citation,
-        payments_for(ruling.citation, payments, city),
-        Whereabouts(sightings_for(ruling.citation, seen, city)),
-        city,
-      )
+    invariant every ruling in rulings { is_from_own_file(ruling, payments, seen, city) }
+    invariant every filed, file in files {
+      File(filed_under(filed, payments_by_key), filed_under(filed, seen_by_key), city) returns _
+        and identical(
+          file,
+          File(filed_under(filed, payments_by_key), filed_under(filed, seen_by_key), city),
+        )
+    }
+
+    invariant every filed, file in files {
+      file.holds(filed_under(filed, payments_by_key), filed_under(filed, seen_by_key), city)
     }
 
     key = city.lookalikes.filing_key(citation.plate)
     its_payments = filed_under(key, payments_by_key)
     its_sightings = filed_under(key, seen_by_key)
+    proof borrowing_changes_no_group(citation, payments, city)
     prove identical(its_payments, payments_for(citation, payments, city))
     prove identical(its_sightings, sightings_for(citation, seen, city))
     file = files.get_or_insert_by(key, () => File(its_payments, its_sightings, city))
@@ -92,12 +91,34 @@ pub fn decide_all(
 // The records under one key, which are put in order when a citation first needs them.
 type File { timeline: Timeline, seen: Whereabouts }
 
+spec fn File.holds(self, payments: [read Payment], sightings: [Sighting], city: City) -> Bool {
+  @timeline.is_of(payments, city) and @seen.sightings == sightings
+}
+
 fn File.new(payments: [read Payment], sightings: [Sighting], city: City) -> File {
+  claim result.holds(payments, sightings, city)
+
   File { timeline: Timeline(payments, city), seen: Whereabouts(sightings) }
 }
 
 fn File.decide(self, citation: Citation, city: City) -> Decision {
-  decide(citation, @timeline.around(citation.issued, city), @seen, city)
+  claim every payments: List<Payment> {
+    if @timeline.is_of(payments, city) {
+      keeps_promises(result, citation, payments, @seen.sightings, city)
+    }
+  }
+
+  nearby = @timeline.around(citation.issued, city)
+  decision = decide(citation, nearby, @seen, city)
+  prove every payments: List<Payment> {
+    if @timeline.is_of(payments, city) {
+      keeps_promises(decision, citation, payments, @seen.sightings, city)
+    }
+  } by {
+    gaps_hide_nothing(decision, citation, nearby, payments, @seen.sightings, city)
+  }
+
+  decision
 }
 
 // No payment or sighting without a plate changes any ruling.
@@ -146,6 +167,21 @@ pub proof fn forgiveness_changes_no_other_ruling(
       payments_for(citation, payments, city),
       payments_for(citation, payments, strict_city),
     )
+    spec its_payments = payments_for(citation, payments, city)
+    spec its_sightings =
+      sightings_for(citation, citations.map(it => it.sighting()) + sightings, city)
+    spec file = File(its_payments, its_sightings, city)
+    prove identical(file, File(its_payments, its_sightings, strict_city))
+    prove identical(
+      file.timeline.around(citation.issued, city),
+      file.timeline.around(citation.issued, strict_city),
+    )
+    forgiveness_changes_nothing_else(
+      citation,
+      file.timeline.around(citation.issued, city),
+      file.seen,
+      city,
+    )
   }
 }
 
@@ -172,6 +208,32 @@ proof fn blanks_are_filed_apart(
 
   if sightings.size > 0 {
     blanks_are_filed_apart(citation, cited, payments, sightings[..sightings.size - 1], city)
+  }
+}
+
+spec fn is_from_own_file(
+  ruling: Ruling,
+  payments: [Payment],
+  seen: [Sighting],
+  city: City,
+) -> Bool {
+  Ruling { citation, decision } = ruling
+  its_payments = payments_for(citation, payments, city)
+  its_sightings = sightings_for(citation, seen, city)
+  if not (File(its_payments, its_sightings, city) returns _) { return false }
+  file = File(its_payments, its_sightings, city)
+  file.decide(citation, city) returns _ and file.decide(citation, city) == decision
+}
+
+spec fn as_borrowed(payments: [Payment]) -> [read Payment] { payments.map(it => it) }
+
+proof fn borrowing_changes_no_group(citation: Citation, payments: [Payment], city: City) {
+  claim as_borrowed(payments_for(citation, payments, city)) == as_borrowed(payments).filter(
+    it => city.lookalikes.filing_key(it.plate) == city.lookalikes.filing_key(citation.plate)
+  )
+
+  if payments.size > 0 {
+    borrowing_changes_no_group(citation, payments[..payments.size - 1], city)
   }
 }
 
@@ -297,6 +359,41 @@ proof fn filing_hides_nothing(
 
   prove was_seen_overstaying(citation, payments, sightings, city)
     == was_seen_overstaying(citation, its_payments, its_sightings, city)
+}
+
+// No stay crosses a minute that nothing covers, so the payments beyond one can't break a promise.
+proof fn gaps_hide_nothing(
+  decision: Decision,
+  citation: Citation,
+  nearby: [Payment],
+  payments: [Payment],
+  sightings: [Sighting],
+  city: City,
+) {
+  require are_between_gaps(nearby, payments, citation.issued, city)
+  require keeps_promises(decision, citation, nearby, sightings, city)
+  claim keeps_promises(decision, citation, payments, sightings, city)
+
+  prove every payment in nearby { payments.has(payment) }
+  prove every payment in payments {
+    if is_in_force(payment, citation.issued, city) { nearby.has(payment) }
+  }
+
+  prove if city.zones.get(citation.zone) is some(rules) {
+    has_overstayed(citation, payments, rules, city) == has_overstayed(citation, nearby, rules, city)
+  }
+
+  prove if city.zones.get(citation.zone) is some(rules) {
+    has_nearly_overstayed(citation, payments, sightings, rules, city)
+      == has_nearly_overstayed(citation, nearby, sightings, rules, city)
+  }
+
+  prove may_have_overstayed(citation, payments, sightings, city)
+    == may_have_overstayed(citation, nearby, sightings, city)
+  prove was_seen_overstaying(citation, payments, sightings, city)
+    == was_seen_overstaying(citation, nearby, sightings, city)
+  prove has_disputed_stay(citation, payments, sightings, city)
+    == has_disputed_stay(citation, nearby, sightings, city)
 }
 
 // Each cited car was seen there, so it would dispute the other's use of a near match.

@@ -3,10 +3,11 @@ import ./city { City, ZoneRules }
 import ./matching { Fit, Match, find_matches, trusted }
 import ./promises {
   allows_for_moving, blames_fairly, can_be_worded, forgives_mistake, forgives_several_mistakes,
-  has_disputed_stay, has_nearly_paid, has_only_several_mistakes, has_paid, heeds_earlier_sightings,
-  honors_payment, is_backed, is_in_doubt, is_undisputed, keeps_to_max_stay, may_be_drivers,
-  may_have_overstayed, may_have_paid, needs_a_plate, overlooks_nothing, respects_free_time,
-  respects_offense,
+  has_disputed_stay, has_nearly_overstayed, has_nearly_paid, has_only_several_mistakes,
+  has_overstayed, has_paid, heeds_earlier_sightings, honors_payment, is_backed, is_in_doubt,
+  is_undisputed, keeps_to_max_stay, may_be_drivers, may_have_overstayed, may_have_paid,
+  needs_a_plate, overlooks_nothing, respects_free_time, respects_offense, unforgiven,
+  was_recently_elsewhere, was_seen_overstaying,
 }
 import ./records { Citation, Payment, Time }
 import ./stays { Stay, excused_by, in_order, is_in_force, is_paid_for, stay_at, visit_of }
@@ -96,6 +97,7 @@ pub fn decide(citation: Citation, payments: [Payment], seen: Whereabouts, city: 
 
   by_payments = weigh(citation, payments, seen, matches, rules, city)
   weighed = heed_sightings(by_payments, citation, seen, matches, rules, city)
+  proof trusted_stays_are_as_promised(citation, payments, seen, matches, rules, city)
   proof doubt_is_as_promised(citation, payments, seen, matches, city)
   proof doubtful_stay_is_as_promised(citation, payments, seen, matches, rules, city)
   match offense.kind {
@@ -122,13 +124,38 @@ fn weigh(
   rules: ZoneRules,
   city: City,
 ) -> Decision {
-  proved require city.zones.has(citation.zone)
+  proved require are_rules_for(citation, rules, city)
+  claim can_be_worded(result, citation, city)
+  claim keeps_to_max_stay(result, citation, city)
+  claim if stay_at(trusted(matches, :certain), citation.issued, city) is some(stay) {
+    if is_too_long(stay, citation, rules, city) {
+      result.reason == :over_max_stay
+    } else if result.reason != :paid {
+      result.reason == :unclear_stay
+        and stay_at(trusted(matches, :doubtful), citation.issued, city) is some(whole)
+        and was_seen_too_early(whole, citation, seen, rules, city)
+    }
+  } else {
+    (result.reason.outcome == :cancel)
+      == (stay_at(trusted(matches, :likely), citation.issued, city) is some(likely)
+        and not is_too_long(likely, citation, rules, city))
+  }
+
+  claim if result.reason == :over_max_stay {
+    (every payment in result.payments { trusted(matches, :likely).has(payment) })
+      and (is_paid_for(trusted(matches, :certain), citation.issued, city)
+        or find_doubt(citation, matches, city) is none)
+  } else if result.reason.outcome == :uphold {
+    not is_paid_for(trusted(matches, :doubtful), citation.issued, city)
+  }
+
   claim if result.reason.outcome == :cancel {
     is_paid_for(result.payments, citation.issued, city)
       and every payment in result.payments { trusted(matches, :likely).has(payment) }
   }
 
-  claim result.reason != :forgiven_mistakes
+  claim result.reason is not :forgiven_mistakes | :may_have_moved | :overstay_in_doubt
+  claim result.reason is not :free_parking | :overstay_in_free_time
   claim if result.reason == :several_mistakes {
     stay_at(trusted(matches, :doubtful), citation.issued, city) is some(stay)
       and result.payments == stay.payments
@@ -141,7 +168,7 @@ fn weigh(
         and find_doubt(citation, matches, city) == :several_mistakes)
   }
 
-  proof doubt_never_shortens_a_stay(citation, matches, rules, city)
+  proof doubt_never_shortens_a_stay(citation, matches, city)
   if weigh_certain(citation, seen, matches, rules, city) is some(decision) { return decision }
   if weigh_likely(citation, matches, rules, city) is some(decision) { return decision }
   if weigh_doubtful(citation, matches, rules, city) is some(decision) { return decision }
@@ -212,6 +239,8 @@ fn heed_sightings(
   rules: ZoneRules,
   city: City,
 ) -> Decision {
+  proved require are_rules_for(citation, rules, city)
+
   if decision.reason is :over_max_stay and may_have_moved(citation, seen, rules, city) {
     return Decision { reason: :may_have_moved, payments: decision.payments }
   }
@@ -280,6 +309,9 @@ fn was_seen_too_early(
 
 // A car that was in another zone this recently could have come since, and kept to the maximum stay.
 fn may_have_moved(citation: Citation, seen: Whereabouts, rules: ZoneRules, city: City) -> Bool {
+  proved require are_rules_for(citation, rules, city)
+  claim result == was_recently_elsewhere(citation, seen.sightings, city)
+
   limit = rules.max_stay_minutes else return false
   times = seen.places(citation.plate).filter_map(it => {
     is_elsewhere = it.zone != citation.zone and city.zones.has(it.zone)
@@ -350,22 +382,50 @@ fn for_overstay(reason: Reason) -> Reason {
   }
 }
 
+spec fn are_rules_for(citation: Citation, rules: ZoneRules, city: City) -> Bool {
+  city.zones.get(citation.zone) is some(listed) and identical(listed, rules)
+}
+
 // Counting the doubtful sessions too can only make a stay begin earlier.
-proof fn doubt_never_shortens_a_stay(
-  citation: Citation,
-  matches: [Match],
-  rules: ZoneRules,
-  city: City,
-) {
-  claim if stay_at(trusted(matches, :likely), citation.issued, city) is some(likely)
-      and stay_at(trusted(matches, :doubtful), citation.issued, city) is some(doubtful)
-      and is_too_long(likely, citation, rules, city) {
-    is_too_long(doubtful, citation, rules, city)
+proof fn doubt_never_shortens_a_stay(citation: Citation, matches: [Match], city: City) {
+  claim if stay_at(trusted(matches, :likely), citation.issued, city) is some(likely) {
+    stay_at(trusted(matches, :doubtful), citation.issued, city) is some(doubtful)
+      and doubtful.began <= likely.began
   }
 
   doubtful = stay_at(trusted(matches, :doubtful), citation.issued, city) else return
   prove every payment in trusted(matches, :likely) { trusted(matches, :doubtful).has(payment) }
   prove not is_paid_for(trusted(matches, :likely), doubtful.excused.start - 1, city)
+}
+
+// What weigh asks of the correct and the trusted stays is what the promises ask of the records.
+proof fn trusted_stays_are_as_promised(
+  citation: Citation,
+  payments: [Payment],
+  seen: Whereabouts,
+  matches: [Match],
+  rules: ZoneRules,
+  city: City,
+) {
+  require matches == find_matches(citation, payments, seen, city)
+  claim if stay_at(trusted(matches, :certain), citation.issued, city) is some(stay) {
+    is_too_long(stay, citation, rules, city) == has_overstayed(citation, payments, rules, city)
+  }
+
+  claim if stay_at(trusted(matches, :likely), citation.issued, city) is some(stay) {
+    is_too_long(stay, citation, rules, city)
+      == has_nearly_overstayed(citation, payments, seen.sightings, rules, city)
+  }
+
+  prove every minute: Int {
+    has_paid(citation, payments, minute, city)
+      == is_paid_for(trusted(matches, :certain), minute, city)
+  }
+
+  prove every minute: Int {
+    has_nearly_paid(citation, payments, seen.sightings, minute, city)
+      == is_paid_for(trusted(matches, :likely), minute, city)
+  }
 }
 
 // The fits of the sessions that cover a ticket say whether it has only several mistakes.
@@ -402,7 +462,7 @@ proof fn doubt_is_as_promised(
   }
 }
 
-// What can_forgive asks of the stay is what the promise asks of the records.
+// What can_forgive and heed_sightings ask of the stay is what the promises ask of the records.
 proof fn doubtful_stay_is_as_promised(
   citation: Citation,
   payments: [Payment],
@@ -414,11 +474,16 @@ proof fn doubtful_stay_is_as_promised(
   spec sightings = seen.sightings
 
   require matches == find_matches(citation, payments, seen, city)
-  require city.zones.get(citation.zone) is some(listed) and identical(listed, rules)
+  require are_rules_for(citation, rules, city)
 
   claim if stay_at(trusted(matches, :doubtful), citation.issued, city) is some(stay) {
     is_too_long(stay, citation, rules, city)
       == may_have_overstayed(citation, payments, sightings, city)
+  }
+
+  claim if stay_at(trusted(matches, :doubtful), citation.issued, city) is some(stay) {
+    was_seen_too_early(stay, citation, seen, rules, city)
+      == was_seen_overstaying(citation, payments, sightings, city)
   }
 
   claim if stay_at(trusted(matches, :doubtful), citation.issued, city) is some(stay) {
@@ -449,4 +514,15 @@ proof fn doubtful_stay_is_as_promised(
         and any it in matches { it.payment == payment and it.fit is not :other_cars }
     }
   }
+}
+
+pub proof fn forgiveness_changes_nothing_else(
+  citation: Citation,
+  payments: [Payment],
+  seen: Whereabouts,
+  city: City,
+) {
+  spec strict = city.without_forgiveness()
+  claim decide(citation, payments, seen, strict)
+    == unforgiven(decide(citation, payments, seen, city))
 }

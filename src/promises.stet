@@ -293,7 +293,7 @@ pub spec fn has_paid(citation: Citation, payments: [Payment], minute: Int, city:
 
 // Says whether the car's sessions ran without a break for more charged minutes than the limit and
 // its grace period. The grace period before them runs on the clock.
-spec fn has_overstayed(
+pub spec fn has_overstayed(
   citation: Citation,
   payments: [Payment],
   rules: ZoneRules,
@@ -321,7 +321,7 @@ pub spec fn has_nearly_paid(
   }
 }
 
-spec fn has_nearly_overstayed(
+pub spec fn has_nearly_overstayed(
   citation: Citation,
   payments: [Payment],
   sightings: [Sighting],
