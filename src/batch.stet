@@ -163,19 +163,10 @@ pub proof fn forgiveness_changes_no_other_ruling(
   prove every at, citation in citations {
     strict[at].decision == unforgiven(rulings[at].decision)
   } by {
-    prove identical(
-      payments_for(citation, payments, city),
-      payments_for(citation, payments, strict_city),
-    )
     spec its_payments = payments_for(citation, payments, city)
     spec its_sightings =
       sightings_for(citation, citations.map(it => it.sighting()) + sightings, city)
     spec file = File(its_payments, its_sightings, city)
-    prove identical(file, File(its_payments, its_sightings, strict_city))
-    prove identical(
-      file.timeline.around(citation.issued, city),
-      file.timeline.around(citation.issued, strict_city),
-    )
     forgiveness_changes_nothing_else(
       citation,
       file.timeline.around(citation.issued, city),
