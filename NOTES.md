@@ -8,7 +8,7 @@
 2. Paying never gets anyone out of an unrelated offense, such as blocking a hydrant.
 3. Nobody's ticket is canceled with a near-match payment whose exact plate was also seen parked there.
 4. Overlapping sessions never count the same minute twice.
-5. If I paid for my plate in the right zone, and kept to the maximum stay, my ticket for not paying is canceled.
+5. If I paid for my plate in the right zone, and kept to the maximum stay, my ticket for not paying is canceled, unless rule 16 sends it to review.
 6. No ticket is canceled unless someone paid for that time and place, under that plate or a near match. The only exception is a ticket for not paying at a free minute.
 7. Free minutes never count toward the maximum stay, and extending never buys more charged minutes than it allows, as far as the records show that the car stayed.
 8. One session never gets two plates out of their tickets.

@@ -169,6 +169,10 @@ src/promises.stet. They use these words:
 - A stay is *too long* if, by the time of the ticket, it had run for more charged minutes than the
   maximum stay and the grace period after it.
 
+**Corrections**
+- The sessions are exactly the rows that have minutes, and that no later row replaces. That the command
+  takes the files in order, and decides on just those sessions, is only tested.
+
 **Every ticket**
 - Each citation gets exactly one outcome, in the order given.
 - An unrelated offense is always upheld. Only a ticket for not paying, in a listed zone, is ever
@@ -188,13 +192,13 @@ src/promises.stet. They use these words:
   listed. No ticket at a charged minute, or in an unlisted zone, gets either reason for free time.
 
 **A ticket for not paying, at a listed zone's charged minute**
-- It's never canceled if the car was *seen overstaying*. That means that the car was cited or seen in
-  that zone more charged minutes ago than the maximum stay and both grace periods, and that trusted
-  sessions cover every minute since.
-- If a correct session covers it, it's upheld if the correct sessions make too long a stay. Otherwise
-  it's canceled, or goes to review if the car was seen overstaying.
+- It's never canceled if the car was seen overstaying. Nor is a ticket for overstaying then
+  `overstay_in_doubt`.
+- If a correct session covers it, and the correct sessions make too long a stay, it's upheld, or goes to
+  review if the car was recently seen elsewhere. If that stay isn't too long, it's canceled, or goes to
+  review if the car was seen overstaying.
 - If no correct session covers it, it's canceled for a single mistake exactly when a trusted session
-  covers it, and the trusted sessions don't make too long a stay.
+  covers it, the trusted sessions don't make too long a stay, and the car wasn't seen overstaying.
 - The only other way to cancel it is `forgiven_mistakes`, which it gets exactly when all of these hold:
   - `forgive_several_mistakes` is on.
   - A session that may be the driver's covers it. Each one that does is undisputed, is in that zone or
@@ -209,6 +213,9 @@ src/promises.stet. They use these words:
   `over_max_stay`.
 - An `over_max_stay` lists only trusted sessions. If an untrusted one that may be the driver's covers
   the ticket, it gets that reason only if a correct one covers it too.
+- No ticket is `over_max_stay` if the car was recently seen elsewhere, and none is `may_have_moved`
+  unless it was. A ticket for overstaying that no session covers is still `overstay_stands`, which is
+  only tested.
 - When a ticket for overstaying is upheld as `over_max_stay`, that the stay really was too long is
   only tested.
 
@@ -244,9 +251,13 @@ session covers it.
 - The words of each sentence, the layout of the report, the warnings and the exit codes.
 
 ## Speed
-A million payments and 100,000 citations take 2 to 10 seconds and 400 to 700 MB. Records with a
-blank plate or a placeholder don't slow it. Thousands that share any other word do, so list that word
-in `placeholders`.
+A million payments and 100,000 citations take about 2 seconds and 400 MB, or 5 seconds and 1.1 GB with
+three million sightings. Records with a blank plate or a placeholder don't slow it. Thousands that share
+any other word do, so list that word in `placeholders`.
+
+Saved typos, consecutive plates and numeric plates take about as long as plates with no near matches.
+If months-long sessions are among them, they take about twice as long. test/near_matches.sh and
+slow/near_matches.sh allow three times.
 
 Hours and sessions that last a year don't slow it either. Counting paid time up to the year 9999 takes
 about 5 ms for each letter that needs it.
