@@ -1,27 +1,21 @@
 # Notes
 
-## Open questions
-1. Should rule 14 cover `overstay_stands` too? It's taken to mean only `over_max_stay`. So a ticket for overstaying that no session covers is upheld, even if the car was seen in another zone ten minutes before.
+README.md defines the terms that these rules use.
 
 ## Rules that must always hold
 1. Every citation gets exactly one outcome.
 2. Paying never gets anyone out of an unrelated offense, such as blocking a hydrant.
-3. Nobody's ticket is canceled with a near-match payment whose exact plate was also seen parked there.
+3. Nobody's ticket is canceled with a near-match payment whose exact plate was also seen parked there, and one session never gets two plates out of their tickets.
 4. Overlapping sessions never count the same minute twice.
-5. If I paid for my plate in the right zone, and kept to the maximum stay, my ticket for not paying is canceled, unless rule 16 sends it to review.
+5. If I paid for my plate in the right zone, and kept to the maximum stay, my ticket for not paying is canceled, unless rule 7 sends it to review.
 6. No ticket is canceled unless someone paid for that time and place, under that plate or a near match. The only exception is a ticket for not paying at a free minute.
-7. Free minutes never count toward the maximum stay, and extending never buys more charged minutes than it allows, as far as the records show that the car stayed.
-8. One session never gets two plates out of their tickets.
-9. Only a cancellation's sentence quotes a plate other than the cited one.
-10. Stray quotes never lose a row, in any column of any file: either every row is read, or the file is refused. Names and notes of two lines are allowed, so the limit of this rule is two unlikely files, which are read without a row:
-    - Quotes join the header's last cell to the first cell of the only row, and that row has no readable time.
-    - Six or more quotes turn two rows into one valid row, with the second wholly in ignored columns.
+7. Extending never buys more charged minutes than the maximum stay allows, as far as the records show that the car stayed. So no ticket at a charged minute is canceled if the car was seen overstaying, even on doubtful sessions.
+8. No ticket is upheld as `over_max_stay` if the car was recently seen in another listed zone. That's the one reason for which the program itself infers a stay from payments. `overstay_stands` leaves the officer's finding as it is.
+9. Free minutes never count toward the maximum stay, and no ticket for not paying or overstaying is upheld at one. No ticket is canceled as free at a charged minute, which is every minute in a zone without `hours`, even on holidays.
+10. Stray quotes can lose a row only where a quoted cell has a line break and no comma, since cells of two lines are allowed. Otherwise, in any column of any file, either every row is read or the file is refused. One pair of quotes, anywhere in a good file that has no others, never loses a row.
 11. No ticket is canceled under a placeholder, and no payment or sighting under one changes any ticket's outcome.
-12. No ticket for not paying or overstaying is upheld at a free minute, and none is canceled as free at a charged one.
-13. A zone without `hours` charges for every minute, even on holidays.
-14. No ticket is upheld for too long a stay if the car was recently seen in another listed zone.
-15. A row that a later one replaced changes no ticket's answer.
-16. No ticket at a charged minute is canceled if the car was seen overstaying on sessions that may be its driver's.
+12. A row that a later one replaced changes no ticket's answer.
+13. Only a cancellation's sentence quotes a plate other than the cited one.
 
 ## Other rules
 - Seconds are dropped from every time. A session's last minute, and a grace period's, are covered.

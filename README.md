@@ -58,10 +58,8 @@ and a comma is refused, even in the header or an ignored column. Real notes with
 too, so leave that column out of the export. A header is also refused if a date and time follows a
 line break in it, since that's a record.
 
-Other names and notes of two lines are allowed, so two unlikely files are still read without a row:
-- Quotes join the header's last cell to the first cell of the only row, and that row has no readable
-  time.
-- Six or more quotes turn two rows into one valid row, with the second wholly in ignored columns.
+Other cells of two lines are allowed. So stray quotes can still lose a row, but only where a quoted
+cell has a line break and no comma.
 
 The rules are JSON, as in [example/rules.json](example/rules.json):
 
@@ -214,8 +212,7 @@ src/promises.stet. They use these words:
 - An `over_max_stay` lists only trusted sessions. If an untrusted one that may be the driver's covers
   the ticket, it gets that reason only if a correct one covers it too.
 - No ticket is `over_max_stay` if the car was recently seen elsewhere, and none is `may_have_moved`
-  unless it was. A ticket for overstaying that no session covers is still `overstay_stands`, which is
-  only tested.
+  unless it was. That doesn't apply to `overstay_stands`, which leaves the officer's finding as it is.
 - When a ticket for overstaying is upheld as `over_max_stay`, that the stay really was too long is
   only tested.
 
@@ -243,8 +240,8 @@ session covers it.
 ## What's only tested
 - Reading the files and the rules, which includes tidying plates and codes, time zones, the default
   settings, and that a damaged file causes no panic.
-- That stray quotes lose no row, apart from the two unlikely files above. A pair is tried at every
-  two places in each kind of file.
+- That a cell with a line break and a comma is refused, and that one pair of stray quotes loses no row.
+  A pair is tried at every two places in each kind of file.
 - The choice between review and uphold where the list above is silent, the reason, and just which
   payments are listed. Whole runs are compared with the slow model in src/model.tests, on generated
   settings and streets that give every reason.
