@@ -1,7 +1,7 @@
 // Generates small towns and their streets, and compares the decisions with a slow model.
 import random
 import ./decision { Outcome, Reason }
-import ./helpers { at }
+import ./helpers { at, city_from }
 import ./letter
 import ./model { Car, Charge, Limit, Listed, Place, Seen, Session, Shift, Ticket, Town, When }
 import ./plates { Plate }
@@ -42,7 +42,7 @@ fn city_of(town: Town) -> City {
       "offenses": \{{offenses.join(", ")}}
     }
     """
-  City.parse(source) catch e { panic("{e.message}") }
+  city_from(source)
 }
 
 const morning = at("08:00")

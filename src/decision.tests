@@ -2,15 +2,13 @@ import ./helpers { cited, example_city, forgiving_city, paid, posted_city, seen 
 import ./records { Sighting }
 
 // Gives the outcome, the reason and the payments' ids, as in "cancel paid P1 P2".
-fn verdict(citation: Citation, payments: [Payment], sightings: [Sighting] = []) -> Text {
-  summarize(decide(citation, payments, Whereabouts(sightings), example_city()))
-}
-
-fn forgiving_verdict(citation: Citation, payments: [Payment], sightings: [Sighting] = []) -> Text {
-  summarize(decide(citation, payments, Whereabouts(sightings), forgiving_city()))
-}
-
-fn summarize(decision: Decision) -> Text {
+fn verdict(
+  citation: Citation,
+  payments: [Payment],
+  sightings: [Sighting] = [],
+  city: City = example_city(),
+) -> Text {
+  decision = decide(citation, payments, Whereabouts(sightings), city)
   ids = decision.payments.map(payment => " {payment.id}").join("")
   "{decision.reason.outcome.name} {decision.reason.name}{ids}"
 }
@@ -220,9 +218,9 @@ test "if trusted sessions are enough to show a car overstaying, no others are li
 test "a city can forgive several mistakes, but only on a ticket for not paying" {
   (plate, zone) = each(("ABC12O", "102"), ("ABC21O", "101"), ("A8C21O", "102"))
   payments = nine_to_ten(plate, zone)
-  expect forgiving_verdict(cited("ABC120", "101", each("08:55", "10:10")), payments)
+  expect verdict(cited("ABC120", "101", each("08:55", "10:10")), payments, city: forgiving_city())
     == "cancel forgiven_mistakes P1"
-  expect forgiving_verdict(cited("ABC120", "101", "09:30", "OVERSTAY"), payments)
+  expect verdict(cited("ABC120", "101", "09:30", "OVERSTAY"), payments, city: forgiving_city())
     == "review several_mistakes P1"
 }
 
@@ -231,13 +229,13 @@ test "forgiven mistakes don't buy more than the cited zone's maximum stay" {
     paid("P1", "AB21", "103", "09:00", "11:00"),
     paid("P2", "AB21", "103", "11:05", "13:00"),
   ]
-  expect forgiving_verdict(cited("AB12", "102", "11:10"), payments)
+  expect verdict(cited("AB12", "102", "11:10"), payments, city: forgiving_city())
     == "cancel forgiven_mistakes P1 P2"
-  expect forgiving_verdict(cited("AB12", "102", "11:11"), payments)
+  expect verdict(cited("AB12", "102", "11:11"), payments, city: forgiving_city())
     == "review several_mistakes P1 P2"
-  expect forgiving_verdict(cited("AB12", "102", "11:11"), [
-    paid("P1", "AB21", "103", "09:00", "17:00"),
-  ]) == "review several_mistakes P1"
+  all_day = [paid("P1", "AB21", "103", "09:00", "17:00")]
+  expect verdict(cited("AB12", "102", "11:11"), all_day, city: forgiving_city())
+    == "review several_mistakes P1"
 }
 
 // P1 covers the ticket with several mistakes. Another car could have paid P2, but not P1.
@@ -245,7 +243,7 @@ fn beside_disputed(start: Str, end: Str) -> Text {
   other_car =
     each(seen("A213", "101", "23:00"), seen("A213", "", "09:30"), seen("A231", "101", "09:30"))
   payments = nine_to_ten("A132", "102") + [paid("P2", "A213", "101", start, end)]
-  forgiving_verdict(cited("A123", "101", "09:30"), payments, [other_car])
+  verdict(cited("A123", "101", "09:30"), payments, [other_car], city: forgiving_city())
 }
 
 test "a stay isn't forgiven if any of its sessions may be another car's" {
@@ -260,9 +258,13 @@ test "a disputed session outside the stay doesn't stop it from being forgiven" {
 
 test "a payment with several mistakes isn't borrowed from a car that was seen there" {
   (citation, payments) = (cited("AB12", "101", "09:30"), nine_to_ten("AB21", "102"))
-  expect forgiving_verdict(citation, payments, [seen("AB21", each("101", "103"), "09:30")])
-    == "uphold other_cars_payment P1"
-  expect forgiving_verdict(citation, payments, [seen("AB21", "102", "23:00")])
+  expect verdict(
+    citation,
+    payments,
+    [seen("AB21", each("101", "103"), "09:30")],
+    city: forgiving_city(),
+  ) == "uphold other_cars_payment P1"
+  expect verdict(citation, payments, [seen("AB21", "102", "23:00")], city: forgiving_city())
     == "review disputed_payment P1"
 }
 
@@ -277,5 +279,5 @@ test "how recently a car was seen elsewhere is counted in the cited zone's charg
     seen("AB12", "900", "08:00"),
     seen("AB21", "900", "14:00"),
   ]
-  expect summarize(decide(citation, all_day, Whereabouts(sightings), posted_city())) == expected
+  expect verdict(citation, all_day, sightings, city: posted_city()) == expected
 }

@@ -6,28 +6,31 @@ import ./records { Citation, Payment, Sighting, Time }
 
 pub const example_rules: [u8] = embed "../example/rules.json"
 
+pub fn city_from(rules: [u8]) -> City {
+  City.parse(rules) catch e { panic("{e.message}") }
+}
+
 // Its grace periods are 5 minutes before and 10 after. Zones 101 and 102 allow 2 hours, 103 allows
 // 10, and 900 has no limit. Zone 102 is next to both 101 and 103.
-pub fn example_city() -> City {
-  City.parse(example_rules) catch e { panic("{e.message}") }
+pub fn example_city() -> City { city_from(example_rules) }
+
+// Adds a setting to these rules, with a value that's written in JSON.
+pub fn with_setting(rules: [u8], name: Str, value: Str) -> List<u8> {
+  rules.replace(`"zones"`, "\"{name}\": {value}, \"zones\"")
 }
 
-// Adds forgive_several_mistakes to these rules, with a value that's written in JSON.
-pub fn with_forgiveness(rules: [u8], value: Str = "true") -> List<u8> {
-  rules.replace(`"zones"`, `"forgive_several_mistakes": ` + value + `, "zones"`)
+pub fn with_forgiveness(rules: [u8]) -> List<u8> {
+  with_setting(rules, "forgive_several_mistakes", "true")
 }
 
-pub fn forgiving_city() -> City {
-  City.parse(with_forgiveness(example_rules)) catch e { panic("{e.message}") }
-}
+pub fn forgiving_city() -> City { city_from(with_forgiveness(example_rules)) }
 
 // The example's rules, with these entries in the hours of zones 101 and 102. Monday, January 18,
 // 2027 is a holiday.
 pub fn rules_with_hours(in_101: Str, in_102: Str) -> List<u8> {
-  example_rules
+  with_setting(example_rules, "holidays", `["2027-01-18"]`)
     .replace(`"101": {`, `"101": {"hours": [` + in_101 + "], ")
     .replace(`"102": {`, `"102": {"hours": [` + in_102 + "], ")
-    .replace(`"zones"`, `"holidays": ["2027-01-18"], "zones"`)
 }
 
 pub fn posted_rules() -> List<u8> {
@@ -40,9 +43,7 @@ pub fn posted_rules() -> List<u8> {
   rules_with_hours(daytime, free_at_lunch)
 }
 
-pub fn posted_city() -> City {
-  City.parse(posted_rules()) catch e { panic("{e.message}") }
-}
+pub fn posted_city() -> City { city_from(posted_rules()) }
 
 // Reads a time of day, such as 09:30, on January 7, 2027 in the example city.
 pub fn at(clock: Str) -> Time {

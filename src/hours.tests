@@ -1,7 +1,6 @@
 import tzdata
 import ./weeks { ClockTime, MinuteOfDay, Period, Weekdays }
-import ./helpers { at, fall_back, minute_of }
-import ./city { City }
+import ./helpers { at, city_from, fall_back, minute_of }
 
 // Reads a zone's hours as the command does.
 fn hours_of(periods: Str, holidays: Str = "", time_zone: Str = "America/Chicago") -> Hours {
@@ -13,7 +12,7 @@ fn hours_of(periods: Str, holidays: Str = "", time_zone: Str = "America/Chicago"
       "offenses": \{}
     }
     """
-  city = City.parse(source) catch e { panic("{e.message}") }
+  city = city_from(source)
   city.zones["A"].hours
 }
 

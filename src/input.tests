@@ -1,6 +1,6 @@
 import time
 import ./corrections
-import ./helpers { at, cited, example_city, example_rules, paid, seen }
+import ./helpers { at, cited, city_from, example_city, example_rules, paid, seen }
 import ./records { Payment }
 
 fn citations(rows: Str) -> List<Citation> {
@@ -56,7 +56,7 @@ test "a local time is shown as it was given, on any date and in any time zone" (
   clock: time.TimeOfDay,
 ) {
   for name in time_zones {
-    city = City.parse(example_rules.replace("America/Chicago", name))
+    city = city_from(example_rules.replace("America/Chicago", name))
     for date in ["9999-12-31", "0000-01-01", "0001-01-01", "2026-11-01", "{drawn}"] {
       given = "{date} {clock.hour.zero_pad(2)}:{clock.minute.zero_pad(2)}"
       text = "plate,zone,seen\nA,101,{given}:{clock.second.zero_pad(2)}"

@@ -3,12 +3,13 @@ import ./helpers { at, cited, example_city, fall_back, forgiving_city, paid, pos
 import ./records { Sighting }
 import ./whereabouts { Whereabouts }
 
-fn letter(citation: Citation, payments: [Payment], sightings: [Sighting] = []) -> Text {
-  sentence(
-    citation,
-    decide(citation, payments, Whereabouts(sightings), example_city()),
-    example_city(),
-  )
+fn letter(
+  citation: Citation,
+  payments: [Payment],
+  sightings: [Sighting] = [],
+  city: City = example_city(),
+) -> Text {
+  sentence(citation, decide(citation, payments, Whereabouts(sightings), city), city)
 }
 
 // Returns the part of the sentence that gives the reason.
@@ -70,11 +71,7 @@ test "a forgiven ticket names each wrong plate and neighboring zone, but no unli
     paid("P2", "AB21", "101", "09:00", "10:00"),
     paid("P3", "A812", "103", "10:00", "10:30"),
   ]
-  expect sentence(
-    citation,
-    decide(citation, payments, Whereabouts([]), forgiving_city()),
-    forgiving_city(),
-  )
+  expect letter(citation, payments, city: forgiving_city())
     == "Citation C1, issued on January 7, 2027 at 9:30 AM for parking without payment, is canceled "
       + "because you paid for parking from 8:30 AM to 10:30 AM (2 hours of paid time in 3 sessions), "
       + "although plate AB12 was entered as AB21 and A812 "
@@ -164,9 +161,6 @@ test "paid time is in the cited zone's charged minutes, even if there are none" 
   (end, expected) = each(("07:58", "(0 minutes"), ("08:00", "(0 minutes"), ("08:01", "(1 minute"))
   (citation, zone) = (cited("A", "101", "08:05"), each("101", "900", "555"))
   payments = [paid("P1", "A", zone, "06:00", end), paid("P2", "A", zone, "07:00", end)]
-  expect sentence(
-    citation,
-    decide(citation, payments, Whereabouts([]), posted_city()),
-    posted_city(),
-  ).contains("{expected} of paid time in 2 sessions)")
+  expect letter(citation, payments, city: posted_city())
+    .contains("{expected} of paid time in 2 sessions)")
 }

@@ -1,7 +1,7 @@
 // These tests run the real main on a simulated machine.
 import csv
 import server/scenarios { CommandResult, run_command, start_command, write_file }
-import ./helpers { example_rules, posted_rules, rules_with_hours, with_forgiveness }
+import ./helpers { example_rules, posted_rules, rules_with_hours, with_forgiveness, with_setting }
 import ./records { Source }
 
 const citations = """
@@ -268,10 +268,6 @@ test "one payment under a placeholder doesn't excuse the cars cited under it" wi
   })
 }
 
-fn write_placeholders(list: Str) {
-  write_file("rules.json", concat([`{"placeholders": `, list, ",", example_rules[1..]]))
-}
-
 test "a city's placeholders replace the usual ones, and can't be empty once tidied" with scenarios {
   cited = """
     id,plate,zone,issued,offense
@@ -292,10 +288,10 @@ test "a city's placeholders replace the usual ones, and can't be empty once tidi
   with_tool(() => {
     write_file("citations.csv", cited)
     write_file("meters.csv", header + sessions)
-    write_placeholders(`["paper tag"]`)
+    write_file("rules.json", with_setting(example_rules, "placeholders", `["paper tag"]`))
     expect run_command(command) == CommandResult { stdout: expected }
 
-    write_placeholders(`["NONE", "--"]`)
+    write_file("rules.json", with_setting(example_rules, "placeholders", `["NONE", "--"]`))
     expect run_command(command) == CommandResult {
       exit_code: 1,
       stderr: "paid-parking: rules.json: placeholders: \"--\" has no letter or digit\n",
@@ -761,7 +757,10 @@ test "a stay that's measured from a sighting counts only charged minutes" with s
 
 test "a forgive_several_mistakes that isn't true or false gives exit code 1" with scenarios {
   with_tool(() => {
-    write_file("rules.json", with_forgiveness(example_rules, each(`"yes"`, "1")))
+    write_file(
+      "rules.json",
+      with_setting(example_rules, "forgive_several_mistakes", each(`"yes"`, "1")),
+    )
     expect run_command("--rules rules.json citations.csv meters.csv") == CommandResult {
       exit_code: 1,
       stderr: "paid-parking: rules.json: forgive_several_mistakes: must be true or false\n",
@@ -798,7 +797,11 @@ test "swapped digits in the next zone are forgiven only if the city says so" wit
     expect run_command("--rules rules.json citations.csv payments.csv")
       == CommandResult { stdout: forgiven }
 
-    write_case(each(with_forgiveness(example_rules, "false"), copy example_rules), cited, sessions)
+    write_case(
+      each(with_setting(example_rules, "forgive_several_mistakes", "false"), copy example_rules),
+      cited,
+      sessions,
+    )
     expect run_command("--rules rules.json citations.csv payments.csv")
       == CommandResult { stdout: reviewed }
   })
