@@ -1,6 +1,7 @@
 // These tests run the real main on a simulated machine.
 import csv
 import server/scenarios { CommandResult, run_command, start_command, write_file }
+import ./command/cases { Case, citations_header, payments_header, refused, sightings_header }
 import ./helpers { example_rules, posted_rules, rules_with_hours, with_forgiveness, with_setting }
 import ./records { Source }
 
@@ -10,14 +11,19 @@ const citations = """
   C1,ABC123,101,2027-01-07 10:30,HYDRANT
   """
 
-const header = "id,source,plate,zone,start,end\n"
-
-fn with_tool(scene: fn()) {
+// Installs the command, with the example's rules and one car's records.
+pub fn with_command(scene: fn()) {
   scenarios.run(main, autostart: false, () => {
     write_file("rules.json", example_rules)
     write_file("citations.csv", citations)
-    write_file("meters.csv", header + "M1,meter,ABC123,101,2027-01-07 09:00,2027-01-07 10:00\n")
-    write_file("phones.csv", header + "P1,phone,abc-123,101,2027-01-07T16:00Z,2027-01-07T17:00Z\n")
+    write_file(
+      "meters.csv",
+      payments_header + "M1,meter,ABC123,101,2027-01-07 09:00,2027-01-07 10:00\n",
+    )
+    write_file(
+      "phones.csv",
+      payments_header + "P1,phone,abc-123,101,2027-01-07T16:00Z,2027-01-07T17:00Z\n",
+    )
     scene()
   })
 }
@@ -37,28 +43,26 @@ test "a meter session is extended by phone, in another file" with scenarios {
     2 citations: 1 to cancel, 0 to review, 1 to uphold
 
     """
-  with_tool(() => {
+  with_command(() => {
     expect run_command("--rules rules.json citations.csv meters.csv phones.csv")
       == CommandResult { stdout: expected }
   })
 }
 
 test "bad data gives exit code 1, and no rulings" with scenarios {
-  with_tool(() => {
-    write_file("phones.csv", header + "P1,card,A,101,2027-01-07 09:00,2027-01-07 10:00\n")
-    expect run_command("--rules rules.json citations.csv meters.csv phones.csv") == CommandResult {
-      exit_code: 1,
-      stderr: "paid-parking: phones.csv: line 2: source \"card\" isn't meter or phone\n",
-    }
+  with_command(() => {
+    write_file("phones.csv", payments_header + "P1,card,A,101,2027-01-07 09:00,2027-01-07 10:00\n")
+    expect run_command("--rules rules.json citations.csv meters.csv phones.csv")
+      == refused("phones.csv: line 2: source \"card\" isn't meter or phone")
 
     write_file("rules.json", "[]")
     expect run_command("--rules rules.json citations.csv meters.csv")
-      == CommandResult { exit_code: 1, stderr: "paid-parking: rules.json: must be an object\n" }
+      == refused("rules.json: must be an object")
   })
 }
 
 test "a missing file or argument gives exit code 2" with scenarios {
-  with_tool(() => {
+  with_command(() => {
     expect run_command("--rules rules.json citations.csv x")
       == CommandResult { exit_code: 2, stderr: "paid-parking: \"x\": no such file or folder\n" }
     expect run_command("--rules rules.json citations.csv").exit_code == 2
@@ -67,7 +71,7 @@ test "a missing file or argument gives exit code 2" with scenarios {
 }
 
 test "a record can't add a line to the report, or control the terminal" with scenarios {
-  with_tool(() => {
+  with_command(() => {
     write_file("citations.csv", citations.replace("C2", "\"C\n\u{1b}2\""))
     report = run_command("--rules rules.json citations.csv meters.csv").stdout
     expect report.starts_with("C\u{fffd}\u{fffd}2: uphold") and not report.contains("\u{1b}")
@@ -75,11 +79,11 @@ test "a record can't add a line to the report, or control the terminal" with sce
 }
 
 test "a sighting or another citation keeps a near match from being borrowed" with scenarios {
-  with_tool(() => {
-    near = "id,plate,zone,issued,offense\nC1,ABC132,101,2027-01-07 09:30,NOPAY\n"
+  with_command(() => {
+    near = citations_header + "C1,ABC132,101,2027-01-07 09:30,NOPAY\n"
     write_file("near.csv", near)
     write_file("both.csv", near + "C2,ABC123,101,2027-01-07 09:40,HYDRANT\n")
-    write_file("seen.csv", "plate,zone,seen\nabc 123,101,2027-01-07 09:40\n")
+    write_file("seen.csv", sightings_header + "abc 123,101,2027-01-07 09:40\n")
     expect run_command("--rules rules.json near.csv meters.csv").stdout
       .starts_with("C1: cancel (mistyped_plate)")
     for files in ["both.csv", "--sightings seen.csv near.csv"] {
@@ -97,7 +101,7 @@ test "CSV has a row for each citation, and no formulas" with scenarios {
 
     """
   command = "--rules rules.json --format csv citations.csv meters.csv"
-  with_tool(() => {
+  with_command(() => {
     expect run_command(command) == CommandResult { stdout: expected }
     expect run_command("{command} phones.csv").stdout.contains("2027-01-07 10:00; phone P1: ABC123")
     write_file("citations.csv", citations.replace("C2", "=1+1"))
@@ -106,10 +110,10 @@ test "CSV has a row for each citation, and no formulas" with scenarios {
 }
 
 test "every file of sightings counts" with scenarios {
-  with_tool(() => {
-    write_file("near.csv", "id,plate,zone,issued,offense\nC1,ABC132,101,2027-01-07 09:30,NOPAY\n")
-    write_file("seen.csv", "plate,zone,seen\nABC123,101,2027-01-07 09:40\n")
-    write_file("other.csv", "plate,zone,seen\nXYZ789,101,2027-01-07 09:40\n")
+  with_command(() => {
+    write_file("near.csv", citations_header + "C1,ABC132,101,2027-01-07 09:30,NOPAY\n")
+    write_file("seen.csv", sightings_header + "ABC123,101,2027-01-07 09:40\n")
+    write_file("other.csv", sightings_header + "XYZ789,101,2027-01-07 09:40\n")
     for files in ["seen.csv --sightings other.csv", "other.csv --sightings seen.csv"] {
       expect run_command("--rules rules.json --sightings {files} near.csv meters.csv").stdout
         .starts_with("C1: uphold (other_cars_payment)")
@@ -127,7 +131,7 @@ test "whatever its id, a citation has one entry in each format" with scenarios {
   }
 
   text = file.take_text()
-  with_tool(() => {
+  with_command(() => {
     write_file("citations.csv", text)
     sheet = run_command("--rules rules.json --format csv citations.csv meters.csv").stdout
     rows = (csv.rows(sheet, ',') catch e { panic("{e}") })[1..]
@@ -151,21 +155,19 @@ test "the first and last dates are decided, with the longest settings" with scen
     }
     """
   (first, last) = ("0000-01-01 00:00+23:59", "9999-12-31 23:59-23:59")
-  with_tool(() => {
-    write_file("rules.json", rules)
-    write_file(
-      "citations.csv",
-      "id,plate,zone,issued,offense\nC1,A,101,{first},NOPAY\nC2,A,101,{last},NOPAY\n",
-    )
-    write_file("meters.csv", header + "M1,meter,A,101,{first},{last}\n")
-    report = run_command("--rules rules.json citations.csv meters.csv").stdout
-    expect report.lines().filter(line => line.starts_with("C"))
-      == ["C1: cancel (paid)", "C2: uphold (over_max_stay)"]
-  })
+  cited = "C1,A,101,{first},NOPAY\nC2,A,101,{last},NOPAY\n"
+  report = Case {
+    rules: copy rules.bytes,
+    cited,
+    sessions: "M1,meter,A,101,{first},{last}\n",
+  }.run().stdout
+
+  expect report.lines().filter(line => line.starts_with("C"))
+    == ["C1: cancel (paid)", "C2: uphold (over_max_stay)"]
 }
 
 test "lost output gives exit code 3" with scenarios {
-  with_tool(() => {
+  with_command(() => {
     process = start_command("--rules rules.json citations.csv meters.csv")
     process.close_output()
     expect process.wait_for_exit(5s) == 3
@@ -173,12 +175,10 @@ test "lost output gives exit code 3" with scenarios {
 }
 
 fn check_stray_quote(file: Str, text: Str, where_and_what: Str) {
-  with_tool(() => {
+  with_command(() => {
     write_file(file, text)
-    expect run_command("--rules rules.json citations.csv phones.csv") == CommandResult {
-      exit_code: 1,
-      stderr: "paid-parking: {file}: {where_and_what} runs into the next row, so look for a stray quote\n",
-    }
+    expect run_command("--rules rules.json citations.csv phones.csv")
+      == refused("{file}: {where_and_what} runs into the next row, so look for a stray quote")
   })
 }
 
@@ -230,9 +230,12 @@ test "a note may have a line break or a comma" with scenarios {
     2 citations: 1 to cancel, 0 to review, 1 to uphold
 
     """
-  with_tool(() => {
+  with_command(() => {
     write_file("citations.csv", with_notes)
-    write_file("phones.csv", header + "P1,phone,DDD444,101,2027-01-07 09:00,2027-01-07 10:00\n")
+    write_file(
+      "phones.csv",
+      payments_header + "P1,phone,DDD444,101,2027-01-07 09:00,2027-01-07 10:00\n",
+    )
     expect run_command("--rules rules.json citations.csv phones.csv")
       == CommandResult { stdout: expected }
   })
@@ -240,7 +243,6 @@ test "a note may have a line break or a comma" with scenarios {
 
 test "one payment under a placeholder doesn't excuse the cars cited under it" with scenarios {
   cited = """
-    id,plate,zone,issued,offense
     C1,NONE,101,2027-01-07 09:30,NOPAY
     C2,none,102,2027-01-07 09:32,NOPAY
     C3,No Plate,101,2027-01-07 09:34,NOPAY
@@ -260,17 +262,11 @@ test "one payment under a placeholder doesn't excuse the cars cited under it" wi
     C5,N0NE,uphold,no_payment,,"Citation C5, issued on January 7, 2027 at 9:38 AM for parking without payment, is upheld because we found no payment for plate N0NE in zone 101 at that time."
 
     """
-  with_tool(() => {
-    write_file("citations.csv", cited)
-    write_file("meters.csv", header + sessions)
-    expect run_command("--rules rules.json --format csv citations.csv meters.csv")
-      == CommandResult { stdout: expected }
-  })
+  Case { cited, sessions, is_csv: true }.check(expected)
 }
 
 test "a city's placeholders replace the usual ones, and can't be empty once tidied" with scenarios {
   cited = """
-    id,plate,zone,issued,offense
     C1,NONE,101,2027-01-07 09:30,NOPAY
     C2,PAPER-TAG,101,2027-01-07 09:32,NOPAY
     """
@@ -284,19 +280,12 @@ test "a city's placeholders replace the usual ones, and can't be empty once tidi
     C2,PAPERTAG,review,no_plate,,"Citation C2, issued on January 7, 2027 at 9:32 AM for parking without payment, will be reviewed by our staff because it has no license plate that we can compare with our payment records."
 
     """
-  command = "--rules rules.json --format csv citations.csv meters.csv"
-  with_tool(() => {
-    write_file("citations.csv", cited)
-    write_file("meters.csv", header + sessions)
-    write_file("rules.json", with_setting(example_rules, "placeholders", `["paper tag"]`))
-    expect run_command(command) == CommandResult { stdout: expected }
+  own_list = with_setting(example_rules, "placeholders", `["paper tag"]`)
+  Case { rules: own_list, cited, sessions, is_csv: true }.check(expected)
 
-    write_file("rules.json", with_setting(example_rules, "placeholders", `["NONE", "--"]`))
-    expect run_command(command) == CommandResult {
-      exit_code: 1,
-      stderr: "paid-parking: rules.json: placeholders: \"--\" has no letter or digit\n",
-    }
-  })
+  bad_list = with_setting(example_rules, "placeholders", `["NONE", "--"]`)
+  expect Case { rules: bad_list, cited, sessions, is_csv: true }.run()
+    == refused(`rules.json: placeholders: "--" has no letter or digit`)
 }
 
 // What's written for a plate. With the default rules, N0NE and N0TA6 are near matches of
@@ -318,14 +307,14 @@ fn Record.cells(self) -> Text {
 
 // Returns the report's entry for each ticket.
 fn entries_for(tickets: [Record], offense: Str, sessions: [Record], seen: [Record]) -> List<Text> {
-  var cited = "id,plate,zone,issued,offense\n"
+  var cited: Text = citations_header
   for id, ticket in tickets { cited.add("C{id},{ticket.cells()},{offense}\n") }
   write_file("citations.csv", cited)
 
   // Different sessions get different ids, so that none corrects another.
   rows = sessions.map(it => "\"{it.cells()}\",meter,{it.cells()},2027-01-07 11:30\n")
-  write_file("meters.csv", header + rows.join(""))
-  write_file("seen.csv", "plate,zone,seen\n" + seen.map(it => it.cells()).join("\n"))
+  write_file("meters.csv", payments_header + rows.join(""))
+  write_file("seen.csv", sightings_header + seen.map(it => it.cells()).join("\n"))
   run = run_command("--rules rules.json --sightings seen.csv citations.csv meters.csv")
   expect run.exit_code == 0
   copy run.stdout.split_text("\n\n").map(entry => "{entry}")[..tickets.size]
@@ -340,7 +329,7 @@ test "a placeholder is decided as a blank plate is, and its payments and sightin
     tickets.map(it => if it.entry.is_placeholder { Record { ..it, entry: :blank } } else { it })
   real_sessions = sessions.filter(it => not it.entry.is_placeholder)
   really_seen = seen.filter(it => not it.entry.is_placeholder)
-  with_tool(() => {
+  with_command(() => {
     for offense in ["NOPAY", "OVERSTAY", "HYDRANT", "UNLISTED"] {
       entries = entries_for(tickets, offense, sessions, seen)
       expect entries == entries_for(blanked, offense, real_sessions, really_seen)
@@ -357,7 +346,7 @@ const example_phones: [u8] = embed "../example/phones.csv"
 const example_sightings: [u8] = embed "../example/sightings.csv"
 
 test "yesterday's phone payments give a warning" with scenarios {
-  with_tool(() => {
+  with_command(() => {
     write_file("citations.csv", example_citations)
     write_file("meters.csv", example_meters)
     write_file("phones.csv", example_phones.replace("2027-01-07", "2027-01-06"))
@@ -378,21 +367,11 @@ test "a session counts for the local date that it begins on, even with no plate"
     1 citation: 0 to cancel, 0 to review, 1 to uphold
 
     """
-  with_tool(() => {
-    write_file(
-      "citations.csv",
-      "id,plate,zone,issued,offense\nC3,DDD444,101,2027-01-07 09:34,NOPAY\n",
-    )
-    write_file("meters.csv", header + "M1,meter,,900,2027-01-07 08:00,2027-01-07 09:00\n")
-    write_file(
-      "phones.csv",
-      header + "P9,phone,AAA111,900,2027-01-07T03:00:00Z,2027-01-07T16:00:00Z\n",
-    )
-    expect run_command("--rules rules.json citations.csv meters.csv phones.csv") == CommandResult {
-      stdout: expected,
-      stderr: "paid-parking: warning: no phone session begins on 2027-01-07, the date of 1 citation\n",
-    }
-  })
+  Case {
+    cited: "C3,DDD444,101,2027-01-07 09:34,NOPAY",
+    sessions: "M1,meter,,900,2027-01-07 08:00,2027-01-07 09:00",
+    later: "P9,phone,AAA111,900,2027-01-07T03:00:00Z,2027-01-07T16:00:00Z",
+  }.check(expected, warnings: ["no phone session begins on 2027-01-07, the date of 1 citation"])
 }
 
 // January 8 to 11, at noon or in the first or last minute. It's written in UTC, six hours ahead.
@@ -441,7 +420,7 @@ test "just the dates that lack a source's sessions are warned of, unless the run
   tickets: List<Dated>,
   sessions: List<DatedSession>,
 ) with scenarios {
-  var cited = "id,plate,zone,issued,offense\n", files: [Text; 2] = [header, header]
+  var cited: Text = citations_header, files: [Text; 2] = [payments_header, payments_header]
   for id, ticket in tickets {
     cited.add("C{id},{ticket.cells()},{["HYDRANT", "NOPAY", "UNLISTED", "OVERSTAY"][id % 4]}\n")
   }
@@ -452,7 +431,7 @@ test "just the dates that lack a source's sessions are warned of, unless the run
   }
 
   command = "--rules rules.json citations.csv one.csv other.csv"
-  with_tool(() => {
+  with_command(() => {
     write_file("citations.csv", cited)
     write_file("one.csv", files[0])
     write_file("other.csv", files[1])
@@ -461,33 +440,23 @@ test "just the dates that lack a source's sessions are warned of, unless the run
 
     // The sightings are the last file to be read.
     write_file("seen.csv", "plate,zone\n")
-    expect run_command("--sightings seen.csv {command}") == CommandResult {
-      exit_code: 1,
-      stderr: "paid-parking: seen.csv: there's no column named seen\n",
-    }
+    expect run_command("--sightings seen.csv {command}")
+      == refused("seen.csv: there's no column named seen")
   })
-}
-
-fn write_case(rules: [u8], cited: Str, sessions: Str) {
-  write_file("rules.json", rules)
-  write_file("citations.csv", cited)
-  write_file("payments.csv", header + sessions)
 }
 
 test "hours that run past midnight in one entry give exit code 1" with scenarios {
   overnight = `{"days": ["fri"], "from": "18:00", "to": "02:00"}`
-  with_tool(() => {
+  with_command(() => {
     write_file("rules.json", rules_with_hours(overnight, overnight))
-    expect run_command("--rules rules.json citations.csv meters.csv") == CommandResult {
-      exit_code: 1,
-      stderr: "paid-parking: rules.json: zones.101.hours[0]: \"from\" must be before \"to\", so hours past midnight take two entries\n",
-    }
+    expect run_command("--rules rules.json citations.csv meters.csv") == refused(
+      "rules.json: zones.101.hours[0]: \"from\" must be before \"to\", so hours past midnight take two entries"
+    )
   })
 }
 
 test "a ticket for not paying is canceled outside its zone's hours, with no grace" with scenarios {
   cited = """
-    id,plate,zone,issued,offense
     C1,AAA111,101,2027-01-07 07:59,NOPAY
     C2,CCC222,101,2027-01-07 08:00,NOPAY
     C3,EEE333,101,2027-01-07 17:59,NOPAY
@@ -514,16 +483,11 @@ test "a ticket for not paying is canceled outside its zone's hours, with no grac
     5 citations: 2 to cancel, 0 to review, 3 to uphold
 
     """
-  with_tool(() => {
-    write_case(posted_rules(), cited, sessions)
-    expect run_command("--rules rules.json citations.csv payments.csv")
-      == CommandResult { stdout: expected }
-  })
+  Case { rules: posted_rules(), cited, sessions }.check(expected)
 }
 
 test "a Sunday and a holiday are free, and their free tickets give no warning" with scenarios {
   cited = """
-    id,plate,zone,issued,offense
     C1,AAA111,101,2027-01-10 11:00,NOPAY
     C2,CCC222,101,2027-01-18 11:00,NOPAY
     C3,EEE333,101,2027-01-18 11:00,OVERSTAY
@@ -544,19 +508,13 @@ test "a Sunday and a holiday are free, and their free tickets give no warning" w
     C7,JJJ999,review,unknown_zone,,"Citation C7, issued on January 18, 2027 at 11:00 AM for parking without payment, will be reviewed by our staff because we need to check the parking rules for that location."
 
     """
-  with_tool(() => {
-    write_case(posted_rules(), cited, sessions)
-    expect run_command("--rules rules.json --format csv citations.csv payments.csv")
-      == CommandResult {
-        stdout: expected,
-        stderr: "paid-parking: warning: no phone session begins on 2027-01-18, the date of 2 citations\n",
-      }
-  })
+  Case { rules: posted_rules(), cited, sessions, is_csv: true }.check(expected, warnings: [
+    "no phone session begins on 2027-01-18, the date of 2 citations",
+  ])
 }
 
 test "free time pauses a stay if it's covered, and ends it otherwise" with scenarios {
   cited = """
-    id,plate,zone,issued,offense
     C1,AAA111,101,2027-01-07 09:10,NOPAY
     C2,AAA111,101,2027-01-07 09:11,NOPAY
     C3,CCC222,101,2027-01-07 09:30,NOPAY
@@ -588,16 +546,11 @@ test "free time pauses a stay if it's covered, and ends it otherwise" with scena
     4 citations: 2 to cancel, 0 to review, 2 to uphold
 
     """
-  with_tool(() => {
-    write_case(posted_rules(), cited, sessions)
-    expect run_command("--rules rules.json citations.csv payments.csv")
-      == CommandResult { stdout: expected }
-  })
+  Case { rules: posted_rules(), cited, sessions }.check(expected)
 }
 
 test "only the cited zone's hours count, and a free ticket is still a sighting" with scenarios {
   cited = """
-    id,plate,zone,issued,offense
     C1,AAA111,102,2027-01-07 14:10,NOPAY
     C2,CCC222,101,2027-01-07 14:10,NOPAY
     C3,EEE374,101,2027-01-07 07:50,NOPAY
@@ -627,11 +580,7 @@ test "only the cited zone's hours count, and a free ticket is still a sighting" 
     4 citations: 2 to cancel, 0 to review, 2 to uphold
 
     """
-  with_tool(() => {
-    write_case(posted_rules(), cited, sessions)
-    expect run_command("--rules rules.json citations.csv payments.csv")
-      == CommandResult { stdout: expected }
-  })
+  Case { rules: posted_rules(), cited, sessions }.check(expected)
 }
 
 fn night_rules() -> List<u8> {
@@ -644,7 +593,6 @@ fn night_rules() -> List<u8> {
 
 test "a stay counts a repeated hour twice, and a skipped one never" with scenarios {
   cited = """
-    id,plate,zone,issued,offense
     C1,AAA111,101,2027-11-07T01:10:00-06:00,NOPAY
     C2,AAA111,101,2027-11-07T01:11:00-06:00,NOPAY
     C3,EEE333,101,2027-11-07T01:45:00-05:00,NOPAY
@@ -678,18 +626,13 @@ test "a stay counts a repeated hour twice, and a skipped one never" with scenari
     5 citations: 3 to cancel, 0 to review, 2 to uphold
 
     """
-  with_tool(() => {
-    write_case(night_rules(), cited, sessions)
-    expect run_command("--rules rules.json citations.csv payments.csv") == CommandResult {
-      stdout: expected,
-      stderr: "paid-parking: warning: no phone session begins on 2027-11-07, the date of 2 citations\n",
-    }
-  })
+  Case { rules: night_rules(), cited, sessions }.check(expected, warnings: [
+    "no phone session begins on 2027-11-07, the date of 2 citations",
+  ])
 }
 
 test "time paid before opening counts neither toward the stay nor in the letter" with scenarios {
   cited = """
-    id,plate,zone,issued,offense
     C1,AAA111,101,2027-01-07 10:10,NOPAY
     C2,AAA111,101,2027-01-07 10:11,NOPAY
     C3,CCC222,101,2027-01-07 09:00,OVERSTAY
@@ -717,16 +660,11 @@ test "time paid before opening counts neither toward the stay nor in the letter"
     3 citations: 1 to cancel, 1 to review, 1 to uphold
 
     """
-  with_tool(() => {
-    write_case(posted_rules(), cited, sessions)
-    expect run_command("--rules rules.json citations.csv payments.csv")
-      == CommandResult { stdout: expected }
-  })
+  Case { rules: posted_rules(), cited, sessions }.check(expected)
 }
 
 test "a stay that's measured from a sighting counts only charged minutes" with scenarios {
   cited = """
-    id,plate,zone,issued,offense
     C1,AAA111,101,2027-01-07 10:15,NOPAY
     C2,AAA111,101,2027-01-07 10:16,NOPAY
     """
@@ -747,35 +685,25 @@ test "a stay that's measured from a sighting counts only charged minutes" with s
     2 citations: 1 to cancel, 1 to review, 0 to uphold
 
     """
-  with_tool(() => {
-    write_case(posted_rules(), cited, sessions)
-    write_file("sightings.csv", "plate,zone,seen\nAAA111,101,2027-01-07 06:30\n")
-    expect run_command("--rules rules.json --sightings sightings.csv citations.csv payments.csv")
-      == CommandResult { stdout: expected }
-  })
+  Case { rules: posted_rules(), cited, sessions, seen: "AAA111,101,2027-01-07 06:30" }.check(
+    expected
+  )
 }
 
 test "a forgive_several_mistakes that isn't true or false gives exit code 1" with scenarios {
-  with_tool(() => {
+  with_command(() => {
     write_file(
       "rules.json",
       with_setting(example_rules, "forgive_several_mistakes", each(`"yes"`, "1")),
     )
-    expect run_command("--rules rules.json citations.csv meters.csv") == CommandResult {
-      exit_code: 1,
-      stderr: "paid-parking: rules.json: forgive_several_mistakes: must be true or false\n",
-    }
+    expect run_command("--rules rules.json citations.csv meters.csv")
+      == refused("rules.json: forgive_several_mistakes: must be true or false")
   })
 }
 
 test "swapped digits in the next zone are forgiven only if the city says so" with scenarios {
-  cited = """
-    id,plate,zone,issued,offense
-    C1,WPA6412,101,2027-01-07 14:30,NOPAY
-    """
-  sessions = """
-    P1,phone,WPA6142,102,2027-01-07 14:00,2027-01-07 15:00
-    """
+  cited = "C1,WPA6412,101,2027-01-07 14:30,NOPAY"
+  sessions = "P1,phone,WPA6142,102,2027-01-07 14:00,2027-01-07 15:00"
   forgiven = """
     C1: cancel (forgiven_mistakes)
       Citation C1, issued on January 7, 2027 at 2:30 PM for parking without payment, is canceled because you paid for parking from 2:00 PM to 3:00 PM, although plate WPA6412 was entered as WPA6142 and neighboring zone 102 was chosen instead of zone 101.
@@ -792,24 +720,14 @@ test "swapped digits in the next zone are forgiven only if the city says so" wit
     1 citation: 0 to cancel, 1 to review, 0 to uphold
 
     """
-  with_tool(() => {
-    write_case(with_forgiveness(example_rules), cited, sessions)
-    expect run_command("--rules rules.json citations.csv payments.csv")
-      == CommandResult { stdout: forgiven }
-
-    write_case(
-      each(with_setting(example_rules, "forgive_several_mistakes", "false"), copy example_rules),
-      cited,
-      sessions,
-    )
-    expect run_command("--rules rules.json citations.csv payments.csv")
-      == CommandResult { stdout: reviewed }
-  })
+  Case { rules: with_forgiveness(example_rules), cited, sessions }.check(forgiven)
+  strict =
+    each(with_setting(example_rules, "forgive_several_mistakes", "false"), copy example_rules)
+  Case { rules: strict, cited, sessions }.check(reviewed)
 }
 
 test "a forgiven ticket's sentence names a zone only if it was wrong" with scenarios {
   cited = """
-    id,plate,zone,issued,offense
     C1,RBO5147,101,2027-01-07 11:05,NOPAY
     C2,KSD3479,101,2027-01-07 11:10,NOPAY
     """
@@ -823,16 +741,11 @@ test "a forgiven ticket's sentence names a zone only if it was wrong" with scena
     C2,KSD3479,cancel,forgiven_mistakes,"phone P2: K5D3497 in zone 102, 2027-01-07 11:00 to 2027-01-07 12:00","Citation C2, issued on January 7, 2027 at 11:10 AM for parking without payment, is canceled because you paid for parking from 11:00 AM to 12:00 PM, although plate KSD3479 was entered as K5D3497 and neighboring zone 102 was chosen instead of zone 101."
 
     """
-  with_tool(() => {
-    write_case(with_forgiveness(example_rules), cited, sessions)
-    expect run_command("--rules rules.json --format csv citations.csv payments.csv")
-      == CommandResult { stdout: expected }
-  })
+  Case { rules: with_forgiveness(example_rules), cited, sessions, is_csv: true }.check(expected)
 }
 
 test "a forgiven ticket's sentence gives the paid time and the grace period" with scenarios {
   cited = """
-    id,plate,zone,issued,offense
     C1,WPA6412,101,2027-01-07 09:10,NOPAY
     C2,TDN7734,101,2027-01-07 09:11,NOPAY
     """
@@ -853,17 +766,12 @@ test "a forgiven ticket's sentence gives the paid time and the grace period" wit
     2 citations: 1 to cancel, 0 to review, 1 to uphold
 
     """
-  with_tool(() => {
-    write_case(with_forgiveness(posted_rules()), cited, sessions)
-    expect run_command("--rules rules.json citations.csv payments.csv")
-      == CommandResult { stdout: expected }
-  })
+  Case { rules: with_forgiveness(posted_rules()), cited, sessions }.check(expected)
 }
 
 test "forgiving several mistakes changes no other offense, and allows no new mistake"
     with scenarios {
   cited = """
-    id,plate,zone,issued,offense
     C1,WPA6412,101,2027-01-07 14:30,OVERSTAY
     C2,YEC9347,101,2027-01-07 14:30,HYDRANT
     C3,MVX2946,101,2027-01-07 14:30,NOPAY
@@ -898,16 +806,11 @@ test "forgiving several mistakes changes no other offense, and allows no new mis
     5 citations: 1 to cancel, 1 to review, 3 to uphold
 
     """
-  with_tool(() => {
-    write_case(with_forgiveness(example_rules), cited, sessions)
-    expect run_command("--rules rules.json citations.csv payments.csv")
-      == CommandResult { stdout: expected }
-  })
+  Case { rules: with_forgiveness(example_rules), cited, sessions }.check(expected)
 }
 
 test "a car that was seen in another zone isn't blamed for one long stay" with scenarios {
   cited = """
-    id,plate,zone,issued,offense
     C1,YEC9347,102,2027-01-07 14:30,NOPAY
     C2,YEC9347,102,2027-01-07 14:31,OVERSTAY
     C3,WPA6412,101,2027-01-07 11:30,NOPAY
@@ -918,7 +821,6 @@ test "a car that was seen in another zone isn't blamed for one long stay" with s
     P3,phone,WPA6412,101,2027-01-07 11:15,2027-01-07 12:00
     """
   seen = """
-    plate,zone,seen
     YEC9347,103,2027-01-07 14:00
     WPA6412,900,2027-01-07 10:00
     """
@@ -939,18 +841,12 @@ test "a car that was seen in another zone isn't blamed for one long stay" with s
     3 citations: 0 to cancel, 3 to review, 0 to uphold
 
     """
-  with_tool(() => {
-    write_case(example_rules, cited, sessions)
-    write_file("sightings.csv", seen)
-    expect run_command("--rules rules.json --sightings sightings.csv citations.csv payments.csv")
-      == CommandResult { stdout: expected }
-  })
+  Case { cited, sessions, seen }.check(expected)
 }
 
 test "only a recent sighting or citation in a listed zone shows that a car may have moved"
     with scenarios {
   cited = """
-    id,plate,zone,issued,offense
     C1,AAA111,101,2027-01-07 12:30,NOPAY
     C2,CCC333,101,2027-01-07 12:30,NOPAY
     C3,DDD444,101,2027-01-07 12:30,NOPAY
@@ -966,7 +862,6 @@ test "only a recent sighting or citation in a listed zone shows that a car may h
     P5,phone,FFF999,101,2027-01-07 09:00,2027-01-07 13:00
     """
   seen = """
-    plate,zone,seen
     AAA111,900,2027-01-07 10:20
     CCC333,900,2027-01-07 10:19
     DDD444,0101,2027-01-07 12:00
@@ -999,17 +894,11 @@ test "only a recent sighting or citation in a listed zone shows that a car may h
     6 citations: 0 to cancel, 2 to review, 4 to uphold
 
     """
-  with_tool(() => {
-    write_case(example_rules, cited, sessions)
-    write_file("sightings.csv", seen)
-    expect run_command("--rules rules.json --sightings sightings.csv citations.csv payments.csv")
-      == CommandResult { stdout: expected }
-  })
+  Case { cited, sessions, seen }.check(expected)
 }
 
 test "a later export's row replaces the session that it corrects" with scenarios {
   cited = """
-    id,plate,zone,issued,offense
     C1,WPA6412,101,2027-01-07 11:30,NOPAY
     C2,AAA111,101,2027-01-07 09:30,NOPAY
     C3,YEC9347,101,2027-01-07 09:30,NOPAY
@@ -1045,19 +934,11 @@ test "a later export's row replaces the session that it corrects" with scenarios
     4 citations: 3 to cancel, 0 to review, 1 to uphold
 
     """
-  with_tool(() => {
-    write_case(example_rules, cited, sessions)
-    write_file("later.csv", header + later)
-    expect run_command("--rules rules.json citations.csv payments.csv later.csv") == CommandResult {
-      stdout: expected,
-      stderr: "paid-parking: warning: later rows corrected 2 sessions\n",
-    }
-  })
+  Case { cited, sessions, later }.check(expected, warnings: ["later rows corrected 2 sessions"])
 }
 
 test "only a row with a plate and the same source, id and start is a correction" with scenarios {
   cited = """
-    id,plate,zone,issued,offense
     C1,AAA111,101,2027-01-07 09:30,NOPAY
     C2,CCC333,101,2027-01-07 09:30,NOPAY
     C3,DDD444,101,2027-01-07 09:30,NOPAY
@@ -1092,13 +973,7 @@ test "only a row with a plate and the same source, id and start is a correction"
     4 citations: 3 to cancel, 0 to review, 1 to uphold
 
     """
-  with_tool(() => {
-    write_case(example_rules, cited, sessions)
-    expect run_command("--rules rules.json citations.csv payments.csv") == CommandResult {
-      stdout: expected,
-      stderr: "paid-parking: warning: later rows corrected 1 session\n",
-    }
-  })
+  Case { cited, sessions }.check(expected, warnings: ["later rows corrected 1 session"])
 }
 
 // A row of payments. There are few sources, ids and starts, so that rows often share them.
@@ -1117,8 +992,8 @@ fn Exported.session(self) -> (Source, Bool, Bool)? {
 }
 
 fn run_exports(older: [Exported], newer: [Exported]) -> CommandResult {
-  write_file("older.csv", header + older.map(row => row.line()).join(""))
-  write_file("newer.csv", header + newer.map(row => row.line()).join(""))
+  write_file("older.csv", payments_header + older.map(row => row.line()).join(""))
+  write_file("newer.csv", payments_header + newer.map(row => row.line()).join(""))
   run_command("--rules rules.json citations.csv older.csv newer.csv")
 }
 
@@ -1146,9 +1021,9 @@ test "rows that later ones replaced change nothing but the last warning" (
   }
 
   // No session begins on the first ticket's date, so there's always an earlier warning.
-  var cited = "id,plate,zone,issued,offense\nC,A,101,2027-01-08 10:00,NOPAY\n"
+  var cited = citations_header + "C,A,101,2027-01-08 10:00,NOPAY\n"
   for id, ticket in tickets { cited.add("C{id},{ticket.cells()},NOPAY\n") }
-  with_tool(() => {
+  with_command(() => {
     write_file("citations.csv", cited)
     plain = run_exports(standing.reversed(), [])
     expect run_exports(older, newer)
@@ -1157,13 +1032,8 @@ test "rows that later ones replaced change nothing but the last warning" (
 }
 
 test "a session that ends in the last minute of 9999 is shown as it was given" with scenarios {
-  cited = """
-    id,plate,zone,issued,offense
-    C1,WPA6412,900,2027-01-07 09:30,NOPAY
-    """
-  sessions = """
-    P1,phone,WPA6412,900,2027-01-07 09:00,9999-12-31 23:59
-    """
+  cited = "C1,WPA6412,900,2027-01-07 09:30,NOPAY"
+  sessions = "P1,phone,WPA6412,900,2027-01-07 09:00,9999-12-31 23:59"
   expected = """
     C1: cancel (paid)
       Citation C1, issued on January 7, 2027 at 9:30 AM for parking without payment, is canceled because you paid for zone 900 from 9:00 AM to 11:59 PM on December 31, 9999.
@@ -1172,16 +1042,11 @@ test "a session that ends in the last minute of 9999 is shown as it was given" w
     1 citation: 1 to cancel, 0 to review, 0 to uphold
 
     """
-  with_tool(() => {
-    write_case(example_rules, cited, sessions)
-    expect run_command("--rules rules.json citations.csv payments.csv")
-      == CommandResult { stdout: expected }
-  })
+  Case { cited, sessions }.check(expected)
 }
 
 test "a forgiven session doesn't double the maximum stay" with scenarios {
   cited = """
-    id,plate,zone,issued,offense
     C1,NNN347,101,2027-01-07 09:30,NOPAY
     C2,NNN347,101,2027-01-07 12:50,NOPAY
     C3,NNN347,101,2027-01-07 12:51,OVERSTAY
@@ -1209,16 +1074,11 @@ test "a forgiven session doesn't double the maximum stay" with scenarios {
     3 citations: 1 to cancel, 2 to review, 0 to uphold
 
     """
-  with_tool(() => {
-    write_case(with_forgiveness(example_rules), cited, sessions)
-    expect run_command("--rules rules.json citations.csv payments.csv")
-      == CommandResult { stdout: expected }
-  })
+  Case { rules: with_forgiveness(example_rules), cited, sessions }.check(expected)
 }
 
 test "a doubtful session counts toward a stay as far back as the car was seen" with scenarios {
   cited = """
-    id,plate,zone,issued,offense
     C1,AAA111,101,2027-01-07 12:50,NOPAY
     C2,AAA111,101,2027-01-07 12:51,NOPAY
     C3,WPA6412,101,2027-01-07 12:55,NOPAY
@@ -1233,7 +1093,6 @@ test "a doubtful session counts toward a stay as far back as the car was seen" w
     P6,phone,NNN347,101,2027-01-07 11:00,2027-01-07 13:00
     """
   seen = """
-    plate,zone,seen
     AAA111,101,2027-01-07 10:35
     WPA6412,101,2027-01-07 09:05
     """
@@ -1259,10 +1118,5 @@ test "a doubtful session counts toward a stay as far back as the car was seen" w
     4 citations: 2 to cancel, 2 to review, 0 to uphold
 
     """
-  with_tool(() => {
-    write_case(example_rules, cited, sessions)
-    write_file("sightings.csv", seen)
-    expect run_command("--rules rules.json --sightings sightings.csv citations.csv payments.csv")
-      == CommandResult { stdout: expected }
-  })
+  Case { cited, sessions, seen }.check(expected)
 }
