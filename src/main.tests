@@ -64,6 +64,11 @@ test "a missing file or argument gives exit code 2" with scenarios {
   with_command(() => {
     expect run_command("--rules rules.json citations.csv x")
       == CommandResult { exit_code: 2, stderr: "paid-parking: \"x\": no such file or folder\n" }
+    expect run_command("--rules rules.json citations.csv meters.csv absent.csv") == CommandResult {
+      exit_code: 2,
+      stderr: "paid-parking: \"absent.csv\": no such file or folder\n",
+    }
+
     expect run_command("--rules rules.json citations.csv").exit_code == 2
     expect run_command("citations.csv meters.csv").exit_code == 2
   })

@@ -1,6 +1,6 @@
 // Zones that charge only at some times.
 import server/scenarios { run_command, write_file }
-import ../helpers { posted_rules, rules_with_hours }
+import ../helpers { example_rules, posted_rules, rules_with_hours, with_setting }
 import ../main { with_command }
 import ./cases { Case, refused }
 
@@ -246,4 +246,34 @@ test "a stay that's measured from a sighting counts only charged minutes" with s
 
     """
   Case { rules: posted_rules(), cited, sessions, seen }.check(expected)
+}
+
+test "east of UTC, hours and holidays go by the city's date" with scenarios {
+  cited = """
+    C1,AAA111,101,2027-01-10T23:00:00Z,NOPAY
+    C2,AAA111,101,2027-01-11T22:59:00Z,NOPAY
+    C3,AAA111,101,2027-01-11T23:00:00Z,NOPAY
+    """
+  sessions = "P1,phone,AAA111,101,2027-01-11T14:30:00Z,2027-01-11T23:30:00Z"
+  expected = """
+    C1: cancel (free_parking)
+      Citation C1, issued on January 11, 2027 at 8:00 AM for parking without payment, is canceled because no payment was required in zone 101 at that time.
+
+    C2: cancel (free_parking)
+      Citation C2, issued on January 12, 2027 at 7:59 AM for parking without payment, is canceled because no payment was required in zone 101 at that time.
+
+    C3: cancel (paid)
+      Citation C3, issued on January 12, 2027 at 8:00 AM for parking without payment, is canceled because you paid for zone 101 from 11:30 PM on January 11, 2027 to 8:30 AM.
+      - phone P1: AAA111 in zone 101, 2027-01-11 23:30 to 2027-01-12 08:30
+
+    3 citations: 3 to cancel, 0 to review, 0 to uphold
+
+    """
+  hours = `"hours": [{"days": ["mon", "tue"], "from": "08:00", "to": "18:00"}], `
+  rules = with_setting(example_rules, "holidays", `["2027-01-11"]`)
+    .replace("America/Chicago", "Asia/Tokyo")
+    .replace(`"101": {`, `"101": {` + hours)
+  Case { rules, cited, sessions }.check(expected, warnings: [
+    "no phone session begins on 2027-01-12, the date of 1 citation",
+  ])
 }

@@ -138,3 +138,41 @@ test "rows that later ones replaced change nothing but the last warning" (
       == CommandResult { stdout: plain.stdout, stderr: plain.stderr + warning }
   })
 }
+
+test "a file that's given twice lists each session once, with no warning" with scenarios {
+  cited = "C1,AAA111,101,2027-01-07 10:15,NOPAY"
+  sessions = """
+    P2,phone,AAA111,101,2027-01-07 09:30,2027-01-07 10:30
+    P1,phone,AAA111,101,2027-01-07 09:00,2027-01-07 10:00
+    """
+  expected = """
+    C1: cancel (paid)
+      Citation C1, issued on January 7, 2027 at 10:15 AM for parking without payment, is canceled because you paid for zone 101 from 9:00 AM to 10:30 AM (1 hour 30 minutes of paid time in 2 sessions).
+      - phone P1: AAA111 in zone 101, 2027-01-07 09:00 to 2027-01-07 10:00
+      - phone P2: AAA111 in zone 101, 2027-01-07 09:30 to 2027-01-07 10:30
+
+    1 citation: 1 to cancel, 0 to review, 0 to uphold
+
+    """
+  Case { cited, sessions, later: sessions }.check(expected)
+}
+
+test "a session that's corrected to no minutes doesn't count for its date" with scenarios {
+  cited = "C1,AAA111,101,2027-01-07 09:30,NOPAY"
+  sessions = """
+    P1,phone,AAA111,101,2027-01-07 09:00,2027-01-07 10:00
+    P1,phone,AAA111,101,2027-01-07 09:00,2027-01-07 09:00
+    """
+  expected = """
+    C1: uphold (no_payment)
+      Citation C1, issued on January 7, 2027 at 9:30 AM for parking without payment, is upheld because we found no payment for plate AAA111 in zone 101 at that time.
+
+    1 citation: 0 to cancel, 0 to review, 1 to uphold
+
+    """
+  Case { cited, sessions }.check(expected, warnings: [
+    "no meter session begins on 2027-01-07, the date of 1 citation",
+    "no phone session begins on 2027-01-07, the date of 1 citation",
+    "later rows corrected 1 session",
+  ])
+}

@@ -166,3 +166,38 @@ test "a doubtful session counts toward a stay as far back as the car was seen" w
     """
   Case { cited, sessions, seen }.check(expected)
 }
+
+test "doubtful sessions are listed only if it takes them to show the overstay" with scenarios {
+  cited = """
+    C1,AAA111,101,2027-01-07 12:55,NOPAY
+    C2,CCC333,101,2027-01-07 12:55,NOPAY
+    """
+  sessions = """
+    P1,phone,AAA111,0101,2027-01-07 08:00,2027-01-07 09:00
+    P2,phone,AAA111,102,2027-01-07 09:00,2027-01-07 11:00
+    P3,phone,AAA111,101,2027-01-07 11:00,2027-01-07 13:00
+    P4,phone,CCC333,0101,2027-01-07 08:00,2027-01-07 09:00
+    P5,phone,CCC333,102,2027-01-07 09:00,2027-01-07 11:00
+    P6,phone,CCC333,101,2027-01-07 11:00,2027-01-07 13:00
+    """
+  seen = """
+    AAA111,101,2027-01-07 09:05
+    CCC333,101,2027-01-07 08:05
+    """
+  expected = """
+    C1: review (unclear_stay)
+      Citation C1, issued on January 7, 2027 at 12:55 PM for parking without payment, will be reviewed by our staff because the payments from 9:00 AM to 1:00 PM (4 hours of paid time in 2 sessions) may be yours, but if they were for one stay, it was over the maximum of 2 hours.
+      - phone P2: AAA111 in zone 102, 2027-01-07 09:00 to 2027-01-07 11:00
+      - phone P3: AAA111 in zone 101, 2027-01-07 11:00 to 2027-01-07 13:00
+
+    C2: review (unclear_stay)
+      Citation C2, issued on January 7, 2027 at 12:55 PM for parking without payment, will be reviewed by our staff because the payments from 8:00 AM to 1:00 PM (5 hours of paid time in 3 sessions) may be yours, but if they were for one stay, it was over the maximum of 2 hours.
+      - phone P4: CCC333 in zone 0101, 2027-01-07 08:00 to 2027-01-07 09:00
+      - phone P5: CCC333 in zone 102, 2027-01-07 09:00 to 2027-01-07 11:00
+      - phone P6: CCC333 in zone 101, 2027-01-07 11:00 to 2027-01-07 13:00
+
+    2 citations: 0 to cancel, 2 to review, 0 to uphold
+
+    """
+  Case { cited, sessions, seen }.check(expected)
+}

@@ -1,7 +1,7 @@
 // When a payment that nearly matches isn't enough to cancel a ticket.
 import server/scenarios { run_command, write_file }
 import ../main { with_command }
-import ./cases { citations_header, sightings_header }
+import ./cases { Case, citations_header, sightings_header }
 
 test "a sighting or another citation keeps a near match from being borrowed" with scenarios {
   with_command(() => {
@@ -28,4 +28,35 @@ test "every file of sightings counts" with scenarios {
         .starts_with("C1: uphold (other_cars_payment)")
     }
   })
+}
+
+test "a disputed payment, an unlisted zone or an unlisted offense goes to review" with scenarios {
+  cited = """
+    C1,WPA6412,101,2027-01-07 09:30,NOPAY
+    C2,AAA111,101,2027-01-07 09:30,NOPAY
+    C3,CCC333,101,2027-01-07 09:30,LOADING
+    """
+  sessions = """
+    P1,phone,WPA6142,101,2027-01-07 09:00,2027-01-07 10:00
+    P2,phone,AAA111,0101,2027-01-07 09:00,2027-01-07 10:00
+    P3,phone,CCC333,101,2027-01-07 09:00,2027-01-07 10:00
+    """
+  seen = "WPA6142,102,2026-12-01 15:00"
+  expected = """
+    C1: review (disputed_payment)
+      Citation C1, issued on January 7, 2027 at 9:30 AM for parking without payment, will be reviewed by our staff because a payment from 9:00 AM to 10:00 AM may be yours, but it may also belong to another vehicle.
+      - phone P1: WPA6142 in zone 101, 2027-01-07 09:00 to 2027-01-07 10:00
+
+    C2: review (unknown_payment_zone)
+      Citation C2, issued on January 7, 2027 at 9:30 AM for parking without payment, will be reviewed by our staff because a payment from 9:00 AM to 10:00 AM may be yours, but we need to check which zone it was for.
+      - phone P2: AAA111 in zone 0101, 2027-01-07 09:00 to 2027-01-07 10:00
+
+    C3: review (unknown_offense)
+      Citation C3, issued on January 7, 2027 at 9:30 AM, will be reviewed by our staff because we need to check whether a payment can apply to this offense.
+      - phone P3: CCC333 in zone 101, 2027-01-07 09:00 to 2027-01-07 10:00
+
+    3 citations: 0 to cancel, 3 to review, 0 to uphold
+
+    """
+  Case { cited, sessions, seen }.check(expected)
 }
