@@ -1,18 +1,12 @@
-#!/bin/sh
+#!/bin/bash
 # Runs the built program, $PROGRAM, for a city whose coin meters record no plates. That takes a
 # second or two, and minutes if each citation without a plate is compared with each such payment.
 set -eu
-rules=$(dirname "$0")/../example/rules.json
+source "$(dirname "$0")/loads.bash"
 
-awk 'BEGIN {
-  print "id,source,plate,zone,start,end" > "payments.csv"
-  print "id,plate,zone,issued,offense" > "citations.csv"
-  for (i = 0; i < 500000; i++) {
-    printf "M%d,meter,,101,2027-01-07 09:00,2027-01-07 10:00\n", i > "payments.csv"
-  }
-  for (i = 0; i < 50000; i++) {
-    printf "C%d,,102,2027-01-07 09:30,%s\n", i, i % 2 ? "NOPAY" : "HYDRANT" > "citations.csv"
-  }
+write_load 'BEGIN {
+  for (i = 0; i < 500000; i++) pay("", 101, january(7, "09:00"), january(7, "10:00"), "meter")
+  for (i = 0; i < 50000; i++) cite("", 102, january(7, "09:30"), i % 2 ? "NOPAY" : "HYDRANT")
 }'
 
 timeout 45 "$PROGRAM" --rules "$rules" citations.csv payments.csv > out

@@ -1,18 +1,15 @@
-#!/bin/sh
+#!/bin/bash
 # Runs the built program, $PROGRAM, for a city that writes NONE for a missing plate. That takes about
 # a second, and hours if NONE is compared with the payments under it and its lookalike, N0NE.
 set -eu
-rules=$(dirname "$0")/../example/rules.json
+source "$(dirname "$0")/loads.bash"
 
-awk 'BEGIN {
-  print "id,source,plate,zone,start,end" > "payments.csv"
-  print "id,plate,zone,issued,offense" > "citations.csv"
-  print "plate,zone,seen" > "sightings.csv"
+write_load 'BEGIN {
   for (i = 0; i < 50000; i++) {
-    printf "C%d,NONE,101,2027-01-07 09:30,%s\n", i, i % 2 ? "NOPAY" : "HYDRANT" > "citations.csv"
-    printf "M%d,meter,NONE,101,2027-01-07 09:00,2027-01-07 10:00\n", i > "payments.csv"
-    printf "P%d,phone,N0NE,101,2027-01-07 09:00,2027-01-07 10:00\n", i > "payments.csv"
-    print "NONE,101,2027-01-07 09:30" > "sightings.csv"
+    cite("NONE", 101, january(7, "09:30"), i % 2 ? "NOPAY" : "HYDRANT")
+    pay("NONE", 101, january(7, "09:00"), january(7, "10:00"), "meter")
+    pay("N0NE", 101, january(7, "09:00"), january(7, "10:00"))
+    see("NONE", 101, january(7, "09:30"))
   }
 }'
 
