@@ -1,11 +1,11 @@
 // Decides a whole file of citations.
 import ./city { City }
 import ./decision { Decision, decide, forgiveness_changes_nothing_else }
+import ./matching { Trust }
 import ./plates { near_matches_share_a_key }
 import ./promises {
-  has_disputed_stay, has_nearly_overstayed, has_nearly_paid, has_overstayed, has_paid, is_backed,
-  is_forgivable, is_undisputed, keeps_promises, may_be_drivers, may_have_overstayed, may_have_paid,
-  unforgiven, was_seen_overstaying,
+  has_disputed_stay, has_paid, is_backed, is_possible, is_trusted, is_undisputed, keeps_promises,
+  stayed_too_long, unforgiven, was_seen_overstaying,
 }
 import ./records { Citation, Payment, Sighting }
 import ./stays { is_in_force, is_paid_for }
@@ -320,13 +320,13 @@ proof fn filing_hides_nothing(
   }
 
   prove every payment in its_payments {
-    is_forgivable(payment, citation, sightings, city)
-      == is_forgivable(payment, citation, its_sightings, city)
+    is_trusted(payment, citation, sightings, city)
+      == is_trusted(payment, citation, its_sightings, city)
   }
 
   prove every payment in its_payments {
-    may_be_drivers(payment, citation, sightings, city)
-      == may_be_drivers(payment, citation, its_sightings, city)
+    is_possible(payment, citation, sightings, city)
+      == is_possible(payment, citation, its_sightings, city)
   }
 
   prove every payment in its_payments {
@@ -334,18 +334,11 @@ proof fn filing_hides_nothing(
       == is_undisputed(payment, citation, its_sightings, city)
   }
 
-  prove every minute: Int {
-    may_have_paid(citation, payments, sightings, minute, city)
-      == may_have_paid(citation, its_payments, its_sightings, minute, city)
-  }
-
-  prove every minute: Int {
-    has_paid(citation, payments, minute, city) == has_paid(citation, its_payments, minute, city)
-  }
-
-  prove every minute: Int {
-    has_nearly_paid(citation, payments, sightings, minute, city)
-      == has_nearly_paid(citation, its_payments, its_sightings, minute, city)
+  prove every trust: Trust {
+    every minute: Int {
+      has_paid(trust, citation, payments, sightings, minute, city)
+        == has_paid(trust, citation, its_payments, its_sightings, minute, city)
+    }
   }
 
   prove was_seen_overstaying(citation, payments, sightings, city)
@@ -370,17 +363,11 @@ proof fn gaps_hide_nothing(
     if is_in_force(payment, citation.issued, city) { nearby.has(payment) }
   }
 
-  prove if city.zones.get(citation.zone) is some(rules) {
-    has_overstayed(citation, payments, rules, city) == has_overstayed(citation, nearby, rules, city)
+  prove every trust: Trust {
+    stayed_too_long(trust, citation, payments, sightings, city)
+      == stayed_too_long(trust, citation, nearby, sightings, city)
   }
 
-  prove if city.zones.get(citation.zone) is some(rules) {
-    has_nearly_overstayed(citation, payments, sightings, rules, city)
-      == has_nearly_overstayed(citation, nearby, sightings, rules, city)
-  }
-
-  prove may_have_overstayed(citation, payments, sightings, city)
-    == may_have_overstayed(citation, nearby, sightings, city)
   prove was_seen_overstaying(citation, payments, sightings, city)
     == was_seen_overstaying(citation, nearby, sightings, city)
   prove has_disputed_stay(citation, payments, sightings, city)

@@ -1,12 +1,11 @@
 // Decides one citation.
 import ./city { City, ZoneRules }
-import ./matching { Fit, Match, find_matches, trusted }
+import ./matching { Fit, Match, at_least, find_matches }
 import ./promises {
   allows_for_moving, blames_fairly, can_be_worded, forgives_mistake, forgives_several_mistakes,
-  has_disputed_stay, has_nearly_overstayed, has_nearly_paid, has_only_several_mistakes,
-  has_overstayed, has_paid, heeds_earlier_sightings, honors_payment, is_backed, is_in_doubt,
-  is_undisputed, keeps_to_max_stay, may_be_drivers, may_have_overstayed, may_have_paid,
-  needs_a_plate, overlooks_nothing, respects_free_time, respects_offense, unforgiven,
+  has_disputed_stay, has_only_several_mistakes, has_paid, heeds_earlier_sightings, honors_payment,
+  is_backed, is_in_doubt, is_possible, is_undisputed, keeps_to_max_stay, needs_a_plate,
+  overlooks_nothing, respects_free_time, respects_offense, stayed_too_long, unforgiven,
   was_recently_elsewhere, was_seen_overstaying,
 }
 import ./records { Citation, Payment, Time }
@@ -62,18 +61,18 @@ pub fn decide(citation: Citation, payments: [Payment], seen: Whereabouts, city: 
 
   matches = find_matches(citation, payments, seen, city)
   prove every minute: Int {
-    has_paid(citation, payments, minute, city)
-      == is_paid_for(trusted(matches, :certain), minute, city)
+    has_paid(:correct, citation, payments, sightings, minute, city)
+      == is_paid_for(at_least(matches, :correct), minute, city)
   }
 
   prove every minute: Int {
-    has_nearly_paid(citation, payments, sightings, minute, city)
-      == is_paid_for(trusted(matches, :likely), minute, city)
+    has_paid(:trusted, citation, payments, sightings, minute, city)
+      == is_paid_for(at_least(matches, :trusted), minute, city)
   }
 
   prove every minute: Int {
-    may_have_paid(citation, payments, sightings, minute, city)
-      == is_paid_for(trusted(matches, :doubtful), minute, city)
+    has_paid(:possible, citation, payments, sightings, minute, city)
+      == is_paid_for(at_least(matches, :possible), minute, city)
   }
 
   prove if is_in_doubt(citation, payments, sightings, city) {
@@ -99,7 +98,7 @@ pub fn decide(citation: Citation, payments: [Payment], seen: Whereabouts, city: 
   weighed = heed_sightings(by_payments, citation, seen, matches, rules, city)
   proof trusted_stays_are_as_promised(citation, payments, seen, matches, rules, city)
   proof doubt_is_as_promised(citation, payments, seen, matches, city)
-  proof doubtful_stay_is_as_promised(citation, payments, seen, matches, rules, city)
+  proof possible_stay_is_as_promised(citation, payments, seen, matches, rules, city)
   match offense.kind {
     :unpaid if can_forgive(weighed.reason, citation, matches, rules, city) => Decision {
       reason: :forgiven_mistakes,
@@ -112,7 +111,7 @@ pub fn decide(citation: Citation, payments: [Payment], seen: Whereabouts, city: 
 
 // The payments can't decide this citation, but whoever reads it will want to see the driver's own.
 fn without_weighing(reason: Reason, citation: Citation, matches: [Match], city: City) -> Decision {
-  Decision { reason, payments: payments_at(trusted(matches, :likely), citation.issued, city) }
+  Decision { reason, payments: payments_at(at_least(matches, :trusted), citation.issued, city) }
 }
 
 // Uses the most trusted payments that cover the ticket.
@@ -127,70 +126,70 @@ fn weigh(
   proved require are_rules_for(citation, rules, city)
   claim can_be_worded(result, citation, city)
   claim keeps_to_max_stay(result, citation, city)
-  claim if stay_at(trusted(matches, :certain), citation.issued, city) is some(stay) {
+  claim if stay_at(at_least(matches, :correct), citation.issued, city) is some(stay) {
     if is_too_long(stay, citation, rules, city) {
       result.reason == :over_max_stay
     } else if result.reason != :paid {
       result.reason == :unclear_stay
-        and stay_at(trusted(matches, :doubtful), citation.issued, city) is some(whole)
+        and stay_at(at_least(matches, :possible), citation.issued, city) is some(whole)
         and was_seen_too_early(whole, citation, seen, rules, city)
     }
   } else {
     (result.reason.outcome == :cancel)
-      == (stay_at(trusted(matches, :likely), citation.issued, city) is some(likely)
-        and not is_too_long(likely, citation, rules, city))
+      == (stay_at(at_least(matches, :trusted), citation.issued, city) is some(trusted)
+        and not is_too_long(trusted, citation, rules, city))
   }
 
   claim if result.reason == :over_max_stay {
-    (every payment in result.payments { trusted(matches, :likely).has(payment) })
-      and (is_paid_for(trusted(matches, :certain), citation.issued, city)
+    (every payment in result.payments { at_least(matches, :trusted).has(payment) })
+      and (is_paid_for(at_least(matches, :correct), citation.issued, city)
         or find_doubt(citation, matches, city) is none)
   } else if result.reason.outcome == :uphold {
-    not is_paid_for(trusted(matches, :doubtful), citation.issued, city)
+    not is_paid_for(at_least(matches, :possible), citation.issued, city)
   }
 
   claim if result.reason.outcome == :cancel {
     is_paid_for(result.payments, citation.issued, city)
-      and every payment in result.payments { trusted(matches, :likely).has(payment) }
+      and every payment in result.payments { at_least(matches, :trusted).has(payment) }
   }
 
   claim result.reason is not :forgiven_mistakes | :may_have_moved | :overstay_in_doubt
   claim result.reason is not :free_parking | :overstay_in_free_time
   claim if result.reason == :several_mistakes {
-    stay_at(trusted(matches, :doubtful), citation.issued, city) is some(stay)
+    stay_at(at_least(matches, :possible), citation.issued, city) is some(stay)
       and result.payments == stay.payments
   }
 
-  claim if stay_at(trusted(matches, :doubtful), citation.issued, city) is some(stay)
+  claim if stay_at(at_least(matches, :possible), citation.issued, city) is some(stay)
       and not is_too_long(stay, citation, rules, city) {
     (result.reason == :several_mistakes)
-      == (not is_paid_for(trusted(matches, :likely), citation.issued, city)
+      == (not is_paid_for(at_least(matches, :trusted), citation.issued, city)
         and find_doubt(citation, matches, city) == :several_mistakes)
   }
 
   proof doubt_never_shortens_a_stay(citation, matches, city)
-  if weigh_certain(citation, seen, matches, rules, city) is some(decision) { return decision }
-  if weigh_likely(citation, matches, rules, city) is some(decision) { return decision }
+  if weigh_correct(citation, seen, matches, rules, city) is some(decision) { return decision }
+  if weigh_trusted(citation, matches, rules, city) is some(decision) { return decision }
   if weigh_doubtful(citation, matches, rules, city) is some(decision) { return decision }
   explain_unpaid(citation, payments, matches, city)
 }
 
-fn weigh_certain(
+fn weigh_correct(
   citation: Citation,
   seen: Whereabouts,
   matches: [Match],
   rules: ZoneRules,
   city: City,
 ) -> Decision? {
-  stay = try stay_at(trusted(matches, :certain), citation.issued, city)
+  stay = try stay_at(at_least(matches, :correct), citation.issued, city)
   if is_too_long(stay, citation, rules, city) {
     return Decision { reason: :over_max_stay, payments: stay.payments }
   }
 
   // An earlier session with a mistake may be a stranger's, or the car may have moved since. So it
   // lengthens the stay only as far back as the car was seen here.
-  whole = stay_at(trusted(matches, :likely), citation.issued, city)
-    else panic("what's certain is likely too")
+  whole = stay_at(at_least(matches, :trusted), citation.issued, city)
+    else panic("what's correct is trusted too")
   if was_seen_too_early(whole, citation, seen, rules, city) {
     return Decision { reason: :unclear_stay, payments: whole.payments }
   }
@@ -198,8 +197,8 @@ fn weigh_certain(
   Decision { reason: :paid, payments: stay.payments }
 }
 
-fn weigh_likely(citation: Citation, matches: [Match], rules: ZoneRules, city: City) -> Decision? {
-  stay = try stay_at(trusted(matches, :likely), citation.issued, city)
+fn weigh_trusted(citation: Citation, matches: [Match], rules: ZoneRules, city: City) -> Decision? {
+  stay = try stay_at(at_least(matches, :trusted), citation.issued, city)
   reason: Reason = if is_too_long(stay, citation, rules, city) {
     // This stay may be a stranger's, and a doubtful session the driver's own.
     if find_doubt(citation, matches, city) is not none { return none }
@@ -218,7 +217,7 @@ fn weigh_likely(citation: Citation, matches: [Match], rules: ZoneRules, city: Ci
 // A payment that's too doubtful to cancel a ticket is too doubtful to uphold one.
 fn weigh_doubtful(citation: Citation, matches: [Match], rules: ZoneRules, city: City) -> Decision? {
   doubt = try find_doubt(citation, matches, city)
-  stay = try stay_at(trusted(matches, :doubtful), citation.issued, city)
+  stay = try stay_at(at_least(matches, :possible), citation.issued, city)
   is_unclear = is_too_long(stay, citation, rules, city) and not stay.is_uniform()
   Decision { reason: if is_unclear { :unclear_stay } else { doubt }, payments: stay.payments }
 }
@@ -246,7 +245,7 @@ fn heed_sightings(
   }
 
   if decision.reason.outcome is :cancel
-      and stay_at(trusted(matches, :doubtful), citation.issued, city) is some(whole)
+      and stay_at(at_least(matches, :possible), citation.issued, city) is some(whole)
       and was_seen_too_early(whole, citation, seen, rules, city) {
     return Decision { reason: :unclear_stay, payments: whole.payments }
   }
@@ -264,11 +263,11 @@ fn can_forgive(
   city: City,
 ) -> Bool {
   proved require if reason is :several_mistakes {
-    is_paid_for(trusted(matches, :doubtful), citation.issued, city)
+    is_paid_for(at_least(matches, :possible), citation.issued, city)
   }
 
   if not city.forgives_several_mistakes or reason is not :several_mistakes { return false }
-  stay = stay_at(trusted(matches, :doubtful), citation.issued, city)
+  stay = stay_at(at_least(matches, :possible), citation.issued, city)
     else panic("a session with several mistakes covers the ticket")
   not is_too_long(stay, citation, rules, city) and not has_disputed_session(stay, matches)
 }
@@ -333,7 +332,7 @@ fn explain_unpaid(
   matches: [Match],
   city: City,
 ) -> Decision {
-  proved require not is_paid_for(trusted(matches, :likely), citation.issued, city)
+  proved require not is_paid_for(at_least(matches, :trusted), citation.issued, city)
   proved require city.zones.has(citation.zone)
   claim result.reason.outcome == :uphold
   claim can_be_worded(result, citation, city)
@@ -344,16 +343,16 @@ fn explain_unpaid(
 
   if not elsewhere.is_empty() { return Decision { reason: :other_zone, payments: elsewhere } }
 
-  likely = trusted(matches, :likely)
-  starts = likely
+  trusted = at_least(matches, :trusted)
+  starts = trusted
     .filter(payment => visit_of(payment, city).has(citation.issued))
     .map(payment => payment.start)
   if starts.filter(start => start < citation.issued).max() is some(start) {
-    return Decision { reason: :expired, payments: payments_at(likely, start, city) }
+    return Decision { reason: :expired, payments: payments_at(trusted, start, city) }
   }
 
   if starts.min() is some(start) {
-    return Decision { reason: :paid_late, payments: payments_at(likely, start, city) }
+    return Decision { reason: :paid_late, payments: payments_at(trusted, start, city) }
   }
 
   others = payments_at(
@@ -388,14 +387,14 @@ spec fn are_rules_for(citation: Citation, rules: ZoneRules, city: City) -> Bool 
 
 // Counting the doubtful sessions too can only make a stay begin earlier.
 proof fn doubt_never_shortens_a_stay(citation: Citation, matches: [Match], city: City) {
-  claim if stay_at(trusted(matches, :likely), citation.issued, city) is some(likely) {
-    stay_at(trusted(matches, :doubtful), citation.issued, city) is some(doubtful)
-      and doubtful.began <= likely.began
+  claim if stay_at(at_least(matches, :trusted), citation.issued, city) is some(trusted) {
+    stay_at(at_least(matches, :possible), citation.issued, city) is some(possible)
+      and possible.began <= trusted.began
   }
 
-  doubtful = stay_at(trusted(matches, :doubtful), citation.issued, city) else return
-  prove every payment in trusted(matches, :likely) { trusted(matches, :doubtful).has(payment) }
-  prove not is_paid_for(trusted(matches, :likely), doubtful.excused.start - 1, city)
+  possible = stay_at(at_least(matches, :possible), citation.issued, city) else return
+  prove every payment in at_least(matches, :trusted) { at_least(matches, :possible).has(payment) }
+  prove not is_paid_for(at_least(matches, :trusted), possible.excused.start - 1, city)
 }
 
 // What weigh asks of the correct and the trusted stays is what the promises ask of the records.
@@ -408,23 +407,25 @@ proof fn trusted_stays_are_as_promised(
   city: City,
 ) {
   require matches == find_matches(citation, payments, seen, city)
-  claim if stay_at(trusted(matches, :certain), citation.issued, city) is some(stay) {
-    is_too_long(stay, citation, rules, city) == has_overstayed(citation, payments, rules, city)
-  }
-
-  claim if stay_at(trusted(matches, :likely), citation.issued, city) is some(stay) {
+  require are_rules_for(citation, rules, city)
+  claim if stay_at(at_least(matches, :correct), citation.issued, city) is some(stay) {
     is_too_long(stay, citation, rules, city)
-      == has_nearly_overstayed(citation, payments, seen.sightings, rules, city)
+      == stayed_too_long(:correct, citation, payments, seen.sightings, city)
+  }
+
+  claim if stay_at(at_least(matches, :trusted), citation.issued, city) is some(stay) {
+    is_too_long(stay, citation, rules, city)
+      == stayed_too_long(:trusted, citation, payments, seen.sightings, city)
   }
 
   prove every minute: Int {
-    has_paid(citation, payments, minute, city)
-      == is_paid_for(trusted(matches, :certain), minute, city)
+    has_paid(:correct, citation, payments, seen.sightings, minute, city)
+      == is_paid_for(at_least(matches, :correct), minute, city)
   }
 
   prove every minute: Int {
-    has_nearly_paid(citation, payments, seen.sightings, minute, city)
-      == is_paid_for(trusted(matches, :likely), minute, city)
+    has_paid(:trusted, citation, payments, seen.sightings, minute, city)
+      == is_paid_for(at_least(matches, :trusted), minute, city)
   }
 }
 
@@ -441,29 +442,29 @@ proof fn doubt_is_as_promised(
   require matches == find_matches(citation, payments, seen, city)
 
   claim has_only_several_mistakes(citation, payments, sightings, city)
-    == (not is_paid_for(trusted(matches, :likely), citation.issued, city)
+    == (not is_paid_for(at_least(matches, :trusted), citation.issued, city)
       and find_doubt(citation, matches, city) == :several_mistakes)
 
   prove every it in matches {
-    if it.fit is not :other_cars { trusted(matches, :doubtful).has(it.payment) }
+    if it.fit is not :other_cars { at_least(matches, :possible).has(it.payment) }
   }
 
   prove every it in matches {
     if it.fit is not :other_cars {
-      payments.has(it.payment) and may_be_drivers(it.payment, citation, sightings, city)
+      payments.has(it.payment) and is_possible(it.payment, citation, sightings, city)
     }
   }
 
   prove every payment in payments {
-    if may_be_drivers(payment, citation, sightings, city) {
-      trusted(matches, :doubtful).has(payment)
+    if is_possible(payment, citation, sightings, city) {
+      at_least(matches, :possible).has(payment)
         and any it in matches { it.payment == payment and it.fit is not :other_cars }
     }
   }
 }
 
 // What can_forgive and heed_sightings ask of the stay is what the promises ask of the records.
-proof fn doubtful_stay_is_as_promised(
+proof fn possible_stay_is_as_promised(
   citation: Citation,
   payments: [Payment],
   seen: Whereabouts,
@@ -476,21 +477,21 @@ proof fn doubtful_stay_is_as_promised(
   require matches == find_matches(citation, payments, seen, city)
   require are_rules_for(citation, rules, city)
 
-  claim if stay_at(trusted(matches, :doubtful), citation.issued, city) is some(stay) {
+  claim if stay_at(at_least(matches, :possible), citation.issued, city) is some(stay) {
     is_too_long(stay, citation, rules, city)
-      == may_have_overstayed(citation, payments, sightings, city)
+      == stayed_too_long(:possible, citation, payments, sightings, city)
   }
 
-  claim if stay_at(trusted(matches, :doubtful), citation.issued, city) is some(stay) {
+  claim if stay_at(at_least(matches, :possible), citation.issued, city) is some(stay) {
     was_seen_too_early(stay, citation, seen, rules, city)
       == was_seen_overstaying(citation, payments, sightings, city)
   }
 
-  claim if stay_at(trusted(matches, :doubtful), citation.issued, city) is some(stay) {
+  claim if stay_at(at_least(matches, :possible), citation.issued, city) is some(stay) {
     has_disputed_session(stay, matches) == has_disputed_stay(citation, payments, sightings, city)
   }
 
-  claim if stay_at(trusted(matches, :doubtful), citation.issued, city) is some(stay)
+  claim if stay_at(at_least(matches, :possible), citation.issued, city) is some(stay)
       and not has_disputed_session(stay, matches) {
     every payment in stay.payments {
       payments.has(payment) and is_undisputed(payment, citation, sightings, city)
@@ -498,19 +499,19 @@ proof fn doubtful_stay_is_as_promised(
   }
 
   prove every minute: Int {
-    may_have_paid(citation, payments, sightings, minute, city)
-      == is_paid_for(trusted(matches, :doubtful), minute, city)
+    has_paid(:possible, citation, payments, sightings, minute, city)
+      == is_paid_for(at_least(matches, :possible), minute, city)
   }
 
   prove every it in matches {
     if it.fit is not :other_cars {
-      payments.has(it.payment) and may_be_drivers(it.payment, citation, sightings, city)
+      payments.has(it.payment) and is_possible(it.payment, citation, sightings, city)
     }
   }
 
   prove every payment in payments {
-    if may_be_drivers(payment, citation, sightings, city) {
-      trusted(matches, :doubtful).has(payment)
+    if is_possible(payment, citation, sightings, city) {
+      at_least(matches, :possible).has(payment)
         and any it in matches { it.payment == payment and it.fit is not :other_cars }
     }
   }

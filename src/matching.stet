@@ -1,24 +1,24 @@
 // Judges whether a payment was made for a cited car.
 import ./city { City }
 import ./promises {
-  has_rival, is_exact, is_forgivable, is_undisputed, may_be_drivers, was_seen_on_visit,
-  was_seen_there,
+  has_rival, is_correct, is_possible, is_trusted, is_undisputed, was_seen_on_visit, was_seen_there,
 }
 import ./records { Citation, Payment }
 import ./stays { visit_of }
 import ./whereabouts { Whereabouts }
 
-// How sure we are that the cited driver made the payment, from most to least.
-pub type Trust = certain | likely | doubtful | ruled_out
+// How sure we are that the cited driver paid for a session, from most to least. Each level takes in
+// those before it, and a session that's possible but not trusted is called doubtful.
+pub type Trust = correct | trusted | possible
 
-pub table Fit      | trust: Trust {
-  exact            | :certain
-  mistyped_plate   | :likely
-  neighboring_zone | :likely
-  several_mistakes | :doubtful
-  unknown_zone     | :doubtful
-  disputed         | :doubtful
-  other_cars       | :ruled_out
+pub table Fit      | trust: Trust? {
+  correct          | :correct
+  mistyped_plate   | :trusted
+  neighboring_zone | :trusted
+  several_mistakes | :possible
+  unknown_zone     | :possible
+  disputed         | :possible
+  other_cars       | none
 }
 
 pub data Match { payment: read Payment, fit: Fit }
@@ -32,18 +32,18 @@ pub fn find_matches(
 ) -> List<Match> {
   spec sightings = seen.sightings
   claim every payment: Payment {
-    trusted(result, :certain).has(payment)
-      == (payments.has(payment) and is_exact(payment, citation))
+    at_least(result, :correct).has(payment)
+      == (payments.has(payment) and is_correct(payment, citation))
   }
 
   claim every payment: Payment {
-    trusted(result, :likely).has(payment)
-      == (payments.has(payment) and is_forgivable(payment, citation, sightings, city))
+    at_least(result, :trusted).has(payment)
+      == (payments.has(payment) and is_trusted(payment, citation, sightings, city))
   }
 
   claim every payment: Payment {
-    trusted(result, :doubtful).has(payment)
-      == (payments.has(payment) and may_be_drivers(payment, citation, sightings, city))
+    at_least(result, :possible).has(payment)
+      == (payments.has(payment) and is_possible(payment, citation, sightings, city))
   }
 
   claim every it in result {
@@ -56,7 +56,7 @@ pub fn find_matches(
     if it.fit is not :other_cars | :disputed {
       (it.fit is :unknown_zone) != city.are_close(it.payment.zone, citation.zone)
         and (it.fit is :several_mistakes | :unknown_zone)
-          != is_forgivable(it.payment, citation, sightings, city)
+          != is_trusted(it.payment, citation, sightings, city)
     }
   }
 
@@ -65,18 +65,20 @@ pub fn find_matches(
   payments.filter_map(payment => Match { payment, fit: try fit_of(citation, payment, seen, city) })
 }
 
-// Returns the payments that are trusted at least this much.
-pub fn trusted(matches: [Match], trust: Trust) -> List<Payment> {
-  matches.filter(it => Int(it.fit.trust) <= Int(trust)).map(it => it.payment)
+// Returns the payments that reach this level of trust.
+pub fn at_least(matches: [Match], trust: Trust) -> List<Payment> {
+  matches
+    .filter(it => it.fit.trust is some(level) and Int(level) <= Int(trust))
+    .map(it => it.payment)
 }
 
 fn fit_of(citation: Citation, payment: Payment, seen: Whereabouts, city: City) -> Fit? {
   spec sightings = seen.sightings
-  claim (result == :exact) == is_exact(payment, citation)
-  claim (result is some(fit) and fit.trust is :certain | :likely)
-    == is_forgivable(payment, citation, sightings, city)
-  claim (result is some(fit) and fit.trust is not :ruled_out)
-    == may_be_drivers(payment, citation, sightings, city)
+  claim (result == :correct) == is_correct(payment, citation)
+  claim (result is some(fit) and fit.trust is some(:correct | :trusted))
+    == is_trusted(payment, citation, sightings, city)
+  claim (result is some(fit) and fit.trust is not none)
+    == is_possible(payment, citation, sightings, city)
   claim (result is some(fit) and fit is not :other_cars | :disputed)
     == is_undisputed(payment, citation, sightings, city)
   claim if result is some(fit) and fit is not :other_cars | :disputed {
@@ -129,7 +131,7 @@ fn rival_fit(citation: Citation, payment: Payment, seen: Whereabouts, city: City
 }
 
 table fit_for(plate_slips: Int, is_same_zone: Bool) -> Fit {
-  0 | true  => :exact
+  0 | true  => :correct
   0 | false => :neighboring_zone
   1 | true  => :mistyped_plate
   _ | _     => :several_mistakes

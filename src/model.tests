@@ -69,7 +69,7 @@ pub data Verdict { reason: Reason, sessions: List<Session> = [] }
 
 // `seen` has to include the cars that were cited.
 pub fn Town.verdict(self, ticket: Ticket, sessions: [Session], seen: [Seen]) -> Verdict {
-  own = @stay(@usable(:likely, ticket, sessions, seen), ticket.when.minute())
+  own = @stay(@usable(:trusted, ticket, sessions, seen), ticket.when.minute())
   if ticket.charge is :unlisted { return Verdict { reason: :unknown_offense, sessions: own } }
   if ticket.charge is :unrelated { return Verdict { reason: :unrelated_offense, sessions: own } }
   if ticket.car is :unread { return Verdict { reason: :no_plate } }
@@ -93,8 +93,8 @@ pub fn Town.verdict(self, ticket: Ticket, sessions: [Session], seen: [Seen]) -> 
 
   is_let_off = verdict.reason is :paid | :mistyped_plate | :neighboring_zone | :forgiven_mistakes
     | :overstay_in_doubt
-  if is_let_off and @was_seen_overstaying(:doubtful, ticket, sessions, seen) {
-    whole = @stay(@usable(:doubtful, ticket, sessions, seen), ticket.when.minute())
+  if is_let_off and @was_seen_overstaying(:possible, ticket, sessions, seen) {
+    whole = @stay(@usable(:possible, ticket, sessions, seen), ticket.when.minute())
     return Verdict { reason: :unclear_stay, sessions: whole }
   }
 
@@ -135,22 +135,24 @@ fn Town.if_covered(self, ticket: Ticket, sessions: [Session], seen: [Seen]) -> V
   covering = sessions
     .filter(session => @excuses(session, issued))
     .filter_map(session => @standing(ticket, session, seen))
-  for level in [Level.own, :likely, :doubtful] {
+  for level in [Level.correct, :trusted, :possible] {
     worst = covering.filter(it => it.level == level).max_by(it => Int(it)) else continue
     stay = @stay(@usable(level, ticket, sessions, seen), issued)
     began = stay.map(session => session.start()).min() else panic("a session covers the ticket")
     is_over = @limits[Int(ticket.place)] is some(limit)
       and @used_since(began, ticket) > limit + @grace_after
-    if is_over and level is :likely and covering.any(it => it.level is :doubtful) { continue }
+    if is_over and level is :trusted and covering.any(it => it.level is :possible) { continue }
 
-    if level is :own and not is_over and @was_seen_overstaying(:likely, ticket, sessions, seen) {
-      whole = @stay(@usable(:likely, ticket, sessions, seen), issued)
+    if level is :correct
+        and not is_over
+        and @was_seen_overstaying(:trusted, ticket, sessions, seen) {
+      whole = @stay(@usable(:trusted, ticket, sessions, seen), issued)
       return Verdict { reason: :unclear_stay, sessions: whole }
     }
 
     is_mixed = Set.of(stay.map(session => (session.car, session.place))).size > 1
     if is_over and is_mixed { return Verdict { reason: :unclear_stay, sessions: stay } }
-    is_blamed = is_over and level is not :doubtful
+    is_blamed = is_over and level is not :possible
     return Verdict { reason: if is_blamed { :over_max_stay } else { worst.reason }, sessions: stay }
   }
 
@@ -186,10 +188,10 @@ fn Town.if_uncovered(self, ticket: Ticket, sessions: [Session], seen: [Seen]) ->
   elsewhere = sessions.filter(session => session.car == ticket.car and @excuses(session, issued))
   if not elsewhere.is_empty() { return Verdict { reason: :other_zone, sessions: elsewhere } }
 
-  likely = @usable(:likely, ticket, sessions, seen)
+  trusted = @usable(:trusted, ticket, sessions, seen)
   for (reason, direction) in [(Reason.expired, -1), (Reason.paid_late, 1)] {
     for distance in 1..=Int(@same_visit) {
-      stay = @stay(likely, issued + direction * distance)
+      stay = @stay(trusted, issued + direction * distance)
       if not stay.is_empty() { return Verdict { reason, sessions: stay } }
     }
   }
@@ -201,17 +203,17 @@ fn Town.if_uncovered(self, ticket: Ticket, sessions: [Session], seen: [Seen]) ->
   }
 }
 
-type Level = own | likely | doubtful | barred
+type Level = correct | trusted | possible | ruled_out
 
 // If several sessions cover a ticket, the one that's lowest here gives the reason.
 table Standing | level: Level | reason: Reason {
-  correct      | :own         | :paid
-  wrong_zone   | :likely      | :neighboring_zone
-  wrong_plate  | :likely      | :mistyped_plate
-  wrong_twice  | :doubtful    | :several_mistakes
-  unplaced     | :doubtful    | :unknown_payment_zone
-  contested    | :doubtful    | :disputed_payment
-  another_cars | :barred      | :other_cars_payment
+  correct      | :correct     | :paid
+  wrong_zone   | :trusted     | :neighboring_zone
+  wrong_plate  | :trusted     | :mistyped_plate
+  wrong_twice  | :possible    | :several_mistakes
+  unplaced     | :possible    | :unknown_payment_zone
+  contested    | :possible    | :disputed_payment
+  another_cars | :ruled_out   | :other_cars_payment
 }
 
 fn Town.usable(

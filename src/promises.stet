@@ -1,6 +1,7 @@
 // What's proved of every decision. Nothing here runs.
 import ./city { City, MaxStay, OffenseKind, ZoneRules }
 import ./decision { Decision }
+import ./matching { Trust }
 import ./records { Citation, Payment, Sighting, Time }
 import ./stays { is_during_visit, is_in_force }
 
@@ -68,11 +69,11 @@ pub spec fn honors_payment(
   city: City,
 ) -> Bool {
   if is_for(citation, :unpaid, city)
-      and city.zones.get(citation.zone) is some(rules)
+      and city.zones.has(citation.zone)
       and not is_in_free_time(citation, city)
-      and has_paid(citation, payments, citation.issued, city) {
+      and has_paid(:correct, citation, payments, sightings, citation.issued, city) {
     decision.reason.outcome
-      == if has_overstayed(citation, payments, rules, city) {
+      == if stayed_too_long(:correct, citation, payments, sightings, city) {
         if was_recently_elsewhere(citation, sightings, city) { :review } else { :uphold }
       } else if was_seen_overstaying(citation, payments, sightings, city) {
         :review
@@ -92,12 +93,12 @@ pub spec fn forgives_mistake(
   city: City,
 ) -> Bool {
   if is_for(citation, :unpaid, city)
-      and city.zones.get(citation.zone) is some(rules)
+      and city.zones.has(citation.zone)
       and not is_in_free_time(citation, city)
-      and not has_paid(citation, payments, citation.issued, city) {
+      and not has_paid(:correct, citation, payments, sightings, citation.issued, city) {
     (decision.reason.outcome == :cancel and decision.reason != :forgiven_mistakes)
-      == (has_nearly_paid(citation, payments, sightings, citation.issued, city)
-        and not has_nearly_overstayed(citation, payments, sightings, rules, city)
+      == (has_paid(:trusted, citation, payments, sightings, citation.issued, city)
+        and not stayed_too_long(:trusted, citation, payments, sightings, city)
         and not was_seen_overstaying(citation, payments, sightings, city))
   }
 }
@@ -118,7 +119,7 @@ pub spec fn forgives_several_mistakes(
       and city.zones.has(citation.zone)
       and not is_in_free_time(citation, city)
       and has_only_several_mistakes(citation, payments, sightings, city)
-      and not may_have_overstayed(citation, payments, sightings, city)
+      and not stayed_too_long(:possible, citation, payments, sightings, city)
       and not has_disputed_stay(citation, payments, sightings, city))
 }
 
@@ -146,13 +147,13 @@ pub spec fn is_backed(
           and if decision.reason == :forgiven_mistakes {
             is_undisputed(payment, citation, sightings, city)
           } else {
-            is_forgivable(payment, citation, sightings, city)
+            is_trusted(payment, citation, sightings, city)
           }
       }
   }
 }
 
-// No ticket is upheld for lack of payment while a session that may be the driver's covers it.
+// No ticket is upheld for lack of payment while a possible session covers it.
 pub spec fn overlooks_nothing(
   decision: Decision,
   citation: Citation,
@@ -162,12 +163,11 @@ pub spec fn overlooks_nothing(
 ) -> Bool {
   if decision.reason.outcome != :uphold { return true }
   decision.reason is :unrelated_offense | :over_max_stay or not any payment in payments {
-    may_be_drivers(payment, citation, sightings, city)
-      and is_in_force(payment, citation.issued, city)
+    is_possible(payment, citation, sightings, city) and is_in_force(payment, citation.issued, city)
   }
 }
 
-// A driver is blamed for a long stay only on sessions that could have canceled a ticket. Unless
+// A driver is blamed for a long stay only on trusted sessions. Unless
 // the driver paid correctly, no doubtful session covers the ticket either.
 pub spec fn blames_fairly(
   decision: Decision,
@@ -178,12 +178,13 @@ pub spec fn blames_fairly(
 ) -> Bool {
   if decision.reason != :over_max_stay { return true }
   (every payment in decision.payments {
-    payments.has(payment) and is_forgivable(payment, citation, sightings, city)
+    payments.has(payment) and is_trusted(payment, citation, sightings, city)
   })
-    and (has_paid(citation, payments, citation.issued, city)
+    and (has_paid(:correct, citation, payments, sightings, citation.issued, city)
       or not is_in_doubt(citation, payments, sightings, city))
 }
 
+// Says whether a doubtful session covers the ticket.
 pub spec fn is_in_doubt(
   citation: Citation,
   payments: [Payment],
@@ -191,8 +192,8 @@ pub spec fn is_in_doubt(
   city: City,
 ) -> Bool {
   any payment in payments {
-    may_be_drivers(payment, citation, sightings, city)
-      and not is_forgivable(payment, citation, sightings, city)
+    is_possible(payment, citation, sightings, city)
+      and not is_trusted(payment, citation, sightings, city)
       and is_in_force(payment, citation.issued, city)
   }
 }
@@ -284,32 +285,9 @@ spec fn is_for(citation: Citation, kind: OffenseKind, city: City) -> Bool {
   city.offenses.get(citation.offense) is some(offense) and offense.kind == kind
 }
 
-// Says whether this minute was paid for under the cited plate, in the cited zone.
-pub spec fn has_paid(citation: Citation, payments: [Payment], minute: Int, city: City) -> Bool {
-  any payment in payments {
-    is_exact(payment, citation) and is_in_force(payment, minute, city)
-  }
-}
-
-// Says whether the car's sessions ran without a break for more charged minutes than the limit and
-// its grace period. The grace period before them runs on the clock.
-pub spec fn has_overstayed(
-  citation: Citation,
-  payments: [Payment],
-  rules: ZoneRules,
-  city: City,
-) -> Bool {
-  limit = rules.max_stay_minutes else return false
-  any began: Time {
-    rules.hours.charged_between(began, citation.issued) > Int(limit) + city.grace_after
-      and every minute in began - city.grace_before..=citation.issued {
-        has_paid(citation, payments, minute, city)
-      }
-  }
-}
-
-// The same two, counting the sessions that have one mistake as well.
-pub spec fn has_nearly_paid(
+// Says whether a session of this level covers this minute.
+pub spec fn has_paid(
+  trust: Trust,
   citation: Citation,
   payments: [Payment],
   sightings: [Sighting],
@@ -317,40 +295,14 @@ pub spec fn has_nearly_paid(
   city: City,
 ) -> Bool {
   any payment in payments {
-    is_forgivable(payment, citation, sightings, city) and is_in_force(payment, minute, city)
+    is_at_least(trust, payment, citation, sightings, city) and is_in_force(payment, minute, city)
   }
 }
 
-pub spec fn has_nearly_overstayed(
-  citation: Citation,
-  payments: [Payment],
-  sightings: [Sighting],
-  rules: ZoneRules,
-  city: City,
-) -> Bool {
-  limit = rules.max_stay_minutes else return false
-  any began: Time {
-    rules.hours.charged_between(began, citation.issued) > Int(limit) + city.grace_after
-      and every minute in began - city.grace_before..=citation.issued {
-        has_nearly_paid(citation, payments, sightings, minute, city)
-      }
-  }
-}
-
-// The same two, counting every session that may be the driver's.
-pub spec fn may_have_paid(
-  citation: Citation,
-  payments: [Payment],
-  sightings: [Sighting],
-  minute: Int,
-  city: City,
-) -> Bool {
-  any payment in payments {
-    may_be_drivers(payment, citation, sightings, city) and is_in_force(payment, minute, city)
-  }
-}
-
-pub spec fn may_have_overstayed(
+// Says whether the sessions of this level ran without a break for more charged minutes than the
+// limit and its grace period. The grace period before them runs on the clock.
+pub spec fn stayed_too_long(
+  trust: Trust,
   citation: Citation,
   payments: [Payment],
   sightings: [Sighting],
@@ -361,12 +313,12 @@ pub spec fn may_have_overstayed(
   any began: Time {
     rules.hours.charged_between(began, citation.issued) > Int(limit) + city.grace_after
       and every minute in began - city.grace_before..=citation.issued {
-        may_have_paid(citation, payments, sightings, minute, city)
+        has_paid(trust, citation, payments, sightings, minute, city)
       }
   }
 }
 
-// Says whether a session that may be the driver's covers the ticket, and each one that does is
+// Says whether a possible session covers the ticket, and each one that does is
 // undisputed, is in that zone or the next, and has more than one mistake.
 pub spec fn has_only_several_mistakes(
   citation: Citation,
@@ -374,18 +326,18 @@ pub spec fn has_only_several_mistakes(
   sightings: [Sighting],
   city: City,
 ) -> Bool {
-  may_have_paid(citation, payments, sightings, citation.issued, city)
+  has_paid(:possible, citation, payments, sightings, citation.issued, city)
     and every payment in payments {
-      if may_be_drivers(payment, citation, sightings, city)
+      if is_possible(payment, citation, sightings, city)
           and is_in_force(payment, citation.issued, city) {
         is_undisputed(payment, citation, sightings, city)
           and city.are_close(payment.zone, citation.zone)
-          and not is_forgivable(payment, citation, sightings, city)
+          and not is_trusted(payment, citation, sightings, city)
       }
     }
 }
 
-// Says whether sessions that may be the driver's run without a break between the ticket and the
+// Says whether possible sessions run without a break between the ticket and the
 // start of a disputed one.
 pub spec fn has_disputed_stay(
   citation: Citation,
@@ -394,18 +346,18 @@ pub spec fn has_disputed_stay(
   city: City,
 ) -> Bool {
   any payment in payments {
-    may_be_drivers(payment, citation, sightings, city)
+    is_possible(payment, citation, sightings, city)
       and not is_undisputed(payment, citation, sightings, city)
       and every minute in min(payment.start, citation.issued)..=max(
         payment.start, citation.issued,
       ) {
-        may_have_paid(citation, payments, sightings, minute, city)
+        has_paid(:possible, citation, payments, sightings, minute, city)
       }
   }
 }
 
 // Says whether the car was seen in the cited zone more charged minutes ago than the limit and both
-// graces, and sessions that may be the driver's, trusted or not, cover every minute since.
+// graces, and possible sessions cover every minute since.
 pub spec fn was_seen_overstaying(
   citation: Citation,
   payments: [Payment],
@@ -420,23 +372,44 @@ pub spec fn was_seen_overstaying(
       and rules.hours.charged_between(sighting.seen, citation.issued)
         > Int(city.grace_before) + Int(limit) + Int(city.grace_after)
       and every minute in sighting.seen..=citation.issued {
-        may_have_paid(citation, payments, sightings, minute, city)
+        has_paid(:possible, citation, payments, sightings, minute, city)
       }
   }
 }
 
-pub spec fn is_forgivable(
+pub spec fn is_at_least(
+  trust: Trust,
+  payment: Payment,
+  citation: Citation,
+  sightings: [Sighting],
+  city: City,
+) -> Bool {
+  match trust {
+    :correct => is_correct(payment, citation)
+    :trusted => is_trusted(payment, citation, sightings, city)
+    :possible => is_possible(payment, citation, sightings, city)
+  }
+}
+
+// A correct session has the cited plate and zone.
+pub spec fn is_correct(payment: Payment, citation: Citation) -> Bool {
+  citation.plate.text.size > 0 and payment.plate == citation.plate and payment.zone == citation.zone
+}
+
+// A trusted session is enough to cancel a ticket.
+pub spec fn is_trusted(
   payment: Payment,
   citation: Citation,
   sightings: [Sighting],
   city: City,
 ) -> Bool {
   citation.plate.text.size > 0
-    and may_excuse(payment, citation, sightings, city)
-    and (payment.plate == citation.plate or not has_rival(payment, citation, sightings, city))
+    and has_at_most_one_mistake(payment, citation, city)
+    and not has_other_claimant(payment, citation, sightings, city)
 }
 
-pub spec fn may_be_drivers(
+// A possible session may be the driver's, for all that the records show.
+pub spec fn is_possible(
   payment: Payment,
   citation: Citation,
   sightings: [Sighting],
@@ -447,17 +420,32 @@ pub spec fn may_be_drivers(
     and (payment.plate == citation.plate or not was_seen_on_visit(payment, sightings, city))
 }
 
-// Says whether the payment may be the driver's, and no other car has a claim to it.
 pub spec fn is_undisputed(
   payment: Payment,
   citation: Citation,
   sightings: [Sighting],
   city: City,
 ) -> Bool {
-  may_be_drivers(payment, citation, sightings, city)
-    and (payment.plate == citation.plate
-      or not (was_seen_there(payment, sightings, city)
-        or has_rival(payment, citation, sightings, city)))
+  is_possible(payment, citation, sightings, city)
+    and not has_other_claimant(payment, citation, sightings, city)
+}
+
+// That's a neighboring zone, or one slip in the plate.
+spec fn has_at_most_one_mistake(payment: Payment, citation: Citation, city: City) -> Bool {
+  if payment.plate == citation.plate { return city.are_close(payment.zone, citation.zone) }
+  payment.zone == citation.zone
+    and city.lookalikes.likeness(citation.plate, payment.plate) is some(:lookalike | :swapped)
+}
+
+// Says whether the payment is a near match that another car has a claim to.
+spec fn has_other_claimant(
+  payment: Payment,
+  citation: Citation,
+  sightings: [Sighting],
+  city: City,
+) -> Bool {
+  payment.plate != citation.plate
+    and (was_seen_there(payment, sightings, city) or has_rival(payment, citation, sightings, city))
 }
 
 // Says whether another car that was there at the time could have made the payment.
@@ -473,24 +461,6 @@ pub spec fn has_rival(
       and is_during_visit(payment, sighting.seen, city)
       and city.lookalikes.likeness(sighting.plate, payment.plate) is not none
   }
-}
-
-pub spec fn is_exact(payment: Payment, citation: Citation) -> Bool {
-  citation.plate.text.size > 0 and payment.plate == citation.plate and payment.zone == citation.zone
-}
-
-// Says whether the payment has at most one mistake: a neighboring zone, or one slip in a plate that
-// wasn't itself seen there.
-pub spec fn may_excuse(
-  payment: Payment,
-  citation: Citation,
-  sightings: [Sighting],
-  city: City,
-) -> Bool {
-  if payment.plate == citation.plate { return city.are_close(payment.zone, citation.zone) }
-  payment.zone == citation.zone
-    and city.lookalikes.likeness(citation.plate, payment.plate) is some(:lookalike | :swapped)
-    and not was_seen_there(payment, sightings, city)
 }
 
 pub spec fn was_seen_there(payment: Payment, sightings: [Sighting], city: City) -> Bool {
