@@ -341,8 +341,8 @@ proof fn filing_hides_nothing(
     }
   }
 
-  prove was_seen_overstaying(citation, payments, sightings, city)
-    == was_seen_overstaying(citation, its_payments, its_sightings, city)
+  prove was_seen_overstaying(:possible, citation, payments, sightings, city)
+    == was_seen_overstaying(:possible, citation, its_payments, its_sightings, city)
 }
 
 // No stay crosses a minute that nothing covers, so the payments beyond one can't break a promise.
@@ -368,8 +368,8 @@ proof fn gaps_hide_nothing(
       == stayed_too_long(trust, citation, nearby, sightings, city)
   }
 
-  prove was_seen_overstaying(citation, payments, sightings, city)
-    == was_seen_overstaying(citation, nearby, sightings, city)
+  prove was_seen_overstaying(:possible, citation, payments, sightings, city)
+    == was_seen_overstaying(:possible, citation, nearby, sightings, city)
   prove has_disputed_stay(citation, payments, sightings, city)
     == has_disputed_stay(citation, nearby, sightings, city)
 }

@@ -3,7 +3,7 @@ import ./city { City }
 import ./promises {
   has_rival, is_correct, is_possible, is_trusted, is_undisputed, was_seen_on_visit, was_seen_there,
 }
-import ./records { Citation, Payment }
+import ./records { Citation, Payment, Sighting }
 import ./stays { visit_of }
 import ./whereabouts { Whereabouts }
 
@@ -23,46 +23,55 @@ pub table Fit      | trust: Trust? {
 
 pub data Match { payment: read Payment, fit: Fit }
 
+// Says whether every possible session has a match, and each match has the fit that it should.
+pub spec fn match_the_records(
+  matches: [Match],
+  citation: Citation,
+  payments: [Payment],
+  sightings: [Sighting],
+  city: City,
+) -> Bool {
+  (every it in matches {
+    payments.has(it.payment) and is_right_fit(it.fit, it.payment, citation, sightings, city)
+  })
+    and every payment in payments {
+      if is_possible(payment, citation, sightings, city) {
+        any it in matches { it.payment == payment }
+      }
+    }
+}
+
+spec fn is_right_fit(
+  fit: Fit,
+  payment: Payment,
+  citation: Citation,
+  sightings: [Sighting],
+  city: City,
+) -> Bool {
+  (fit is :correct) == is_correct(payment, citation)
+    and (fit.trust is some(:correct | :trusted)) == is_trusted(payment, citation, sightings, city)
+    and (fit.trust is not none) == is_possible(payment, citation, sightings, city)
+    and (fit is not :other_cars | :disputed) == is_undisputed(payment, citation, sightings, city)
+    and if fit is not :other_cars | :disputed {
+      (fit is :unknown_zone) != city.are_close(payment.zone, citation.zone)
+    }
+}
+
 // Leaves out the payments that are for another plate or place.
 pub fn find_matches(
   citation: Citation,
   payments: [Payment],
-  seen: Whereabouts,
+  whereabouts: Whereabouts,
   city: City,
 ) -> List<Match> {
-  spec sightings = seen.sightings
-  claim every payment: Payment {
-    at_least(result, :correct).has(payment)
-      == (payments.has(payment) and is_correct(payment, citation))
-  }
-
-  claim every payment: Payment {
-    at_least(result, :trusted).has(payment)
-      == (payments.has(payment) and is_trusted(payment, citation, sightings, city))
-  }
-
-  claim every payment: Payment {
-    at_least(result, :possible).has(payment)
-      == (payments.has(payment) and is_possible(payment, citation, sightings, city))
-  }
-
-  claim every it in result {
-    if it.fit is not :other_cars {
-      (it.fit is :disputed) != is_undisputed(it.payment, citation, sightings, city)
-    }
-  }
-
-  claim every it in result {
-    if it.fit is not :other_cars | :disputed {
-      (it.fit is :unknown_zone) != city.are_close(it.payment.zone, citation.zone)
-        and (it.fit is :several_mistakes | :unknown_zone)
-          != is_trusted(it.payment, citation, sightings, city)
-    }
-  }
+  claim match_the_records(result, citation, payments, whereabouts.sightings, city)
 
   // Any number of records may lack a plate, and none of them has to be looked at.
   if citation.plate.is_missing() { return [] }
-  payments.filter_map(payment => Match { payment, fit: try fit_of(citation, payment, seen, city) })
+  payments.filter_map(payment => Match {
+    payment,
+    fit: try fit_of(citation, payment, whereabouts, city),
+  })
 }
 
 // Returns the payments that reach this level of trust.
@@ -72,22 +81,19 @@ pub fn at_least(matches: [Match], trust: Trust) -> List<Payment> {
     .map(it => it.payment)
 }
 
-fn fit_of(citation: Citation, payment: Payment, seen: Whereabouts, city: City) -> Fit? {
-  spec sightings = seen.sightings
-  claim (result == :correct) == is_correct(payment, citation)
-  claim (result is some(fit) and fit.trust is some(:correct | :trusted))
-    == is_trusted(payment, citation, sightings, city)
-  claim (result is some(fit) and fit.trust is not none)
-    == is_possible(payment, citation, sightings, city)
-  claim (result is some(fit) and fit is not :other_cars | :disputed)
-    == is_undisputed(payment, citation, sightings, city)
-  claim if result is some(fit) and fit is not :other_cars | :disputed {
-    (fit is :unknown_zone) != city.are_close(payment.zone, citation.zone)
+fn fit_of(citation: Citation, payment: Payment, whereabouts: Whereabouts, city: City) -> Fit? {
+  spec sightings = whereabouts.sightings
+  claim if result is some(fit) {
+    is_right_fit(fit, payment, citation, sightings, city)
+  } else {
+    not is_possible(payment, citation, sightings, city)
   }
 
   if not city.may_be_close(payment.zone, citation.zone) { return none }
   likeness = try city.lookalikes.compare(citation.plate, payment.plate)
-  if likeness is not :exact and rival_fit(citation, payment, seen, city) is some(fit) { return fit }
+  if likeness is not :exact and rival_fit(citation, payment, whereabouts, city) is some(fit) {
+    return fit
+  }
 
   if not city.are_close(payment.zone, citation.zone) { return :unknown_zone }
   fit_for(likeness.slips, payment.zone == citation.zone)
@@ -95,8 +101,8 @@ fn fit_of(citation: Citation, payment: Payment, seen: Whereabouts, city: City) -
 
 // Looks for another car that a near-match payment may have been for. Its driver could have chosen
 // the wrong zone too, so the zones next to the payment's count.
-fn rival_fit(citation: Citation, payment: Payment, seen: Whereabouts, city: City) -> Fit? {
-  spec sightings = seen.sightings
+fn rival_fit(citation: Citation, payment: Payment, whereabouts: Whereabouts, city: City) -> Fit? {
+  spec sightings = whereabouts.sightings
   claim if payment.plate != citation.plate {
     (result is not none)
       == (was_seen_there(payment, sightings, city) or has_rival(payment, citation, sightings, city))
@@ -109,7 +115,7 @@ fn rival_fit(citation: Citation, payment: Payment, seen: Whereabouts, city: City
   claim result is none or result is some(:other_cars | :disputed)
 
   visit = visit_of(payment, city)
-  places = seen.places(payment.plate)
+  places = whereabouts.places(payment.plate)
   if places.any(it => it.has_time_in(visit) and city.are_close(it.zone, payment.zone)) {
     return :other_cars
   }
@@ -117,7 +123,7 @@ fn rival_fit(citation: Citation, payment: Payment, seen: Whereabouts, city: City
   if places.any(it => city.may_be_close(it.zone, payment.zone)) { return :disputed }
 
   // Two cars may each have a claim to the same mistyped payment.
-  for plate, its_places in seen.by_plate {
+  for plate, its_places in whereabouts.by_plate {
     if plate != citation.plate
         and city.lookalikes.compare(plate, payment.plate) is not none
         and its_places.any(

@@ -75,7 +75,7 @@ pub spec fn honors_payment(
     decision.reason.outcome
       == if stayed_too_long(:correct, citation, payments, sightings, city) {
         if was_recently_elsewhere(citation, sightings, city) { :review } else { :uphold }
-      } else if was_seen_overstaying(citation, payments, sightings, city) {
+      } else if was_seen_overstaying(:possible, citation, payments, sightings, city) {
         :review
       } else {
         :cancel
@@ -99,7 +99,7 @@ pub spec fn forgives_mistake(
     (decision.reason.outcome == :cancel and decision.reason != :forgiven_mistakes)
       == (has_paid(:trusted, citation, payments, sightings, citation.issued, city)
         and not stayed_too_long(:trusted, citation, payments, sightings, city)
-        and not was_seen_overstaying(citation, payments, sightings, city))
+        and not was_seen_overstaying(:possible, citation, payments, sightings, city))
   }
 }
 
@@ -248,7 +248,7 @@ pub spec fn heeds_earlier_sightings(
   sightings: [Sighting],
   city: City,
 ) -> Bool {
-  if was_seen_overstaying(citation, payments, sightings, city)
+  if was_seen_overstaying(:possible, citation, payments, sightings, city)
       and not is_in_free_time(citation, city) {
     decision.reason.outcome != :cancel and decision.reason != :overstay_in_doubt
   }
@@ -357,8 +357,9 @@ pub spec fn has_disputed_stay(
 }
 
 // Says whether the car was seen in the cited zone more charged minutes ago than the limit and both
-// graces, and possible sessions cover every minute since.
+// graces, and sessions of this level cover every minute since.
 pub spec fn was_seen_overstaying(
+  trust: Trust,
   citation: Citation,
   payments: [Payment],
   sightings: [Sighting],
@@ -372,7 +373,7 @@ pub spec fn was_seen_overstaying(
       and rules.hours.charged_between(sighting.seen, citation.issued)
         > Int(city.grace_before) + Int(limit) + Int(city.grace_after)
       and every minute in sighting.seen..=citation.issued {
-        has_paid(:possible, citation, payments, sightings, minute, city)
+        has_paid(trust, citation, payments, sightings, minute, city)
       }
   }
 }
