@@ -1,12 +1,8 @@
 // Decides one citation. The rules are in order, and the first one that applies gives the answer.
 import ./city { City, OffenseKind }
-import ./evidence { Evidence }
+import ./evidence { Evidence, levels_nest }
 import ./matching { Trust }
-import ./promises {
-  allows_for_moving, blames_fairly, can_be_worded, forgives_mistake, forgives_several_mistakes,
-  heeds_earlier_sightings, honors_payment, is_backed, keeps_to_max_stay, needs_a_plate,
-  overlooks_nothing, respects_free_time, respects_offense, unforgiven,
-}
+import ./promises { keeps_promises, unforgiven }
 import ./records { Citation, Payment }
 import ./stays { Stay }
 import ./whereabouts { Whereabouts }
@@ -48,20 +44,7 @@ pub fn decide(
   whereabouts: Whereabouts,
   city: City,
 ) -> Decision {
-  spec sightings = whereabouts.sightings
-  claim respects_offense(result, citation, city)
-  claim needs_a_plate(result, citation, city)
-  claim respects_free_time(result, citation, city)
-  claim honors_payment(result, citation, payments, sightings, city)
-  claim forgives_mistake(result, citation, payments, sightings, city)
-  claim forgives_several_mistakes(result, citation, payments, sightings, city)
-  claim is_backed(result, citation, payments, sightings, city)
-  claim overlooks_nothing(result, citation, payments, sightings, city)
-  claim blames_fairly(result, citation, payments, sightings, city)
-  claim allows_for_moving(result, citation, sightings, city)
-  claim keeps_to_max_stay(result, citation, city)
-  claim heeds_earlier_sightings(result, citation, payments, sightings, city)
-  claim can_be_worded(result, citation, city)
+  claim keeps_promises(result, citation, payments, whereabouts.sightings, city)
 
   evidence = Evidence(citation, payments, whereabouts, city)
   offense =
@@ -86,14 +69,17 @@ fn without_weighing(reason: Reason, evidence: Evidence) -> Decision {
 
 // Goes by the surest sessions that cover the ticket: correct, then trusted, then possible.
 fn weigh(kind: OffenseKind, evidence: Evidence) -> Decision {
+  proved require evidence.needs_weighing(kind)
+  claim evidence.justifies(result)
+
   if evidence.stay(:correct) is some(stay) {
     if evidence.is_too_long(stay) { return judge_long_stay(stay, evidence) }
-    return judge_short_stay(stay, [:trusted, :possible], kind, evidence)
+    return judge_short_stay(stay, :correct, kind, evidence)
   }
 
-  doubt = find_doubt(evidence)
+  doubt = evidence.doubt()
   if evidence.stay(:trusted) is some(stay) {
-    if not evidence.is_too_long(stay) { return judge_short_stay(stay, [:possible], kind, evidence) }
+    if not evidence.is_too_long(stay) { return judge_short_stay(stay, :trusted, kind, evidence) }
 
     // If a doubtful session covers the ticket, that may be the driver's, and this stay a
     // stranger's.
@@ -109,6 +95,18 @@ fn weigh(kind: OffenseKind, evidence: Evidence) -> Decision {
 
 // Trusted sessions cover the ticket, but had run past the maximum stay.
 fn judge_long_stay(take stay: Stay, evidence: Evidence) -> Decision {
+  proved require evidence.needs_weighing(:unpaid) or evidence.needs_weighing(:overstay)
+  proved require evidence.is_too_long(stay)
+  proved require if evidence.is_covered(:correct) {
+    evidence.stay(:correct) == stay
+  } else {
+    evidence.stay(:trusted) == stay and evidence.doubt() is none
+  }
+
+  claim evidence.justifies(result)
+
+  proof levels_nest(evidence)
+
   // Sessions under several plates or zones may not have been one car in one place.
   reason: Reason = if not stay.is_uniform() {
     :unclear_stay
@@ -124,23 +122,28 @@ fn judge_long_stay(take stay: Stay, evidence: Evidence) -> Decision {
 // Trusted sessions cover the ticket, and had kept to the maximum stay.
 fn judge_short_stay(
   take stay: Stay,
-  lower_levels: [Trust],
+  trust: Trust,
   kind: OffenseKind,
   evidence: Evidence,
 ) -> Decision {
+  proved require evidence.needs_weighing(kind)
+  proved require trust == if evidence.is_covered(:correct) { :correct } else { :trusted }
+  proved require evidence.stay(trust) == stay and not evidence.is_too_long(stay)
+  claim evidence.justifies(result)
+
+  proof levels_nest(evidence)
+
   // An earlier session of a lower level may be a stranger's, or the car may have moved since. So it
   // lengthens the stay only as far back as the car was seen here. The levels are tried in order, so
   // that doubtful sessions are listed only if it takes them to show the overstay.
-  for trust in lower_levels {
-    if evidence.stay(trust) is some(longer) and evidence.was_seen_overstaying(longer) {
-      return Decision { reason: :unclear_stay, payments: longer.payments }
-    }
+  if evidence.find_seen_overstay(below: trust) is some(longer) {
+    return Decision { reason: :unclear_stay, payments: longer.payments }
   }
 
   // Payments can't show when a car arrived, so they only cast doubt on a ticket for overstaying.
   reason: Reason = if kind is :overstay {
     :overstay_in_doubt
-  } else if evidence.is_covered_by(:correct) {
+  } else if trust is :correct {
     :paid
   } else if evidence.is_covered_by(:mistyped_plate) {
     :mistyped_plate
@@ -151,14 +154,6 @@ fn judge_short_stay(
   Decision { reason, payments: stay.payments }
 }
 
-// Returns the reason for a review, if a doubtful session covers the ticket.
-fn find_doubt(evidence: Evidence) -> Reason? {
-  if evidence.is_covered_by(:disputed) { return :disputed_payment }
-  if evidence.is_covered_by(:unknown_zone) { return :unknown_payment_zone }
-  if evidence.is_covered_by(:several_mistakes) { return :several_mistakes }
-  none
-}
-
 // A session that's too doubtful to cancel a ticket is too doubtful to uphold one.
 fn judge_doubtful_stay(
   take stay: Stay,
@@ -166,6 +161,13 @@ fn judge_doubtful_stay(
   kind: OffenseKind,
   evidence: Evidence,
 ) -> Decision {
+  proved require evidence.needs_weighing(kind)
+  proved require evidence.stay(:possible) == stay and evidence.doubt() == doubt
+  proved require not evidence.is_covered(:correct)
+  proved require if evidence.stay(:trusted) is some(trusted) { evidence.is_too_long(trusted) }
+  claim evidence.justifies(result)
+
+  proof levels_nest(evidence)
   reason: Reason = if evidence.is_too_long(stay) {
     if stay.is_uniform() { doubt } else { :unclear_stay }
   } else if doubt is :several_mistakes and can_forgive(stay, kind, evidence) {
@@ -184,6 +186,10 @@ fn can_forgive(stay: Stay, kind: OffenseKind, evidence: Evidence) -> Bool {
 
 // No possible session covers the ticket, so it's upheld, and lists whatever came closest.
 fn judge_uncovered(kind: OffenseKind, evidence: Evidence) -> Decision {
+  proved require evidence.needs_weighing(kind) and not evidence.is_covered(:possible)
+  claim evidence.justifies(result)
+
+  proof levels_nest(evidence)
   (miss, payments) = nearest_miss(evidence)
   Decision { reason: if kind is :overstay { :overstay_stands } else { miss }, payments }
 }

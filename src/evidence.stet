@@ -1,10 +1,12 @@
 // What the records show about one citation. Each answer is claimed to be the one that promises.stet
 // defines, so that the rules in decision.stet can be proved from these alone.
-import ./city { City }
+import ./city { City, OffenseKind }
+import ./decision { Decision, Reason }
 import ./matching { Fit, Match, Trust, at_least, find_matches, match_the_records }
 import ./promises {
-  has_disputed_stay, has_paid, is_at_least, is_undisputed, stayed_too_long, was_recently_elsewhere,
-  was_seen_overstaying,
+  has_disputed_stay, has_only_several_mistakes, has_paid, is_at_least, is_in_doubt, is_possible,
+  is_trusted, is_undisputed, keeps_promises, stayed_too_long, turns_on_payment,
+  was_recently_elsewhere, was_seen_overstaying,
 }
 import ./records { Citation, Payment }
 import ./stays { Stay, excused_by, in_order, is_paid_for, stay_at, visit_of }
@@ -29,11 +31,22 @@ pub fn Evidence.new(
   Evidence { citation, payments, whereabouts, city, matches }
 }
 
+pub spec fn Evidence.justifies(self, decision: Decision) -> Bool {
+  keeps_promises(decision, @citation, @payments, @whereabouts.sightings, @city)
+}
+
+pub spec fn Evidence.needs_weighing(self, kind: OffenseKind) -> Bool {
+  turns_on_payment(@citation, kind, @city)
+}
+
+pub spec fn Evidence.is_covered(self, trust: Trust) -> Bool {
+  has_paid(trust, @citation, @payments, @whereabouts.sightings, @citation.issued, @city)
+}
+
 // Returns the stay that covers the ticket, counting just the sessions of this level.
 pub fn Evidence.stay(self, trust: Trust) -> Stay? {
   spec sightings = @whereabouts.sightings
-  claim (result is not none)
-    == has_paid(trust, @citation, @payments, sightings, @citation.issued, @city)
+  claim (result is not none) == @is_covered(trust)
   claim if result is some(stay) {
     is_paid_for(stay.payments, @citation.issued, @city) and every payment in stay.payments {
       @payments.has(payment)
@@ -51,6 +64,8 @@ pub fn Evidence.stay(self, trust: Trust) -> Stay? {
       == was_seen_overstaying(trust, @citation, @payments, sightings, @city)
   }
 
+  claim if result is some(stay) and trust is :correct { stay.is_uniform() }
+  claim if result is some(stay) and @was_seen_overstaying(stay) { @is_too_long(stay) }
   claim if result is some(stay) and trust is :possible {
     @is_disputed(stay) == has_disputed_stay(@citation, @payments, sightings, @city)
   }
@@ -70,11 +85,32 @@ pub fn Evidence.stay(self, trust: Trust) -> Stay? {
       == has_paid(trust, @citation, @payments, sightings, minute, @city)
   }
 
+  prove every it in @matches {
+    if it.fit is :disputed {
+      @payments.has(it.payment)
+        and is_possible(it.payment, @citation, sightings, @city)
+        and not is_undisputed(it.payment, @citation, sightings, @city)
+    }
+  }
+
   stay_at(sessions, @citation.issued, @city)
 }
 
 pub fn Evidence.is_covered_by(self, fit: Fit) -> Bool {
   @matches.any(it => it.fit == fit and excused_by(it.payment, @city).has(@citation.issued))
+}
+
+// Returns the reason for a review, if a doubtful session covers the ticket.
+pub fn Evidence.doubt(self) -> Reason? {
+  spec sightings = @whereabouts.sightings
+  claim (result is not none) == is_in_doubt(@citation, @payments, sightings, @city)
+  claim has_only_several_mistakes(@citation, @payments, sightings, @city)
+    == (result == :several_mistakes and not @is_covered(:trusted))
+
+  if @is_covered_by(:disputed) { return :disputed_payment }
+  if @is_covered_by(:unknown_zone) { return :unknown_payment_zone }
+  if @is_covered_by(:several_mistakes) { return :several_mistakes }
+  none
 }
 
 pub fn Evidence.is_too_long(self, stay: Stay) -> Bool {
@@ -88,8 +124,24 @@ pub fn Evidence.is_disputed(self, stay: Stay) -> Bool {
   @matches.any(it => it.fit is :disputed and stay.excused.has(it.payment.start))
 }
 
+// Tries each lower level in turn, and returns the first stay on which the car was seen overstaying.
+pub fn Evidence.find_seen_overstay(self, below: Trust) -> Stay? {
+  claim (result is not none) == any trust: Trust {
+    Int(trust) > Int(below)
+      and was_seen_overstaying(trust, @citation, @payments, @whereabouts.sightings, @city)
+  }
+
+  claim if result is some(stay) { stay.payments.size > 0 }
+
+  for trust in Trust.all[Int(below) + 1..] {
+    if @stay(trust) is some(stay) and @was_seen_overstaying(stay) { return stay }
+  }
+
+  none
+}
+
 // A car may be seen a grace period before its stay begins, so both grace periods are allowed.
-pub fn Evidence.was_seen_overstaying(self, stay: Stay) -> Bool {
+fn Evidence.was_seen_overstaying(self, stay: Stay) -> Bool {
   claim result
     == (@city.zones.get(@citation.zone) is some(zone)
       and zone.max_stay_minutes is some(most)
@@ -138,10 +190,7 @@ pub fn Evidence.paid_anywhere(self) -> List<Payment> {
 // the first to begin after it.
 pub fn Evidence.nearest_stay(self) -> Stay? {
   claim if result is some(stay) { stay.payments.size > 0 }
-  claim if result is some(stay)
-      and not has_paid(
-        :trusted, @citation, @payments, @whereabouts.sightings, @citation.issued, @city,
-      ) {
+  claim if result is some(stay) and not @is_covered(:trusted) {
     every payment in stay.payments {
       if stay.began < @citation.issued {
         payment.end < @citation.issued
@@ -152,6 +201,8 @@ pub fn Evidence.nearest_stay(self) -> Stay? {
   }
 
   trusted = at_least(@matches, :trusted)
+  prove if is_paid_for(trusted, @citation.issued, @city) { @is_covered(:trusted) }
+
   starts = trusted
     .filter(payment => visit_of(payment, @city).has(@citation.issued))
     .map(payment => payment.start)
@@ -166,4 +217,32 @@ pub fn Evidence.other_cars_stay(self) -> Stay? {
     @citation.issued,
     @city,
   )
+}
+
+// Each level of trust takes in the one before it.
+pub proof fn levels_nest(evidence: Evidence) {
+  spec citation = evidence.citation
+  spec payments = evidence.payments
+  spec sightings = evidence.whereabouts.sightings
+  spec city = evidence.city
+  claim if evidence.is_covered(:correct) { evidence.is_covered(:trusted) }
+  claim evidence.is_covered(:possible)
+    == (evidence.is_covered(:trusted) or is_in_doubt(citation, payments, sightings, city))
+  claim if evidence.is_covered(:trusted) {
+    not has_only_several_mistakes(citation, payments, sightings, city)
+  }
+
+  claim if stayed_too_long(:trusted, citation, payments, sightings, city) {
+    stayed_too_long(:possible, citation, payments, sightings, city)
+  }
+
+  claim if was_seen_overstaying(:trusted, citation, payments, sightings, city) {
+    was_seen_overstaying(:possible, citation, payments, sightings, city)
+  }
+
+  prove every payment in payments {
+    if is_trusted(payment, citation, sightings, city) {
+      is_possible(payment, citation, sightings, city)
+    }
+  }
 }

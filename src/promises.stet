@@ -191,6 +191,7 @@ pub spec fn is_in_doubt(
   sightings: [Sighting],
   city: City,
 ) -> Bool {
+  opaque
   any payment in payments {
     is_possible(payment, citation, sightings, city)
       and not is_trusted(payment, citation, sightings, city)
@@ -216,6 +217,7 @@ pub spec fn allows_for_moving(
 // Says whether the car was seen in another listed zone before the ticket, and so recently that a
 // stay that began then wouldn't be too long.
 pub spec fn was_recently_elsewhere(citation: Citation, sightings: [Sighting], city: City) -> Bool {
+  opaque
   rules = city.zones.get(citation.zone) else return false
   limit = rules.max_stay_minutes else return false
   any sighting in sightings {
@@ -277,6 +279,15 @@ spec fn max_stay_for(citation: Citation, city: City) -> MaxStay? {
   rules.max_stay_minutes
 }
 
+// Says whether it takes payments to decide this ticket, which is for this kind of offense.
+pub spec fn turns_on_payment(citation: Citation, kind: OffenseKind, city: City) -> Bool {
+  is_for(citation, kind, city)
+    and kind is not :unrelated
+    and not citation.plate.is_missing()
+    and city.zones.has(citation.zone)
+    and not is_in_free_time(citation, city)
+}
+
 spec fn is_in_free_time(citation: Citation, city: City) -> Bool {
   city.zones.get(citation.zone) is some(rules) and not rules.hours.is_charged(citation.issued)
 }
@@ -308,6 +319,7 @@ pub spec fn stayed_too_long(
   sightings: [Sighting],
   city: City,
 ) -> Bool {
+  opaque
   rules = city.zones.get(citation.zone) else return false
   limit = rules.max_stay_minutes else return false
   any began: Time {
@@ -326,6 +338,7 @@ pub spec fn has_only_several_mistakes(
   sightings: [Sighting],
   city: City,
 ) -> Bool {
+  opaque
   has_paid(:possible, citation, payments, sightings, citation.issued, city)
     and every payment in payments {
       if is_possible(payment, citation, sightings, city)
@@ -345,6 +358,7 @@ pub spec fn has_disputed_stay(
   sightings: [Sighting],
   city: City,
 ) -> Bool {
+  opaque
   any payment in payments {
     is_possible(payment, citation, sightings, city)
       and not is_undisputed(payment, citation, sightings, city)
@@ -365,6 +379,7 @@ pub spec fn was_seen_overstaying(
   sightings: [Sighting],
   city: City,
 ) -> Bool {
+  opaque
   rules = city.zones.get(citation.zone) else return false
   limit = rules.max_stay_minutes else return false
   any sighting in sightings {
