@@ -145,8 +145,10 @@ pub fn Lookalikes.compare(self, car: Plate, typed: Plate) -> Likeness? {
   if is_only_swapped { :swapped } else { :swapped_and_lookalike }
 }
 
-// Returns a key that a plate shares with all of its near matches, and with a few other plates.
-pub fn Lookalikes.filing_key(self, plate: Plate) -> List<u8> {
+// A plate shares its key with all of its near matches, and with a few other plates.
+pub type FilingKey = List<u8>
+
+pub fn Lookalikes.filing_key(self, plate: Plate) -> FilingKey {
   plate.text.bytes.map(byte => @shapes[byte]).sorted()
 }
 
