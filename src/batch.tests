@@ -100,9 +100,8 @@ fn check_street(town: Town, tickets: [Ticket], sessions: [Session], seen: [Seen]
     (decision, verdict) = (rulings[index].decision, town.verdict(ticket, sessions, everyone))
     expect (decision.reason, decision.reason.outcome)
       == (verdict.reason, outcome_of(verdict.reason))
-    listed = Set.of(verdict.sessions.map(session => payment_of(session)))
-    expect Set.of(decision.payments) == listed
-    expect decision.payments.size == listed.size
+    listed = verdict.sessions.map(session => payment_of(session))
+    expect decision.payments.group_by(it => it) == listed.group_by(it => it)
     expect decision.payments.map(payment => payment.start).is_sorted()
   }
 

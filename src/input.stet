@@ -38,15 +38,15 @@ pub fn read_citations(text: Str, city: City) -> List<Citation> {
   citations
 }
 
-pub fn read_payments(text: Str, city: City) -> List<PaymentRow> {
-  var payments = List<PaymentRow>()
+pub fn read_payment_rows(text: Str, city: City) -> List<PaymentRow> {
+  var rows = List<PaymentRow>()
   each_row(text, ["id", "source", "plate", "zone", "start", "end"], row => {
     id = read_id(row)
     source = Source.from_name(cell(row, "source").lower_ascii())
       else fail bad_cell(row, "source", "isn't meter or phone")
     (start, end) = (read_time(row, "start", city), read_time(row, "end", city))
     if end < start { fail bad_cell(row, "end", "is before the start") }
-    payments.push(PaymentRow {
+    rows.push(PaymentRow {
       id,
       source,
       plate: city.read_plate(cell(row, "plate")),
@@ -56,7 +56,7 @@ pub fn read_payments(text: Str, city: City) -> List<PaymentRow> {
     })
   })
 
-  payments
+  rows
 }
 
 pub fn read_sightings(text: Str, city: City) -> List<Sighting> {

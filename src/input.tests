@@ -9,7 +9,7 @@ fn citations(rows: Str) -> List<Citation> {
 
 fn payments(rows: Str) -> List<Payment> {
   corrections.apply(
-    read_payments("id,source,plate,zone,start,end\n{rows}", example_city())
+    read_payment_rows("id,source,plate,zone,start,end\n{rows}", example_city())
   ).payments
 }
 
@@ -171,7 +171,7 @@ test "a missing column, an empty file or broken CSV is refused" {
     problems: ["there's no column named issued"],
   }
 
-  expect read_payments("", example_city()) fails BadFile { .. }
+  expect read_payment_rows("", example_city()) fails BadFile { .. }
   expect citations(each("C1,A", "\"C1,A,101,2027-01-07 09:30,NOPAY")) fails BadFile { .. }
 }
 
@@ -179,7 +179,9 @@ test "a damaged file is read or refused, and never panics" (position: u16, new_b
   var bytes = copy "id,source,plate,zone,start,end\n\"P1\",meter,A1,101,2027-01-07 09:00,2027-01-07T16:00:30Z\n".bytes
   index = Int(position) % bytes.size
   if new_byte is some(byte) { bytes[index] = byte } else { bytes.truncate(index) }
-  _ = read_payments(bytes.utf8_lossy(), example_city()) catch e { expect not e.problems.is_empty() }
+  _ = read_payment_rows(bytes.utf8_lossy(), example_city()) catch e {
+    expect not e.problems.is_empty()
+  }
 }
 
 // The library's plain reader, which stops at the first invalid row, with README.md's rule on cells.
@@ -297,7 +299,7 @@ test "wherever two stray quotes fall, a file keeps all of its records or is refu
     :payments => check_stray_quotes(
       "id,source,plate,zone,start,end",
       "meter,A,101,{start},{end}",
-      text => read_payments(text, city).size,
+      text => read_payment_rows(text, city).size,
     )
     :sightings =>
       check_stray_quotes("plate,zone,seen", "101,{start}", text => read_sightings(text, city).size)

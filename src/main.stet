@@ -51,7 +51,7 @@ fn check_citations(options: Options) -> Findings {
   citations = read_records(options.citations, text => input.read_citations(text, rules))
   var rows = List<PaymentRow>()
   for file in options.payments {
-    rows.append(read_records(file, text => input.read_payments(text, rules)))
+    rows.append(read_records(file, text => input.read_payment_rows(text, rules)))
   }
 
   sessions = corrections.apply(rows)

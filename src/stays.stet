@@ -73,14 +73,11 @@ pub fn Stay.is_uniform(self) -> Bool {
   @payments.all(payment => payment.plate == first.plate and payment.zone == first.zone)
 }
 
-// Every field is in the key, so that the order of the input doesn't show in the output. A row that
-// two exports both have is listed once.
+// Every field is in the key, so that the order of the input doesn't show in the output.
 pub fn in_order(payments: [Payment]) -> List<Payment> {
-  var sorted = payments.sorted_by(
+  payments.sorted_by(
     it => (it.start, it.end, it.id[..], Int(it.source), it.plate.text[..], it.zone[..])
   )
-  sorted.dedup()
-  sorted
 }
 
 pub fn paid_minutes(payments: [Payment], hours: Hours) -> Int {

@@ -35,12 +35,6 @@ test "the maximum stay runs from the first session, and has a grace period" {
   expect stay.is_over(120, at("11:11"), :always, example_city())
 }
 
-test "a row that was exported twice is one session" {
-  (first, second) =
-    (paid("P1", "A", "101", "09:00", "10:00"), paid("P2", "A", "101", "09:00", "10:00"))
-  expect ids_at([first, second, first], "09:30") == "P1 P2"
-}
-
 test "sessions that differ in any one field have one order" {
   first = paid("P1", "A", "101", "09:00", "10:00")
   second = each(
@@ -51,5 +45,5 @@ test "sessions that differ in any one field have one order" {
     paid("P1", "A", "101", "09:00", "10:01"),
     Payment { ..first, source: :meter },
   )
-  expect in_order([first, second, first]) == in_order([second, first])
+  expect in_order([first, second]) == in_order([second, first])
 }
