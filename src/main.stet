@@ -6,9 +6,9 @@ import ./batch
 import ./city { City }
 import ./corrections
 import ./input
-import ./missing_days { MissingDay }
 import ./records { PaymentRow, Sighting }
 import ./report
+import ./warnings
 
 type Files = List<cli.File> where it.size > 0, "needs at least one file"
 
@@ -44,7 +44,7 @@ fn read_records<T: Owned>(
   }
 }
 
-data Findings { report: Text, missing: List<MissingDay>, corrected_sessions: Int }
+data Findings { report: Text, warnings: List<Text> }
 
 fn check_citations(options: Options) -> Findings {
   rules = read_city(options.rules)
@@ -63,8 +63,7 @@ fn check_citations(options: Options) -> Findings {
   rulings = batch.decide_all(citations, sessions.payments, sightings, rules)
   Findings {
     report: report.lay_out(rulings, options.format, rules),
-    missing: missing_days.find(citations, sessions.payments, rules),
-    corrected_sessions: sessions.corrected,
+    warnings: warnings.list(citations, sessions, rules),
   }
 }
 
@@ -88,10 +87,7 @@ fn main() -> u8 {
   }
 
   // These come last, so that a long report doesn't scroll them out of sight.
-  for day in findings.missing { complain("warning: {day.describe()}") }
-  if findings.corrected_sessions > 0 {
-    complain("warning: later rows corrected {findings.corrected_sessions.with_noun("session")}")
-  }
+  for warning in findings.warnings { complain("warning: {warning}") }
 
   exit_code
 }

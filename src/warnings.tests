@@ -4,7 +4,7 @@ import ./records { Time }
 fn warnings(issued: [Time], start: Time) -> List<Text> {
   citations = issued.map(time => Citation { ..cited("A", "101", "00:00"), issued: time })
   payment = Payment { ..paid("P1", "A", "101", "00:00", "01:00"), start, end: start + 60 }
-  find(citations, [payment], example_city()).map(day => day.describe())
+  missing_days(citations, [payment], example_city()).map(day => day.describe())
 }
 
 test "the day that the clocks go back has 25 hours" {
@@ -25,8 +25,8 @@ test "dates are in order across years, and a large count has commas" {
 
 test "a citation at a free minute isn't counted, whatever its offense or plate" {
   free = cited(each("A", ""), "101", "07:59", each("NOPAY", "OVERSTAY", "HYDRANT", "UNLISTED"))
-  expect find([free], [], posted_city()) == []
+  expect missing_days([free], [], posted_city()) == []
 
   counted = [cited("A", "101", "08:00"), cited("A", "900", "07:59"), cited("A", "555", "07:59")]
-  expect find(counted[..] + [free], [], posted_city()).map(day => day.citations) == [3, 3]
+  expect missing_days(counted[..] + [free], [], posted_city()).map(day => day.citations) == [3, 3]
 }

@@ -1,14 +1,25 @@
-// Finds the citations' dates that the payment files seem to leave out.
+// Words what a user should check about the payment files. No warning changes an outcome.
 import time { Date }
 import ./city { City }
+import ./corrections { Sessions }
 import ./records { Citation, Payment, Source }
+
+pub fn list(citations: [Citation], sessions: Sessions, city: City) -> List<Text> {
+  var warnings = missing_days(citations, sessions.payments, city).map(day => day.describe())
+  if sessions.corrected > 0 {
+    warnings.push("later rows corrected {sessions.corrected.with_noun("session")}")
+  }
+
+  warnings
+}
 
 // None of this source's sessions begins on this date, which has this many citations outside free
 // time.
-pub data MissingDay { date: Date, source: Source, citations: Int }
+data MissingDay { date: Date, source: Source, citations: Int }
 
-// Returns them in order of date, with meter before phone.
-pub fn find(citations: [Citation], payments: [Payment], city: City) -> List<MissingDay> {
+// Finds the citations' dates that the payment files seem to leave out, in order, with meter before
+// phone.
+fn missing_days(citations: [Citation], payments: [Payment], city: City) -> List<MissingDay> {
   var begun = Set<(Date, Source)>(), cited = Map<Date, Int>()
   for payment in payments { begun.add((city.date_of(payment.start), payment.source)) }
   for citation in citations {
@@ -35,6 +46,6 @@ pub fn find(citations: [Citation], payments: [Payment], city: City) -> List<Miss
   missing.sorted_by(it => (it.date, Int(it.source)))
 }
 
-pub fn MissingDay.describe(self) -> Text {
+fn MissingDay.describe(self) -> Text {
   "no {@source.name} session begins on {@date}, the date of {@citations.with_noun("citation")}"
 }
