@@ -4,6 +4,7 @@ import time { Date }
 import tzdata
 import unicode
 import zone
+import ./clocks
 import ./hours { Calendar, Hours }
 import ./plates { Lookalikes, Plate }
 import ./records { Time }
@@ -106,30 +107,19 @@ pub fn City.may_be_close(self, a: Text, b: Text) -> Bool {
   @are_close(a, b) or not @zones.has(a) or not @zones.has(b)
 }
 
-fn City.offset_at(self, time: Time) -> zone.Offset {
-  @time_zone.offset_at(Moment.from_seconds(time * 60))
-}
-
-// Returns what the city's clocks showed. Zone.to_local and Zone.format won't do, since they stop at
-// the end of 9999 in UTC, which may be hours before it ends in the city.
-fn City.local_time(self, minute: Time) -> zone.LocalTime {
-  shifted = Moment.from_seconds(minute * 60 + @offset_at(minute).seconds)
-  zone.LocalTime { date: time.date(shifted), time: time.time_of_day(shifted) }
-}
-
-pub fn City.date_of(self, time: Time) -> Date { @local_time(time).date }
+pub fn City.date_of(self, time: Time) -> Date { clocks.local_time(@time_zone, time).date }
 
 // Writes a time as the city's clocks showed it, by a strftime pattern that has no time zone.
 pub fn City.format(self, pattern: Str, time: Time) -> Text {
-  local = @local_time(time)
+  local = clocks.local_time(@time_zone, time)
   zone.format(pattern, local.date.at(local.time))
 }
 
 // The same, followed by a name such as CDT if the clocks showed that time twice.
 pub fn City.format_clock(self, pattern: Str, time: Time) -> Text {
   shown = @format(pattern, time)
-  if @time_zone.to_moment(@local_time(time)) is :ambiguous(_, _) {
-    "{shown} {@offset_at(time).name}"
+  if @time_zone.to_moment(clocks.local_time(@time_zone, time)) is :ambiguous(_, _) {
+    "{shown} {clocks.offset_at(@time_zone, time).name}"
   } else {
     shown
   }

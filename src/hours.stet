@@ -1,6 +1,7 @@
 // Says which minutes a zone charges for. The others are free.
 import time { Date, DayNumber }
 import zone
+import ./clocks
 import ./coverage { Minute, Span, all_minutes, are_apart, covers, minute_limit }
 import ./records { Time }
 import ./weeks { Week, minutes_per_day }
@@ -18,10 +19,7 @@ pub fn Calendar.new(take time_zone: zone.Zone, holidays: [Date]) -> Calendar {
   Calendar { time_zone, holidays: holidays.map(date => date.day_number()).sorted() }
 }
 
-// Returns what the clocks show at this minute. weeks.stet describes readings.
-fn Calendar.reading_at(self, minute: Time) -> Minute {
-  minute + @time_zone.offset_at(Moment.from_seconds(minute * 60)).seconds.floor_div(60)
-}
+fn Calendar.reading_at(self, minute: Time) -> Minute { clocks.reading_at(@time_zone, minute) }
 
 // Returns the first holiday on or after this day.
 fn Calendar.next_holiday(self, day: Int) -> DayNumber? {

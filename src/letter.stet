@@ -154,7 +154,7 @@ fn Letter.max_stay(self) -> Text {
 
 // Leaves out the date if it's the citation's.
 fn Letter.clock(self, time: Time) -> Text {
-  is_same_day = @city.format("%F", time) == @city.format("%F", @citation.issued)
+  is_same_day = @city.date_of(time) == @city.date_of(@citation.issued)
   clock = @city.format_clock("%-I:%M %p", time)
   if is_same_day { clock } else { "{clock} on {@city.format("%B %-d, %Y", time)}" }
 }
