@@ -98,8 +98,8 @@ pub proof fn ignores_records_without_plates(
   sightings: [Sighting],
   city: City,
 ) {
-  spec kept_payments = payments.filter(it => it.plate.text != "")
-  spec kept_sightings = sightings.filter(it => it.plate.text != "")
+  spec kept_payments = payments.filter(it => not it.plate.is_missing())
+  spec kept_sightings = sightings.filter(it => not it.plate.is_missing())
   claim decide_all(citations, payments, sightings, city)
     == decide_all(citations, kept_payments, kept_sightings, city)
 

@@ -40,7 +40,11 @@ test "the lookalikes are the README's, unless the city lists its own" {
 fn still_plates(settings: Str) -> Text {
   city = rules(`"zones": {}, "offenses": {}` + settings)
   words = ["none", "No Plate", "NO-TAG", "ＴＥＭＰ", "UNKNOWN", "N0NE", "TEMP1", "PAPER-TAG"]
-  words.map(word => city.read_plate(word).text).filter(text => not text.is_empty()).join(" ")
+  words
+    .map(word => city.read_plate(word))
+    .filter(it => not it.is_missing())
+    .map(it => it.text)
+    .join(" ")
 }
 
 test "the placeholders are the README's, unless the city lists its own" {

@@ -10,8 +10,8 @@ spec fn is_replaced(rows: [PaymentRow], at: Int) -> Bool {
 }
 
 spec fn are_one_session(one: PaymentRow, other: PaymentRow) -> Bool {
-  one.plate.text != ""
-    and other.plate.text != ""
+  not one.plate.is_missing()
+    and not other.plate.is_missing()
     and one.source == other.source
     and one.id == other.id
     and one.start == other.start
@@ -60,11 +60,13 @@ fn find_replaced(rows: [PaymentRow]) -> (List<Bool>, Int) {
     }
 
     invariant every key, i in latest {
-      i < at and rows[i].plate.text != "" and key == (rows[i].source, rows[i].id[..], rows[i].start)
+      i < at
+        and not rows[i].plate.is_missing()
+        and key == (rows[i].source, rows[i].id[..], rows[i].start)
     }
 
     invariant every i, it in rows[..at] {
-      it.plate.text == "" or replaced[i] or latest.get((it.source, it.id[..], it.start)) == i
+      it.plate.is_missing() or replaced[i] or latest.get((it.source, it.id[..], it.start)) == i
     }
 
     if row.plate.is_missing() { continue }

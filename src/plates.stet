@@ -13,7 +13,12 @@ pub fn Plate.new(written: Str) -> Plate {
   Plate { text }
 }
 
-pub fn Plate.is_missing(self) -> Bool { @text.is_empty() }
+pub fn Plate.is_missing(self) -> Bool {
+  // Claims ask this too, so it needs one of its own.
+  claim result == (@text == "")
+
+  @text.is_empty()
+}
 
 // Gives each byte a shape, which it shares with the characters that it's mistaken for.
 pub type Lookalikes { shapes: [u8; 256] }
@@ -88,7 +93,7 @@ pub table Likeness      | slips: Int {
 pub spec fn Lookalikes.likeness(self, car: Plate, typed: Plate) -> Likeness? {
   opaque
   (actual, entered) = (car.text.bytes, typed.text.bytes)
-  if actual.size == 0 or actual.size != entered.size { return none }
+  if car.is_missing() or actual.size != entered.size { return none }
   if actual == entered { return :exact }
   if every i in 0..actual.size { @are_alike(actual[i], entered[i]) } { return :lookalike }
   if any at in 0..actual.size - 1 { is_swap_at(actual, entered, at) } { return :swapped }

@@ -36,7 +36,7 @@ pub spec fn respects_offense(decision: Decision, citation: Citation, city: City)
 // A ticket with no plate gets no payments, and goes to review unless its offense is unrelated. A
 // placeholder has been read as no plate.
 pub spec fn needs_a_plate(decision: Decision, citation: Citation, city: City) -> Bool {
-  if citation.plate.text != "" { return true }
+  if not citation.plate.is_missing() { return true }
   if decision.payments.size > 0 { return false }
   offense = city.offenses.get(citation.offense) else return decision.reason == :unknown_offense
   decision.reason == if offense.kind is :unrelated { :unrelated_offense } else { :no_plate }
@@ -50,7 +50,7 @@ pub spec fn respects_free_time(decision: Decision, citation: Citation, city: Cit
   }
 
   if decision.reason.outcome == :uphold { return is_for(citation, :unrelated, city) }
-  if citation.plate.text == "" { return true }
+  if citation.plate.is_missing() { return true }
   (if is_for(citation, :unpaid, city) {
     decision == Decision { reason: :free_parking } and decision.reason.outcome == :cancel
   })
@@ -409,7 +409,9 @@ pub spec fn is_at_least(
 
 // A correct session has the cited plate and zone.
 pub spec fn is_correct(payment: Payment, citation: Citation) -> Bool {
-  citation.plate.text.size > 0 and payment.plate == citation.plate and payment.zone == citation.zone
+  not citation.plate.is_missing()
+    and payment.plate == citation.plate
+    and payment.zone == citation.zone
 }
 
 // A trusted session is enough to cancel a ticket.
@@ -419,7 +421,7 @@ pub spec fn is_trusted(
   sightings: [Sighting],
   city: City,
 ) -> Bool {
-  citation.plate.text.size > 0
+  not citation.plate.is_missing()
     and has_at_most_one_mistake(payment, citation, city)
     and not has_other_claimant(payment, citation, sightings, city)
 }

@@ -56,14 +56,17 @@ proof fn blanks_are_filed_apart(
   city: City,
 ) {
   spec key = city.lookalikes.filing_key(citation.plate)
-  claim if citation.plate.text != "" {
-    payments_under(key, payments.filter(it => it.plate.text != ""), city)
+  claim if not citation.plate.is_missing() {
+    payments_under(key, payments.filter(it => not it.plate.is_missing()), city)
       == payments_under(key, payments, city)
   }
 
-  claim if citation.plate.text != "" {
-    sightings_under(key, all_seen(citations, sightings.filter(it => it.plate.text != "")), city)
-      == sightings_under(key, all_seen(citations, sightings), city)
+  claim if not citation.plate.is_missing() {
+    sightings_under(
+      key,
+      all_seen(citations, sightings.filter(it => not it.plate.is_missing())),
+      city,
+    ) == sightings_under(key, all_seen(citations, sightings), city)
   }
 
   if payments.size > 0 {
