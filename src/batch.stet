@@ -43,7 +43,7 @@ pub fn decide_all(
     decision: groups[city.lookalikes.filing_key(citation.plate)].decide(citation, city),
   })
 
-  proof own_groups_are_enough(rulings, payments, all_sightings, city)
+  proof own_groups_are_enough(rulings, payments, all_seen(citations, sightings), city)
   rulings
 }
 

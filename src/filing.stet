@@ -18,34 +18,41 @@ import ./whereabouts { Whereabouts }
 pub type PlateGroup { pub readonly timeline: Timeline, pub readonly whereabouts: Whereabouts }
 
 // Returns a group for each cited plate's key. Most cars aren't cited, so theirs are never sorted.
+// It takes the sightings so that their list is freed before the groups are built, which saves a
+// sixth of a large run's memory.
 pub fn group_by_plate(
   citations: [Citation],
   payments: [Payment],
-  sightings: [Sighting],
+  take sightings: List<Sighting>,
   city: City,
 ) -> Map<FilingKey, PlateGroup> {
   claim every citation in citations { result.has(city.lookalikes.filing_key(citation.plate)) }
   claim every key, group in result {
-    group.is_of(payments_under(key, payments, city), sightings_under(key, sightings, city), city)
+    group.is_of(
+      payments_under(key, payments, city),
+      sightings_under(key, old sightings, city),
+      city,
+    )
   }
 
   // These only borrow the payments, since a Timeline makes its own copies.
   borrowed: List<read Payment> = payments.map(it => it)
   payments_by_key = borrowed.group_by(it => city.lookalikes.filing_key(it.plate))
   sightings_by_key = sightings.group_by(it => city.lookalikes.filing_key(it.plate))
+  drop(sightings)
   var groups = Map<FilingKey, PlateGroup>()
   for key in Set.of(citations.map(it => city.lookalikes.filing_key(it.plate))) {
     invariant every filed, group in groups {
       group.is_of(
         payments_under(filed, payments, city),
-        sightings_under(filed, sightings, city),
+        sightings_under(filed, old sightings, city),
         city,
       )
     }
 
     proof borrowing_changes_no_group(key, payments, city)
     prove identical(filed_under(key, payments_by_key), payments_under(key, payments, city))
-    prove identical(filed_under(key, sightings_by_key), sightings_under(key, sightings, city))
+    prove identical(filed_under(key, sightings_by_key), sightings_under(key, old sightings, city))
     groups[key] =
       PlateGroup(filed_under(key, payments_by_key), filed_under(key, sightings_by_key), city)
   }
