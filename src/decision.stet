@@ -81,8 +81,7 @@ fn weigh(kind: OffenseKind, evidence: Evidence) -> Decision {
   if evidence.stay(:trusted) is some(stay) {
     if not evidence.is_too_long(stay) { return judge_short_stay(stay, :trusted, kind, evidence) }
 
-    // If a doubtful session covers the ticket, that may be the driver's, and this stay a
-    // stranger's.
+    // This stay may be a stranger's, and a doubtful session the driver's own.
     if doubt is none { return judge_long_stay(stay, evidence) }
   }
 
@@ -154,7 +153,8 @@ fn judge_short_stay(
   Decision { reason, payments: stay.payments }
 }
 
-// A session that's too doubtful to cancel a ticket is too doubtful to uphold one.
+// A session that's too doubtful to cancel a ticket is too doubtful to uphold one, so the ticket
+// goes to review. A city may forgive its mistakes, but that buys no time past the maximum stay.
 fn judge_doubtful_stay(
   take stay: Stay,
   doubt: Reason,
@@ -198,10 +198,8 @@ fn nearest_miss(evidence: Evidence) -> (Reason, List<Payment>) {
   elsewhere = evidence.paid_anywhere()
   if not elsewhere.is_empty() { return (:other_zone, elsewhere) }
   if evidence.nearest_stay() is some(stay) {
-    return (
-      if stay.began < evidence.citation.issued { :expired } else { :paid_late },
-      stay.payments,
-    )
+    is_earlier = stay.began < evidence.citation.issued
+    return (if is_earlier { :expired } else { :paid_late }, stay.payments)
   }
 
   if evidence.other_cars_stay() is some(stay) { return (:other_cars_payment, stay.payments) }

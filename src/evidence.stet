@@ -1,11 +1,11 @@
-// What the records show about one citation. Each answer is claimed to be the one that promises.stet
-// defines, so that the rules in decision.stet can be proved from these alone.
+// What the records show about one citation. The claims here tie these answers to the terms of
+// promises.stet, so that the rules in decision.stet can be proved without looking at the records.
 import ./city { City, OffenseKind }
 import ./decision { Decision, Reason }
 import ./matching { Fit, Match, Trust, at_least, find_matches, match_the_records }
 import ./promises {
   has_disputed_stay, has_only_several_mistakes, has_paid, is_at_least, is_in_doubt, is_possible,
-  is_trusted, is_undisputed, keeps_promises, stayed_too_long, turns_on_payment,
+  is_trusted, is_undisputed, keeps_promises, needs_weighing, stayed_too_long,
   was_recently_elsewhere, was_seen_overstaying,
 }
 import ./records { Citation, Payment }
@@ -36,7 +36,7 @@ pub spec fn Evidence.justifies(self, decision: Decision) -> Bool {
 }
 
 pub spec fn Evidence.needs_weighing(self, kind: OffenseKind) -> Bool {
-  turns_on_payment(@citation, kind, @city)
+  needs_weighing(@citation, kind, @city)
 }
 
 pub spec fn Evidence.is_covered(self, trust: Trust) -> Bool {

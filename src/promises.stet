@@ -280,7 +280,7 @@ spec fn max_stay_for(citation: Citation, city: City) -> MaxStay? {
 }
 
 // Says whether it takes payments to decide this ticket, which is for this kind of offense.
-pub spec fn turns_on_payment(citation: Citation, kind: OffenseKind, city: City) -> Bool {
+pub spec fn needs_weighing(citation: Citation, kind: OffenseKind, city: City) -> Bool {
   is_for(citation, kind, city)
     and kind is not :unrelated
     and not citation.plate.is_missing()

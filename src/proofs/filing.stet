@@ -28,6 +28,7 @@ pub proof fn filing_hides_nothing(
     near_matches_share_a_key(city.lookalikes, citation.plate, payment.plate)
   }
 
+  // Any other car that has a claim to one of these payments is filed with it too.
   prove every payment in its_payments {
     every sighting in sightings {
       if sighting.plate == payment.plate
