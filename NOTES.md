@@ -18,36 +18,38 @@ README.md defines the terms that these rules use.
 13. Only a cancellation's sentence quotes a plate other than the cited one.
 
 ## Other rules
+### Stays
 - Seconds are dropped from every time. A session's last minute, and a grace period's, are covered.
 - Overlapping sessions don't add up: paying for 9:00 to 10:00 and 9:30 to 10:30 covers until 10:30.
-- The maximum stay is the cited zone's. It counts that zone's charged minutes from the first session's start, through any gaps that the grace periods fill.
-- The grace after the maximum stay is in charged minutes too. So a paid stay that reaches its maximum at closing time has that grace the next morning.
-- Time bought past the maximum stay doesn't count. A citation for not paying at a charged minute is upheld then, though the driver did pay, unless the car may have moved.
-- One minute that no session or grace period covers starts a new stay, even if the car was seen there then.
-- If a correct session follows one with a mistake, or a trusted session follows a doubtful one, the earlier one counts toward the stay only as far back as the car was cited or seen in the cited zone. A stay that's then too long goes to review. So a driver who paid for the next zone first, and wasn't seen meanwhile, gets the benefit of the doubt.
-- If a correct session covers a ticket, and trusted sessions are enough to show that the car was seen overstaying, its `unclear_stay` lists only trusted ones.
-- Payment never cancels a citation for overstaying, since the car may have arrived before it paid. If the payments show a stay within the limit, it goes to review.
-- One mistake cancels: lookalike characters, swapped digits or a neighboring zone. Two or more go to review, unless the city sets `forgive_several_mistakes`. Then they cancel a ticket for not paying, if the stay is within the maximum and none of its sessions is disputed.
-- A forgiven stay may have a session in an unlisted zone, if that one doesn't cover the ticket. It's listed and counted, but the sentence doesn't name its zone as a mistake, since 0101 may be the cited zone.
-- `forgive_several_mistakes` has to be `true` or `false`, so `null` is refused.
-- Unless a correct session covers a ticket, a doubtful one that covers it keeps it from being upheld for too long a stay. It goes to review.
-- Neighbors work both ways, and a neighbor's neighbor isn't one.
-- A sighting is "there" if it's in the payment's zone or one next to it. To show that the cited car overstayed, it has to be in the cited zone.
-- If a near match's exact plate was seen there on the payment's visit, the payment is that car's. If it was seen there only at other times, the payment still cancels nothing, but the citation goes to review.
-- A sighting in a zone that the rules don't list, such as 0101 or a blank, may have been anywhere. So the near match cancels nothing, and the citation goes to review. Listing every zone that the cameras cover avoids needless reviews.
-- Plates have no state, so the same plate from two states is taken for one car.
-- Swapped letters, and a wrong, missing or extra character, aren't near matches. A swap counts only if both characters are digits in the cited plate.
+- The maximum stay is the cited zone's, wherever a session was bought. It runs from the first session's start, through any gaps that the grace periods fill.
+- Sessions, their grace periods and visits run on the clock, even in free time. One minute that nothing covers starts a new stay, even if it's free or the car was seen there then.
+- The `unclear_stay` of a car seen overstaying lists the trusted stay if that's enough to show it, and otherwise the possible one.
+- A session that covers neither of two plates' tickets may be listed in both cancellations.
+- A cancellation's sentence names each wrong plate and zone, except an unlisted zone, since 0101 may be the cited one.
+
+### Plates and zones
 - Case, spaces and punctuation in a plate are ignored. Zones and offense codes ignore case and outer spaces.
-- A payment with no plate matches nothing, and a session of no minutes is ignored.
-- A session that's wholly in free time still has its grace periods, so one that ends at 7:55 can cover a ticket at 8:05.
-- A holiday runs from midnight to midnight, even in a zone whose hours go past midnight.
-- In `hours`, days are in lower case and an hour has two digits, so `Mon` and `8:00` are refused. `"hours": null` is the same as no `hours`.
-- Two columns can't have the same name, even if they're ignored.
-- A citation's id can't repeat. A payment's can, and its case matters, so p1 doesn't correct P1.
-- A session's rows differ only if they still do once plates, zones and times are tidied. One that was corrected and then put back counts as corrected.
+- Plates have no state, so the same plate from two states is taken for one car.
+- Neighbors work both ways, and a neighbor's neighbor isn't one. A blank zone is an unlisted one.
+- A city's `placeholders` replace the default, and may be empty. Each is tidied as a plate is, and needs a letter or a digit. Only an exact match counts, so `N0NE` is a plate. The CSV's `plate` column still shows the word.
+
+### Hours and times
+- In `hours`, days are `mon` to `sun` and times are `HH:MM`, so `Mon` and `8:00` are refused. So are empty `hours` or `days`, a `from` that isn't before `to`, and a bad date in `holidays`.
+- An entry includes `from` but not `to`, and entries may overlap. A holiday runs from midnight to midnight.
+- `"hours": null` is the same as no `hours`, but `forgive_several_mistakes` has to be `true` or `false`.
+- An hour that the clocks repeat counts twice, and a skipped one never. A repeated time is shown with its abbreviation, as in 1:20 AM CST.
 - A local time that the clocks repeated or skipped is refused unless it has an offset, and so is a date with no time.
-- In the output, a time that the clocks showed twice has its zone's abbreviation, as in 1:20 AM CST.
-- A time that's after the year 9999 on the city's clocks, as `9999-12-31T23:00Z` is in Tokyo, is shown as that year's last minute.
-- In a cell, a carriage return by itself counts as a line break.
-- Warnings come after the report, even if that was lost. A count in one has commas, as in 1,200 citations.
+- A time after the year 9999 on the city's clocks is shown as that year's last minute.
+
+### Files
+- The run stops at the first file with a mistake, and nothing is decided. If that file's header is good, all of its bad rows are reported.
+- Two columns can't have the same name, even if they're ignored.
+- A header is refused if a date and time follows a line break in it, since that's a record. In a cell, a carriage return by itself counts as a line break.
+- A citation's id can't repeat. A payment's can, and its case matters, so p1 doesn't replace P1.
+- A payment row of no minutes is no session, though it still replaces an earlier row.
 - In CSV output, a cell that a spreadsheet could run as a formula begins with an apostrophe.
+
+### Warnings
+- Warnings go to standard error after the report, even if that was lost, and change no outcome or exit code. A count in one has commas, as in 1,200 citations.
+- The warning of a missing local date checks each source that has a session in the run, or both if there are none. So it misses part of a day, or a source that was left out. It ignores citations at a listed zone's free minutes.
+- A last warning counts the sessions whose rows differ once plates, zones and times are tidied, even if a correction was later put back.
