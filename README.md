@@ -77,9 +77,9 @@ The code, the claims and the rest of this page use these terms.
   *disputed* if that plate was seen there at another time or in an unlisted zone, or if a second car on
   that visit nearly matches too. Every citation counts as a sighting.
 - There are three levels of trust, and each includes the one before. A session is *correct* if it has the
-  cited plate and zone. It's *trusted* if it has at most one mistake, and is neither disputed nor another
-  car's. It's *possible* if it has the cited plate or a near match that isn't another car's, in the cited
-  zone, a neighbor or an unlisted zone. A possible session that isn't trusted is *doubtful*.
+  cited plate and zone. It's *trusted* if it differs from those by at most one mistake, and is neither
+  disputed nor another car's. It's *possible* if it has the cited plate or a near match that isn't another
+  car's, in the cited zone, a neighbor or an unlisted zone. One that's possible but not trusted is *doubtful*.
 - Sessions join into a *stay* if they cover every minute between them. A stay is *too long* if it had run,
   before the ticket's minute, for more charged minutes than the maximum stay and the grace after it.
 - A car was *seen overstaying* if it was seen in the cited zone more charged minutes ago than the maximum
@@ -100,7 +100,7 @@ of trust that covers it. The first row that applies gives the answer.
 | **A correct or trusted stay covers it, and isn't too long:** | | |
 | The car was seen overstaying. | review | `unclear_stay` |
 | The ticket is for overstaying. | review | `overstay_in_doubt` |
-| It's for not paying. | cancel | `paid`, `mistyped_plate`, `neighboring_zone` |
+| It's for not paying. The reason names the mistake, if there was one. | cancel | `paid`, `mistyped_plate`, `neighboring_zone` |
 | **That stay is too long, and either it's correct or no doubtful session covers the ticket:** | | |
 | It has several plates or zones. | review | `unclear_stay` |
 | The car was recently elsewhere. | review | `may_have_moved` |
@@ -138,8 +138,8 @@ src/promises.stet.
 - No ticket is `over_max_stay` if the car was recently elsewhere, and none is `may_have_moved` unless it
   was. That's where the program itself infers a stay from payments, so it doesn't apply to
   `overstay_stands`, which leaves the officer's finding as it is.
-- At a free minute, only an unrelated offense is upheld. The two reasons for free time are given exactly
-  when the table says so, and list no payments.
+- At a free minute, only an unrelated offense is upheld. A ticket that the table gives a reason for free
+  time gets it, with no payments listed, and none at a charged minute or in an unlisted zone does.
 - A ticket with no plate lists no payments, and goes to review unless its offense is unrelated. Payments
   and sightings with no plate change no decision.
 - Turning `forgive_several_mistakes` off makes each forgiven ticket `several_mistakes`, with the same
