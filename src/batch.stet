@@ -121,7 +121,7 @@ pub proof fn forgiveness_changes_no_other_ruling(
   spec strict_city = city.without_forgiveness()
 
   // The condition leaves out only a run with too many sightings for a list to hold.
-  spec fits_in_a_list = all_seen(citations, sightings).size <= 1 << 48
+  spec fits_in_a_list = all_seen(citations, sightings).size <= Size.max_items()
   claim if fits_in_a_list {
     decide_all(citations, payments, sightings, strict_city).map(it => it.decision)
       == decide_all(citations, payments, sightings, city).map(it => unforgiven(it.decision))

@@ -7,6 +7,8 @@ proof fn own_groups_are_enough(
   sightings: [Sighting],
   city: City,
 ) {
+  // The prover can infer these, but only after a long search.
+  require payments.size <= Size.max_items(), sightings.size <= Size.max_items()
   require every ruling in rulings {
     is_from_own_group(ruling, payments, sightings, city)
       and sightings.has(ruling.citation.sighting())
